@@ -1,0 +1,38 @@
+// The stored data, and the rules that every change to it has to follow.
+import server/saved_state { Tx }
+import server/store
+
+pub type Job = manager | receptionist | salesperson
+
+// Someone who works at the dealership. `account` is the id that they sign in as.
+pub data Employee { account: Text, job: Job }
+
+pub data EmployeeIndexes { account: store.Index<Text> }
+
+pub EmployeeIndexes is store.Indexes<Text, Employee> {
+  fn add_keys(edit self, _name: Text, employee: Employee) { @account.add_unique(employee.account) }
+}
+
+pub data State {
+  // By name. A name is never changed or given to someone else, so other rows refer to people by it.
+  staff: store.Table<Text, Employee, store.InMemory, EmployeeIndexes> = store.Table(),
+}
+
+pub State is store.Tables
+
+pub const database = saved_state.Database<State>.new()
+
+pub State is saved_state.Stored {
+  keeps_members = true
+
+  fn rules(before: State, after: State, edit tx: Tx) {
+    // A new table won't compile until it's listed here.
+    State { staff } = after
+
+    names_are_kept = staff.all_changes(before.staff, (_, was, now) => {
+      was is none or was?.account == now?.account
+    })
+
+    tx.guard_rule("a name always means the same person", names_are_kept)
+  }
+}
