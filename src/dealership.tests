@@ -1,5 +1,6 @@
 // What the scenario tests share. They run the real server on a simulated network, disk and clock.
-import server/scenarios { TestClient, anonymous, as_user }
+import json
+import server/scenarios { Reply, TestClient, anonymous, as_user }
 import ./main
 
 pub fn with_server(scene: fn()) {
@@ -9,4 +10,14 @@ pub fn with_server(scene: fn()) {
 pub fn signed_in(name: Str) -> TestClient {
   as_user(name)
     .with_login(anonymous().post("/login", "name={name}&password={name}+password", :form))
+}
+
+pub fn try_hiring(manager: TestClient, name: Str, job: Str) -> Reply {
+  body = json.object().put("name", name).put("password", "{name} password").put("job", job)
+  manager.post("/staff", body.finish())
+}
+
+pub fn hired(manager: TestClient, name: Str, job: Str) -> TestClient {
+  expect try_hiring(manager, name, job).status() == 201
+  signed_in(name)
 }

@@ -7,6 +7,7 @@ import server/config
 import server/http
 import server/members
 import server/saved_state
+import ./access
 import ./staff
 import ./state { database }
 
@@ -23,7 +24,7 @@ fn main() {
   system.private_file_modes()  // so that this machine's other users can't read what it saves
   host = settings.host("HOST") else "127.0.0.1"
   port = settings.port("PORT") else 8080
-  http_config = http.Config { max_body: 65_536 }
+  http_config = http.Config { max_body: 65_536, staff_role: access.manager_rank }
 
   // Check the settings first, since opening the data may upgrade it, and that can't be undone.
   http_config.validate(host)

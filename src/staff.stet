@@ -1,20 +1,27 @@
 // The people who work at the dealership, and their accounts. Nobody signs up by themselves.
+import error
 import json { Json }
+import server/account
 import server/config
-import server/http { Anyone, NoLimit, Request, Response, SignedIn }
+import server/http { Anyone, Created, Reply, NoLimit, Request, Response, SignedIn }
 import server/members
 import server/saved_state { Draft }
 import server/verbs { Verbs }
+import ./access { Manager }
 import ./state { database, Employee, Job }
-
-const owner_role = 2
 
 pub fn add_routes(edit router: http.Router<Text>) {
   router.read("GET /staff", list)
+  router.write("DELETE /staff/:name", dismiss)
   router.write("POST /logout", log_out)
 
   // These hash a password, so they get a longer time limit.
-  router.with(members.slow, group => { group.write("POST /login", log_in) })
+  router.with(members.slow, group => {
+    group.write("POST /staff", hire)
+    group.write("PUT /staff/:name/password", reset_password)
+    group.write("POST /login", log_in)
+    group.write("PUT /password", change_password)
+  })
 }
 
 // The owner is the first manager, and comes from the server's settings.
@@ -23,7 +30,7 @@ pub fn add_owner() {
     "OWNER_NAME",
     "OWNER_PASSWORD",
     database,
-    owner_role,
+    access.owner_rank,
     (Draft { state, .. }, owner) => {
       state.staff.insert(owner.name, Employee { account: owner.id, job: :manager })
     },
@@ -34,15 +41,65 @@ pub fn add_owner() {
   }
 }
 
-data EmployeeReply is Json { name: Text, job: Job }
+data EmployeeReply is Json { name: Text, job: Job, is_dismissed: Bool }
 data StaffReply is Json { staff: List<EmployeeReply> }
+
+fn describe(name: Str, employee: Employee) -> EmployeeReply {
+  EmployeeReply { name, job: employee.job, is_dismissed: employee.is_dismissed }
+}
 
 fn list(_: SignedIn<Text>, request: Request) -> StaffReply {
   database.read(request, state => {
-    StaffReply {
-      staff: state.staff.all().map(row => EmployeeReply { name: row.key(), job: row.value().job }),
-    }
+    StaffReply { staff: state.staff.all().map(row => describe(row.key(), row.value())) }
   })
+}
+
+data NewEmployee is Json { name: Text, password: Text, job: Job }
+
+fn hire(manager: Manager, request: Request, new: NewEmployee) -> Response {
+  password = members.hash_password(new.password, database)
+  database.write(request, manager, (state, tx) => {
+    member = members.add_account(edit tx, new.name, password, database)
+    rank = access.rank_of(new.job)
+    members.set_role(edit tx, member.id, rank, members.as_staff(manager), database)
+    employee = Employee { account: member.id, job: new.job }
+    state.staff.insert(member.name, employee)
+    Created(describe(member.name, employee)).respond()
+  })
+}
+
+// The account is disabled and not removed, so that nobody else can be given its name.
+fn dismiss(manager: Manager, request: Request, name: Str) -> Response {
+  database.write(request, manager, (state, tx) => {
+    employee = error.found(state.staff.get(name))
+    members.disable(edit tx, employee.account, members.as_staff(manager), database)
+    state.staff.put(name, Employee { ..employee, is_dismissed: true })
+    http.empty(204)
+  })
+}
+
+data PasswordReset is Json { password: Text }
+
+fn reset_password(manager: Manager, request: Request, name: Str, reset: PasswordReset) -> Response {
+  password = members.hash_password(reset.password, database)
+  database.write(request, manager, (state, tx) => {
+    employee = error.found(state.staff.get(name))
+    members.set_password(edit tx, employee.account, password, members.as_staff(manager), database)
+    http.empty(204)
+  })
+}
+
+data PasswordChange is Json { old_password: account.Password, new_password: account.Password }
+
+fn change_password(caller: SignedIn<Text>, request: Request, change: PasswordChange) -> Response {
+  members.new_password(
+    request,
+    caller,
+    change.old_password,
+    change.new_password,
+    database,
+    (_, member) => member.to_response(),
+  )
 }
 
 // server/members limits the rate of logins itself.

@@ -5,7 +5,7 @@ import server/store
 pub type Job = manager | receptionist | salesperson
 
 // Someone who works at the dealership. `account` is the id that they sign in as.
-pub data Employee { account: Text, job: Job }
+pub data Employee { account: Text, job: Job, is_dismissed: Bool = false }
 
 pub data EmployeeIndexes { account: store.Index<Text> }
 
