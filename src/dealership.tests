@@ -21,3 +21,40 @@ pub fn hired(manager: TestClient, name: Str, job: Str) -> TestClient {
   expect try_hiring(manager, name, job).status() == 201
   signed_in(name)
 }
+
+// Hires a salesperson, who then starts a shift.
+pub fn on_duty(manager: TestClient, name: Str, languages: List<Text>) -> TestClient {
+  body =
+    json.object().put("name", name).put("password", "{name} password").put("job", "salesperson")
+  expect manager.post("/staff", body.put("languages", languages).finish()).status() == 201
+  client = signed_in(name)
+  expect client.put("/staff/{name}/shift", "").status() == 204
+  client
+}
+
+pub data Team {
+  owner: TestClient,
+  rita: TestClient,
+  ann: TestClient,
+  bo: TestClient,
+  cy: TestClient,
+}
+
+// Rita is the receptionist. Ann, Bo and Cy are in line in that order, and only Bo speaks Spanish.
+pub fn with_team(scene: fn(Team)) {
+  with_server(() => {
+    owner = signed_in("owner")
+    rita = hired(owner, "rita", "receptionist")
+    ann = on_duty(owner, "ann", ["en"])
+    bo = on_duty(owner, "bo", ["en", "es"])
+    cy = on_duty(owner, "cy", ["en"])
+    scene(Team { owner, rita, ann, bo, cy })
+  })
+}
+
+// One field of each item in a reply's list, with spaces between them.
+pub fn column(reply: Reply, list: Str, field: Str) -> Text {
+  List.filled_by(reply.int_at("{list}.size"), i => reply.text_at("{list}.{i}.{field}")).join(" ")
+}
+
+pub fn Team.line(self) -> Text { column(@rita.get("/rotation"), "line", "name") }

@@ -8,11 +8,13 @@ import server/http
 import server/members
 import server/saved_state
 import ./access
+import ./rotation_routes
 import ./staff
 import ./state { database }
 
 fn add_routes(edit router: http.Router<Text>) {
   staff.add_routes(edit router)
+  rotation_routes.add_routes(edit router)
   router.health("/healthz", () => true)
 }
 

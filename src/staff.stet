@@ -8,11 +8,13 @@ import server/members
 import server/saved_state { Draft }
 import server/verbs { Verbs }
 import ./access { Manager }
-import ./state { database, Employee, Job }
+import ./rotation
+import ./state { database, Employee, Job, Languages, State }
 
 pub fn add_routes(edit router: http.Router<Text>) {
   router.read("GET /staff", list)
   router.write("DELETE /staff/:name", dismiss)
+  router.write("PUT /staff/:name/languages", set_languages)
   router.write("POST /logout", log_out)
 
   // These hash a password, so they get a longer time limit.
@@ -41,22 +43,28 @@ pub fn add_owner() {
   }
 }
 
-data EmployeeReply is Json { name: Text, job: Job, is_dismissed: Bool }
+data EmployeeReply is Json { name: Text, job: Job, is_dismissed: Bool, languages: Languages? }
 data StaffReply is Json { staff: List<EmployeeReply> }
 
-fn describe(name: Str, employee: Employee) -> EmployeeReply {
-  EmployeeReply { name, job: employee.job, is_dismissed: employee.is_dismissed }
+fn describe(state: State, name: Str, employee: Employee) -> EmployeeReply {
+  languages = state.salespeople.get(name)?.languages
+  EmployeeReply { name, job: employee.job, is_dismissed: employee.is_dismissed, languages }
 }
 
 fn list(_: SignedIn<Text>, request: Request) -> StaffReply {
   database.read(request, state => {
-    StaffReply { staff: state.staff.all().map(row => describe(row.key(), row.value())) }
+    StaffReply { staff: state.staff.all().map(row => describe(state, row.key(), row.value())) }
   })
 }
 
-data NewEmployee is Json { name: Text, password: Text, job: Job }
+data NewEmployee is Json { name: Text, password: Text, job: Job, languages: Languages? }
 
 fn hire(manager: Manager, request: Request, new: NewEmployee) -> Response {
+  error.check(
+    (new.job == :salesperson) == (new.languages is not none),
+    "give languages for a salesperson, and for nobody else",
+  )
+
   password = members.hash_password(new.password, database)
   database.write(request, manager, (state, tx) => {
     member = members.add_account(edit tx, new.name, password, database)
@@ -64,7 +72,11 @@ fn hire(manager: Manager, request: Request, new: NewEmployee) -> Response {
     members.set_role(edit tx, member.id, rank, members.as_staff(manager), database)
     employee = Employee { account: member.id, job: new.job }
     state.staff.insert(member.name, employee)
-    Created(describe(member.name, employee)).respond()
+    if new.languages is some(languages) {
+      rotation.add_salesperson(edit state, member.name, languages)
+    }
+
+    Created(describe(state, member.name, employee)).respond()
   })
 }
 
@@ -74,6 +86,16 @@ fn dismiss(manager: Manager, request: Request, name: Str) -> Response {
     employee = error.found(state.staff.get(name))
     members.disable(edit tx, employee.account, members.as_staff(manager), database)
     state.staff.put(name, Employee { ..employee, is_dismissed: true })
+    rotation.remove_salesperson(edit state, name)
+    http.empty(204)
+  })
+}
+
+data NewLanguages is Json { languages: Languages }
+
+fn set_languages(manager: Manager, request: Request, name: Str, new: NewLanguages) -> Response {
+  database.write(request, manager, (state, _) => {
+    rotation.set_languages(edit state, name, new.languages)
     http.empty(204)
   })
 }

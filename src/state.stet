@@ -1,6 +1,7 @@
 // The stored data, and the rules that every change to it has to follow.
 import server/saved_state { Tx }
 import server/store
+import ./standing { Standing }
 
 pub type Job = manager | receptionist | salesperson
 
@@ -13,9 +14,23 @@ pub EmployeeIndexes is store.Indexes<Text, Employee> {
   fn add_keys(edit self, _name: Text, employee: Employee) { @account.add_unique(employee.account) }
 }
 
+// Only codes are accepted, so that "Spanish" and "spanish" can't pass for two languages.
+pub type Language = Text
+  where 2 <= it.size <= 3 and it.bytes.all(letter => letter is 'a'..='z'),
+    "must be a lower-case language code, such as es"
+
+pub type Languages = List<Language> where 1 <= it.size <= 20, "must have 1 to 20 languages"
+
+pub data Salesperson { languages: Languages, standing: Standing, is_on_duty: Bool = false }
+
+pub const max_salespeople = 100
+
 pub data State {
   // By name. A name is never changed or given to someone else, so other rows refer to people by it.
   staff: store.Table<Text, Employee, store.InMemory, EmployeeIndexes> = store.Table(),
+
+  salespeople: store.Table<Text, Salesperson> = store.Table(),  // by name, until they're dismissed
+  places_issued: Int = 0,
 }
 
 pub State is store.Tables
@@ -27,7 +42,7 @@ pub State is saved_state.Stored {
 
   fn rules(before: State, after: State, edit tx: Tx) {
     // A new table won't compile until it's listed here.
-    State { staff } = after
+    State { staff, salespeople: _, places_issued: _ } = after
 
     names_are_kept = staff.all_changes(before.staff, (_, was, now) => {
       was is none or was?.account == now?.account

@@ -1,0 +1,50 @@
+// The line of salespeople. Every change to someone's place in it is made here.
+import error
+import ./standing { Standing }
+import ./state { Languages, Salesperson, State, max_salespeople }
+
+// Those who are on duty, from first to last.
+pub fn line(state: State) -> List<(Text, Salesperson)> {
+  state.salespeople.all()
+    .to_list()
+    .filter(((_, person)) => person.is_on_duty)
+    .sorted_by(((_, person)) => person.standing.next_place())
+}
+
+pub fn salesperson(state: State, name: Str) -> Salesperson {
+  state.salespeople.get(name) else fail error.not_found("there's no such salesperson")
+}
+
+fn issue_back_place(edit state: State) -> Int {
+  state.places_issued += 1
+  state.places_issued
+}
+
+pub fn add_salesperson(edit state: State, name: Str, languages: Languages) {
+  if state.salespeople.size() >= max_salespeople {
+    fail error.conflict("there can be {max_salespeople} salespeople at most", code: "team_full")
+  }
+
+  standing = Standing(issue_back_place(edit state))
+  state.salespeople.insert(name, Salesperson { languages, standing })
+}
+
+pub fn remove_salesperson(edit state: State, name: Str) { state.salespeople.remove(name) }
+
+pub fn set_languages(edit state: State, name: Str, languages: Languages) {
+  state.salespeople.put(name, Salesperson { ..salesperson(state, name), languages })
+}
+
+// A shift starts at the back of the line, so stepping out is no way to dodge a visitor. Starting
+// one that has already started changes nothing.
+pub fn start_shift(edit state: State, name: Str) {
+  var person = salesperson(state, name)
+  if person.is_on_duty { return }
+  person.is_on_duty = true
+  person.standing.go_to_back(issue_back_place(edit state))
+  state.salespeople.put(name, person)
+}
+
+pub fn end_shift(edit state: State, name: Str) {
+  state.salespeople.put(name, Salesperson { ..salesperson(state, name), is_on_duty: false })
+}
