@@ -1,6 +1,8 @@
 // Who may do what. A route that's only for managers says so by taking a `Manager`.
 import error
 import server/http
+import server/saved_state { Tx }
+import ./events { Act }
 import ./state { Job, State }
 
 pub type Manager = http.Staff<Text>
@@ -13,21 +15,33 @@ pub fn rank_of(job: Job) -> Int {
   if job == :manager { manager_rank } else { 0 }
 }
 
-// Whoever is making a request.
-pub check Actor { pub readonly name: Text, job: Job }
+// Whoever is making a change. Their `act` comes from a method that says who may make that change.
+pub check Actor { act: Act, job: Job }
 
-pub fn actor(state: State, account: Str) -> Actor {
-  (name, employee) = state.staff.find(it => it.account, account)
+pub fn actor(state: State, tx: Tx) -> Actor {
+  (name, employee) = state.staff.find(it => it.account, tx.user_id)
     else panic("an account is added along with its employee")
-  Actor { name, job: employee.job }
+  Actor { act: Act { by: name, at: tx.now }, job: employee.job }
+}
+
+pub fn Actor.as_manager(self) -> Act {
+  claim succeeds == (@job == :manager)
+
+  if @job != :manager {
+    fail error.forbidden("only a manager can do that", code: "not_allowed")
+  }
+
+  @act
 }
 
 // The desk, which is the receptionists and the managers, may act for any salesperson. A salesperson
 // may act only for themselves.
-pub fn Actor.permit_acting_for(self, salesperson: Str) {
-  claim succeeds == (@job != :salesperson or @name == salesperson)
+pub fn Actor.acting_for(self, salesperson: Str) -> Act {
+  claim succeeds == (@job != :salesperson or @act.by == salesperson)
 
-  if @job == :salesperson and @name != salesperson {
+  if @job == :salesperson and @act.by != salesperson {
     fail error.forbidden("a salesperson can't do that for someone else", code: "not_allowed")
   }
+
+  @act
 }

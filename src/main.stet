@@ -8,6 +8,7 @@ import server/http
 import server/members
 import server/saved_state
 import ./access
+import ./history
 import ./rotation_routes
 import ./staff
 import ./state { database }
@@ -15,6 +16,7 @@ import ./state { database }
 fn add_routes(edit router: http.Router<Text>) {
   staff.add_routes(edit router)
   rotation_routes.add_routes(edit router)
+  history.add_routes(edit router)
   router.health("/healthz", () => true)
 }
 

@@ -1,5 +1,6 @@
 // The line of salespeople. Every change to someone's place in it is made here.
 import error
+import ./events { Act }
 import ./standing { Standing }
 import ./state { Languages, Salesperson, State, max_salespeople }
 
@@ -29,7 +30,11 @@ pub fn add_salesperson(edit state: State, name: Str, languages: Languages) {
   state.salespeople.insert(name, Salesperson { languages, standing })
 }
 
-pub fn remove_salesperson(edit state: State, name: Str) { state.salespeople.remove(name) }
+pub fn remove_salesperson(edit state: State, act: Act, name: Str) {
+  if not state.salespeople.has(name) { return }
+  end_shift(edit state, act, name)
+  state.salespeople.remove(name)
+}
 
 pub fn set_languages(edit state: State, name: Str, languages: Languages) {
   state.salespeople.put(name, Salesperson { ..salesperson(state, name), languages })
@@ -37,14 +42,18 @@ pub fn set_languages(edit state: State, name: Str, languages: Languages) {
 
 // A shift starts at the back of the line, so stepping out is no way to dodge a visitor. Starting
 // one that has already started changes nothing.
-pub fn start_shift(edit state: State, name: Str) {
+pub fn start_shift(edit state: State, act: Act, name: Str) {
   var person = salesperson(state, name)
   if person.is_on_duty { return }
   person.is_on_duty = true
   person.standing.go_to_back(issue_back_place(edit state))
   state.salespeople.put(name, person)
+  state.record(act, :shift_started(name))
 }
 
-pub fn end_shift(edit state: State, name: Str) {
-  state.salespeople.put(name, Salesperson { ..salesperson(state, name), is_on_duty: false })
+pub fn end_shift(edit state: State, act: Act, name: Str) {
+  person = salesperson(state, name)
+  if not person.is_on_duty { return }
+  state.salespeople.put(name, Salesperson { ..person, is_on_duty: false })
+  state.record(act, :shift_ended(name))
 }

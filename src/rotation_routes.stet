@@ -25,16 +25,16 @@ fn show(_: SignedIn<Text>, request: Request) -> RotationReply {
 
 fn start_shift(caller: SignedIn<Text>, request: Request, name: Str) -> Response {
   database.write(request, caller, (state, tx) => {
-    access.actor(state, tx.user_id).permit_acting_for(name)
-    rotation.start_shift(edit state, name)
+    act = access.actor(state, tx).acting_for(name)
+    rotation.start_shift(edit state, act, name)
     http.empty(204)
   })
 }
 
 fn end_shift(caller: SignedIn<Text>, request: Request, name: Str) -> Response {
   database.write(request, caller, (state, tx) => {
-    access.actor(state, tx.user_id).permit_acting_for(name)
-    rotation.end_shift(edit state, name)
+    act = access.actor(state, tx).acting_for(name)
+    rotation.end_shift(edit state, act, name)
     http.empty(204)
   })
 }

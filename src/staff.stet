@@ -86,7 +86,7 @@ fn dismiss(manager: Manager, request: Request, name: Str) -> Response {
     employee = error.found(state.staff.get(name))
     members.disable(edit tx, employee.account, members.as_staff(manager), database)
     state.staff.put(name, Employee { ..employee, is_dismissed: true })
-    rotation.remove_salesperson(edit state, name)
+    rotation.remove_salesperson(edit state, access.actor(state, tx).as_manager(), name)
     http.empty(204)
   })
 }

@@ -1,6 +1,7 @@
 // The stored data, and the rules that every change to it has to follow.
 import server/saved_state { Tx }
 import server/store
+import ./events { Act, Event, Happening }
 import ./standing { Standing }
 
 pub type Job = manager | receptionist | salesperson
@@ -25,29 +26,54 @@ pub data Salesperson { languages: Languages, standing: Standing, is_on_duty: Boo
 
 pub const max_salespeople = 100
 
+pub data EventIndexes { salesperson: store.Index<Text> }
+
+pub EventIndexes is store.Indexes<Int, Event> {
+  fn add_keys(edit self, _number: Int, event: Event) {
+    for name in event.what.salespeople() { @salesperson.add(name) }
+  }
+}
+
 pub data State {
   // By name. A name is never changed or given to someone else, so other rows refer to people by it.
   staff: store.Table<Text, Employee, store.InMemory, EmployeeIndexes> = store.Table(),
 
   salespeople: store.Table<Text, Salesperson> = store.Table(),  // by name, until they're dismissed
   places_issued: Int = 0,
+
+  // Numbered from 1, in the order that they happened.
+  history: store.Table<Int, Event, store.InMemory, EventIndexes> = store.Table(),
 }
 
 pub State is store.Tables
 
 pub const database = saved_state.Database<State>.new()
 
+pub fn State.record(edit self, act: Act, take what: Happening) {
+  @history.insert(@history.size() + 1, Event { act, what })
+}
+
 pub State is saved_state.Stored {
   keeps_members = true
 
   fn rules(before: State, after: State, edit tx: Tx) {
     // A new table won't compile until it's listed here.
-    State { staff, salespeople: _, places_issued: _ } = after
+    State { staff, salespeople, places_issued: _, history } = after
 
     names_are_kept = staff.all_changes(before.staff, (_, was, now) => {
       was is none or was?.account == now?.account
     })
 
     tx.guard_rule("a name always means the same person", names_are_kept)
+
+    moves_are_explained = history.size() > before.history.size()
+      or salespeople.all_changes(before.salespeople, (_, was, now) => {
+        was is none or now is none or was?.standing == now?.standing
+      })
+
+    tx.guard_rule("a change of place adds to the history", moves_are_explained)
+
+    history_is_fixed = history.all_old_rows(before.history, _ => false)
+    tx.guard_rule("the history is never rewritten", history_is_fixed)
   }
 }

@@ -1,0 +1,20 @@
+import server/scenarios
+import ./dealership { column, with_team }
+
+test "the history says what happened to a salesperson, and who did it" with scenarios {
+  with_team(team => {
+    for _ in 0..2 { expect team.rita.delete("/staff/ann/shift").status() == 204 }
+    history = team.cy.get("/history?salesperson=ann")
+    expect column(history, "events", "kind") == "shift_ended shift_started"
+    expect column(history, "events", "by") == "rita ann"
+    expect history.text_at("events.0.explanation") == "ann ended a shift, and left the line."
+  })
+}
+
+test "the history comes in pages, newest first" with scenarios {
+  with_team(team => {
+    first = team.ann.get("/history?limit=2")
+    expect column(first, "events", "by") == "cy bo"
+    expect column(team.ann.get("/history?from={first.text_at("next")}"), "events", "by") == "ann"
+  })
+}

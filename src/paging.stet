@@ -1,0 +1,5 @@
+// What the routes that send a list in pages share.
+
+pub type PageSize = Int where 1 <= it <= 200
+
+pub const usual_page_size = 100

@@ -1,0 +1,45 @@
+// These break each rule in `State.rules` on purpose. The routes never do, so nothing else would
+// notice if a rule were weakened or removed.
+
+fn act() -> Act { Act { by: "meg", at: Moment.epoch() } }
+
+// Makes an edit to a State in which Ann is on duty, and returns the rule that it breaks, or "".
+fn rule_broken_by(make_edit: fn(edit State)) -> Text {
+  var before = State {}
+  before.staff.insert("ann", Employee { account: "1", job: :salesperson })
+  before.salespeople.insert("ann", Salesperson {
+    languages: ["en"],
+    standing: Standing(1),
+    is_on_duty: true,
+  })
+
+  before.record(act(), :shift_started("ann"))
+
+  var after = copy before, tx = saved_state.fake_tx("1", Moment.epoch())
+  make_edit(edit after)
+  saved_state.run_rules(before, after, edit tx)
+  if tx.broken_rule is some(broken) { "{broken.text()}" } else { "" }
+}
+
+fn move_ann(edit state: State, place: Int) {
+  expect state.salespeople.update("ann", ann => { ann.standing = Standing(place) })
+}
+
+test "a name always means the same person" {
+  rule = "a name always means the same person"
+  expect rule_broken_by(state => state.staff.remove("ann")) == rule
+  expect rule_broken_by(state => state.staff.put("ann", Employee { account: "2", job: :manager }))
+    == rule
+}
+
+test "a change of place adds to the history" {
+  expect rule_broken_by(state => move_ann(edit state, 0)) == "a change of place adds to the history"
+}
+
+test "the history is never rewritten" {
+  rule = "the history is never rewritten"
+  other = Event { act: act(), what: :shift_ended("ann") }
+  expect rule_broken_by(state => state.history.put(1, other)) == rule
+  expect rule_broken_by(state => state.history.remove(1)) == rule
+  expect rule_broken_by(state => state.history.put(2, other)) == ""
+}
