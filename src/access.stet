@@ -34,8 +34,18 @@ pub fn Actor.as_manager(self) -> Act {
   @act
 }
 
-// The desk, which is the receptionists and the managers, may act for any salesperson. A salesperson
-// may act only for themselves.
+// The desk is the receptionists and the managers.
+pub fn Actor.as_desk(self) -> Act {
+  claim succeeds == (@job != :salesperson)
+
+  if @job == :salesperson {
+    fail error.forbidden("only the desk can do that", code: "not_allowed")
+  }
+
+  @act
+}
+
+// The desk may act for any salesperson, and a salesperson only for themselves.
 pub fn Actor.acting_for(self, salesperson: Str) -> Act {
   claim succeeds == (@job != :salesperson or @act.by == salesperson)
 

@@ -58,3 +58,24 @@ pub fn column(reply: Reply, list: Str, field: Str) -> Text {
 }
 
 pub fn Team.line(self) -> Text { column(@rita.get("/rotation"), "line", "name") }
+
+// A visit that the receptionist has logged.
+pub data Logged { id: Text, customer: Text }
+
+pub fn Logged.path(self, action: Str) -> Text { "/visits/{@id}/{action}" }
+
+pub fn Team.log(self, body: Str) -> Logged {
+  reply = @rita.post("/visits", body)
+  expect reply.status() == 201
+  Logged { id: reply.text_at("id"), customer: reply.text_at("customer") }
+}
+
+pub fn Team.new_visitor(self, language: Str = "en") -> Logged {
+  @log(json.object().put("name", "Pat Doe").put("language", language).finish())
+}
+
+// Who is being offered the visitor, or "nobody".
+pub fn Team.greeter(self, visit: Logged) -> Text {
+  reply = @rita.get("/visits/{visit.id}")
+  if reply.body.contains(`"offer"`) { reply.text_at("offer.salesperson") } else { "nobody" }
+}

@@ -1,4 +1,5 @@
 // The route for the history. All staff may read it, so that anyone can check that turns were fair.
+import error
 import json { Json }
 import server/http { Request, SignedIn }
 import server/store
@@ -9,7 +10,16 @@ import ./state { database }
 
 pub fn add_routes(edit router: http.Router<Text>) { router.read("GET /history", list) }
 
-pub data EventReply is Json { number: Int, at: Moment, by: Text, kind: Text, explanation: Text }
+pub data EventReply is Json {
+  number: Int,
+  at: Moment,
+  by: Text,
+  kind: Text,
+  explanation: Text,
+  visit: Text?,
+  customer: Text?,
+}
+
 pub data HistoryReply is Json { events: List<EventReply>, next: Text? }
 
 fn describe(number: Int, event: Event) -> EventReply {
@@ -19,6 +29,8 @@ fn describe(number: Int, event: Event) -> EventReply {
     by: event.act.by,
     kind: event.what.kind(),
     explanation: event.what.explanation(),
+    visit: event.visit,
+    customer: event.customer,
   }
 }
 
@@ -26,15 +38,24 @@ fn reply_with(take page: store.Page<EventReply>) -> HistoryReply {
   HistoryReply { events: page.items, next: page.next }
 }
 
-data Wanted is http.Query { salesperson: Text?, from: Text = "", limit: PageSize = usual_page_size }
+data Wanted is http.Query {
+  salesperson: Text?,
+  visit: Text?,
+  from: Text = "",
+  limit: PageSize = usual_page_size,
+}
 
 // The newest event comes first.
 fn list(_: SignedIn<Text>, request: Request, wanted: Wanted) -> HistoryReply {
   database.read(request, state => {
-    name = wanted.salesperson else return reply_with(
-      state.history.all().reversed().page(wanted.from, wanted.limit, describe)
-    )
-    rows = state.history.all_with_key(it => it.salesperson, name)
+    rows = match (wanted.salesperson, wanted.visit) {
+      (none, none) =>
+        return reply_with(state.history.all().reversed().page(wanted.from, wanted.limit, describe))
+      (some(name), none) => state.history.all_with_key(it => it.salesperson, name)
+      (none, some(id)) => state.history.all_with_key(it => it.visit, id)
+      else => fail error.bad_request("give one filter at most")
+    }
+
     reply_with(rows.reversed().page(wanted.from, wanted.limit, describe))
   })
 }

@@ -12,10 +12,12 @@ import ./history
 import ./rotation_routes
 import ./staff
 import ./state { database }
+import ./visit_routes
 
 fn add_routes(edit router: http.Router<Text>) {
   staff.add_routes(edit router)
   rotation_routes.add_routes(edit router)
+  visit_routes.add_routes(edit router)
   history.add_routes(edit router)
   router.health("/healthz", () => true)
 }

@@ -1,4 +1,5 @@
 // The stored data, and the rules that every change to it has to follow.
+import unicode
 import server/saved_state { Tx }
 import server/store
 import ./events { Act, Event, Happening }
@@ -26,11 +27,38 @@ pub data Salesperson { languages: Languages, standing: Standing, is_on_duty: Boo
 
 pub const max_salespeople = 100
 
-pub data EventIndexes { salesperson: store.Index<Text> }
+pub type CustomerName = Text
+  where not unicode.trim(it).is_empty() and it.char_count() <= 200, "must have 1 to 200 characters"
+
+pub type Phone = Text where 1 <= it.char_count() <= 50, "must have 1 to 50 characters"
+
+pub data Customer { name: CustomerName, phone: Phone? }
+
+pub type Stage = waiting(passed_by: List<Text>)
+
+pub data Visit {
+  customer: Text,
+  language: Language,
+  is_returning: Bool,
+  arrived_at: Moment,
+  stage: Stage = :waiting([]),
+}
+
+// This has only the visits that haven't ended.
+pub data VisitIndexes { in_showroom: store.Index<Text> }
+
+pub VisitIndexes is store.Indexes<Text, Visit> {
+  fn add_keys(edit self, id: Text, _visit: Visit) { @in_showroom.add(id) }
+}
+
+pub const max_visitors_at_once = 200
+
+pub data EventIndexes { salesperson: store.Index<Text>, visit: store.Index<Text> }
 
 pub EventIndexes is store.Indexes<Int, Event> {
   fn add_keys(edit self, _number: Int, event: Event) {
     for name in event.what.salespeople() { @salesperson.add(name) }
+    if event.visit is some(id) { @visit.add(id) }
   }
 }
 
@@ -40,6 +68,11 @@ pub data State {
 
   salespeople: store.Table<Text, Salesperson> = store.Table(),  // by name, until they're dismissed
   places_issued: Int = 0,
+
+  customers: store.Table<Text, Customer> = store.Table(),
+
+  // By id, which is also the order that they arrived in.
+  visits: store.Table<Text, Visit, store.InMemory, VisitIndexes> = store.Table(),
 
   // Numbered from 1, in the order that they happened.
   history: store.Table<Int, Event, store.InMemory, EventIndexes> = store.Table(),
@@ -53,12 +86,17 @@ pub fn State.record(edit self, act: Act, take what: Happening) {
   @history.insert(@history.size() + 1, Event { act, what })
 }
 
+pub fn State.record_for_visit(edit self, act: Act, visit: Str, take what: Happening) {
+  customer = @visits.get(visit)?.customer else panic("a visit is saved before its history")
+  @history.insert(@history.size() + 1, Event { act, what, visit, customer })
+}
+
 pub State is saved_state.Stored {
   keeps_members = true
 
   fn rules(before: State, after: State, edit tx: Tx) {
     // A new table won't compile until it's listed here.
-    State { staff, salespeople, places_issued: _, history } = after
+    State { staff, salespeople, places_issued: _, customers: _, visits: _, history } = after
 
     names_are_kept = staff.all_changes(before.staff, (_, was, now) => {
       was is none or was?.account == now?.account

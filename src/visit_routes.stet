@@ -1,0 +1,76 @@
+// The routes for visits. Each write replies with the visit as it then is.
+import json { Json }
+import server/http { Created, Reply, Request, Response, SignedIn }
+import server/verbs { Verbs }
+import ./access
+import ./greeting { Offer }
+import ./showroom { Arrival }
+import ./state { database, Customer, CustomerName, Language, Phone, State }
+
+pub fn add_routes(edit router: http.Router<Text>) {
+  router.read("GET /visits", list)
+  router.read("GET /visits/:id", show)
+  router.write("POST /visits", log_arrival)
+}
+
+type Status = waiting
+
+data VisitReply is Json {
+  id: Text,
+  customer: Text,
+  name: Text,
+  language: Text,
+  is_returning: Bool,
+  arrived_at: Moment,
+  status: Status,
+  offer: Offer?,
+}
+
+data VisitsReply is Json { visits: List<VisitReply> }
+
+fn describe(state: State, id: Str, offers: Map<Text, Offer>) -> VisitReply {
+  visit = showroom.find_visit(state, id)
+  VisitReply {
+    id,
+    customer: visit.customer,
+    name: state.customers.get(visit.customer)?.name else panic("customers are never removed"),
+    language: visit.language,
+    is_returning: visit.is_returning,
+    arrived_at: visit.arrived_at,
+    status: :waiting,
+    offer: offers.get(id),
+  }
+}
+
+fn describe_one(state: State, id: Str) -> VisitReply { describe(state, id, showroom.offers(state)) }
+
+fn list(_: SignedIn<Text>, request: Request) -> VisitsReply {
+  database.read(request, state => {
+    offers = showroom.offers(state)
+    VisitsReply {
+      visits: showroom.open_visits(state).map(((id, _)) => describe(state, id, offers)),
+    }
+  })
+}
+
+fn show(_: SignedIn<Text>, request: Request, id: Str) -> VisitReply {
+  database.read(request, state => describe_one(state, id))
+}
+
+data NewVisit is Json {
+  name: CustomerName,
+  phone: Phone?,
+  language: Language,
+  is_returning: Bool = false,
+}
+
+fn log_arrival(caller: SignedIn<Text>, request: Request, new: NewVisit) -> Response {
+  database.write(request, caller, (state, tx) => {
+    act = access.actor(state, tx).as_desk()
+    (customer, id) = (tx.new_id(), tx.new_id())
+    state.customers.insert(customer, Customer { name: new.name, phone: new.phone })
+    arrival = Arrival { customer, language: new.language, is_returning: new.is_returning }
+    showroom.log_arrival(edit state, act, id, arrival)
+    Created(describe_one(state, id)).respond()
+  })
+}
