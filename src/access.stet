@@ -3,7 +3,7 @@ import error
 import server/http
 import server/saved_state { Tx }
 import ./events { Act }
-import ./state { Job, State }
+import ./state { Job, State, Visit }
 
 pub type Manager = http.Staff<Text>
 
@@ -54,4 +54,11 @@ pub fn Actor.acting_for(self, salesperson: Str) -> Act {
   }
 
   @act
+}
+
+// A visit is in the hands of the desk, and of the salesperson who is serving it.
+pub fn Actor.in_charge_of(self, visit: Visit) -> Act {
+  claim succeeds == (@job != :salesperson or visit.stage is :serving(name) and name == @act.by)
+
+  if visit.stage is :serving(salesperson) { @acting_for(salesperson) } else { @as_desk() }
 }

@@ -79,3 +79,24 @@ pub fn Team.greeter(self, visit: Logged) -> Text {
   reply = @rita.get("/visits/{visit.id}")
   if reply.body.contains(`"offer"`) { reply.text_at("offer.salesperson") } else { "nobody" }
 }
+
+pub fn naming(salesperson: Str) -> Text { json.object().put("salesperson", salesperson).finish() }
+
+pub fn Logged.claim_as(self, client: TestClient) -> Reply {
+  client.post(@path("claim"), naming(client.name))
+}
+
+pub fn Logged.end_as(self, client: TestClient, outcome: Str) -> Reply {
+  client.post(@path("end"), json.object().put("outcome", outcome).finish())
+}
+
+// The salesperson claims the visitor, and helps them until they go.
+pub fn Logged.served_by(self, client: TestClient) {
+  expect @claim_as(client).status() == 200
+  expect @end_as(client, "helped").status() == 200
+}
+
+// The explanation of the latest thing that happened to the visit.
+pub fn Team.latest(self, visit: Logged) -> Text {
+  @rita.get("/history?visit={visit.id}").text_at("events.0.explanation")
+}

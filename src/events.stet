@@ -1,12 +1,22 @@
 // What the history records, and the words that explain it.
+import json { Json }
+import ./greeting { Offer, Skip }
 
 // Who is doing something, and when.
 pub data Act { by: Text, at: Moment }
+
+// What claiming or passing a visitor did to a salesperson's place.
+pub type Cost = turn | none_for_returning
+
+pub type Outcome = helped | left
+pub Outcome is Json
 
 pub type Happening =
   | shift_started(salesperson: Text)
   | shift_ended(salesperson: Text)
   | arrived(language: Text, is_returning: Bool)
+  | claimed(offer: Offer, cost: Cost)
+  | ended(Outcome)
 
 pub data Event { act: Act, what: Happening, visit: Text? = none, customer: Text? = none }
 
@@ -15,6 +25,8 @@ pub fn Happening.kind(self) -> Text {
     :shift_started(_) => "shift_started"
     :shift_ended(_) => "shift_ended"
     :arrived(_, _) => "arrived"
+    :claimed(_, _) => "claimed"
+    :ended(_) => "ended"
   }
 }
 
@@ -22,7 +34,8 @@ pub fn Happening.kind(self) -> Text {
 pub fn Happening.salespeople(self) -> List<Text> {
   match self {
     :shift_started(name) | :shift_ended(name) => [name]
-    :arrived(_, _) => []
+    :claimed(offer, _) => [offer.salesperson] + offer.skipped.map(skip => skip.salesperson)
+    :arrived(_, _) | :ended(_) => []
   }
 }
 
@@ -32,5 +45,26 @@ pub fn Happening.explanation(self) -> Text {
     :shift_ended(name) => "{name} ended a shift, and left the line."
     :arrived(language, true) => "A returning visitor arrived, speaking {language}."
     :arrived(language, false) => "A new visitor arrived, speaking {language}."
+    :claimed(offer, cost) => explain_offer(offer, "claimed the visitor", cost)
+    :ended(:helped) => "The visit ended, and the customer was helped."
+    :ended(:left) => "The visitor left before anyone served them."
+  }
+}
+
+fn explain_offer(offer: Offer, deed: Str, cost: Cost) -> Text {
+  sentence = "{offer.salesperson} was next in line, {deed} and {explain_cost(cost)}."
+  ([sentence] + offer.skipped.map(explain_skip)).join(" ")
+}
+
+table explain_cost(cost: Cost) -> Str {
+  :turn               => "went to the back"
+  :none_for_returning => "kept their place, since the visitor had come before"
+}
+
+fn explain_skip(skip: Skip) -> Text {
+  match skip.reason {
+    :language => "{skip.salesperson} was skipped for language, and kept their place."
+    :busy => "{skip.salesperson} had another visitor, and kept their place."
+    :passed => "{skip.salesperson} had already passed."
   }
 }

@@ -1,8 +1,8 @@
 // The line of salespeople. Every change to someone's place in it is made here.
 import error
-import ./events { Act }
+import ./events { Act, Cost }
 import ./standing { Standing }
-import ./state { Languages, Salesperson, State, max_salespeople }
+import ./state { Languages, Salesperson, State, Turn, max_salespeople }
 
 // Those who are on duty, from first to last.
 pub fn line(state: State) -> List<(Text, Salesperson)> {
@@ -54,6 +54,21 @@ pub fn start_shift(edit state: State, act: Act, name: Str) {
 pub fn end_shift(edit state: State, act: Act, name: Str) {
   person = salesperson(state, name)
   if not person.is_on_duty { return }
+  if state.is_serving(name) {
+    fail error.conflict("end their visit or hand it over first", code: "serving")
+  }
+
   state.salespeople.put(name, Salesperson { ..person, is_on_duty: false })
   state.record(act, :shift_ended(name))
+}
+
+// Takes the turn that a salesperson owes for a visitor, if they owe one.
+pub fn charge_turn(edit state: State, name: Str, visit_id: Str, is_returning: Bool) -> Cost {
+  if is_returning { return :none_for_returning }
+
+  var person = salesperson(state, name)
+  state.turns.insert((name, visit_id), Turn { place: person.standing.next_place() })
+  person.standing.go_to_back(issue_back_place(edit state))
+  state.salespeople.put(name, person)
+  :turn
 }

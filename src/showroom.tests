@@ -1,5 +1,5 @@
 import server/scenarios
-import ./dealership { column, with_team }
+import ./dealership { column, naming, with_team }
 
 test "each visitor is offered to the next in line, which moves nobody" with scenarios {
   with_team(team => {
@@ -30,5 +30,54 @@ test "only the desk logs a visitor, with a name and a language" with scenarios {
     expect team.rita.post("/visits", `{"name":"Pat","language":"English"}`).status() == 400
     expect team.rita.get("/visits").int_at("visits.size") == 0
     expect team.rita.get("/visits/none").status() == 404
+  })
+}
+
+test "claiming a new visitor spends the turn of the one who is offered them" with scenarios {
+  with_team(team => {
+    visit = team.new_visitor()
+    expect visit.claim_as(team.bo).text_at("error") == "not_their_turn"
+    expect team.bo.post(visit.path("claim"), naming("ann")).status() == 403
+    expect visit.claim_as(team.ann).text_at("salesperson") == "ann"
+    expect visit.claim_as(team.ann).text_at("error") == "not_waiting"
+    expect team.line() == "bo cy ann"
+  })
+}
+
+test "someone who is skipped for language stays first" with scenarios {
+  with_team(team => {
+    visit = team.new_visitor("es")
+    expect visit.claim_as(team.bo).status() == 200
+    expect team.line() == "ann cy bo"
+    expect team.latest(visit)
+      == "bo was next in line, claimed the visitor and went to the back. ann was skipped for language, and kept their place."
+    expect team.ann.get("/history?salesperson=ann").text_at("events.0.visit") == visit.id
+  })
+}
+
+test "a returning visitor costs no turn, even one who isn't on file" with scenarios {
+  with_team(team => {
+    visit = team.log(`{"name":"Lee","language":"en","is_returning":true}`)
+    expect visit.claim_as(team.ann).status() == 200
+    expect team.greeter(team.new_visitor()) == "bo"
+    expect team.line() == "ann bo cy"
+  })
+}
+
+test "a visit is ended once, by its salesperson or the desk" with scenarios {
+  with_team(team => {
+    (served, ignored) = (team.new_visitor(), team.new_visitor())
+    expect ignored.end_as(team.bo, "left").status() == 403
+    expect ignored.end_as(team.rita, "helped").text_at("error") == "not_served"
+    expect ignored.end_as(team.rita, "left").text_at("status") == "ended"
+
+    expect served.claim_as(team.ann).status() == 200
+    expect team.ann.delete("/staff/ann/shift").text_at("error") == "serving"
+    expect team.owner.delete("/staff/ann").text_at("error") == "serving"
+    expect served.end_as(team.bo, "helped").status() == 403
+    expect served.end_as(team.ann, "left").text_at("error") == "served"
+    expect served.end_as(team.ann, "helped").text_at("outcome") == "helped"
+    expect served.end_as(team.rita, "helped").text_at("error") == "ended"
+    expect team.rita.get("/visits").int_at("visits.size") == 0
   })
 }

@@ -2,7 +2,7 @@
 import unicode
 import server/saved_state { Tx }
 import server/store
-import ./events { Act, Event, Happening }
+import ./events { Act, Event, Happening, Outcome }
 import ./standing { Standing }
 
 pub type Job = manager | receptionist | salesperson
@@ -34,7 +34,7 @@ pub type Phone = Text where 1 <= it.char_count() <= 50, "must have 1 to 50 chara
 
 pub data Customer { name: CustomerName, phone: Phone? }
 
-pub type Stage = waiting(passed_by: List<Text>)
+pub type Stage = waiting(passed_by: List<Text>) | serving(salesperson: Text) | ended(Outcome)
 
 pub data Visit {
   customer: Text,
@@ -45,13 +45,20 @@ pub data Visit {
 }
 
 // This has only the visits that haven't ended.
-pub data VisitIndexes { in_showroom: store.Index<Text> }
+pub data VisitIndexes { in_showroom: store.Index<Text>, served_by: store.Index<Text> }
 
 pub VisitIndexes is store.Indexes<Text, Visit> {
-  fn add_keys(edit self, id: Text, _visit: Visit) { @in_showroom.add(id) }
+  fn add_keys(edit self, id: Text, visit: Visit) {
+    if visit.stage is :ended(_) { return }
+    @in_showroom.add(id)
+    if visit.stage is :serving(name) { @served_by.add_unique(name) }
+  }
 }
 
 pub const max_visitors_at_once = 200
+
+// A turn that was spent, and the place that it was taken from.
+pub data Turn { place: Int }
 
 pub data EventIndexes { salesperson: store.Index<Text>, visit: store.Index<Text> }
 
@@ -74,6 +81,8 @@ pub data State {
   // By id, which is also the order that they arrived in.
   visits: store.Table<Text, Visit, store.InMemory, VisitIndexes> = store.Table(),
 
+  turns: store.Table<(Text, Text), Turn> = store.Table(),  // by salesperson and visit
+
   // Numbered from 1, in the order that they happened.
   history: store.Table<Int, Event, store.InMemory, EventIndexes> = store.Table(),
 }
@@ -81,6 +90,8 @@ pub data State {
 pub State is store.Tables
 
 pub const database = saved_state.Database<State>.new()
+
+pub fn State.is_serving(self, name: Str) -> Bool { @visits.count_by(it => it.served_by, name) > 0 }
 
 pub fn State.record(edit self, act: Act, take what: Happening) {
   @history.insert(@history.size() + 1, Event { act, what })
@@ -96,13 +107,34 @@ pub State is saved_state.Stored {
 
   fn rules(before: State, after: State, edit tx: Tx) {
     // A new table won't compile until it's listed here.
-    State { staff, salespeople, places_issued: _, customers: _, visits: _, history } = after
+    State { staff, salespeople, places_issued: _, customers: _, visits, turns, history } = after
 
     names_are_kept = staff.all_changes(before.staff, (_, was, now) => {
       was is none or was?.account == now?.account
     })
 
     tx.guard_rule("a name always means the same person", names_are_kept)
+
+    // These two together keep anyone from losing their place over a returning customer.
+    moves_back_fairly = salespeople.all_changes(before.salespeople, (name, was, now) => {
+      match (was, now) {
+        (some(earlier), some(later)) => later.standing == earlier.standing
+          or (later.is_on_duty and not earlier.is_on_duty)
+          or turns.count_under(name) > before.turns.count_under(name)
+        else => true
+      }
+    })
+
+    kept_places = tx.keeps_rule("a place is lost only by a turn or a new shift", moves_back_fairly)
+    proved require kept_places
+
+    only_new_visitors = turns.all_changes(before.turns, ((_, id), _, turn) => {
+      turn is none or (visits.get(id) is some(visit) and not visit.is_returning)
+    })
+
+    kept_returning_free =
+      tx.keeps_rule("no turn is spent on a returning visitor", only_new_visitors)
+    proved require kept_returning_free
 
     moves_are_explained = history.size() > before.history.size()
       or salespeople.all_changes(before.salespeople, (_, was, now) => {

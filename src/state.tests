@@ -32,8 +32,25 @@ test "a name always means the same person" {
     == rule
 }
 
+fn spend_anns_turn(edit state: State, is_returning: Bool) {
+  state.visits.put("v", Visit { customer: "c", language: "en", is_returning, arrived_at: act().at })
+  state.turns.put(("ann", "v"), Turn { place: 1 })
+  move_ann(edit state, 2)
+}
+
+test "a place is lost only by a turn or a new shift" {
+  expect rule_broken_by(state => move_ann(edit state, 2))
+    == "a place is lost only by a turn or a new shift"
+}
+
+test "no turn is spent on a returning visitor" {
+  expect rule_broken_by(state => spend_anns_turn(edit state, true))
+    == "no turn is spent on a returning visitor"
+}
+
 test "a change of place adds to the history" {
-  expect rule_broken_by(state => move_ann(edit state, 0)) == "a change of place adds to the history"
+  expect rule_broken_by(state => spend_anns_turn(edit state, false))
+    == "a change of place adds to the history"
 }
 
 test "the history is never rewritten" {

@@ -3,6 +3,7 @@ import json { Json }
 import server/http { Created, Reply, Request, Response, SignedIn }
 import server/verbs { Verbs }
 import ./access
+import ./events { Outcome }
 import ./greeting { Offer }
 import ./showroom { Arrival }
 import ./state { database, Customer, CustomerName, Language, Phone, State }
@@ -11,9 +12,11 @@ pub fn add_routes(edit router: http.Router<Text>) {
   router.read("GET /visits", list)
   router.read("GET /visits/:id", show)
   router.write("POST /visits", log_arrival)
+  router.write("POST /visits/:id/claim", claim_visitor)
+  router.write("POST /visits/:id/end", end_visit)
 }
 
-type Status = waiting
+type Status = waiting | serving | ended
 
 data VisitReply is Json {
   id: Text,
@@ -24,6 +27,8 @@ data VisitReply is Json {
   arrived_at: Moment,
   status: Status,
   offer: Offer?,
+  salesperson: Text?,
+  outcome: Outcome?,
 }
 
 data VisitsReply is Json { visits: List<VisitReply> }
@@ -37,8 +42,14 @@ fn describe(state: State, id: Str, offers: Map<Text, Offer>) -> VisitReply {
     language: visit.language,
     is_returning: visit.is_returning,
     arrived_at: visit.arrived_at,
-    status: :waiting,
+    status: match visit.stage {
+      :waiting(_) => :waiting
+      :serving(_) => :serving
+      :ended(_) => :ended
+    },
     offer: offers.get(id),
+    salesperson: if visit.stage is :serving(name) { name } else { none },
+    outcome: if visit.stage is :ended(outcome) { outcome } else { none },
   }
 }
 
@@ -72,5 +83,25 @@ fn log_arrival(caller: SignedIn<Text>, request: Request, new: NewVisit) -> Respo
     arrival = Arrival { customer, language: new.language, is_returning: new.is_returning }
     showroom.log_arrival(edit state, act, id, arrival)
     Created(describe_one(state, id)).respond()
+  })
+}
+
+data Named is Json { salesperson: Text }
+
+fn claim_visitor(caller: SignedIn<Text>, request: Request, id: Str, named: Named) -> Response {
+  database.write(request, caller, (state, tx) => {
+    act = access.actor(state, tx).acting_for(named.salesperson)
+    showroom.claim_visitor(edit state, act, id, named.salesperson)
+    http.json_of(200, describe_one(state, id))
+  })
+}
+
+data Ending is Json { outcome: Outcome }
+
+fn end_visit(caller: SignedIn<Text>, request: Request, id: Str, ending: Ending) -> Response {
+  database.write(request, caller, (state, tx) => {
+    act = access.actor(state, tx).in_charge_of(showroom.find_visit(state, id))
+    showroom.end_visit(edit state, act, id, ending.outcome)
+    http.json_of(200, describe_one(state, id))
   })
 }
