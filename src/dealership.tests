@@ -86,6 +86,14 @@ pub fn Logged.claim_as(self, client: TestClient) -> Reply {
   client.post(@path("claim"), naming(client.name))
 }
 
+pub fn Logged.pass_as(self, client: TestClient) -> Reply {
+  client.post(@path("pass"), naming(client.name))
+}
+
+pub fn Logged.hand_over_as(self, client: TestClient, to: Str) -> Reply {
+  client.post(@path("handover"), json.object().put("to", to).finish())
+}
+
 pub fn Logged.end_as(self, client: TestClient, outcome: Str) -> Reply {
   client.post(@path("end"), json.object().put("outcome", outcome).finish())
 }

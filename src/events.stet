@@ -6,7 +6,7 @@ import ./greeting { Offer, Skip }
 pub data Act { by: Text, at: Moment }
 
 // What claiming or passing a visitor did to a salesperson's place.
-pub type Cost = turn | none_for_returning
+pub type Cost = turn | none_for_returning | none_for_language | already_spent
 
 pub type Outcome = helped | left
 pub Outcome is Json
@@ -16,6 +16,8 @@ pub type Happening =
   | shift_ended(salesperson: Text)
   | arrived(language: Text, is_returning: Bool)
   | claimed(offer: Offer, cost: Cost)
+  | passed(offer: Offer, cost: Cost)
+  | handed_over(giver: Text, receiver: Text)
   | ended(Outcome)
 
 pub data Event { act: Act, what: Happening, visit: Text? = none, customer: Text? = none }
@@ -26,6 +28,8 @@ pub fn Happening.kind(self) -> Text {
     :shift_ended(_) => "shift_ended"
     :arrived(_, _) => "arrived"
     :claimed(_, _) => "claimed"
+    :passed(_, _) => "passed"
+    :handed_over(_, _) => "handed_over"
     :ended(_) => "ended"
   }
 }
@@ -34,7 +38,9 @@ pub fn Happening.kind(self) -> Text {
 pub fn Happening.salespeople(self) -> List<Text> {
   match self {
     :shift_started(name) | :shift_ended(name) => [name]
-    :claimed(offer, _) => [offer.salesperson] + offer.skipped.map(skip => skip.salesperson)
+    :handed_over(giver, receiver) => [giver, receiver]
+    :claimed(offer, _) | :passed(offer, _) =>
+      [offer.salesperson] + offer.skipped.map(skip => skip.salesperson)
     :arrived(_, _) | :ended(_) => []
   }
 }
@@ -46,6 +52,9 @@ pub fn Happening.explanation(self) -> Text {
     :arrived(language, true) => "A returning visitor arrived, speaking {language}."
     :arrived(language, false) => "A new visitor arrived, speaking {language}."
     :claimed(offer, cost) => explain_offer(offer, "claimed the visitor", cost)
+    :passed(offer, cost) => explain_offer(offer, "passed", cost)
+    :handed_over(giver, receiver) =>
+      "{giver} handed the visitor over to {receiver}. Neither changed place."
     :ended(:helped) => "The visit ended, and the customer was helped."
     :ended(:left) => "The visitor left before anyone served them."
   }
@@ -59,6 +68,8 @@ fn explain_offer(offer: Offer, deed: Str, cost: Cost) -> Text {
 table explain_cost(cost: Cost) -> Str {
   :turn               => "went to the back"
   :none_for_returning => "kept their place, since the visitor had come before"
+  :none_for_language  => "kept their place, since they don't speak the visitor's language"
+  :already_spent      => "kept their place, having already spent a turn on this visitor"
 }
 
 fn explain_skip(skip: Skip) -> Text {

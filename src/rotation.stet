@@ -62,9 +62,11 @@ pub fn end_shift(edit state: State, act: Act, name: Str) {
   state.record(act, :shift_ended(name))
 }
 
-// Takes the turn that a salesperson owes for a visitor, if they owe one.
+// Takes the turn that a salesperson owes for a visitor, if they owe one. Nobody owes two, or
+// they could pile up turns to be restored by passing one visitor again and again.
 pub fn charge_turn(edit state: State, name: Str, visit_id: Str, is_returning: Bool) -> Cost {
   if is_returning { return :none_for_returning }
+  if state.turns.has((name, visit_id)) { return :already_spent }
 
   var person = salesperson(state, name)
   state.turns.insert((name, visit_id), Turn { place: person.standing.next_place() })

@@ -1,6 +1,6 @@
 // What happens to a visitor, from when they arrive until they leave.
 import error
-import ./events { Act, Outcome }
+import ./events { Act, Cost, Outcome }
 import ./greeting { Candidate, Offer, Visitor }
 import ./rotation
 import ./state { Language, State, Visit, max_visitors_at_once }
@@ -50,12 +50,16 @@ pub fn log_arrival(edit state: State, act: Act, id: Str, arrival: Arrival) {
   state.record_for_visit(act, id, :arrived(language, is_returning))
 }
 
+fn not_waiting() -> error.Error {
+  error.conflict("the visitor isn't waiting", code: "not_waiting")
+}
+
+fn not_served() -> error.Error {
+  error.conflict("nobody is serving the visitor", code: "not_served")
+}
+
 // The caller names the salesperson, since the offer may have moved on since they saw it.
 fn offer_to(state: State, id: Str, name: Str) -> Offer {
-  if find_visit(state, id).stage is not :waiting(_) {
-    fail error.conflict("the visitor isn't waiting", code: "not_waiting")
-  }
-
   if offers(state).get(id) is some(offer) and offer.salesperson == name { return offer }
   fail error.conflict("the visitor isn't offered to that salesperson", code: "not_their_turn")
 }
@@ -70,18 +74,56 @@ pub fn claim_visitor(edit state: State, act: Act, id: Str, name: Str) {
   }
 
   visit = find_visit(state, id)
+  if visit.stage is not :waiting(_) { fail not_waiting() }
   offer = offer_to(state, id, name)
   cost = rotation.charge_turn(edit state, name, id, visit.is_returning)
   state.visits.put(id, Visit { ..visit, stage: :serving(name) })
   state.record_for_visit(act, id, :claimed(offer, cost))
 }
 
+// Passing costs a turn just as claiming does, so nobody can wait at the front for a likelier buyer.
+pub fn pass_visitor(edit state: State, act: Act, id: Str, name: Str) {
+  claim if succeeds { offers(old state).get(id)?.salesperson == name }
+  claim state.salespeople.differs_only_at(old state.salespeople, name)
+  claim if (old state).visits.row(id) is some(visit)
+      and (old state).salespeople.row(name) is some(person)
+      and (visit.is_returning or not person.languages.has(visit.language)) {
+    identical(state.salespeople, old state.salespeople)
+  }
+
+  visit = find_visit(state, id)
+  :waiting(passed_by) = visit.stage else fail not_waiting()
+  offer = offer_to(state, id, name)
+  cost: Cost = if rotation.salesperson(state, name).languages.has(visit.language) {
+    rotation.charge_turn(edit state, name, id, visit.is_returning)
+  } else {
+    :none_for_language
+  }
+
+  // A second pass means that everyone has been asked, so it starts another round.
+  this_round: List<Text> = if passed_by.has(name) { [name] } else { passed_by + [name] }
+  state.visits.put(id, Visit { ..visit, stage: :waiting(this_round) })
+  state.record_for_visit(act, id, :passed(offer, cost))
+}
+
+pub fn hand_over(edit state: State, act: Act, id: Str, receiver: Str) {
+  claim identical(state.salespeople, old state.salespeople)
+
+  visit = find_visit(state, id)
+  :serving(giver) = visit.stage else fail not_served()
+  if not rotation.salesperson(state, receiver).is_on_duty or state.is_serving(receiver) {
+    fail error.conflict("that salesperson is off duty or serving someone", code: "unavailable")
+  }
+
+  state.visits.put(id, Visit { ..visit, stage: :serving(receiver) })
+  state.record_for_visit(act, id, :handed_over(giver, receiver))
+}
+
 pub fn end_visit(edit state: State, act: Act, id: Str, outcome: Outcome) {
   visit = find_visit(state, id)
   match (visit.stage, outcome) {
     (:ended(_), _) => fail error.conflict("the visit has already ended", code: "ended")
-    (:waiting(_), :helped) =>
-      fail error.conflict("nobody is serving the visitor", code: "not_served")
+    (:waiting(_), :helped) => fail not_served()
     (:serving(_), :left) => fail error.conflict("the visitor was served", code: "served")
     (:waiting(_), :left) | (:serving(_), :helped) => {}
   }

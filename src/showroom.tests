@@ -81,3 +81,56 @@ test "a visit is ended once, by its salesperson or the desk" with scenarios {
     expect team.rita.get("/visits").int_at("visits.size") == 0
   })
 }
+
+test "passing costs a turn, and the desk can pass for someone who doesn't come" with scenarios {
+  with_team(team => {
+    visit = team.new_visitor()
+    expect team.bo.post(visit.path("pass"), naming("ann")).status() == 403
+    expect visit.pass_as(team.ann).text_at("offer.salesperson") == "bo"
+    expect team.rita.post(visit.path("pass"), naming("ann")).text_at("error") == "not_their_turn"
+    expect team.rita.post(visit.path("pass"), naming("bo")).text_at("offer.salesperson") == "cy"
+    expect team.line() == "cy ann bo"
+  })
+}
+
+test "passing a visitor whose language you don't speak is free" with scenarios {
+  with_team(team => {
+    visit = team.new_visitor("ko")
+    expect visit.pass_as(team.ann).text_at("offer.salesperson") == "bo"
+    expect team.line() == "ann bo cy"
+    expect visit.claim_as(team.bo).status() == 200
+    expect team.line() == "ann cy bo"
+  })
+}
+
+test "a visitor whom everyone passes goes round again, and costs each just one turn"
+    with scenarios {
+  with_team(team => {
+    visit = team.new_visitor()
+    for client in [team.ann, team.bo, team.cy, team.ann] {
+      expect visit.pass_as(client).status() == 200
+    }
+
+    expect visit.claim_as(team.bo).status() == 200
+    expect team.line() == "ann bo cy"
+    expect team.latest(visit).contains("having already spent a turn")
+  })
+}
+
+test "a visitor is handed to a free colleague, which moves nobody" with scenarios {
+  with_team(team => {
+    (visit, other) = (team.new_visitor(), team.new_visitor())
+    expect visit.hand_over_as(team.rita, "cy").text_at("error") == "not_served"
+    expect visit.claim_as(team.ann).status() == 200
+    expect other.claim_as(team.bo).status() == 200
+    expect visit.hand_over_as(team.cy, "cy").status() == 403
+    expect visit.hand_over_as(team.ann, "ann").text_at("error") == "unavailable"
+    expect visit.hand_over_as(team.ann, "bo").text_at("error") == "unavailable"
+    expect visit.hand_over_as(team.ann, "cy").text_at("salesperson") == "cy"
+    expect team.line() == "cy ann bo"
+    expect team.greeter(team.new_visitor()) == "ann"
+
+    expect team.ann.delete("/staff/ann/shift").status() == 204
+    expect visit.hand_over_as(team.cy, "ann").text_at("error") == "unavailable"
+  })
+}

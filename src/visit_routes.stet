@@ -13,6 +13,8 @@ pub fn add_routes(edit router: http.Router<Text>) {
   router.read("GET /visits/:id", show)
   router.write("POST /visits", log_arrival)
   router.write("POST /visits/:id/claim", claim_visitor)
+  router.write("POST /visits/:id/pass", pass_visitor)
+  router.write("POST /visits/:id/handover", hand_over)
   router.write("POST /visits/:id/end", end_visit)
 }
 
@@ -92,6 +94,24 @@ fn claim_visitor(caller: SignedIn<Text>, request: Request, id: Str, named: Named
   database.write(request, caller, (state, tx) => {
     act = access.actor(state, tx).acting_for(named.salesperson)
     showroom.claim_visitor(edit state, act, id, named.salesperson)
+    http.json_of(200, describe_one(state, id))
+  })
+}
+
+fn pass_visitor(caller: SignedIn<Text>, request: Request, id: Str, named: Named) -> Response {
+  database.write(request, caller, (state, tx) => {
+    act = access.actor(state, tx).acting_for(named.salesperson)
+    showroom.pass_visitor(edit state, act, id, named.salesperson)
+    http.json_of(200, describe_one(state, id))
+  })
+}
+
+data Handover is Json { to: Text }
+
+fn hand_over(caller: SignedIn<Text>, request: Request, id: Str, handover: Handover) -> Response {
+  database.write(request, caller, (state, tx) => {
+    act = access.actor(state, tx).in_charge_of(showroom.find_visit(state, id))
+    showroom.hand_over(edit state, act, id, handover.to)
     http.json_of(200, describe_one(state, id))
   })
 }
