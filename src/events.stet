@@ -6,10 +6,13 @@ import ./greeting { Offer, Skip }
 pub data Act { by: Text, at: Moment }
 
 // What claiming or passing a visitor did to a salesperson's place.
-pub type Cost = turn | none_for_returning | none_for_language | already_spent
+pub type Cost = turn | restored_turn | none_for_returning | none_for_language | already_spent
 
-pub type Outcome = helped | left
+pub type Outcome = helped | directions | left
 pub Outcome is Json
+
+// Why a turn was given back.
+pub type Grounds = directions | ruling(reason: Text)
 
 pub type Happening =
   | shift_started(salesperson: Text)
@@ -19,6 +22,7 @@ pub type Happening =
   | passed(offer: Offer, cost: Cost)
   | handed_over(giver: Text, receiver: Text)
   | ended(Outcome)
+  | turn_restored(salesperson: Text, grounds: Grounds)
 
 pub data Event { act: Act, what: Happening, visit: Text? = none, customer: Text? = none }
 
@@ -31,13 +35,14 @@ pub fn Happening.kind(self) -> Text {
     :passed(_, _) => "passed"
     :handed_over(_, _) => "handed_over"
     :ended(_) => "ended"
+    :turn_restored(_, _) => "turn_restored"
   }
 }
 
 // Those in whose own history this appears.
 pub fn Happening.salespeople(self) -> List<Text> {
   match self {
-    :shift_started(name) | :shift_ended(name) => [name]
+    :shift_started(name) | :shift_ended(name) | :turn_restored(name, _) => [name]
     :handed_over(giver, receiver) => [giver, receiver]
     :claimed(offer, _) | :passed(offer, _) =>
       [offer.salesperson] + offer.skipped.map(skip => skip.salesperson)
@@ -57,6 +62,10 @@ pub fn Happening.explanation(self) -> Text {
       "{giver} handed the visitor over to {receiver}. Neither changed place."
     :ended(:helped) => "The visit ended, and the customer was helped."
     :ended(:left) => "The visitor left before anyone served them."
+    :ended(:directions) => "The visitor only wanted directions."
+    :turn_restored(name, :directions) =>
+      "{name} got their turn back, since the visitor only wanted directions."
+    :turn_restored(name, :ruling(reason)) => "{name} got their turn back from a manager: {reason}"
   }
 }
 
@@ -67,6 +76,7 @@ fn explain_offer(offer: Offer, deed: Str, cost: Cost) -> Text {
 
 table explain_cost(cost: Cost) -> Str {
   :turn               => "went to the back"
+  :restored_turn      => "used a restored turn"
   :none_for_returning => "kept their place, since the visitor had come before"
   :none_for_language  => "kept their place, since they don't speak the visitor's language"
   :already_spent      => "kept their place, having already spent a turn on this visitor"

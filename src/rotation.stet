@@ -1,6 +1,6 @@
 // The line of salespeople. Every change to someone's place in it is made here.
 import error
-import ./events { Act, Cost }
+import ./events { Act, Cost, Grounds }
 import ./standing { Standing }
 import ./state { Languages, Salesperson, State, Turn, max_salespeople }
 
@@ -69,8 +69,59 @@ pub fn charge_turn(edit state: State, name: Str, visit_id: Str, is_returning: Bo
   if state.turns.has((name, visit_id)) { return :already_spent }
 
   var person = salesperson(state, name)
-  state.turns.insert((name, visit_id), Turn { place: person.standing.next_place() })
-  person.standing.go_to_back(issue_back_place(edit state))
+  cost: Cost = if person.standing.restored.is_empty() { :turn } else { :restored_turn }
+  place = person.standing.spend_turn(issue_back_place(edit state))
+  state.turns.insert((name, visit_id), Turn { place })
   state.salespeople.put(name, person)
-  :turn
+  cost
+}
+
+pub fn restore_turn(edit state: State, act: Act, name: Str, visit_id: Str, grounds: Grounds) {
+  claim succeeds
+    == ((old state).salespeople.row(name) is not none
+      and (old state).turns.row((name, visit_id)) is not none)
+  claim if succeeds {
+    (old state).turns.row((name, visit_id)) is some(turn)
+      and state.salespeople.row(name) is some(person)
+      and person.standing.restored.has(turn.place)
+      and state.turns.row((name, visit_id)) is none
+  }
+
+  var person = salesperson(state, name)
+  turn = state.turns.get((name, visit_id))
+    else fail error.conflict("they have no spent turn on that visit", code: "nothing_to_restore")
+  person.standing.restore_turn(turn.place)
+  state.turns.remove((name, visit_id))
+  state.salespeople.put(name, person)
+  state.record_for_visit(act, visit_id, :turn_restored(name, grounds))
+}
+
+// Gives back the turns of those who passed the visitor, as well as of the one who claimed them.
+pub fn restore_turns_for_directions(edit state: State, act: Act, visit_id: Str) {
+  claim only_gives_back(old state, state)
+
+  for (name, _) in state.turns.all_with_key(it => it.visit, visit_id).keys() {
+    invariant only_gives_back(old state, state)
+
+    // Someone who has since been dismissed has no place to go back to.
+    if state.salespeople.has(name) { restore_turn(edit state, act, name, visit_id, :directions) }
+  }
+}
+
+// No turn is spent and no place is lost. Each has one more restored turn for each spent one that's
+// gone.
+spec fn only_gives_back(before: State, after: State) -> Bool {
+  (every key: (Text, Text) {
+    after.turns.row(key) is none or after.turns.row(key) == before.turns.row(key)
+  })
+    and every name: Text {
+      match (before.salespeople.row(name), after.salespeople.row(name)) {
+        (some(earlier), some(later)) => later.standing.place == earlier.standing.place
+          and (every place in earlier.standing.restored { later.standing.restored.has(place) })
+          and later.standing.restored.size - earlier.standing.restored.size
+            == before.turns.count_in(:under(name)) - after.turns.count_in(:under(name))
+        (none, none) => true
+        else => false
+      }
+    }
 }

@@ -1,5 +1,5 @@
 import server/scenarios
-import ./dealership { try_hiring, with_team }
+import ./dealership { Logged, column, try_hiring, with_team }
 
 test "a shift starts at the back of the line, and starting it again changes nothing"
     with scenarios {
@@ -47,4 +47,76 @@ test "the team has a largest size" {
   var state = State {}
   for number in 0..100 { add_salesperson(edit state, "s{number}", ["en"]) }
   expect add_salesperson(edit state, "one more", ["en"]) fails error.Error { status: 409, .. }
+}
+
+test "a turn spent on directions comes back, behind someone who was skipped for language"
+    with scenarios {
+  with_team(team => {
+    visit = team.new_visitor("es")
+    expect visit.claim_as(team.bo).status() == 200
+    expect visit.end_as(team.bo, "directions").status() == 200
+    expect team.line() == "ann bo cy"
+    expect team.latest(visit) == "bo got their turn back, since the visitor only wanted directions."
+  })
+}
+
+test "directions give turns back to those who passed, and not to one who was handed the visitor"
+    with scenarios {
+  with_team(team => {
+    visit = team.new_visitor()
+    expect visit.pass_as(team.ann).status() == 200
+    expect visit.claim_as(team.bo).status() == 200
+    expect visit.hand_over_as(team.bo, "cy").status() == 200
+    expect visit.end_as(team.cy, "directions").status() == 200
+    expect team.line() == "ann bo cy"
+    expect column(team.rita.get("/rotation"), "line", "restored_turns") == "1 1 0"
+  })
+}
+
+test "directions can end a visit after someone who passed it has been dismissed" with scenarios {
+  with_team(team => {
+    visit = team.new_visitor()
+    expect visit.pass_as(team.ann).status() == 200
+    expect team.owner.delete("/staff/ann").status() == 204
+    expect visit.end_as(team.rita, "directions").status() == 200
+    expect team.line() == "bo cy"
+  })
+}
+
+const ruling = `{"salesperson":"ann","reason":"It was the courier."}`
+
+test "a manager restores a spent turn once, with a reason" with scenarios {
+  with_team(team => {
+    visit = team.new_visitor()
+    expect team.owner.post(visit.path("restore"), ruling).text_at("error") == "nothing_to_restore"
+    expect visit.claim_as(team.ann).status() == 200
+    expect team.rita.post(visit.path("restore"), ruling).status() == 403
+    expect team.owner.post(visit.path("restore"), ruling).status() == 200
+    expect team.latest(visit) == "ann got their turn back from a manager: It was the courier."
+
+    expect team.owner.post(visit.path("restore"), ruling).text_at("error") == "nothing_to_restore"
+    expect visit.end_as(team.ann, "directions").status() == 200
+    expect column(team.rita.get("/rotation"), "line", "restored_turns") == "1 0 0"
+  })
+}
+
+test "restored turns add up, and outlast a shift" with scenarios {
+  with_team(team => {
+    var visits = List<Logged>()
+    for client in [team.ann, team.bo, team.cy, team.ann] {
+      visit = team.new_visitor()
+      visit.served_by(client)
+      visits.push(visit)
+    }
+
+    for visit in [visits[3], visits[0]] {
+      expect team.owner.post(visit.path("restore"), ruling).status() == 200
+    }
+
+    expect team.ann.delete("/staff/ann/shift").status() == 204
+    expect team.ann.put("/staff/ann/shift", "").status() == 204
+    for client in [team.ann, team.ann, team.bo, team.cy, team.ann] {
+      team.new_visitor().served_by(client)
+    }
+  })
 }

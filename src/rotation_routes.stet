@@ -12,13 +12,18 @@ pub fn add_routes(edit router: http.Router<Text>) {
   router.write("DELETE /staff/:name/shift", end_shift)
 }
 
-data InLine is Json { name: Text, languages: Languages }
+data InLine is Json { name: Text, languages: Languages, is_serving: Bool, restored_turns: Int }
 data RotationReply is Json { line: List<InLine> }
 
 fn show(_: SignedIn<Text>, request: Request) -> RotationReply {
   database.read(request, state => {
-    line =
-      rotation.line(state).map(((name, person)) => InLine { name, languages: person.languages })
+    line = rotation.line(state).map(((name, person)) => InLine {
+      name,
+      languages: person.languages,
+      is_serving: state.is_serving(name),
+      restored_turns: person.standing.restored.size,
+    })
+
     RotationReply { line }
   })
 }

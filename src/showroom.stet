@@ -125,9 +125,10 @@ pub fn end_visit(edit state: State, act: Act, id: Str, outcome: Outcome) {
     (:ended(_), _) => fail error.conflict("the visit has already ended", code: "ended")
     (:waiting(_), :helped) => fail not_served()
     (:serving(_), :left) => fail error.conflict("the visitor was served", code: "served")
-    (:waiting(_), :left) | (:serving(_), :helped) => {}
+    (:waiting(_), :left) | (:serving(_), :helped) | (_, :directions) => {}
   }
 
   state.visits.put(id, Visit { ..visit, stage: :ended(outcome) })
   state.record_for_visit(act, id, :ended(outcome))
+  if outcome == :directions { rotation.restore_turns_for_directions(edit state, act, id) }
 }

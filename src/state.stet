@@ -57,8 +57,14 @@ pub VisitIndexes is store.Indexes<Text, Visit> {
 
 pub const max_visitors_at_once = 200
 
-// A turn that was spent, and the place that it was taken from.
+// A turn that was spent, and the place that it was taken from. Restoring it removes it.
 pub data Turn { place: Int }
+
+pub data TurnIndexes { visit: store.Index<Text> }
+
+pub TurnIndexes is store.Indexes<(Text, Text), Turn> {
+  fn add_keys(edit self, key: (Text, Text), _turn: Turn) { @visit.add(key.1) }
+}
 
 pub data EventIndexes { salesperson: store.Index<Text>, visit: store.Index<Text> }
 
@@ -81,7 +87,8 @@ pub data State {
   // By id, which is also the order that they arrived in.
   visits: store.Table<Text, Visit, store.InMemory, VisitIndexes> = store.Table(),
 
-  turns: store.Table<(Text, Text), Turn> = store.Table(),  // by salesperson and visit
+  // By salesperson and visit.
+  turns: store.Table<(Text, Text), Turn, store.InMemory, TurnIndexes> = store.Table(),
 
   // Numbered from 1, in the order that they happened.
   history: store.Table<Int, Event, store.InMemory, EventIndexes> = store.Table(),
@@ -118,7 +125,7 @@ pub State is saved_state.Stored {
     // These two together keep anyone from losing their place over a returning customer.
     moves_back_fairly = salespeople.all_changes(before.salespeople, (name, was, now) => {
       match (was, now) {
-        (some(earlier), some(later)) => later.standing == earlier.standing
+        (some(earlier), some(later)) => later.standing.keeps_all_of(earlier.standing)
           or (later.is_on_duty and not earlier.is_on_duty)
           or turns.count_under(name) > before.turns.count_under(name)
         else => true
@@ -135,6 +142,19 @@ pub State is saved_state.Stored {
     kept_returning_free =
       tx.keeps_rule("no turn is spent on a returning visitor", only_new_visitors)
     proved require kept_returning_free
+
+    restores_what_was_spent = salespeople.all_changes(before.salespeople, (name, was, now) => {
+      match (was, now) {
+        (some(earlier), some(later)) => later.standing.restored.size
+            - earlier.standing.restored.size
+          <= max(before.turns.count_under(name) - turns.count_under(name), 0)
+        else => true
+      }
+    })
+
+    kept_restored_once =
+      tx.keeps_rule("only a spent turn is restored, and only once", restores_what_was_spent)
+    proved require kept_restored_once
 
     moves_are_explained = history.size() > before.history.size()
       or salespeople.all_changes(before.salespeople, (_, was, now) => {

@@ -48,6 +48,14 @@ test "no turn is spent on a returning visitor" {
     == "no turn is spent on a returning visitor"
 }
 
+test "only a spent turn is restored, and only once" {
+  broken = rule_broken_by(state => {
+    expect state.salespeople.update("ann", ann => ann.standing.restore_turn(0))
+  })
+
+  expect broken == "only a spent turn is restored, and only once"
+}
+
 test "a change of place adds to the history" {
   expect rule_broken_by(state => spend_anns_turn(edit state, false))
     == "a change of place adds to the history"

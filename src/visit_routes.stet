@@ -1,10 +1,12 @@
 // The routes for visits. Each write replies with the visit as it then is.
 import json { Json }
+import unicode
 import server/http { Created, Reply, Request, Response, SignedIn }
 import server/verbs { Verbs }
-import ./access
+import ./access { Manager }
 import ./events { Outcome }
 import ./greeting { Offer }
+import ./rotation
 import ./showroom { Arrival }
 import ./state { database, Customer, CustomerName, Language, Phone, State }
 
@@ -16,6 +18,7 @@ pub fn add_routes(edit router: http.Router<Text>) {
   router.write("POST /visits/:id/pass", pass_visitor)
   router.write("POST /visits/:id/handover", hand_over)
   router.write("POST /visits/:id/end", end_visit)
+  router.write("POST /visits/:id/restore", restore_turn)
 }
 
 type Status = waiting | serving | ended
@@ -122,6 +125,20 @@ fn end_visit(caller: SignedIn<Text>, request: Request, id: Str, ending: Ending) 
   database.write(request, caller, (state, tx) => {
     act = access.actor(state, tx).in_charge_of(showroom.find_visit(state, id))
     showroom.end_visit(edit state, act, id, ending.outcome)
+    http.json_of(200, describe_one(state, id))
+  })
+}
+
+type Reason = Text
+  where not unicode.trim(it).is_empty() and it.char_count() <= 500, "must have 1 to 500 characters"
+
+data Ruling is Json { salesperson: Text, reason: Reason }
+
+fn restore_turn(manager: Manager, request: Request, id: Str, ruling: Ruling) -> Response {
+  database.write(request, manager, (state, tx) => {
+    act = access.actor(state, tx).as_manager()
+    _ = showroom.find_visit(state, id)
+    rotation.restore_turn(edit state, act, ruling.salesperson, id, :ruling(ruling.reason))
     http.json_of(200, describe_one(state, id))
   })
 }
