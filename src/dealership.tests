@@ -74,6 +74,10 @@ pub fn Team.new_visitor(self, language: Str = "en") -> Logged {
   @log(json.object().put("name", "Pat Doe").put("language", language).finish())
 }
 
+pub fn Team.comes_back(self, earlier: Logged) -> Logged {
+  @log(json.object().put("customer", earlier.customer).put("language", "en").finish())
+}
+
 // Who is being offered the visitor, or "nobody".
 pub fn Team.greeter(self, visit: Logged) -> Text {
   reply = @rita.get("/visits/{visit.id}")

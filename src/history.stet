@@ -41,6 +41,7 @@ fn reply_with(take page: store.Page<EventReply>) -> HistoryReply {
 data Wanted is http.Query {
   salesperson: Text?,
   visit: Text?,
+  customer: Text?,
   from: Text = "",
   limit: PageSize = usual_page_size,
 }
@@ -48,11 +49,12 @@ data Wanted is http.Query {
 // The newest event comes first.
 fn list(_: SignedIn<Text>, request: Request, wanted: Wanted) -> HistoryReply {
   database.read(request, state => {
-    rows = match (wanted.salesperson, wanted.visit) {
-      (none, none) =>
+    rows = match (wanted.salesperson, wanted.visit, wanted.customer) {
+      (none, none, none) =>
         return reply_with(state.history.all().reversed().page(wanted.from, wanted.limit, describe))
-      (some(name), none) => state.history.all_with_key(it => it.salesperson, name)
-      (none, some(id)) => state.history.all_with_key(it => it.visit, id)
+      (some(name), none, none) => state.history.all_with_key(it => it.salesperson, name)
+      (none, some(id), none) => state.history.all_with_key(it => it.visit, id)
+      (none, none, some(id)) => state.history.all_with_key(it => it.customer, id)
       else => fail error.bad_request("give one filter at most")
     }
 

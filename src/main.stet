@@ -8,6 +8,7 @@ import server/http
 import server/members
 import server/saved_state
 import ./access
+import ./customer_routes
 import ./history
 import ./rotation_routes
 import ./staff
@@ -18,6 +19,7 @@ fn add_routes(edit router: http.Router<Text>) {
   staff.add_routes(edit router)
   rotation_routes.add_routes(edit router)
   visit_routes.add_routes(edit router)
+  customer_routes.add_routes(edit router)
   history.add_routes(edit router)
   router.health("/healthz", () => true)
 }

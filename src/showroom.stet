@@ -46,6 +46,10 @@ pub fn log_arrival(edit state: State, act: Act, id: Str, arrival: Arrival) {
   }
 
   Arrival { customer, language, is_returning } = arrival
+  if state.visits.count_by(it => it.customer, customer) > 0 {
+    fail error.conflict("the customer's last visit hasn't ended", code: "already_here")
+  }
+
   state.visits.insert(id, Visit { customer, language, is_returning, arrived_at: act.at })
   state.record_for_visit(act, id, :arrived(language, is_returning))
 }

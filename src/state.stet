@@ -34,6 +34,14 @@ pub type Phone = Text where 1 <= it.char_count() <= 50, "must have 1 to 50 chara
 
 pub data Customer { name: CustomerName, phone: Phone? }
 
+pub data CustomerIndexes { name: store.Index<Text> }
+
+pub CustomerIndexes is store.Indexes<Text, Customer> {
+  fn add_keys(edit self, _id: Text, customer: Customer) {
+    @name.add(unicode.name_key(customer.name))
+  }
+}
+
 pub type Stage = waiting(passed_by: List<Text>) | serving(salesperson: Text) | ended(Outcome)
 
 pub data Visit {
@@ -45,12 +53,17 @@ pub data Visit {
 }
 
 // This has only the visits that haven't ended.
-pub data VisitIndexes { in_showroom: store.Index<Text>, served_by: store.Index<Text> }
+pub data VisitIndexes {
+  in_showroom: store.Index<Text>,
+  customer: store.Index<Text>,
+  served_by: store.Index<Text>,
+}
 
 pub VisitIndexes is store.Indexes<Text, Visit> {
   fn add_keys(edit self, id: Text, visit: Visit) {
     if visit.stage is :ended(_) { return }
     @in_showroom.add(id)
+    @customer.add_unique(visit.customer)
     if visit.stage is :serving(name) { @served_by.add_unique(name) }
   }
 }
@@ -66,12 +79,17 @@ pub TurnIndexes is store.Indexes<(Text, Text), Turn> {
   fn add_keys(edit self, key: (Text, Text), _turn: Turn) { @visit.add(key.1) }
 }
 
-pub data EventIndexes { salesperson: store.Index<Text>, visit: store.Index<Text> }
+pub data EventIndexes {
+  salesperson: store.Index<Text>,
+  visit: store.Index<Text>,
+  customer: store.Index<Text>,
+}
 
 pub EventIndexes is store.Indexes<Int, Event> {
   fn add_keys(edit self, _number: Int, event: Event) {
     for name in event.what.salespeople() { @salesperson.add(name) }
     if event.visit is some(id) { @visit.add(id) }
+    if event.customer is some(id) { @customer.add(id) }
   }
 }
 
@@ -82,7 +100,7 @@ pub data State {
   salespeople: store.Table<Text, Salesperson> = store.Table(),  // by name, until they're dismissed
   places_issued: Int = 0,
 
-  customers: store.Table<Text, Customer> = store.Table(),
+  customers: store.Table<Text, Customer, store.InMemory, CustomerIndexes> = store.Table(),
 
   // By id, which is also the order that they arrived in.
   visits: store.Table<Text, Visit, store.InMemory, VisitIndexes> = store.Table(),

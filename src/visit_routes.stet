@@ -1,9 +1,12 @@
 // The routes for visits. Each write replies with the visit as it then is.
+import error
 import json { Json }
 import unicode
 import server/http { Created, Reply, Request, Response, SignedIn }
+import server/saved_state { Tx }
 import server/verbs { Verbs }
 import ./access { Manager }
+import ./customers
 import ./events { Outcome }
 import ./greeting { Offer }
 import ./rotation
@@ -73,19 +76,37 @@ fn show(_: SignedIn<Text>, request: Request, id: Str) -> VisitReply {
   database.read(request, state => describe_one(state, id))
 }
 
+// This has either the id of a `customer` who is on file, or the details of one who isn't.
 data NewVisit is Json {
-  name: CustomerName,
-  phone: Phone?,
   language: Language,
-  is_returning: Bool = false,
+  customer: Text?,
+  name: CustomerName?,
+  phone: Phone?,
+  is_returning: Bool?,
+}
+
+fn identify_visitor(edit state: State, edit tx: Tx, new: NewVisit) -> Arrival {
+  if new.customer is some(id) {
+    error.check(
+      new.name is none and new.phone is none,
+      "give a customer's id or their details, not both",
+    )
+    error.check(new.is_returning != false, "a customer who is on file has come before")
+    _ = customers.find(state, id)
+    return Arrival { customer: id, language: new.language, is_returning: true }
+  }
+
+  name = error.check_field("name", new.name, "is needed for a visitor who isn't on file")
+  (id, is_returning) = (tx.new_id(), new.is_returning == true)
+  customers.add(edit state, id, Customer { name, phone: new.phone }, is_returning)
+  Arrival { customer: id, language: new.language, is_returning }
 }
 
 fn log_arrival(caller: SignedIn<Text>, request: Request, new: NewVisit) -> Response {
   database.write(request, caller, (state, tx) => {
     act = access.actor(state, tx).as_desk()
-    (customer, id) = (tx.new_id(), tx.new_id())
-    state.customers.insert(customer, Customer { name: new.name, phone: new.phone })
-    arrival = Arrival { customer, language: new.language, is_returning: new.is_returning }
+    arrival = identify_visitor(edit state, edit tx, new)
+    id = tx.new_id()
     showroom.log_arrival(edit state, act, id, arrival)
     Created(describe_one(state, id)).respond()
   })
