@@ -58,7 +58,7 @@ pub fn Actor.acting_for(self, salesperson: Str) -> Act {
 
 // A visit is in the hands of the desk, and of the salesperson who is serving it.
 pub fn Actor.in_charge_of(self, visit: Visit) -> Act {
-  claim succeeds == (@job != :salesperson or visit.stage is :serving(name) and name == @act.by)
+  claim succeeds == (@job != :salesperson or visit.stage is :serving(name, _) and name == @act.by)
 
-  if visit.stage is :serving(salesperson) { @acting_for(salesperson) } else { @as_desk() }
+  if visit.stage is :serving(salesperson, _) { @acting_for(salesperson) } else { @as_desk() }
 }

@@ -2,11 +2,12 @@
 //
 // Everyone who helps the customer gets a claim, which lapses after the set days without contact.
 // The oldest claim that hasn't lapsed holds the relationship.
+import json { Json }
 import server/store
 
 pub type ClaimDays = Int where 1 <= it <= 3_650
 
-pub data Claim { salesperson: Text, lapses_at: Moment }
+pub data Claim is Json { salesperson: Text, lapses_at: Moment }
 
 // The oldest claim is first. A claim that has lapsed stays here until anyone's next contact.
 pub type Claims { all: List<Claim> = [] }
@@ -35,8 +36,13 @@ pub fn Claims.claimants(self, now: Moment) -> List<Text> {
 }
 
 // Renews the salesperson's claim. If they have none, or it has lapsed, their new one is the
-// youngest.
-pub fn Claims.record_contact(edit self, name: Str, now: Moment, days: ClaimDays) {
+// youngest. Returns when it will lapse.
+pub fn Claims.record_contact(
+  edit self,
+  name: Str,
+  now: Moment,
+  days: ClaimDays,
+) -> ignorable Moment {
   // Their claim lasts for exactly the set days, and nobody else's is cut short or made longer.
   claim every time: Moment { @is_held_by(name, time) == (time < now + 24h * days) }
   claim every other: Text, time: Moment {
@@ -59,6 +65,7 @@ pub fn Claims.record_contact(edit self, name: Str, now: Moment, days: ClaimDays)
   }
 
   @all = kept
+  renewed.lapses_at
 }
 
 pub spec fn Claims.is_held_by(self, name: Str, time: Moment) -> Bool {

@@ -1,6 +1,6 @@
 import json
-import server/scenarios
-import ./dealership { column, with_team }
+import server/scenarios { day, hour, wait }
+import ./dealership { Logged, Team, column, naming, with_team }
 
 test "customers are found by how their name begins" with scenarios {
   with_team(team => {
@@ -34,5 +34,99 @@ test "a returning visitor whose name is on file has to be looked up" with scenar
     expect team.rita.post("/visits", namesake).text_at("error") == "on_file"
     expect team.rita.post("/visits", `{"customer":"none","language":"en"}`).status() == 404
     expect team.rita.post("/visits", `{"language":"en"}`).status() == 400
+  })
+}
+
+fn claimants(team: Team, visit: Logged) -> Text {
+  column(team.rita.get("/customers/{visit.customer}"), "claims", "salesperson")
+}
+
+// Claims last three days. Ann has helped a customer, and is last in line.
+fn with_anns_customer(scene: fn(Team, Logged)) {
+  with_team(team => {
+    expect team.owner.put("/settings", `{"claim_days":3}`).status() == 200
+    first = team.new_visitor()
+    first.served_by(team.ann)
+    scene(team, first)
+  })
+}
+
+test "a customer comes back to their salesperson, who keeps their place" with scenarios {
+  with_anns_customer((team, first) => {
+    visit = team.comes_back(first)
+    expect visit.claim_as(team.bo).text_at("error") == "not_their_turn"
+    expect visit.claim_as(team.ann).status() == 200
+    expect team.line() == "bo cy ann"
+    expect team.latest(visit)
+      == "ann held the relationship, claimed the visitor and kept their place, since the visitor had come before."
+  })
+}
+
+test "a customer waits for their busy salesperson, unless the desk passes for them" with scenarios {
+  with_anns_customer((team, first) => {
+    for client in [team.bo, team.cy] { team.new_visitor().served_by(client) }
+    expect team.new_visitor().claim_as(team.ann).status() == 200
+    visit = team.comes_back(first)
+    expect team.greeter(visit) == "ann"
+    expect visit.claim_as(team.ann).text_at("error") == "serving"
+    expect team.rita.post(visit.path("pass"), naming("ann")).text_at("offer.salesperson") == "bo"
+  })
+}
+
+test "covering for someone costs no turn, and doesn't take their customer" with scenarios {
+  with_anns_customer((team, first) => {
+    expect team.ann.delete("/staff/ann/shift").status() == 204
+    team.comes_back(first).served_by(team.bo)
+    expect team.line() == "bo cy"
+    expect claimants(team, first) == "ann bo"
+  })
+}
+
+test "a claim lapses without contact, and a call can't bring it back" with scenarios {
+  with_anns_customer((team, first) => {
+    path = "/customers/{first.customer}/contacts"
+    expect team.bo.post(path, naming("bo")).text_at("error") == "no_claim"
+    expect team.bo.post(path, naming("ann")).status() == 403
+    wait(day * 2)
+    expect team.ann.post(path, naming("ann")).status() == 200
+    wait(day * 3 - hour)
+    expect claimants(team, first) == "ann"
+    wait(hour)
+    expect team.ann.post(path, naming("ann")).text_at("error") == "no_claim"
+
+    expect team.ann.put("/settings", `{"claim_days":90}`).status() == 403
+    expect team.owner.put("/settings", `{"claim_days":0}`).status() == 400
+    expect team.owner.put("/settings", `{"claim_days":90}`).status() == 200
+    expect team.ann.get("/settings").int_at("claim_days") == 90
+    team.comes_back(first).served_by(team.bo)
+    expect claimants(team, first) == "bo"
+    expect team.line() == "bo cy ann"
+  })
+}
+
+test "a claim doesn't lapse during a visit that began in time" with scenarios {
+  with_anns_customer((team, first) => {
+    wait(day * 3 - hour)
+    visit = team.comes_back(first)
+    expect visit.claim_as(team.ann).status() == 200
+    wait(hour * 2)
+    expect visit.hand_over_as(team.ann, "cy").status() == 200
+    expect visit.end_as(team.cy, "helped").status() == 200
+    expect claimants(team, first) == "ann cy"
+  })
+}
+
+test "whoever sees a first visit through holds the relationship, and directions earn no claim"
+    with scenarios {
+  with_team(team => {
+    (buyer, lost) = (team.new_visitor(), team.new_visitor())
+    expect buyer.claim_as(team.ann).status() == 200
+    expect buyer.hand_over_as(team.ann, "cy").status() == 200
+    expect buyer.end_as(team.cy, "helped").status() == 200
+    expect claimants(team, buyer) == "cy ann"
+
+    expect lost.claim_as(team.bo).status() == 200
+    expect lost.end_as(team.bo, "directions").status() == 200
+    expect claimants(team, lost) == ""
   })
 }

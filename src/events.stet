@@ -23,6 +23,7 @@ pub type Happening =
   | handed_over(giver: Text, receiver: Text)
   | ended(Outcome)
   | turn_restored(salesperson: Text, grounds: Grounds)
+  | contact(salesperson: Text, lapses_at: Moment)
 
 pub data Event { act: Act, what: Happening, visit: Text? = none, customer: Text? = none }
 
@@ -36,13 +37,16 @@ pub fn Happening.kind(self) -> Text {
     :handed_over(_, _) => "handed_over"
     :ended(_) => "ended"
     :turn_restored(_, _) => "turn_restored"
+    :contact(_, _) => "contact"
   }
 }
 
 // Those in whose own history this appears.
 pub fn Happening.salespeople(self) -> List<Text> {
   match self {
-    :shift_started(name) | :shift_ended(name) | :turn_restored(name, _) => [name]
+    :shift_started(name) | :shift_ended(name) | :turn_restored(name, _) | :contact(name, _) => [
+      name,
+    ]
     :handed_over(giver, receiver) => [giver, receiver]
     :claimed(offer, _) | :passed(offer, _) =>
       [offer.salesperson] + offer.skipped.map(skip => skip.salesperson)
@@ -66,11 +70,18 @@ pub fn Happening.explanation(self) -> Text {
     :turn_restored(name, :directions) =>
       "{name} got their turn back, since the visitor only wanted directions."
     :turn_restored(name, :ruling(reason)) => "{name} got their turn back from a manager: {reason}"
+    :contact(name, lapses_at) =>
+      "{name} was in contact with the customer, and has a claim until {lapses_at}."
   }
 }
 
 fn explain_offer(offer: Offer, deed: Str, cost: Cost) -> Text {
-  sentence = "{offer.salesperson} was next in line, {deed} and {explain_cost(cost)}."
+  why = match offer.basis {
+    :rotation => "was next in line"
+    :relationship => "held the relationship"
+  }
+
+  sentence = "{offer.salesperson} {why}, {deed} and {explain_cost(cost)}."
   ([sentence] + offer.skipped.map(explain_skip)).join(" ")
 }
 

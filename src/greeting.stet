@@ -7,27 +7,50 @@ import json { Json }
 // A salesperson who is on duty. A line of them is in order, from first to last.
 pub data Candidate { name: Text, languages: List<Text> }
 
-pub data Visitor { language: Text, passed_by: List<Text> = [] }
+// `claimants` have a claim on the visitor, and the oldest claim is first.
+pub data Visitor { language: Text, passed_by: List<Text> = [], claimants: List<Text> = [] }
 
 pub type SkipReason = passed | language | busy
 pub data Skip is Json { salesperson: Text, reason: SkipReason }
 
-// `skipped` has everyone who is ahead of the salesperson in line.
-pub data Offer is Json { salesperson: Text, skipped: List<Skip> = [] }
+pub type Basis = rotation | relationship
+
+// In an offer by rotation, `skipped` has everyone who is ahead of the salesperson in line.
+pub data Offer is Json { salesperson: Text, basis: Basis, skipped: List<Skip> = [] }
 
 // Returns an offer for each visitor, or none for one who has to wait. The visitors are in the order
 // that they arrived, and `serving` has the salespeople who are with someone already.
 pub fn offers(line: [Candidate], serving: [Text], visitors: [Visitor]) -> List<Offer?> {
   claim result.size == visitors.size
 
+  // A visitor whose own salesperson is in goes to them, and waits if they're busy.
+  claim every i in 0..visitors.size {
+    if own_salesperson(line, visitors[i]) is some(name) { result[i]?.salesperson == name }
+  }
+
+  // Someone whose own customer is waiting counts as busy. If they were offered a new visitor too,
+  // they'd have to pass that one, and so lose their place for serving a returning customer.
   var busy = copy serving, made = List<Offer?>()
+  busy.append(visitors.filter_map(visitor => own_salesperson(line, visitor)))
   for visitor in visitors {
+    if own_salesperson(line, visitor) is some(name) {
+      made.push(Offer { salesperson: name, basis: :relationship })
+      continue
+    }
+
     offer = next_in_line(line, busy, visitor)
     if offer is some(chosen) { busy.push(chosen.salesperson) }
     made.push(offer)
   }
 
   made
+}
+
+// The oldest claimant who is on duty and hasn't passed.
+fn own_salesperson(line: [Candidate], visitor: Visitor) -> Text? {
+  visitor.claimants.first_where(
+    name => line.any(each => each.name == name) and not visitor.passed_by.has(name)
+  )
 }
 
 fn next_in_line(line: [Candidate], busy: [Text], visitor: Visitor) -> Offer? {
@@ -60,7 +83,7 @@ fn next_in_line(line: [Candidate], busy: [Text], visitor: Visitor) -> Offer? {
     } else if busy.has(candidate.name) {
       :busy
     } else {
-      return Offer { salesperson: candidate.name, skipped }
+      return Offer { salesperson: candidate.name, basis: :rotation, skipped }
     }
 
     skipped.push(Skip { salesperson: candidate.name, reason })

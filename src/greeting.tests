@@ -39,3 +39,15 @@ test "an offer says why each person ahead was skipped" {
   expect english?.skipped
     == [Skip { salesperson: "ann", reason: :passed }, Skip { salesperson: "bo", reason: :busy }]
 }
+
+test "a returning visitor goes to the oldest claimant who is on duty and hasn't passed" {
+  expect greeters([], [Visitor { language: "es", claimants: ["cy", "bo"] }]) == "cy"
+  expect greeters(["cy"], [Visitor { language: "en", claimants: ["cy", "bo"] }]) == "cy"
+  expect greeters([], [Visitor { language: "en", claimants: ["di", "bo"] }]) == "bo"
+  expect greeters([], [Visitor { language: "en", claimants: ["cy"], passed_by: ["cy"] }]) == "ann"
+}
+
+test "someone whose own customer is waiting isn't offered a new visitor who came earlier" {
+  visitors = [Visitor { language: "en" }, Visitor { language: "en", claimants: ["ann"] }]
+  expect greeters([], visitors) == "bo ann"
+}

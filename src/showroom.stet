@@ -1,5 +1,6 @@
 // What happens to a visitor, from when they arrive until they leave.
 import error
+import ./customers
 import ./events { Act, Cost, Outcome }
 import ./greeting { Candidate, Offer, Visitor }
 import ./rotation
@@ -15,15 +16,16 @@ pub fn open_visits(state: State) -> List<(Text, Visit)> {
 }
 
 // Who should greet each waiting visitor, by the visit's id. It leaves out those who have to wait.
-pub fn offers(state: State) -> Map<Text, Offer> {
+pub fn offers(state: State, now: Moment) -> Map<Text, Offer> {
   var ids = List<Text>(), visitors = List<Visitor>(), serving = List<Text>()
   for (id, visit) in open_visits(state) {
     match visit.stage {
       :waiting(passed_by) => {
         ids.push(id)
-        visitors.push(Visitor { language: visit.language, passed_by })
+        claimants = customers.find(state, visit.customer).claims.claimants(now)
+        visitors.push(Visitor { language: visit.language, passed_by, claimants })
       }
-      :serving(name) => serving.push(name)
+      :serving(name, _) => serving.push(name)
       :ended(_) => panic("the index has only open visits")
     }
   }
@@ -63,13 +65,13 @@ fn not_served() -> error.Error {
 }
 
 // The caller names the salesperson, since the offer may have moved on since they saw it.
-fn offer_to(state: State, id: Str, name: Str) -> Offer {
-  if offers(state).get(id) is some(offer) and offer.salesperson == name { return offer }
+fn offer_to(state: State, id: Str, name: Str, now: Moment) -> Offer {
+  if offers(state, now).get(id) is some(offer) and offer.salesperson == name { return offer }
   fail error.conflict("the visitor isn't offered to that salesperson", code: "not_their_turn")
 }
 
 pub fn claim_visitor(edit state: State, act: Act, id: Str, name: Str) {
-  claim if succeeds { offers(old state).get(id)?.salesperson == name }
+  claim if succeeds { offers(old state, act.at).get(id)?.salesperson == name }
 
   // Nobody who was skipped loses anything, and nor does someone who serves a returning customer.
   claim state.salespeople.differs_only_at(old state.salespeople, name)
@@ -79,15 +81,20 @@ pub fn claim_visitor(edit state: State, act: Act, id: Str, name: Str) {
 
   visit = find_visit(state, id)
   if visit.stage is not :waiting(_) { fail not_waiting() }
-  offer = offer_to(state, id, name)
+  offer = offer_to(state, id, name, act.at)
+  if state.is_serving(name) {
+    fail error.conflict("end their visit or hand it over first", code: "serving")
+  }
+
   cost = rotation.charge_turn(edit state, name, id, visit.is_returning)
-  state.visits.put(id, Visit { ..visit, stage: :serving(name) })
+  state.visits.put(id, Visit { ..visit, stage: :serving(name, []) })
   state.record_for_visit(act, id, :claimed(offer, cost))
+  renew_any_claim(edit state, act, visit.customer, name)
 }
 
 // Passing costs a turn just as claiming does, so nobody can wait at the front for a likelier buyer.
 pub fn pass_visitor(edit state: State, act: Act, id: Str, name: Str) {
-  claim if succeeds { offers(old state).get(id)?.salesperson == name }
+  claim if succeeds { offers(old state, act.at).get(id)?.salesperson == name }
   claim state.salespeople.differs_only_at(old state.salespeople, name)
   claim if (old state).visits.row(id) is some(visit)
       and (old state).salespeople.row(name) is some(person)
@@ -97,7 +104,7 @@ pub fn pass_visitor(edit state: State, act: Act, id: Str, name: Str) {
 
   visit = find_visit(state, id)
   :waiting(passed_by) = visit.stage else fail not_waiting()
-  offer = offer_to(state, id, name)
+  offer = offer_to(state, id, name, act.at)
   cost: Cost = if rotation.salesperson(state, name).languages.has(visit.language) {
     rotation.charge_turn(edit state, name, id, visit.is_returning)
   } else {
@@ -114,13 +121,23 @@ pub fn hand_over(edit state: State, act: Act, id: Str, receiver: Str) {
   claim identical(state.salespeople, old state.salespeople)
 
   visit = find_visit(state, id)
-  :serving(giver) = visit.stage else fail not_served()
+  :serving(giver, earlier) = visit.stage else fail not_served()
   if not rotation.salesperson(state, receiver).is_on_duty or state.is_serving(receiver) {
     fail error.conflict("that salesperson is off duty or serving someone", code: "unavailable")
   }
 
-  state.visits.put(id, Visit { ..visit, stage: :serving(receiver) })
+  var givers = earlier.filter(name => name != receiver)
+  givers.push(giver)
+  state.visits.put(id, Visit { ..visit, stage: :serving(receiver, givers) })
   state.record_for_visit(act, id, :handed_over(giver, receiver))
+  renew_any_claim(edit state, act, visit.customer, receiver)
+}
+
+// A new claim waits for the visit's outcome, but one that exists mustn't lapse during the visit.
+fn renew_any_claim(edit state: State, act: Act, customer: Str, name: Str) {
+  if customers.has_claim(state, customer, name, act.at) {
+    customers.record_contact(edit state, act, customer, name)
+  }
 }
 
 pub fn end_visit(edit state: State, act: Act, id: Str, outcome: Outcome) {
@@ -128,11 +145,18 @@ pub fn end_visit(edit state: State, act: Act, id: Str, outcome: Outcome) {
   match (visit.stage, outcome) {
     (:ended(_), _) => fail error.conflict("the visit has already ended", code: "ended")
     (:waiting(_), :helped) => fail not_served()
-    (:serving(_), :left) => fail error.conflict("the visitor was served", code: "served")
-    (:waiting(_), :left) | (:serving(_), :helped) | (_, :directions) => {}
+    (:serving(_, _), :left) => fail error.conflict("the visitor was served", code: "served")
+    (:waiting(_), :left) | (:serving(_, _), :helped) | (_, :directions) => {}
   }
 
   state.visits.put(id, Visit { ..visit, stage: :ended(outcome) })
   state.record_for_visit(act, id, :ended(outcome))
   if outcome == :directions { rotation.restore_turns_for_directions(edit state, act, id) }
+
+  // Whoever saw the visit through goes first, so they hold the relationship if nobody did before.
+  if outcome == :helped and visit.stage is :serving(last, handed_over_by) {
+    for name in [last] + handed_over_by {
+      customers.record_contact(edit state, act, visit.customer, name)
+    }
+  }
 }

@@ -2,6 +2,7 @@
 import unicode
 import server/saved_state { Tx }
 import server/store
+import ./claims { ClaimDays, Claims }
 import ./events { Act, Event, Happening, Outcome }
 import ./standing { Standing }
 
@@ -32,7 +33,7 @@ pub type CustomerName = Text
 
 pub type Phone = Text where 1 <= it.char_count() <= 50, "must have 1 to 50 characters"
 
-pub data Customer { name: CustomerName, phone: Phone? }
+pub data Customer { name: CustomerName, phone: Phone?, claims: Claims = Claims() }
 
 pub data CustomerIndexes { name: store.Index<Text> }
 
@@ -42,7 +43,10 @@ pub CustomerIndexes is store.Indexes<Text, Customer> {
   }
 }
 
-pub type Stage = waiting(passed_by: List<Text>) | serving(salesperson: Text) | ended(Outcome)
+pub type Stage =
+  | waiting(passed_by: List<Text>)
+  | serving(salesperson: Text, handed_over_by: List<Text>)
+  | ended(Outcome)
 
 pub data Visit {
   customer: Text,
@@ -64,7 +68,7 @@ pub VisitIndexes is store.Indexes<Text, Visit> {
     if visit.stage is :ended(_) { return }
     @in_showroom.add(id)
     @customer.add_unique(visit.customer)
-    if visit.stage is :serving(name) { @served_by.add_unique(name) }
+    if visit.stage is :serving(name, _) { @served_by.add_unique(name) }
   }
 }
 
@@ -100,6 +104,7 @@ pub data State {
   salespeople: store.Table<Text, Salesperson> = store.Table(),  // by name, until they're dismissed
   places_issued: Int = 0,
 
+  claim_days: ClaimDays = 30,
   customers: store.Table<Text, Customer, store.InMemory, CustomerIndexes> = store.Table(),
 
   // By id, which is also the order that they arrived in.
@@ -122,6 +127,10 @@ pub fn State.record(edit self, act: Act, take what: Happening) {
   @history.insert(@history.size() + 1, Event { act, what })
 }
 
+pub fn State.record_for_customer(edit self, act: Act, customer: Str, take what: Happening) {
+  @history.insert(@history.size() + 1, Event { act, what, customer })
+}
+
 pub fn State.record_for_visit(edit self, act: Act, visit: Str, take what: Happening) {
   customer = @visits.get(visit)?.customer else panic("a visit is saved before its history")
   @history.insert(@history.size() + 1, Event { act, what, visit, customer })
@@ -132,7 +141,16 @@ pub State is saved_state.Stored {
 
   fn rules(before: State, after: State, edit tx: Tx) {
     // A new table won't compile until it's listed here.
-    State { staff, salespeople, places_issued: _, customers: _, visits, turns, history } = after
+    State {
+      staff,
+      salespeople,
+      places_issued: _,
+      claim_days: _,
+      customers: _,
+      visits,
+      turns,
+      history,
+    } = after
 
     names_are_kept = staff.all_changes(before.staff, (_, was, now) => {
       was is none or was?.account == now?.account

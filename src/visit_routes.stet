@@ -52,20 +52,23 @@ fn describe(state: State, id: Str, offers: Map<Text, Offer>) -> VisitReply {
     arrived_at: visit.arrived_at,
     status: match visit.stage {
       :waiting(_) => :waiting
-      :serving(_) => :serving
+      :serving(_, _) => :serving
       :ended(_) => :ended
     },
     offer: offers.get(id),
-    salesperson: if visit.stage is :serving(name) { name } else { none },
+    salesperson: if visit.stage is :serving(name, _) { name } else { none },
     outcome: if visit.stage is :ended(outcome) { outcome } else { none },
   }
 }
 
-fn describe_one(state: State, id: Str) -> VisitReply { describe(state, id, showroom.offers(state)) }
+fn describe_one(state: State, id: Str, now: Moment) -> VisitReply {
+  describe(state, id, showroom.offers(state, now))
+}
 
 fn list(_: SignedIn<Text>, request: Request) -> VisitsReply {
+  now = Clock.now()
   database.read(request, state => {
-    offers = showroom.offers(state)
+    offers = showroom.offers(state, now)
     VisitsReply {
       visits: showroom.open_visits(state).map(((id, _)) => describe(state, id, offers)),
     }
@@ -73,7 +76,8 @@ fn list(_: SignedIn<Text>, request: Request) -> VisitsReply {
 }
 
 fn show(_: SignedIn<Text>, request: Request, id: Str) -> VisitReply {
-  database.read(request, state => describe_one(state, id))
+  now = Clock.now()
+  database.read(request, state => describe_one(state, id, now))
 }
 
 // This has either the id of a `customer` who is on file, or the details of one who isn't.
@@ -108,7 +112,7 @@ fn log_arrival(caller: SignedIn<Text>, request: Request, new: NewVisit) -> Respo
     arrival = identify_visitor(edit state, edit tx, new)
     id = tx.new_id()
     showroom.log_arrival(edit state, act, id, arrival)
-    Created(describe_one(state, id)).respond()
+    Created(describe_one(state, id, tx.now)).respond()
   })
 }
 
@@ -118,7 +122,7 @@ fn claim_visitor(caller: SignedIn<Text>, request: Request, id: Str, named: Named
   database.write(request, caller, (state, tx) => {
     act = access.actor(state, tx).acting_for(named.salesperson)
     showroom.claim_visitor(edit state, act, id, named.salesperson)
-    http.json_of(200, describe_one(state, id))
+    http.json_of(200, describe_one(state, id, tx.now))
   })
 }
 
@@ -126,7 +130,7 @@ fn pass_visitor(caller: SignedIn<Text>, request: Request, id: Str, named: Named)
   database.write(request, caller, (state, tx) => {
     act = access.actor(state, tx).acting_for(named.salesperson)
     showroom.pass_visitor(edit state, act, id, named.salesperson)
-    http.json_of(200, describe_one(state, id))
+    http.json_of(200, describe_one(state, id, tx.now))
   })
 }
 
@@ -136,7 +140,7 @@ fn hand_over(caller: SignedIn<Text>, request: Request, id: Str, handover: Handov
   database.write(request, caller, (state, tx) => {
     act = access.actor(state, tx).in_charge_of(showroom.find_visit(state, id))
     showroom.hand_over(edit state, act, id, handover.to)
-    http.json_of(200, describe_one(state, id))
+    http.json_of(200, describe_one(state, id, tx.now))
   })
 }
 
@@ -146,7 +150,7 @@ fn end_visit(caller: SignedIn<Text>, request: Request, id: Str, ending: Ending) 
   database.write(request, caller, (state, tx) => {
     act = access.actor(state, tx).in_charge_of(showroom.find_visit(state, id))
     showroom.end_visit(edit state, act, id, ending.outcome)
-    http.json_of(200, describe_one(state, id))
+    http.json_of(200, describe_one(state, id, tx.now))
   })
 }
 
@@ -160,6 +164,6 @@ fn restore_turn(manager: Manager, request: Request, id: Str, ruling: Ruling) -> 
     act = access.actor(state, tx).as_manager()
     _ = showroom.find_visit(state, id)
     rotation.restore_turn(edit state, act, ruling.salesperson, id, :ruling(ruling.reason))
-    http.json_of(200, describe_one(state, id))
+    http.json_of(200, describe_one(state, id, tx.now))
   })
 }
