@@ -108,6 +108,10 @@ pub fn Logged.served_by(self, client: TestClient) {
   expect @end_as(client, "helped").status() == 200
 }
 
+pub fn Logged.sale(self, deal: Str) -> Text {
+  json.object().put("deal", deal).put("customer", @customer).finish()
+}
+
 // The explanation of the latest thing that happened to the visit.
 pub fn Team.latest(self, visit: Logged) -> Text {
   @rita.get("/history?visit={visit.id}").text_at("events.0.explanation")

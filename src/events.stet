@@ -1,5 +1,6 @@
 // What the history records, and the words that explain it.
 import json { Json }
+import ./credit { Share }
 import ./greeting { Offer, Skip }
 
 // Who is doing something, and when.
@@ -24,6 +25,7 @@ pub type Happening =
   | ended(Outcome)
   | turn_restored(salesperson: Text, grounds: Grounds)
   | contact(salesperson: Text, lapses_at: Moment)
+  | sold(deal: Text, shares: List<Share>, added: Text?)  // `added` had no claim on the buyer.
 
 pub data Event { act: Act, what: Happening, visit: Text? = none, customer: Text? = none }
 
@@ -38,6 +40,7 @@ pub fn Happening.kind(self) -> Text {
     :ended(_) => "ended"
     :turn_restored(_, _) => "turn_restored"
     :contact(_, _) => "contact"
+    :sold(_, _, _) => "sold"
   }
 }
 
@@ -50,6 +53,7 @@ pub fn Happening.salespeople(self) -> List<Text> {
     :handed_over(giver, receiver) => [giver, receiver]
     :claimed(offer, _) | :passed(offer, _) =>
       [offer.salesperson] + offer.skipped.map(skip => skip.salesperson)
+    :sold(_, shares, _) => shares.map(share => share.salesperson)
     :arrived(_, _) | :ended(_) => []
   }
 }
@@ -72,6 +76,7 @@ pub fn Happening.explanation(self) -> Text {
     :turn_restored(name, :ruling(reason)) => "{name} got their turn back from a manager: {reason}"
     :contact(name, lapses_at) =>
       "{name} was in contact with the customer, and has a claim until {lapses_at}."
+    :sold(deal, shares, added) => explain_sale(deal, shares, added)
   }
 }
 
@@ -99,4 +104,15 @@ fn explain_skip(skip: Skip) -> Text {
     :busy => "{skip.salesperson} had another visitor, and kept their place."
     :passed => "{skip.salesperson} had already passed."
   }
+}
+
+fn explain_sale(deal: Str, shares: [Share], added: Text?) -> Text {
+  split = shares.map(share => "{share.salesperson} {share.percent}%").join(", ")
+  why = if added is some(name) {
+    "{name} had no claim on the buyer, and was added by the manager."
+  } else {
+    "Each had a claim on the buyer."
+  }
+
+  "Deal {deal} was credited to {split}. {why}"
 }

@@ -6,7 +6,7 @@ import server/store
 import server/verbs { Verbs }
 import ./events { Event }
 import ./paging { PageSize, usual_page_size }
-import ./state { database }
+import ./state { database, Sale, State }
 
 pub fn add_routes(edit router: http.Router<Text>) { router.read("GET /history", list) }
 
@@ -36,6 +36,12 @@ fn describe(number: Int, event: Event) -> EventReply {
 
 fn reply_with(take page: store.Page<EventReply>) -> HistoryReply {
   HistoryReply { events: page.items, next: page.next }
+}
+
+// The first page of the buyer's history as it was at the sale. Its `next` goes on in `list`.
+pub fn leading_to(state: State, sale: Sale) -> HistoryReply {
+  rows = state.history.all_with_key(it => it.customer, sale.customer).through(sale.event)
+  reply_with(rows.reversed().page("", usual_page_size, describe))
 }
 
 data Wanted is http.Query {

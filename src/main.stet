@@ -11,6 +11,7 @@ import ./access
 import ./customer_routes
 import ./history
 import ./rotation_routes
+import ./sale_routes
 import ./staff
 import ./state { database }
 import ./visit_routes
@@ -20,6 +21,7 @@ fn add_routes(edit router: http.Router<Text>) {
   rotation_routes.add_routes(edit router)
   visit_routes.add_routes(edit router)
   customer_routes.add_routes(edit router)
+  sale_routes.add_routes(edit router)
   history.add_routes(edit router)
   router.health("/healthz", () => true)
 }

@@ -3,6 +3,7 @@ import unicode
 import server/saved_state { Tx }
 import server/store
 import ./claims { ClaimDays, Claims }
+import ./credit { Split }
 import ./events { Act, Event, Happening, Outcome }
 import ./standing { Standing }
 
@@ -83,6 +84,23 @@ pub TurnIndexes is store.Indexes<(Text, Text), Turn> {
   fn add_keys(edit self, key: (Text, Text), _turn: Turn) { @visit.add(key.1) }
 }
 
+// The dealership's own number for a sale.
+pub type Deal = Text
+  where 1 <= it.char_count() <= 50 and unicode.trim(it) == it,
+    "must have 1 to 50 characters, with no space at either end"
+
+// `event` is the sale's number in the history.
+pub data Sale { deal: Deal, customer: Text, recorded: Act, split: Split, event: Int }
+
+pub data SaleIndexes { deal: store.Index<Text>, salesperson: store.Index<Text> }
+
+pub SaleIndexes is store.Indexes<Text, Sale> {
+  fn add_keys(edit self, _id: Text, sale: Sale) {
+    @deal.add_unique(unicode.name_key(sale.deal))
+    for share in sale.split.shares { @salesperson.add(share.salesperson) }
+  }
+}
+
 pub data EventIndexes {
   salesperson: store.Index<Text>,
   visit: store.Index<Text>,
@@ -112,6 +130,8 @@ pub data State {
 
   // By salesperson and visit.
   turns: store.Table<(Text, Text), Turn, store.InMemory, TurnIndexes> = store.Table(),
+
+  sales: store.Table<Text, Sale, store.InMemory, SaleIndexes> = store.Table(),
 
   // Numbered from 1, in the order that they happened.
   history: store.Table<Int, Event, store.InMemory, EventIndexes> = store.Table(),
@@ -149,6 +169,7 @@ pub State is saved_state.Stored {
       customers: _,
       visits,
       turns,
+      sales,
       history,
     } = after
 
@@ -201,5 +222,7 @@ pub State is saved_state.Stored {
 
     history_is_fixed = history.all_old_rows(before.history, _ => false)
     tx.guard_rule("the history is never rewritten", history_is_fixed)
+
+    tx.guard_rule("a sale is never rewritten", sales.all_old_rows(before.sales, _ => false))
   }
 }

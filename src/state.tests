@@ -14,6 +14,8 @@ fn rule_broken_by(make_edit: fn(edit State)) -> Text {
   })
 
   before.record(act(), :shift_started("ann"))
+  split = credit.split_equally(["ann"])
+  before.sales.insert("s", Sale { deal: "D-1", customer: "c", recorded: act(), split, event: 1 })
 
   var after = copy before, tx = saved_state.fake_tx("1", Moment.epoch())
   make_edit(edit after)
@@ -67,4 +69,13 @@ test "the history is never rewritten" {
   expect rule_broken_by(state => state.history.put(1, other)) == rule
   expect rule_broken_by(state => state.history.remove(1)) == rule
   expect rule_broken_by(state => state.history.put(2, other)) == ""
+}
+
+test "a sale is never rewritten" {
+  rule = "a sale is never rewritten"
+  expect rule_broken_by(state => state.sales.remove("s")) == rule
+  split = credit.split_equally(["bo"])
+  expect rule_broken_by(state => {
+    expect state.sales.update("s", sale => { sale.split = split })
+  }) == rule
 }
