@@ -1,0 +1,135 @@
+// Tests of the whole server: races, failures, and every route as every kind of caller.
+import json
+import tasks
+import server/access_test { Customer }
+import server/request_search
+import server/scenarios { Reply, TestClient }
+import ./dealership { Logged, column, hired, naming, on_duty, signed_in, with_server, with_team }
+
+fn count_of(replies: [Reply], status: Int) -> Int {
+  replies.count(reply => reply.status() == status)
+}
+
+test "when everyone grabs a visitor at once, only the first in line gets them" with scenarios {
+  with_team(team => {
+    visit = team.new_visitor()
+    clients = [team.cy, team.ann, team.bo, team.ann]
+    replies = simulate(only: [], () => tasks.map_index(4, i => visit.claim_as(clients[i])))
+    expect count_of(replies, 200) == 1 and count_of(replies, 409) == 3
+    expect team.line() == "bo cy ann"
+  })
+}
+
+test "a claim that races the desk's pass costs one turn, and not the next person's" with scenarios {
+  with_team(team => {
+    visit = team.new_visitor()
+    replies = simulate(only: [], () => tasks.map_index(2, i => {
+      if i == 0 {
+        visit.claim_as(team.ann)
+      } else {
+        team.rita.post(visit.path("pass"), naming("ann"))
+      }
+    }))
+
+    expect count_of(replies, 200) == 1 and count_of(replies, 409) == 1
+    expect team.line() == "bo cy ann"
+  })
+}
+
+test "directions that race a manager's ruling restore the turn once" with scenarios {
+  with_team(team => {
+    visit = team.new_visitor()
+    expect visit.claim_as(team.ann).status() == 200
+    ruling = `{"salesperson":"ann","reason":"lost"}`
+    _ = simulate(only: [], () => tasks.map_index(2, i => {
+      if i == 0 {
+        visit.end_as(team.ann, "directions")
+      } else {
+        team.owner.post(visit.path("restore"), ruling)
+      }
+    }))
+
+    expect column(team.rita.get("/rotation"), "line", "restored_turns") == "1 0 0"
+  })
+}
+
+fn once(client: TestClient, key: Str) -> TestClient { client.with_header("idempotency-key", key) }
+
+// `simulate` runs this many times, with a crash, a power loss or a bad disk at each write in turn.
+test "whatever fails, what was acknowledged is kept, and a retry doesn't do it twice"
+    with scenarios {
+  set_time_limit(5m)
+  with_team(team => {
+    buyer = team.new_visitor()
+    buyer.served_by(team.ann)
+    visit = team.new_visitor()
+    replies = simulate(() => tasks.map_index(2, i => claim_or_sell(team, visit, buyer, i)))
+    if replies[0].end is :status(200) { expect team.line() == "cy ann bo" }
+    if replies[1].end is :status(201) { expect team.rita.get("/sales").int_at("sales.size") == 1 }
+
+    expect claim_or_sell(team, visit, buyer, 0).status() == 200
+    expect claim_or_sell(team, visit, buyer, 1).status() == 201
+    expect team.line() == "cy ann bo"
+    expect column(team.rita.get("/history?visit={visit.id}"), "events", "kind") == "claimed arrived"
+    expect team.rita.get("/sales").int_at("sales.size") == 1
+  })
+}
+
+fn claim_or_sell(team: dealership.Team, visit: Logged, buyer: Logged, which: Int) -> Reply {
+  if which == 0 {
+    visit.claim_as(once(team.bo, "claim"))
+  } else {
+    once(team.owner, "sale").post("/sales", buyer.sale("D-1"))
+  }
+}
+
+// Takes a few people through each route, so that the generated requests have something to copy.
+// They all work at the one dealership, and share its data.
+fn set_up_staff(name: Str) -> Customer {
+  owner = signed_in("owner")
+  manager = hired(owner, "{name}-manager", "manager")
+  desk = hired(manager, "{name}-desk", "receptionist")
+  (seller, colleague) =
+    (on_duty(manager, "{name}-one", ["en"]), on_duty(manager, "{name}-two", ["en", "es"]))
+  team = dealership.Team { owner: manager, rita: desk, ann: seller, bo: colleague, cy: colleague }
+
+  // Those from an earlier set-up may be ahead in line, so the desk acts for whoever is up.
+  visit = team.log(json.object().put("name", "{name} Doe").put("language", "en").finish())
+  passer = team.greeter(visit)
+  expect desk.post(visit.path("pass"), naming(passer)).status() == 200
+  expect desk.post(visit.path("claim"), naming(team.greeter(visit))).status() == 200
+  expect visit.hand_over_as(desk, passer).status() == 200
+  expect visit.end_as(desk, "helped").status() == 200
+  ruling = json.object().put("salesperson", passer).put("reason", "unfair").finish()
+  expect manager.post(visit.path("restore"), ruling).status() == 200
+  expect desk.post("/customers/{visit.customer}/contacts", naming(passer)).status() == 200
+  sale = json.object().put("deal", "{name}-deal").put("customer", visit.customer)
+  expect manager.post("/sales", sale.put("closed_by", passer).finish()).status() == 201
+  _ = team.comes_back(visit)
+
+  managers_only = [
+    "POST /staff",
+    "DELETE /staff/:name",
+    "PUT /staff/:name/languages",
+    "PUT /staff/:name/password",
+    "PUT /settings",
+    "POST /visits/:id/restore",
+    "POST /sales",
+  ]
+
+  var refused: List<(TestClient, Text)> = [(seller, "POST /visits")]
+  for route in managers_only { refused.append([(desk, route), (seller, route)]) }
+  Customer { people: [manager, desk, seller, colleague], refused }
+}
+
+test "each route refuses strangers, and those whose job doesn't allow it" with scenarios {
+  set_time_limit(5m)
+  access_test.run(with_server, set_up_staff, [:shared("/*")])
+}
+
+// This sends thousands of generated requests, and fails if one breaks a rule in state.stet, causes
+// a panic or gets a 500.
+test "no sequence of requests breaks a rule" (seed: request_search.Seed) with scenarios {
+  set_time_limit(5m)
+  request_search.run(with_server, seed, set_up_staff)
+}
