@@ -1,5 +1,5 @@
-// Tries the built server, with real sockets and files. It's run in an empty folder, with the
-// program's path in PROGRAM, a free port in PORT, and its address in URL.
+// Tries the built server, with the largest team and a full showroom. It's run in an empty folder,
+// with the program's path in PROGRAM, a free port in PORT, and its address in URL.
 import exec
 import json { Json }
 import settings
@@ -7,7 +7,11 @@ import web
 
 data Login is Json { name: Text, password: Text }
 data Session is Json { token: Text }
+data Share is Json { percent: Int }
+data Sale is Json { shares: List<Share> }
 
+const team_size = 100
+const showroom_size = 200
 const password = "a long password"
 
 // Starts the server, and waits until it says that it's ready.
@@ -36,14 +40,58 @@ fn log_in(name: Str) -> web.Client {
   api
 }
 
+fn check(holds: Bool, what: Str) {
+  if not holds { panic("expected that {what}") }
+}
+
+fn post(api: web.Client, path: Url, take body: json.Writer) -> json.Doc {
+  json.parse(api.post(path, :json(body.finish())).body)
+}
+
+// As long as a name can be.
+fn salesperson(number: Int) -> Text { number.zero_pad(64) }
+
+fn hire_the_largest_team(owner: web.Client) {
+  languages = List.filled_by(19, i => "x{Char(u8('a' + i))}") + ["en"]
+  for number in 0..team_size {
+    name = salesperson(number)
+    body = json.object().put("name", name).put("password", password).put("job", "salesperson")
+    _ = post(owner, "/staff", body.put("languages", languages))
+    _ = owner.request("/staff/{name}/shift", web.Request { method: "PUT" })
+  }
+}
+
 fn main() {
   var server = start()
   owner = log_in("owner")
+  hire_the_largest_team(owner)
 
-  // The session is really on the disk.
+  visitor = json.object().put("name", "é".repeat(200)).put("language", "en")
+  first = post(owner, "/visits", copy visitor)
+  (id, customer) = (first.at("id").text(), first.at("customer").text())
+  for _ in 1..showroom_size { _ = post(owner, "/visits", copy visitor) }
+  one_more = owner.send("/visits", web.Request { method: "POST", body: :json(visitor.finish()) })
+  check(one_more.status() == 409, "the showroom is full")
+
+  // Everyone passes the first visitor, and then everyone helps them.
+  for number in 0..team_size {
+    _ = post(owner, "/visits/{id}/pass", json.object().put("salesperson", salesperson(number)))
+  }
+
+  _ = post(owner, "/visits/{id}/claim", json.object().put("salesperson", salesperson(0)))
+  for number in 1..team_size {
+    _ = post(owner, "/visits/{id}/handover", json.object().put("to", salesperson(number)))
+  }
+
+  _ = post(owner, "/visits/{id}/end", json.object().put("outcome", "helped"))
+  sold = post(owner, "/sales", json.object().put("deal", "D-1").put("customer", customer))
+  showroom = owner.get("/visits").body
+
+  // It's all really on the disk.
   _ = exec.stop(server, :kill, 0s)
   server = start()
-  _ = owner.get_json<json.RawJson>("/staff")
-
-  if exec.stop(server, :term, 10s) is not :exited(0) { panic("the server didn't stop cleanly") }
+  sale = owner.get_json<Sale>("/sales/{sold.at("id").text()}")
+  check(sale.shares == List.filled(team_size, Share { percent: 1 }), "everyone has one percent")
+  check(owner.get("/visits").body == showroom, "the visitors and their offers are the same")
+  check(exec.stop(server, :term, 10s) is :exited(0), "the server stops cleanly")
 }
