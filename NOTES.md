@@ -7,6 +7,7 @@ SPEC.md leaves these open. Each has the answer that the program gives today.
 - **Who may say that a visitor only wanted directions?** The salesperson who is with them, as well as the desk. That can be abused to win a turn back, so such a visit earns no claim and no credit, and the history names who said so.
 - **How is credit divided?** Equally, among those whose claim on the buyer hasn't lapsed when the sale is recorded. It isn't weighted by time or by visits.
 - **How many are "the set days"?** 30 until a manager sets them. A new number applies from each claim's next contact, so it neither revives a claim nor cuts one short.
+- **Can a sale that was recorded by mistake be corrected?** No. The spec has no way to void one, so a sale is final.
 
 ## Rules that must always hold
 1. Serving a returning customer never costs me my place.
@@ -16,3 +17,21 @@ SPEC.md leaves these open. Each has the answer that the program gives today.
 5. My customer comes back to me until the set days have passed without contact, and no longer.
 6. The shares of a sale are whole percentages that total exactly 100, and nobody with a claim is left out.
 7. Whenever my place changes, the history says why, and nobody can rewrite the history or a sale.
+
+## Other rules
+- An offer isn't a reservation. It can move to someone else until it's claimed, as when a turn is restored, and it never times out. The desk passes for someone who doesn't come, which costs them the turn.
+- A visitor waits for a busy speaker of their language. A claimant gets their customer whatever they speak.
+- Someone whose own customer is waiting isn't offered a new visitor.
+- Once everyone on duty has passed a visitor, they're all asked again. Nobody spends more than one turn on one visit.
+- A restored turn is held as well as the ordinary place, and is used first. It outlasts a shift, and doesn't expire.
+- Passes stay spent if the visitor leaves unserved.
+- Shifts don't end by themselves. A break is the end of one and the start of another, so it goes to the back. Nobody's shift can end, and nobody can be dismissed, while they're serving.
+- A handover needs no consent, but the receiver has to be on duty and not serving.
+- Among those who get their first claim from one visit, the one who saw it through is the oldest.
+- A day is 24 hours, and `claim_days` is 1 to 3,650. A follow-up renews a claim, but can't make one or revive one.
+- A dismissed salesperson keeps their claims until those lapse, and so their share of a sale. Their name is never used again.
+- Anyone who is on file counts as returning, even if they only asked for directions before. A returning visitor whose name is on file has to be logged by id, so a namesake needs a fuller name.
+- A customer has one visit at a time. A sale can't be recorded while they're being served.
+- A sale doesn't end any claim. `closed_by` adds a salesperson to the split, and is needed if no claim is left. A deal's number is used once, whatever its case.
+- Only the owner can dismiss a manager or reset a manager's password. A manager who sets someone's password could sign in as them until they change it. Nobody's job changes: hire them again under another name.
+- There can be 100 salespeople with 20 languages each, and 200 visits that haven't ended.
