@@ -1,9 +1,11 @@
 // Compares the showroom with a plain model, which is written from the rules in NOTES.md and
 // README.md. The model has no place numbers: its line is a list of cards, as on a board at the
 // desk.
+import error
 import random
+import server/saved_state
 import ./customers
-import ./events { Act }
+import ./events { Act, Outcome }
 import ./rotation
 import ./sales { NewSale }
 import ./showroom { Arrival }
@@ -35,6 +37,7 @@ data Model {
   on_duty: List<Text> = [],
   guests: List<Guest> = [],
   contacts: List<Contact> = [],
+  deals: List<Text> = [],
   day: Int = 0,
 }
 
@@ -100,12 +103,125 @@ fn Model.renew(edit self, customer: Str, name: Str) {
   if @claimants(customer).has(name) { @contact(customer, name) }
 }
 
-// Each of World's steps is taken in both, unless the model says that it isn't allowed.
+fn Model.find_guest(self, visit: Str) -> Int? { @guests.find_where(guest => guest.visit == visit) }
+
+fn Model.is_waiting(self, visit: Str) -> Bool {
+  @guests.any(guest => guest.visit == visit and guest.served_by.is_empty())
+}
+
+fn Model.is_served(self, visit: Str) -> Bool {
+  @guests.any(guest => guest.visit == visit and not guest.served_by.is_empty())
+}
+
+// The model's steps. Each returns `done`, or changes nothing and returns the code of its refusal.
+const done = "done"
+
+fn Model.start_shift(edit self, name: Str) -> Text {
+  if @on_duty.has(name) { return done }
+  if @cards.find_last_where(card => card == Card { name }) is some(last) { _ = @cards.remove(last) }
+  @cards.push(Card { name })
+  @on_duty.push(name)
+  done
+}
+
+fn Model.end_shift(edit self, name: Str) -> Text {
+  if @is_serving(name) { return "serving" }
+  @on_duty.retain(each => each != name)
+  done
+}
+
+fn Model.arrive(edit self, new: Guest) -> Text {
+  if @guests.any(guest => guest.customer == new.customer) { return "already_here" }
+  @guests.push(new)
+  done
+}
+
+fn Model.claim_visitor(edit self, visit: Str, name: Str) -> Text {
+  if not @is_waiting(visit) { return "not_waiting" }
+  if @greeters().get(visit) != name { return "not_their_turn" }
+  if @is_serving(name) { return "serving" }
+  index = @find_guest(visit) else panic("they're waiting")
+  guest = @guests[index]
+  @spend(name, guest)
+  @guests[index].served_by.push(name)
+  @renew(guest.customer, name)
+  done
+}
+
+fn Model.pass_visitor(edit self, visit: Str, name: Str) -> Text {
+  if not @is_waiting(visit) { return "not_waiting" }
+  if @greeters().get(visit) != name { return "not_their_turn" }
+  index = @find_guest(visit) else panic("they're waiting")
+  guest = @guests[index]
+  if speaks(name, guest.language) { @spend(name, guest) }
+  if guest.passed.has(name) { @guests[index].passed.clear() }
+  @guests[index].passed.push(name)
+  done
+}
+
+fn Model.hand_over(edit self, visit: Str, name: Str) -> Text {
+  if not @is_served(visit) { return "not_served" }
+  if not @on_duty.has(name) or @is_serving(name) { return "unavailable" }
+  index = @find_guest(visit) else panic("they're being served")
+  guest = @guests[index]
+  @guests[index].served_by = guest.served_by.filter(each => each != name) + [name]
+  @renew(guest.customer, name)
+  done
+}
+
+fn Model.end_visit(edit self, visit: Str, outcome: Outcome) -> Text {
+  index = @find_guest(visit) else return "ended"
+  if outcome == :helped and @is_waiting(visit) { return "not_served" }
+  if outcome == :left and @is_served(visit) { return "served" }
+  guest = @guests.remove(index)
+  if outcome == :directions {
+    for edit card in @cards {
+      if card.spent_on == visit { card.spent_on = none }
+    }
+  } else if guest.served_by.last() is some(last) {
+    for name in [last] + guest.served_by { @contact(guest.customer, name) }
+  }
+
+  done
+}
+
+fn Model.restore(edit self, visit: Str, name: Str) -> Text {
+  index = @cards.find(Card { name, spent_on: visit }) else return "nothing_to_restore"
+  @cards[index].spent_on = none
+  done
+}
+
+fn Model.follow_up(edit self, customer: Str, name: Str) -> Text {
+  if not @claimants(customer).has(name) { return "no_claim" }
+  @contact(customer, name)
+  done
+}
+
+fn Model.sell(edit self, deal: Str, customer: Str) -> Text {
+  if @deals.has(deal.lower_ascii()) { return "duplicate_deal" }
+  if @guests.any(guest => guest.customer == customer and @is_served(guest.visit)) {
+    return "serving"
+  }
+
+  if @claimants(customer).is_empty() { return "no_claim" }
+  @deals.push(deal.lower_ascii())
+  done
+}
+
+fn Model.next_day(edit self) {
+  today = @day + 1
+  @day = today
+  @contacts.retain(contact => today - contact.day < claim_days)
+}
+
+// Each of World's steps is tried on both, whether or not it's allowed.
 data World {
   real: State = State {},
   model: Model = Model {},
   ids: Int = 100_000,
-  known: List<Text> = [],
+  customers: List<Text> = [],
+  visits: List<Text> = [],
+  seen: Set<Text> = Set(),  // how each kind of step has ended, as in "claim: not_their_turn"
 }
 
 fn World.act(self) -> Act { Act { by: "meg", at: Moment.epoch() + 24h * @model.day } }
@@ -115,103 +231,101 @@ fn World.new_id(edit self) -> Text {
   "{@ids}"
 }
 
-fn World.start_or_end_shift(edit self, name: Str) {
-  if not @model.on_duty.has(name) {
-    rotation.start_shift(edit @real, @act(), name)
-    if @model.cards.find_last_where(card => card == Card { name }) is some(last) {
-      _ = @model.cards.remove(last)
-    }
-
-    @model.cards.push(Card { name })
-    @model.on_duty.push(name)
-  } else if not @model.is_serving(name) {
-    rotation.end_shift(edit @real, @act(), name)
-    @model.on_duty.retain(each => each != name)
+// Makes a change as the store would: it has to pass the rules, and one that fails is undone.
+fn World.attempt(
+  edit self,
+  step: Str,
+  expected: Str,
+  change: fn(edit State, Act) fails error.Error,
+) {
+  @seen.add("{step}: {expected}")
+  var after = copy @real, tx = saved_state.fake_tx("meg", @act().at)
+  change(edit after, @act()) catch e {
+    expect (step, e.client_code()) == (step, expected)
+    return
   }
+
+  expect (step, done) == (step, expected)
+  saved_state.run_rules(@real, after, edit tx)
+  expect tx.broken_rule is none
+  @real = after
+}
+
+fn World.start_shift(edit self, name: Str) {
+  expected = @model.start_shift(name)
+  @attempt("start shift", expected, (state, act) => rotation.start_shift(edit state, act, name))
+}
+
+fn World.end_shift(edit self, name: Str) {
+  expected = @model.end_shift(name)
+  @attempt("end shift", expected, (state, act) => rotation.end_shift(edit state, act, name))
 }
 
 fn World.arrive(edit self, known: Text?, language: Str) {
-  customer = known else @new_id()
-  if @model.guests.size >= 4 or @model.guests.any(guest => guest.customer == customer) { return }
-  is_returning = known is not none
-  if not is_returning {
-    customers.add(edit @real, customer, Customer { name: "Pat", phone: none }, false)
-    @known.push(customer)
-  }
-
+  // In a crowded showroom, few of the steps would be about the same visit.
+  if @model.guests.size >= 4 { return }
+  (customer, is_returning) = (known else @new_id(), known is not none)
   visit = @new_id()
-  showroom.log_arrival(edit @real, @act(), visit, Arrival { customer, language, is_returning })
-  @model.guests.push(Guest { visit, customer, language, is_returning })
-}
-
-fn World.claim_visitor(edit self, index: Int) {
-  guest = @model.guests[index]
-  name = @model.greeters().get(guest.visit) else return
-  if @model.is_serving(name) { return }
-  showroom.claim_visitor(edit @real, @act(), guest.visit, name)
-  @model.spend(name, guest)
-  @model.guests[index].served_by.push(name)
-  @model.renew(guest.customer, name)
-}
-
-fn World.pass_visitor(edit self, index: Int) {
-  guest = @model.guests[index]
-  name = @model.greeters().get(guest.visit) else return
-  showroom.pass_visitor(edit @real, @act(), guest.visit, name)
-  if speaks(name, guest.language) { @model.spend(name, guest) }
-  if guest.passed.has(name) { @model.guests[index].passed.clear() }
-  @model.guests[index].passed.push(name)
-}
-
-fn World.hand_over(edit self, index: Int, name: Str) {
-  guest = @model.guests[index]
-  if guest.served_by.is_empty() or not @model.on_duty.has(name) or @model.is_serving(name) {
-    return
-  }
-
-  showroom.hand_over(edit @real, @act(), guest.visit, name)
-  @model.guests[index].served_by = guest.served_by.filter(each => each != name) + [name]
-  @model.renew(guest.customer, name)
-}
-
-fn World.end_visit(edit self, index: Int, is_directions: Bool) {
-  guest = @model.guests.remove(index)
-  if is_directions {
-    showroom.end_visit(edit @real, @act(), guest.visit, :directions)
-    for edit card in @model.cards {
-      if card.spent_on == guest.visit { card.spent_on = none }
+  expected = @model.arrive(Guest { visit, customer, language, is_returning })
+  @attempt("arrive", expected, (state, act) => {
+    if known is none {
+      customers.add(edit state, customer, Customer { name: "Pat", phone: none }, is_returning)
     }
-  } else if guest.served_by.last() is some(last) {
-    showroom.end_visit(edit @real, @act(), guest.visit, :helped)
-    for name in [last] + guest.served_by { @model.contact(guest.customer, name) }
-  } else {
-    showroom.end_visit(edit @real, @act(), guest.visit, :left)
+
+    showroom.log_arrival(edit state, act, visit, Arrival { customer, language, is_returning })
+  })
+
+  if expected == done {
+    @customers.push_unique(customer)
+    @visits.push(visit)
   }
 }
 
-fn World.restore(edit self, index: Int) {
-  card = @model.cards[index]
-  rotation.restore_turn(edit @real, @act(), card.name, card.spent_on else return, :ruling("unfair"))
-  @model.cards[index].spent_on = none
+fn World.claim_visitor(edit self, visit: Str, name: Str) {
+  expected = @model.claim_visitor(visit, name)
+  @attempt("claim", expected, (state, act) => showroom.claim_visitor(edit state, act, visit, name))
+}
+
+fn World.pass_visitor(edit self, visit: Str, name: Str) {
+  expected = @model.pass_visitor(visit, name)
+  @attempt("pass", expected, (state, act) => showroom.pass_visitor(edit state, act, visit, name))
+}
+
+fn World.hand_over(edit self, visit: Str, name: Str) {
+  expected = @model.hand_over(visit, name)
+  @attempt("hand over", expected, (state, act) => showroom.hand_over(edit state, act, visit, name))
+}
+
+fn World.end_visit(edit self, visit: Str, outcome: Outcome) {
+  expected = @model.end_visit(visit, outcome)
+  @attempt("end", expected, (state, act) => showroom.end_visit(edit state, act, visit, outcome))
+}
+
+fn World.restore(edit self, visit: Str, name: Str) {
+  expected = @model.restore(visit, name)
+  @attempt("restore", expected, (state, act) => {
+    rotation.restore_turn(edit state, act, name, visit, :ruling("unfair"))
+  })
 }
 
 fn World.follow_up(edit self, customer: Str, name: Str) {
-  if not @model.claimants(customer).has(name) { return }
-  customers.follow_up(edit @real, @act(), customer, name)
-  @model.contact(customer, name)
+  expected = @model.follow_up(customer, name)
+  @attempt("follow up", expected, (state, act) => {
+    customers.follow_up(edit state, act, customer, name)
+  })
 }
 
-fn World.sell(edit self, customer: Str) {
-  names = @model.claimants(customer)
-  if names.is_empty()
-      or @model.guests.any(guest => guest.customer == customer and not guest.served_by.is_empty()) {
-    return
-  }
-
+fn World.sell(edit self, deal: Str, customer: Str) {
   id = @new_id()
-  sales.record(edit @real, @act(), id, NewSale { deal: id, customer })
+  expected = @model.sell(deal, customer)
+  @attempt("sell", expected, (state, act) => {
+    sales.record(edit state, act, id, NewSale { deal, customer })
+  })
+
+  if expected != done { return }
 
   // Deal the points out one at a time.
+  names = @model.claimants(customer)
   var points = List.filled(names.size, 0)
   for point in 0..100 { points[point % names.size] += 1 }
   shares = @real.sales.get(id)?.split.shares else panic("the sale wasn't saved")
@@ -219,33 +333,47 @@ fn World.sell(edit self, customer: Str) {
   expect shares.map(share => Int(share.percent)) == points
 }
 
-fn World.next_day(edit self) {
-  today = @model.day + 1
-  @model.day = today
-  @model.contacts.retain(contact => today - contact.day < claim_days)
-}
-
+// Most steps name a visit that's open, and the salesperson who is up for it.
 fn World.take_a_step(edit self, edit rng: random.Rng) {
   name = everyone[rng.below(everyone.size)]
   language = ["en", "en", "es", "ko"][rng.below(4)]
-  known: Text? = rng.choice(@known.last_items(5))
-  guest: Int? = if @model.guests.is_empty() { none } else { rng.below(@model.guests.size) }
-  match rng.below(20) {
-    0..=1 => @start_or_end_shift(name)
-    2..=3 => @arrive(none, language)
-    4..=5 => @arrive(known, language)
-    6..=9 => @claim_visitor(guest else return)
-    10..=11 => @pass_visitor(guest else return)
-    12 => @hand_over(guest else return, name)
-    13..=15 => @end_visit(guest else return, rng.below(3) == 0)
-    16 => @restore(rng.below(@model.cards.size))
-    17 => @follow_up(known else return, name)
-    18 => @sell(known else return)
-    else => @next_day()
+  known: Text? = rng.choice(@customers.last_items(5))
+  recent: Text? = rng.choice(@visits.last_items(5))
+  visit: Text? = if rng.below(8) == 0 { recent } else { rng.choice(@model.guests)?.visit }
+  greeter: Text = if rng.below(5) == 0 {
+    name
+  } else {
+    @model.greeters().get(visit else "") else name
+  }
+
+  match rng.below(21) {
+    0..=1 => @start_shift(name)
+    2 => @end_shift(name)
+    3..=4 => @arrive(none, language)
+    5..=6 => @arrive(known, language)
+    7..=10 => @claim_visitor(visit else return, greeter)
+    11..=12 => @pass_visitor(visit else return, greeter)
+    13 => @hand_over(visit else return, name)
+    14..=16 =>
+      @end_visit(visit else return, [Outcome.helped, :helped, :directions, :left][rng.below(4)])
+    17 => {
+      card = @model.cards[rng.below(@model.cards.size)]
+      @restore(card.spent_on else recent else return, card.name)
+    }
+    18 => @follow_up(known else return, name)
+    19 => @sell("{["d", "D"][rng.below(2)]}-{rng.below(40)}", known else return)
+    else => @model.next_day()
   }
 }
 
-test "the showroom agrees with a plain model after every step" (seed: u64) {
+fn World.compare(self) {
+  expect rotation.line(@real).map(((name, _)) => name) == @model.line()
+  offers = showroom.offers(@real, @act().at)
+  expect Map.of(offers.entry_list(), offer => (offer.key, offer.value.salesperson))
+    == @model.greeters()
+}
+
+fn run(seed: u64, steps: Int) -> World {
   var world = World { real: State { claim_days } }, rng = random.new(seed)
   for name in everyone {
     rotation.add_salesperson(
@@ -253,14 +381,39 @@ test "the showroom agrees with a plain model after every step" (seed: u64) {
       name,
       if speaks(name, "es") { ["en", "es"] } else { ["en"] },
     )
-    world.start_or_end_shift(name)
+    world.start_shift(name)
   }
 
-  for _ in 0..200 {
+  for _ in 0..steps {
     world.take_a_step(edit rng)
-    expect rotation.line(world.real).map(((name, _)) => name) == world.model.line()
-    offers = showroom.offers(world.real, world.act().at)
-    expect Map.of(offers.entry_list(), offer => (offer.key, offer.value.salesperson))
-      == world.model.greeters()
+    world.compare()
   }
+
+  world
+}
+
+test "the showroom agrees with a plain model after every step" (seed: u64) { _ = run(seed, 300) }
+
+// Without this, a change to the odds above could leave a step or a refusal untried.
+test "the model's steps reach every way in which they can end" {
+  endings = [
+    ("start shift", "done"),
+    ("end shift", "done serving"),
+    ("arrive", "done already_here"),
+    ("claim", "done not_waiting not_their_turn serving"),
+    ("pass", "done not_waiting not_their_turn"),
+    ("hand over", "done not_served unavailable"),
+    ("end", "done ended not_served served"),
+    ("restore", "done nothing_to_restore"),
+    ("follow up", "done no_claim"),
+    ("sell", "done duplicate_deal serving no_claim"),
+  ]
+
+  var missed = endings.flat_map(((step, codes)) => codes.words().map(code => "{step}: {code}"))
+  for seed in 0..20 {
+    seen = run(u64(seed), 300).seen
+    missed.retain(ending => not seen.has(ending))
+  }
+
+  expect missed == []
 }
