@@ -4,19 +4,15 @@
 import error
 import random
 import server/saved_state
+import ./claims { Claim }
 import ./customers
 import ./events { Act, Outcome }
 import ./rotation
 import ./sales { NewSale }
 import ./showroom { Arrival }
-import ./state { Customer, State }
+import ./state { Customer, Employee, Languages, State }
 
-const everyone: List<Text> = ["ann", "bo", "cy", "di"]
-const claim_days = 3
-
-fn speaks(name: Str, language: Str) -> Bool {
-  language == "en" or (language == "es" and (name == "bo" or name == "di"))
-}
+const manager = "meg"
 
 // A spent card stays where it was, face down, so that it can be turned up again.
 data Card { name: Text, spent_on: Text? = none }
@@ -30,9 +26,12 @@ data Guest {
   served_by: List<Text> = [],  // The last is with them now.
 }
 
-data Contact { customer: Text, name: Text, day: Int }
+data Contact { customer: Text, name: Text, days_left: Int }
 
 data Model {
+  languages: Map<Text, List<Text>> = Map(),  // of those who haven't been dismissed
+  claim_days: Int = 30,
+  on_file: List<Text> = [],  // customers' names
   cards: List<Card> = [],
   on_duty: List<Text> = [],
   guests: List<Guest> = [],
@@ -40,6 +39,8 @@ data Model {
   deals: List<Text> = [],
   day: Int = 0,
 }
+
+fn Model.speaks(self, name: Str, language: Str) -> Bool { @languages[name].has(language) }
 
 fn Model.line(self) -> List<Text> {
   var line = List<Text>()
@@ -73,8 +74,8 @@ fn Model.greeters(self) -> Map<Text, Text> {
     if not guest.served_by.is_empty() or greeters.has(guest.visit) { continue }
     var asked = @line().filter(name => not guest.passed.has(name))
     if asked.is_empty() { asked = @line() }
-    if asked.any(name => speaks(name, guest.language)) {
-      asked.retain(name => speaks(name, guest.language))
+    if asked.any(name => @speaks(name, guest.language)) {
+      asked.retain(name => @speaks(name, guest.language))
     }
 
     asked.retain(name => not @is_serving(name) and not greeters.values().has(name))
@@ -92,7 +93,7 @@ fn Model.spend(edit self, name: Str, guest: Guest) {
 }
 
 fn Model.contact(edit self, customer: Str, name: Str) {
-  contact = Contact { customer, name, day: @day }
+  contact = Contact { customer, name, days_left: @claim_days }
   match @contacts.find_where(each => each.customer == customer and each.name == name) {
     some(index) => @contacts[index] = contact
     none => @contacts.push(contact)
@@ -115,8 +116,24 @@ fn Model.is_served(self, visit: Str) -> Bool {
 
 // The model's steps. Each returns `done`, or changes nothing and returns the code of its refusal.
 const done = "done"
+const not_found = "not_found"
+
+fn Model.dismiss(edit self, name: Str) -> Text {
+  if @is_serving(name) { return "serving" }
+  _ = @languages.swap_remove(name)
+  @on_duty.retain(each => each != name)
+  @cards.retain(card => card.name != name)
+  done
+}
+
+fn Model.set_languages(edit self, name: Str, languages: [Text]) -> Text {
+  if not @languages.has(name) { return not_found }
+  @languages[name] = languages
+  done
+}
 
 fn Model.start_shift(edit self, name: Str) -> Text {
+  if not @languages.has(name) { return not_found }
   if @on_duty.has(name) { return done }
   if @cards.find_last_where(card => card == Card { name }) is some(last) { _ = @cards.remove(last) }
   @cards.push(Card { name })
@@ -125,12 +142,19 @@ fn Model.start_shift(edit self, name: Str) -> Text {
 }
 
 fn Model.end_shift(edit self, name: Str) -> Text {
+  if not @languages.has(name) { return not_found }
   if @is_serving(name) { return "serving" }
   @on_duty.retain(each => each != name)
   done
 }
 
-fn Model.arrive(edit self, new: Guest) -> Text {
+// `name` is given for a visitor who isn't on file.
+fn Model.arrive(edit self, new: Guest, name: Text?) -> Text {
+  if name is some(given) {
+    if new.is_returning and @on_file.has(given.lower_ascii()) { return "on_file" }
+    @on_file.push(given.lower_ascii())
+  }
+
   if @guests.any(guest => guest.customer == new.customer) { return "already_here" }
   @guests.push(new)
   done
@@ -153,7 +177,7 @@ fn Model.pass_visitor(edit self, visit: Str, name: Str) -> Text {
   if @greeters().get(visit) != name { return "not_their_turn" }
   index = @find_guest(visit) else panic("they're waiting")
   guest = @guests[index]
-  if speaks(name, guest.language) { @spend(name, guest) }
+  if @speaks(name, guest.language) { @spend(name, guest) }
   if guest.passed.has(name) { @guests[index].passed.clear() }
   @guests[index].passed.push(name)
   done
@@ -161,6 +185,7 @@ fn Model.pass_visitor(edit self, visit: Str, name: Str) -> Text {
 
 fn Model.hand_over(edit self, visit: Str, name: Str) -> Text {
   if not @is_served(visit) { return "not_served" }
+  if not @languages.has(name) { return not_found }
   if not @on_duty.has(name) or @is_serving(name) { return "unavailable" }
   index = @find_guest(visit) else panic("they're being served")
   guest = @guests[index]
@@ -186,6 +211,7 @@ fn Model.end_visit(edit self, visit: Str, outcome: Outcome) -> Text {
 }
 
 fn Model.restore(edit self, visit: Str, name: Str) -> Text {
+  if not @languages.has(name) { return not_found }
   index = @cards.find(Card { name, spent_on: visit }) else return "nothing_to_restore"
   @cards[index].spent_on = none
   done
@@ -197,21 +223,22 @@ fn Model.follow_up(edit self, customer: Str, name: Str) -> Text {
   done
 }
 
-fn Model.sell(edit self, deal: Str, customer: Str) -> Text {
+fn Model.sell(edit self, deal: Str, customer: Str, closed_by: Text?) -> Text {
+  if closed_by == manager { return not_found }
   if @deals.has(deal.lower_ascii()) { return "duplicate_deal" }
   if @guests.any(guest => guest.customer == customer and @is_served(guest.visit)) {
     return "serving"
   }
 
-  if @claimants(customer).is_empty() { return "no_claim" }
+  if @claimants(customer).is_empty() and closed_by is none { return "no_claim" }
   @deals.push(deal.lower_ascii())
   done
 }
 
 fn Model.next_day(edit self) {
-  today = @day + 1
-  @day = today
-  @contacts.retain(contact => today - contact.day < claim_days)
+  @day += 1
+  for edit contact in @contacts { contact.days_left -= 1 }
+  @contacts.retain(contact => contact.days_left > 0)
 }
 
 // Each of World's steps is tried on both, whether or not it's allowed.
@@ -219,12 +246,13 @@ data World {
   real: State = State {},
   model: Model = Model {},
   ids: Int = 100_000,
+  hired: List<Text> = [],
   customers: List<Text> = [],
   visits: List<Text> = [],
   seen: Set<Text> = Set(),  // how each kind of step has ended, as in "claim: not_their_turn"
 }
 
-fn World.act(self) -> Act { Act { by: "meg", at: Moment.epoch() + 24h * @model.day } }
+fn World.act(self) -> Act { Act { by: manager, at: Moment.epoch() + 24h * @model.day } }
 
 fn World.new_id(edit self) -> Text {
   @ids += 1
@@ -239,9 +267,9 @@ fn World.attempt(
   change: fn(edit State, Act) fails error.Error,
 ) {
   @seen.add("{step}: {expected}")
-  var after = copy @real, tx = saved_state.fake_tx("meg", @act().at)
+  var after = copy @real, tx = saved_state.fake_tx(manager, @act().at)
   change(edit after, @act()) catch e {
-    expect (step, e.client_code()) == (step, expected)
+    expect (step, if e.status == 404 { not_found } else { e.client_code() }) == (step, expected)
     return
   }
 
@@ -249,6 +277,34 @@ fn World.attempt(
   saved_state.run_rules(@real, after, edit tx)
   expect tx.broken_rule is none
   @real = after
+}
+
+fn World.hire(edit self, languages: Languages) {
+  name = "s{@new_id()}"
+  @hired.push(name)
+  @model.languages[name] = languages
+  @attempt("hire", done, (state, _) => {
+    state.staff.insert(name, Employee { account: name, job: :salesperson })
+    rotation.add_salesperson(edit state, name, languages)
+  })
+
+  @start_shift(name)
+}
+
+fn World.dismiss(edit self, name: Str) {
+  expected = @model.dismiss(name)
+  @attempt("dismiss", expected, (state, act) => rotation.remove_salesperson(edit state, act, name))
+  if @model.languages.size < 4 { @hire(["en"]) }
+}
+
+fn World.set_languages(edit self, name: Str, languages: Languages) {
+  expected = @model.set_languages(name, languages)
+  @attempt("languages", expected, (state, _) => rotation.set_languages(edit state, name, languages))
+}
+
+fn World.set_claim_days(edit self, days: Int) {
+  @model.claim_days = days
+  @attempt("claim days", done, (state, _) => { state.claim_days = days })
 }
 
 fn World.start_shift(edit self, name: Str) {
@@ -261,15 +317,15 @@ fn World.end_shift(edit self, name: Str) {
   @attempt("end shift", expected, (state, act) => rotation.end_shift(edit state, act, name))
 }
 
-fn World.arrive(edit self, known: Text?, language: Str) {
+// A visitor who has a `name` isn't on file yet.
+fn World.arrive(edit self, customer: Str, name: Text?, language: Str, is_returning: Bool) {
   // In a crowded showroom, few of the steps would be about the same visit.
   if @model.guests.size >= 4 { return }
-  (customer, is_returning) = (known else @new_id(), known is not none)
   visit = @new_id()
-  expected = @model.arrive(Guest { visit, customer, language, is_returning })
+  expected = @model.arrive(Guest { visit, customer, language, is_returning }, name)
   @attempt("arrive", expected, (state, act) => {
-    if known is none {
-      customers.add(edit state, customer, Customer { name: "Pat", phone: none }, is_returning)
+    if name is some(given) {
+      customers.add(edit state, customer, Customer { name: given, phone: none }, is_returning)
     }
 
     showroom.log_arrival(edit state, act, visit, Arrival { customer, language, is_returning })
@@ -315,17 +371,18 @@ fn World.follow_up(edit self, customer: Str, name: Str) {
   })
 }
 
-fn World.sell(edit self, deal: Str, customer: Str) {
+fn World.sell(edit self, deal: Str, customer: Str, closed_by: Text?) {
   id = @new_id()
-  expected = @model.sell(deal, customer)
+  expected = @model.sell(deal, customer, closed_by)
   @attempt("sell", expected, (state, act) => {
-    sales.record(edit state, act, id, NewSale { deal, customer })
+    sales.record(edit state, act, id, NewSale { deal, customer, closed_by })
   })
 
   if expected != done { return }
 
   // Deal the points out one at a time.
-  names = @model.claimants(customer)
+  var names = @model.claimants(customer)
+  if closed_by is some(name) { names.push_unique(name) }
   var points = List.filled(names.size, 0)
   for point in 0..100 { points[point % names.size] += 1 }
   shares = @real.sales.get(id)?.split.shares else panic("the sale wasn't saved")
@@ -333,9 +390,11 @@ fn World.sell(edit self, deal: Str, customer: Str) {
   expect shares.map(share => Int(share.percent)) == points
 }
 
-// Most steps name a visit that's open, and the salesperson who is up for it.
+// Most steps name a visit that's open, and the salesperson who is up for it. A few name someone who
+// has been dismissed.
 fn World.take_a_step(edit self, edit rng: random.Rng) {
-  name = everyone[rng.below(everyone.size)]
+  names = if rng.below(8) == 0 { copy @hired } else { @model.languages.keys() }
+  name = names[rng.below(names.size)]
   language = ["en", "en", "es", "ko"][rng.below(4)]
   known: Text? = rng.choice(@customers.last_items(5))
   recent: Text? = rng.choice(@visits.last_items(5))
@@ -346,42 +405,70 @@ fn World.take_a_step(edit self, edit rng: random.Rng) {
     @model.greeters().get(visit else "") else name
   }
 
-  match rng.below(21) {
-    0..=1 => @start_shift(name)
-    2 => @end_shift(name)
-    3..=4 => @arrive(none, language)
-    5..=6 => @arrive(known, language)
-    7..=10 => @claim_visitor(visit else return, greeter)
-    11..=12 => @pass_visitor(visit else return, greeter)
-    13 => @hand_over(visit else return, name)
-    14..=16 =>
-      @end_visit(visit else return, [Outcome.helped, :helped, :directions, :left][rng.below(4)])
-    17 => {
-      card = @model.cards[rng.below(@model.cards.size)]
-      @restore(card.spent_on else recent else return, card.name)
+  match rng.below(48) {
+    0..=3 => @start_shift(name)
+    4..=5 => @end_shift(name)
+    6..=10 => {
+      customer = @new_id()
+      @arrive(
+        customer,
+        "{["pat", "Pat"][rng.below(2)]} {rng.below(40)}",
+        language,
+        rng.below(5) == 0,
+      )
     }
-    18 => @follow_up(known else return, name)
-    19 => @sell("{["d", "D"][rng.below(2)]}-{rng.below(40)}", known else return)
+    11..=14 => @arrive(known else return, none, language, true)
+    15..=22 => @claim_visitor(visit else return, greeter)
+    23..=26 => @pass_visitor(visit else return, greeter)
+    27..=29 => @hand_over(visit else return, name)
+    30..=35 =>
+      @end_visit(visit else return, [Outcome.helped, :helped, :directions, :left][rng.below(4)])
+    36..=37 => {
+      card = @model.cards[rng.below(@model.cards.size)]
+      if rng.below(3) == 0 { return @restore(recent else return, name) }
+      @restore(card.spent_on else return, card.name)
+    }
+    38..=39 => @follow_up(known else return, name)
+    40..=42 => {
+      closers: List<Text?> = [none, none, none, name, name, manager]
+      deal = "{["d", "D"][rng.below(2)]}-{rng.below(40)}"
+      @sell(deal, known else return, closers[rng.below(closers.size)])
+    }
+    43 => @set_languages(name, if rng.below(2) == 0 { [language] } else { ["en", "es"] })
+    44 => @set_claim_days(1 + rng.below(4))
+    45 => if rng.below(2) == 0 { @dismiss(name) }
     else => @model.next_day()
   }
 }
 
 fn World.compare(self) {
+  now = @act().at
   expect rotation.line(@real).map(((name, _)) => name) == @model.line()
-  offers = showroom.offers(@real, @act().at)
+  offers = showroom.offers(@real, now)
   expect Map.of(offers.entry_list(), offer => (offer.key, offer.value.salesperson))
     == @model.greeters()
+
+  // The line shows only each one's next turn, and not how many more have been restored.
+  for (name, person) in rotation.line(@real) {
+    expect person.standing.restored.size + 1 == @model.cards.count(card => card == Card { name })
+  }
+
+  for id in @customers {
+    contacts = @model.contacts.filter(contact => contact.customer == id)
+    expect customers.find(@real, id).claims.live(now) == contacts.map(each => Claim {
+      salesperson: each.name,
+      lapses_at: now + 24h * each.days_left,
+    })
+  }
 }
 
 fn run(seed: u64, steps: Int) -> World {
-  var world = World { real: State { claim_days } }, rng = random.new(seed)
-  for name in everyone {
-    rotation.add_salesperson(
-      edit world.real,
-      name,
-      if speaks(name, "es") { ["en", "es"] } else { ["en"] },
-    )
-    world.start_shift(name)
+  var world = World {}, rng = random.new(seed)
+  world.real.staff.insert(manager, Employee { account: manager, job: :manager })
+  world.set_claim_days(3)
+  for _ in 0..2 {
+    world.hire(["en"])
+    world.hire(["en", "es"])
   }
 
   for _ in 0..steps {
@@ -397,16 +484,18 @@ test "the showroom agrees with a plain model after every step" (seed: u64) { _ =
 // Without this, a change to the odds above could leave a step or a refusal untried.
 test "the model's steps reach every way in which they can end" {
   endings = [
-    ("start shift", "done"),
-    ("end shift", "done serving"),
-    ("arrive", "done already_here"),
+    ("dismiss", "done serving"),
+    ("languages", "done not_found"),
+    ("start shift", "done not_found"),
+    ("end shift", "done not_found serving"),
+    ("arrive", "done on_file already_here"),
     ("claim", "done not_waiting not_their_turn serving"),
     ("pass", "done not_waiting not_their_turn"),
-    ("hand over", "done not_served unavailable"),
+    ("hand over", "done not_served not_found unavailable"),
     ("end", "done ended not_served served"),
-    ("restore", "done nothing_to_restore"),
+    ("restore", "done not_found nothing_to_restore"),
     ("follow up", "done no_claim"),
-    ("sell", "done duplicate_deal serving no_claim"),
+    ("sell", "done not_found duplicate_deal serving no_claim"),
   ]
 
   var missed = endings.flat_map(((step, codes)) => codes.words().map(code => "{step}: {code}"))
