@@ -25,12 +25,18 @@ pub fn Claims.new() -> Claims { Claims {} }
 pub fn Claims.live(self, now: Moment) -> List<Claim> {
   claim every each in result { now < each.lapses_at and @all.has(each) }
   claim every each in @all { each.lapses_at <= now or result.has(each) }
+  claim every j in 0..result.size {
+    every i in 0..j { @is_older(result[i].salesperson, result[j].salesperson) }
+  }
 
   @all.filter(each => now < each.lapses_at)
 }
 
 pub fn Claims.claimants(self, now: Moment) -> List<Text> {
   claim every name: Text { result.has(name) == @is_held_by(name, now) }
+  claim every j in 0..result.size {
+    every i in 0..j { @is_older(result[i], result[j]) }
+  }
 
   @live(now).map(each => each.salesperson)
 }
@@ -56,6 +62,21 @@ pub fn Claims.record_contact(
     @all[0].salesperson == holder.salesperson
   }
 
+  // A claim is as old as the contact that made it: renewing it moves nobody, and a new one is last.
+  claim every one: Text, other: Text {
+    if (old self).is_held_by(one, now) and (old self).is_held_by(other, now) {
+      @is_older(one, other) == (old self).is_older(one, other)
+    }
+  }
+
+  claim every other: Text {
+    if (old self).is_held_by(other, now) and not (old self).is_held_by(name, now) {
+      @is_older(other, name)
+    }
+  }
+
+  claim result == now + 24h * days
+
   var kept = @live(now)
   renewed = Claim { salesperson: name, lapses_at: now + 24h * days }
   if kept.find_where(each => each.salesperson == name) is some(index) {
@@ -70,4 +91,12 @@ pub fn Claims.record_contact(
 
 pub spec fn Claims.is_held_by(self, name: Str, time: Moment) -> Bool {
   any each in @all { each.salesperson == name and time < each.lapses_at }
+}
+
+// Nobody's claim is older than itself, so a list that's in this order has nobody twice.
+pub spec fn Claims.is_older(self, name: Str, other: Str) -> Bool { @rank(name) < @rank(other) }
+
+// Someone who has no claim comes after all who have.
+spec fn Claims.rank(self, name: Str) -> Int {
+  @all.find_where(each => each.salesperson == name) else @all.size
 }

@@ -21,6 +21,21 @@ pub fn record(edit state: State, act: Act, id: Str, new: NewSale) {
       }
   }
 
+  // Nobody is listed twice. The odd points go to the oldest claims, and someone who has none is
+  // last.
+  claim if succeeds {
+    (old state).customers.row(new.customer) is some(buyer)
+      and state.sales.row(id)?.split.shares is some(shares)
+      and every j in 0..shares.size {
+        every i in 0..j {
+          0 <= shares[i].percent - shares[j].percent <= 1
+            and buyer.claims.is_held_by(shares[i].salesperson, act.at)
+            and (buyer.claims.is_older(shares[i].salesperson, shares[j].salesperson)
+              or not buyer.claims.is_held_by(shares[j].salesperson, act.at))
+        }
+      }
+  }
+
   buyer = customers.find(state, new.customer)
   check_recordable(state, new)
 
