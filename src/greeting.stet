@@ -25,14 +25,74 @@ pub fn offers(line: [Candidate], serving: [Text], visitors: [Visitor]) -> List<O
 
   // A visitor whose own salesperson is in goes to them, and waits if they're busy.
   claim every i in 0..visitors.size {
-    if own_salesperson(line, visitors[i]) is some(name) { result[i]?.salesperson == name }
+    if result[i] is some(offer) and offer.basis == :relationship {
+      is_their_own(offer.salesperson, line, visitors[i])
+    } else {
+      every name in visitors[i].claimants { not can_take_back(name, line, visitors[i]) }
+    }
+  }
+
+  // Any other goes to the first in line who is free and suits them, and waits only if nobody is.
+  claim every i in 0..visitors.size {
+    if result[i]?.basis != :relationship {
+      every place, candidate in line {
+        if place < (result[i]?.skipped.size else line.size)
+            and suits(candidate, line, visitors[i]) {
+          is_taken(candidate.name, serving, result, i)
+        }
+      }
+    }
+  }
+
+  claim every i in 0..visitors.size {
+    if result[i] is some(offer) and offer.basis == :rotation {
+      line.get(offer.skipped.size) is some(chosen)
+        and chosen.name == offer.salesperson
+        and suits(chosen, line, visitors[i])
+    }
+  }
+
+  // Nobody is offered a visitor by rotation while they're serving, or offered any other visitor.
+  claim every i in 0..visitors.size {
+    if result[i] is some(offer) and offer.basis == :rotation {
+      not serving.has(offer.salesperson) and every other in 0..visitors.size {
+        other == i or result[other]?.salesperson != offer.salesperson
+      }
+    }
   }
 
   // Someone whose own customer is waiting counts as busy. If they were offered a new visitor too,
   // they'd have to pass that one, and so lose their place for serving a returning customer.
   var busy = copy serving, made = List<Offer?>()
   busy.append(visitors.filter_map(visitor => own_salesperson(line, visitor)))
-  for visitor in visitors {
+  spec at_first = busy
+  for index, visitor in visitors {
+    invariant made.size == index
+    invariant every name: Text { busy.has(name) == is_busy(name, at_first, made, index) }
+    invariant every i in 0..index {
+      match own_salesperson(line, visitors[i]) {
+        some(name) => made[i]?.salesperson == name and made[i]?.basis == :relationship
+        none => made[i]?.basis != :relationship
+      }
+    }
+
+    invariant every i in 0..index {
+      if made[i] is some(offer) and offer.basis == :rotation {
+        not is_busy(offer.salesperson, at_first, made, i)
+      }
+    }
+
+    invariant every i in 0..index {
+      if made[i]?.basis != :relationship {
+        every place, candidate in line {
+          if place < (made[i]?.skipped.size else line.size)
+              and suits(candidate, line, visitors[i]) {
+            is_busy(candidate.name, at_first, made, i)
+          }
+        }
+      }
+    }
+
     if own_salesperson(line, visitor) is some(name) {
       made.push(Offer { salesperson: name, basis: :relationship })
       continue
@@ -46,8 +106,18 @@ pub fn offers(line: [Candidate], serving: [Text], visitors: [Visitor]) -> List<O
   made
 }
 
+spec fn is_busy(name: Str, at_first: [Text], made: [Offer?], index: Int) -> Bool {
+  at_first.has(name)
+    or any earlier in 0..made.size { earlier < index and made[earlier]?.salesperson == name }
+}
+
 // The oldest claimant who is on duty and hasn't passed.
 fn own_salesperson(line: [Candidate], visitor: Visitor) -> Text? {
+  claim match result {
+    some(name) => is_their_own(name, line, visitor)
+    none => every name in visitor.claimants { not can_take_back(name, line, visitor) }
+  }
+
   visitor.claimants.first_where(
     name => line.any(each => each.name == name) and not visitor.passed_by.has(name)
   )
@@ -56,13 +126,25 @@ fn own_salesperson(line: [Candidate], visitor: Visitor) -> Text? {
 fn next_in_line(line: [Candidate], busy: [Text], visitor: Visitor) -> Offer? {
   // The visitor goes to the first in line who is free and suits them, and waits only if nobody is.
   claim match result {
-    some(offer) => offer.skipped.size < line.size
+    some(offer) => offer.basis == :rotation
+      and offer.skipped.size < line.size
       and line[offer.skipped.size].name == offer.salesperson
       and can_greet(line[offer.skipped.size], line, busy, visitor)
       and every i in 0..offer.skipped.size {
         offer.skipped[i].salesperson == line[i].name and not can_greet(line[i], line, busy, visitor)
       }
     none => every candidate in line { not can_greet(candidate, line, busy, visitor) }
+  }
+
+  // The reason that the history gives for a skip is true.
+  claim if result is some(offer) {
+    every i, skip in offer.skipped {
+      i < line.size and match skip.reason {
+        :passed => visitor.passed_by.has(skip.salesperson)
+        :language => not line[i].languages.has(visitor.language)
+        :busy => busy.has(skip.salesperson)
+      }
+    }
   }
 
   // Whatever they speak and whoever has passed, nobody is left standing in an idle showroom.
@@ -92,16 +174,40 @@ fn next_in_line(line: [Candidate], busy: [Text], visitor: Visitor) -> Offer? {
   none
 }
 
+pub spec fn can_take_back(name: Str, line: [Candidate], visitor: Visitor) -> Bool {
+  (any candidate in line { candidate.name == name }) and not visitor.passed_by.has(name)
+}
+
+// They're a claimant who can take the visitor back, and no older one can.
+pub spec fn is_their_own(name: Str, line: [Candidate], visitor: Visitor) -> Bool {
+  can_take_back(name, line, visitor) and any age in 0..visitor.claimants.size {
+    visitor.claimants[age] == name
+      and every older in 0..age { not can_take_back(visitor.claimants[older], line, visitor) }
+  }
+}
+
+// They're serving, or are offered a customer of their own, or a visitor who came before this one.
+pub spec fn is_taken(name: Str, serving: [Text], made: [Offer?], index: Int) -> Bool {
+  serving.has(name) or any other in 0..made.size {
+    made[other] is some(offer)
+      and offer.salesperson == name
+      and (other < index or offer.basis == :relationship)
+  }
+}
+
 // Someone who has passed is asked again only once everyone has.
 spec fn is_asked(candidate: Candidate, line: [Candidate], visitor: Visitor) -> Bool {
   not visitor.passed_by.has(candidate.name)
     or every other in line { visitor.passed_by.has(other.name) }
 }
 
-// Someone who lacks the visitor's language will do only if no speaker is left to ask.
 spec fn can_greet(candidate: Candidate, line: [Candidate], busy: [Text], visitor: Visitor) -> Bool {
-  not busy.has(candidate.name)
-    and is_asked(candidate, line, visitor)
+  not busy.has(candidate.name) and suits(candidate, line, visitor)
+}
+
+// Someone who lacks the visitor's language will do only if no speaker is left to ask.
+pub spec fn suits(candidate: Candidate, line: [Candidate], visitor: Visitor) -> Bool {
+  is_asked(candidate, line, visitor)
     and (candidate.languages.has(visitor.language) or every other in line {
       not (is_asked(other, line, visitor) and other.languages.has(visitor.language))
     })
