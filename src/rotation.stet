@@ -6,6 +6,23 @@ import ./state { Languages, Salesperson, State, Turn, max_salespeople }
 
 // Those who are on duty, from first to last.
 pub fn line(state: State) -> List<(Text, Salesperson)> {
+  claim every (name, person) in result {
+    person.is_on_duty and state.salespeople.row(name) == person
+  }
+
+  claim every name: Text {
+    if state.salespeople.row(name)?.is_on_duty == true {
+      any (each, _) in result { each == name }
+    }
+  }
+
+  claim every j in 0..result.size {
+    every i in 0..j {
+      result[i].0 != result[j].0
+        and result[i].1.standing.next_place() <= result[j].1.standing.next_place()
+    }
+  }
+
   state.salespeople.all()
     .to_list()
     .filter(((_, person)) => person.is_on_duty)

@@ -4,7 +4,7 @@ import ./customers
 import ./events { Act, Cost, Outcome }
 import ./greeting { Candidate, Offer, Visitor }
 import ./rotation
-import ./state { Language, State, Visit, max_visitors_at_once }
+import ./state { Language, State, Visit, max_visitors_at_once, open_key }
 
 pub fn find_visit(state: State, id: Str) -> Visit {
   state.visits.get(id) else fail error.not_found("there's no such visit")
@@ -12,7 +12,21 @@ pub fn find_visit(state: State, id: Str) -> Visit {
 
 // The visits that haven't ended, by id, in the order that they began.
 pub fn open_visits(state: State) -> List<(Text, Visit)> {
-  state.visits.all_by(it => it.in_showroom).to_list()
+  claim every (id, visit) in result {
+    state.visits.row(id) == visit and visit.stage is not :ended(_)
+  }
+
+  claim every id: Text {
+    if state.visits.row(id) is some(visit) and visit.stage is not :ended(_) {
+      any (each, _) in result { each == id }
+    }
+  }
+
+  claim every j in 0..result.size {
+    every i in 0..j { result[i].0 < result[j].0 }
+  }
+
+  state.visits.all_with_key(it => it.in_showroom, open_key).to_list()
 }
 
 // Who should greet each waiting visitor, by the visit's id. It leaves out those who have to wait.

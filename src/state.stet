@@ -64,10 +64,13 @@ pub data VisitIndexes {
   served_by: store.Index<Text>,
 }
 
+// They all have this one key in `in_showroom`, so a proof knows that a walk gives each just once.
+pub const open_key = "open"
+
 pub VisitIndexes is store.Indexes<Text, Visit> {
-  fn add_keys(edit self, id: Text, visit: Visit) {
+  fn add_keys(edit self, _id: Text, visit: Visit) {
     if visit.stage is :ended(_) { return }
-    @in_showroom.add(id)
+    @in_showroom.add(open_key)
     @customer.add_unique(visit.customer)
     if visit.stage is :serving(name, _) { @served_by.add_unique(name) }
   }
