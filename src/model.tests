@@ -7,6 +7,7 @@ import server/saved_state
 import ./claims { Claim }
 import ./customers
 import ./events { Act, Outcome }
+import ./floor
 import ./rotation
 import ./sales { NewSale }
 import ./showroom { Arrival }
@@ -444,7 +445,7 @@ fn World.take_a_step(edit self, edit rng: random.Rng) {
 fn World.compare(self) {
   now = @act().at
   expect rotation.line(@real).map(((name, _)) => name) == @model.line()
-  offers = showroom.offers(@real, now)
+  offers = floor.offers(@real, now)
   expect Map.of(offers.entry_list(), offer => (offer.key, offer.value.salesperson))
     == @model.greeters()
 

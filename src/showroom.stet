@@ -2,62 +2,19 @@
 import error
 import ./customers
 import ./events { Act, Cost, Outcome }
-import ./greeting { Candidate, Offer, Visitor }
+import ./floor
+import ./greeting { Offer }
 import ./rotation
-import ./state { Language, State, Visit, max_visitors_at_once, open_key }
+import ./state { Language, State, Visit, max_visitors_at_once }
 
 pub fn find_visit(state: State, id: Str) -> Visit {
   state.visits.get(id) else fail error.not_found("there's no such visit")
 }
 
-// The visits that haven't ended, by id, in the order that they began.
-pub fn open_visits(state: State) -> List<(Text, Visit)> {
-  claim every (id, visit) in result {
-    state.visits.row(id) == visit and visit.stage is not :ended(_)
-  }
-
-  claim every id: Text {
-    if state.visits.row(id) is some(visit) and visit.stage is not :ended(_) {
-      any (each, _) in result { each == id }
-    }
-  }
-
-  claim every j in 0..result.size {
-    every i in 0..j { result[i].0 < result[j].0 }
-  }
-
-  state.visits.all_with_key(it => it.in_showroom, open_key).to_list()
-}
-
-// Who should greet each waiting visitor, by the visit's id. It leaves out those who have to wait.
-pub fn offers(state: State, now: Moment) -> Map<Text, Offer> {
-  var ids = List<Text>(), visitors = List<Visitor>(), serving = List<Text>()
-  for (id, visit) in open_visits(state) {
-    match visit.stage {
-      :waiting(passed_by) => {
-        ids.push(id)
-        claimants = customers.find(state, visit.customer).claims.claimants(now)
-        visitors.push(Visitor { language: visit.language, passed_by, claimants })
-      }
-      :serving(name, _) => serving.push(name)
-      :ended(_) => panic("the index has only open visits")
-    }
-  }
-
-  line =
-    rotation.line(state).map(((name, person)) => Candidate { name, languages: person.languages })
-  var by_visit = Map<Text, Offer>()
-  for index, offer in greeting.offers(line, serving, visitors) {
-    if offer is some(made) { by_visit[ids[index]] = made }
-  }
-
-  by_visit
-}
-
 pub data Arrival { customer: Text, language: Language, is_returning: Bool }
 
 pub fn log_arrival(edit state: State, act: Act, id: Str, arrival: Arrival) {
-  if open_visits(state).size >= max_visitors_at_once {
+  if floor.open_visits(state).size >= max_visitors_at_once {
     fail error.conflict("{max_visitors_at_once} visits haven't ended", code: "showroom_full")
   }
 
@@ -80,12 +37,12 @@ fn not_served() -> error.Error {
 
 // The caller names the salesperson, since the offer may have moved on since they saw it.
 fn offer_to(state: State, id: Str, name: Str, now: Moment) -> Offer {
-  if offers(state, now).get(id) is some(offer) and offer.salesperson == name { return offer }
+  if floor.offers(state, now).get(id) is some(offer) and offer.salesperson == name { return offer }
   fail error.conflict("the visitor isn't offered to that salesperson", code: "not_their_turn")
 }
 
 pub fn claim_visitor(edit state: State, act: Act, id: Str, name: Str) {
-  claim if succeeds { offers(old state, act.at).get(id)?.salesperson == name }
+  claim if succeeds { floor.offers(old state, act.at).get(id)?.salesperson == name }
 
   // Nobody who was skipped loses anything, and nor does someone who serves a returning customer.
   claim state.salespeople.differs_only_at(old state.salespeople, name)
@@ -108,7 +65,7 @@ pub fn claim_visitor(edit state: State, act: Act, id: Str, name: Str) {
 
 // Passing costs a turn just as claiming does, so nobody can wait at the front for a likelier buyer.
 pub fn pass_visitor(edit state: State, act: Act, id: Str, name: Str) {
-  claim if succeeds { offers(old state, act.at).get(id)?.salesperson == name }
+  claim if succeeds { floor.offers(old state, act.at).get(id)?.salesperson == name }
   claim state.salespeople.differs_only_at(old state.salespeople, name)
   claim if (old state).visits.row(id) is some(visit)
       and (old state).salespeople.row(name) is some(person)

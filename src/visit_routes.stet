@@ -8,6 +8,7 @@ import server/verbs { Verbs }
 import ./access { Manager }
 import ./customers
 import ./events { Outcome }
+import ./floor
 import ./greeting { Offer }
 import ./rotation
 import ./showroom { Arrival }
@@ -62,16 +63,14 @@ fn describe(state: State, id: Str, offers: Map<Text, Offer>) -> VisitReply {
 }
 
 fn describe_one(state: State, id: Str, now: Moment) -> VisitReply {
-  describe(state, id, showroom.offers(state, now))
+  describe(state, id, floor.offers(state, now))
 }
 
 fn list(_: SignedIn<Text>, request: Request) -> VisitsReply {
   now = Clock.now()
   database.read(request, state => {
-    offers = showroom.offers(state, now)
-    VisitsReply {
-      visits: showroom.open_visits(state).map(((id, _)) => describe(state, id, offers)),
-    }
+    offers = floor.offers(state, now)
+    VisitsReply { visits: floor.open_visits(state).map(((id, _)) => describe(state, id, offers)) }
   })
 }
 
