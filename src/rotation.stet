@@ -82,6 +82,13 @@ pub fn end_shift(edit state: State, act: Act, name: Str) {
 // Takes the turn that a salesperson owes for a visitor, if they owe one. Nobody owes two, or
 // they could pile up turns to be restored by passing one visitor again and again.
 pub fn charge_turn(edit state: State, name: Str, visit_id: Str, is_returning: Bool) -> Cost {
+  claim if is_returning or (old state).turns.row((name, visit_id)) is not none {
+    succeeds and identical(state, old state)
+  } else {
+    succeeds == ((old state).salespeople.row(name) is not none)
+      and (fails or spends_turn(old state, state, name, visit_id))
+  }
+
   if is_returning { return :none_for_returning }
   if state.turns.has((name, visit_id)) { return :already_spent }
 
@@ -93,16 +100,32 @@ pub fn charge_turn(edit state: State, name: Str, visit_id: Str, is_returning: Bo
   cost
 }
 
+// Their next turn is spent, and its place is saved with the visit. It's a restored turn if they
+// have one, and otherwise they go to a place that has just been issued. Nobody else is touched.
+pub spec fn spends_turn(before: State, after: State, name: Str, visit_id: Str) -> Bool {
+  before.salespeople.row(name)?.standing is some(earlier)
+    and after.salespeople.row(name)?.standing is some(later)
+    and after.turns.row((name, visit_id))?.place == earlier.next_place()
+    and after.turns.differs_only_at(before.turns, (name, visit_id))
+    and after.salespeople.differs_only_at(before.salespeople, name)
+    and if earlier.restored.is_empty() {
+      later.restored.is_empty() and later.place > before.places_issued
+    } else {
+      later.place == earlier.place
+        and later.restored.size == earlier.restored.size - 1
+        and every place in earlier.restored {
+          place == earlier.next_place() or later.restored.has(place)
+        }
+    }
+}
+
 pub fn restore_turn(edit state: State, act: Act, name: Str, visit_id: Str, grounds: Grounds) {
   claim succeeds
     == ((old state).salespeople.row(name) is not none
       and (old state).turns.row((name, visit_id)) is not none)
-  claim if succeeds {
-    (old state).turns.row((name, visit_id)) is some(turn)
-      and state.salespeople.row(name) is some(person)
-      and person.standing.restored.has(turn.place)
-      and state.turns.row((name, visit_id)) is none
-  }
+  claim if succeeds { gets_turn_back(old state, state, name, visit_id) }
+  claim state.salespeople.differs_only_at(old state.salespeople, name)
+  claim state.turns.differs_only_at(old state.turns, (name, visit_id))
 
   var person = salesperson(state, name)
   turn = state.turns.get((name, visit_id))
@@ -113,21 +136,58 @@ pub fn restore_turn(edit state: State, act: Act, name: Str, visit_id: Str, groun
   state.record_for_visit(act, visit_id, :turn_restored(name, grounds))
 }
 
+// They have one more restored turn, in the place that the spent one had, and that one is used up.
+spec fn gets_turn_back(before: State, after: State, name: Str, visit_id: Str) -> Bool {
+  before.turns.row((name, visit_id)) is some(turn)
+    and after.turns.row((name, visit_id)) is none
+    and before.salespeople.row(name) is some(earlier)
+    and after.salespeople.row(name) is some(later)
+    and later.is_on_duty == earlier.is_on_duty
+    and later.standing.place == earlier.standing.place
+    and later.standing.restored == earlier.standing.restored + [turn.place]
+}
+
 // Gives back the turns of those who passed the visitor, as well as of the one who claimed them.
 pub fn restore_turns_for_directions(edit state: State, act: Act, visit_id: Str) {
+  claim succeeds and gives_back_every_turn(old state, state, visit_id)
   claim only_gives_back(old state, state)
 
-  for (name, _) in state.turns.all_with_key(it => it.visit, visit_id).keys() {
+  spent = state.turns.all_with_key(it => it.visit, visit_id).keys()
+  for done, (name, _) in spent {
     invariant only_gives_back(old state, state)
+    invariant every each: Text {
+      if spent[..done].has((each, visit_id)) and (old state).salespeople.row(each) is not none {
+        gets_turn_back(old state, state, each, visit_id)
+      } else {
+        is_left_alone(old state, state, each, visit_id)
+      }
+    }
 
     // Someone who has since been dismissed has no place to go back to.
     if state.salespeople.has(name) { restore_turn(edit state, act, name, visit_id, :directions) }
   }
 }
 
+// Everyone who spent a turn on the visit and hasn't been dismissed gets it back, and nobody else
+// gets anything.
+pub spec fn gives_back_every_turn(before: State, after: State, visit_id: Str) -> Bool {
+  every name: Text {
+    if before.turns.row((name, visit_id)) is not none and before.salespeople.row(name) is not none {
+      gets_turn_back(before, after, name, visit_id)
+    } else {
+      is_left_alone(before, after, name, visit_id)
+    }
+  }
+}
+
+spec fn is_left_alone(before: State, after: State, name: Str, visit_id: Str) -> Bool {
+  after.salespeople.row(name) == before.salespeople.row(name)
+    and after.turns.row((name, visit_id)) == before.turns.row((name, visit_id))
+}
+
 // No turn is spent and no place is lost. Each has one more restored turn for each spent one that's
 // gone.
-spec fn only_gives_back(before: State, after: State) -> Bool {
+pub spec fn only_gives_back(before: State, after: State) -> Bool {
   (every key: (Text, Text) {
     after.turns.row(key) is none or after.turns.row(key) == before.turns.row(key)
   })

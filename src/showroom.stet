@@ -2,6 +2,7 @@
 import error
 import ./customers
 import ./events { Act, Cost, Outcome }
+import ./fair_offers
 import ./floor
 import ./greeting { Offer }
 import ./rotation
@@ -41,8 +42,24 @@ fn offer_to(state: State, id: Str, name: Str, now: Moment) -> Offer {
   fail error.conflict("the visitor isn't offered to that salesperson", code: "not_their_turn")
 }
 
+spec fn owes_turn(state: State, id: Str, name: Str) -> Bool {
+  state.visits.row(id)?.is_returning == false and state.turns.row((name, id)) is none
+}
+
 pub fn claim_visitor(edit state: State, act: Act, id: Str, name: Str) {
+  // Whoever is offered the visitor can claim them once they're free, and nobody else can.
   claim if succeeds { floor.offers(old state, act.at).get(id)?.salesperson == name }
+  claim if floor.offers(old state, act.at) returns offers and offers.get(id)?.salesperson == name {
+    succeeds == not fair_offers.is_serving(old state, name)
+  }
+
+  claim if succeeds {
+    state.visits.row(id)?.stage is some(:serving(server, _)) and server == name
+  }
+
+  claim if succeeds and owes_turn(old state, id, name) {
+    rotation.spends_turn(old state, state, name, id)
+  }
 
   // Nobody who was skipped loses anything, and nor does someone who serves a returning customer.
   claim state.salespeople.differs_only_at(old state.salespeople, name)
@@ -66,6 +83,17 @@ pub fn claim_visitor(edit state: State, act: Act, id: Str, name: Str) {
 // Passing costs a turn just as claiming does, so nobody can wait at the front for a likelier buyer.
 pub fn pass_visitor(edit state: State, act: Act, id: Str, name: Str) {
   claim if succeeds { floor.offers(old state, act.at).get(id)?.salesperson == name }
+  claim if floor.offers(old state, act.at) returns offers and offers.get(id)?.salesperson == name {
+    succeeds
+  }
+
+  claim if succeeds
+      and owes_turn(old state, id, name)
+      and (old state).visits.row(id) is some(visit)
+      and fair_offers.speaks(old state, name, visit) {
+    rotation.spends_turn(old state, state, name, id)
+  }
+
   claim state.salespeople.differs_only_at(old state.salespeople, name)
   claim if (old state).visits.row(id) is some(visit)
       and (old state).salespeople.row(name) is some(person)
@@ -112,6 +140,18 @@ fn renew_any_claim(edit state: State, act: Act, customer: Str, name: Str) {
 }
 
 pub fn end_visit(edit state: State, act: Act, id: Str, outcome: Outcome) {
+  // Any open visit can end as directions. Every turn then comes back, and otherwise none does.
+  claim if outcome == :directions {
+    succeeds == ((old state).visits.row(id) is some(visit) and visit.stage is not :ended(_))
+  }
+
+  claim if succeeds and outcome == :directions {
+    rotation.gives_back_every_turn(old state, state, id)
+      and rotation.only_gives_back(old state, state)
+  } else {
+    identical(state.salespeople, old state.salespeople) and identical(state.turns, old state.turns)
+  }
+
   visit = find_visit(state, id)
   match (visit.stage, outcome) {
     (:ended(_), _) => fail error.conflict("the visit has already ended", code: "ended")

@@ -39,6 +39,8 @@ pub fn Standing.spend_turn(edit self, back: Int) -> Int {
     @place == old @place and @restored.size == (old @restored).size - 1
   }
 
+  claim every earlier in old @restored { earlier == result or @restored.has(earlier) }
+
   spent = @next_place()
   if @restored.find(spent) is some(index) { _ = @restored.remove(index) } else { @place = back }
   spent

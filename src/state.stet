@@ -5,6 +5,7 @@ import server/store
 import ./claims { ClaimDays, Claims }
 import ./credit { Split }
 import ./events { Act, Event, Happening, Outcome }
+import ./fair_offers
 import ./standing { Standing }
 
 pub type Job = manager | receptionist | salesperson
@@ -144,7 +145,11 @@ pub State is store.Tables
 
 pub const database = saved_state.Database<State>.new()
 
-pub fn State.is_serving(self, name: Str) -> Bool { @visits.count_by(it => it.served_by, name) > 0 }
+pub fn State.is_serving(self, name: Str) -> Bool {
+  claim result == fair_offers.is_serving(self, name)
+
+  @visits.count_by(it => it.served_by, name) > 0
+}
 
 pub fn State.record(edit self, act: Act, take what: Happening) {
   @history.insert(@history.size() + 1, Event { act, what })
