@@ -5,6 +5,7 @@ import ./events { Act, Cost, Outcome }
 import ./fair_offers
 import ./floor
 import ./greeting { Offer }
+import ./moves
 import ./rotation
 import ./state { Language, State, Visit, max_visitors_at_once }
 
@@ -151,6 +152,9 @@ pub fn end_visit(edit state: State, act: Act, id: Str, outcome: Outcome) {
   } else {
     identical(state.salespeople, old state.salespeople) and identical(state.turns, old state.turns)
   }
+
+  claim moves.tells_of_each_return(old state, state, id)
+  claim moves.tells_of_no_other_move(old state, state, id)
 
   visit = find_visit(state, id)
   match (visit.stage, outcome) {

@@ -6,6 +6,7 @@ import ./claims { ClaimDays, Claims }
 import ./credit { Split }
 import ./events { Act, Event, Happening, Outcome }
 import ./fair_offers
+import ./moves
 import ./standing { Standing }
 
 pub type Job = manager | receptionist | salesperson
@@ -221,16 +222,20 @@ pub State is saved_state.Stored {
       tx.keeps_rule("only a spent turn is restored, and only once", restores_what_was_spent)
     proved require kept_restored_once
 
-    moves_are_explained = history.size() > before.history.size()
-      or salespeople.all_changes(before.salespeople, (_, was, now) => {
-        was is none or now is none or was?.standing == now?.standing
-      })
+    kept_moves_told =
+      tx.keeps_rule("the history tells of each change of place", moves.are_all_told(before, after))
+    proved require kept_moves_told
 
-    tx.guard_rule("a change of place adds to the history", moves_are_explained)
+    kept_moves_true =
+      tx.keeps_rule("what the history says of a place is true", moves.are_told_truly(before, after))
+    proved require kept_moves_true
 
     history_is_fixed = history.all_old_rows(before.history, _ => false)
-    tx.guard_rule("the history is never rewritten", history_is_fixed)
+    kept_history = tx.keeps_rule("the history is never rewritten", history_is_fixed)
+    proved require kept_history
 
-    tx.guard_rule("a sale is never rewritten", sales.all_old_rows(before.sales, _ => false))
+    sales_are_fixed = sales.all_old_rows(before.sales, _ => false)
+    kept_sales = tx.keeps_rule("a sale is never rewritten", sales_are_fixed)
+    proved require kept_sales
   }
 }

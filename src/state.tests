@@ -1,10 +1,17 @@
 // These break each rule in `State.rules` on purpose. The routes never do, so nothing else would
 // notice if a rule were weakened or removed.
+import ./events { Cost }
+import ./greeting { Offer }
 
 fn act() -> Act { Act { by: "meg", at: Moment.epoch() } }
 
 // Makes an edit to a State in which Ann is on duty, and returns the rule that it breaks, or "".
 fn rule_broken_by(make_edit: fn(edit State)) -> Text {
+  rule_broken_after(_ => {}, make_edit)
+}
+
+// The same, where `set_up` is an earlier change.
+fn rule_broken_after(set_up: fn(edit State), make_edit: fn(edit State)) -> Text {
   var before = State {}
   before.staff.insert("ann", Employee { account: "1", job: :salesperson })
   before.salespeople.insert("ann", Salesperson {
@@ -16,6 +23,17 @@ fn rule_broken_by(make_edit: fn(edit State)) -> Text {
   before.record(act(), :shift_started("ann"))
   split = credit.split_equally(["ann"])
   before.sales.insert("s", Sale { deal: "D-1", customer: "c", recorded: act(), split, event: 1 })
+
+  for id in ["v", "other"] {
+    before.visits.insert(id, Visit {
+      customer: id,
+      language: "en",
+      is_returning: false,
+      arrived_at: act().at,
+    })
+  }
+
+  set_up(edit before)
 
   var after = copy before, tx = saved_state.fake_tx("1", Moment.epoch())
   make_edit(edit after)
@@ -58,14 +76,96 @@ test "only a spent turn is restored, and only once" {
   expect broken == "only a spent turn is restored, and only once"
 }
 
-test "a change of place adds to the history" {
-  expect rule_broken_by(state => spend_anns_turn(edit state, false))
-    == "a change of place adds to the history"
+const untold = "the history tells of each change of place"
+const untrue = "what the history says of a place is true"
+
+fn record_claim(edit state: State, name: Str, visit: Str, cost: Cost) {
+  state.record_for_visit(
+    act(),
+    visit,
+    :claimed(Offer { salesperson: name, basis: :rotation }, cost),
+  )
+}
+
+// Ann goes to the back for the visit "v", and the history gets the event that's described.
+fn rule_broken_by_telling(name: Str, visit: Str, cost: Cost) -> Text {
+  rule_broken_by(state => {
+    spend_anns_turn(edit state, false)
+    record_claim(edit state, name, visit, cost)
+  })
+}
+
+test "going to the back needs an event with the right person, visit and cost" {
+  expect rule_broken_by(state => spend_anns_turn(edit state, false)) == untold
+  expect rule_broken_by_telling("bo", "v", :turn) == untold
+  expect rule_broken_by_telling("ann", "other", :turn) == untrue
+  cost = each(Cost.all)
+  expect rule_broken_by_telling("ann", "v", cost) == if cost == :turn { "" } else { untold }
+}
+
+test "an event from an earlier change explains nothing" {
+  expect rule_broken_after(
+    state => record_claim(edit state, "ann", "v", :turn),
+    state => spend_anns_turn(edit state, false),
+  ) == untold
+}
+
+fn set_anns_duty(edit state: State, is_on_duty: Bool) {
+  expect state.salespeople.update("ann", ann => { ann.is_on_duty = is_on_duty })
+}
+
+test "joining or leaving the line needs an event" {
+  expect rule_broken_by(state => set_anns_duty(edit state, false)) == untold
+  expect rule_broken_by(state => state.salespeople.remove("ann")) == untold
+  expect rule_broken_after(
+    state => set_anns_duty(edit state, false),
+    state => set_anns_duty(edit state, true),
+  ) == untold
+}
+
+fn give_anns_turn_back(edit state: State, place: Int) {
+  state.turns.remove(("ann", "v"))
+  expect state.salespeople.update("ann", ann => ann.standing.restore_turn(place))
+}
+
+test "getting a turn back needs an event on the visit that it was spent on" {
+  (visit, broken) = each(("v", ""), ("other", untrue), ("", untold))
+  expect rule_broken_after(
+    state => spend_anns_turn(edit state, false),
+    state => {
+      give_anns_turn_back(edit state, 1)
+      if visit != "" {
+        state.record_for_visit(act(), visit, :turn_restored("ann", :directions))
+      }
+    },
+  ) == broken
+}
+
+test "using a restored turn needs an event that says so" {
+  cost = each(Cost.all)
+  broken = rule_broken_after(
+    state => {
+      spend_anns_turn(edit state, false)
+      give_anns_turn_back(edit state, 1)
+    },
+    state => {
+      spend_anns_turn(edit state, false)
+      record_claim(edit state, "ann", "v", cost)
+    },
+  )
+
+  expect broken == if cost == :restored_turn { "" } else { untold }
+}
+
+test "the history can't tell of a move that didn't happen, or give a false reason for staying" {
+  expect rule_broken_by(state => state.record(act(), :shift_ended("ann"))) == untrue
+  expect rule_broken_by(state => state.record(act(), :shift_started("ann"))) == untrue
+  expect rule_broken_by(state => record_claim(edit state, "ann", "v", each(Cost.all))) == untrue
 }
 
 test "the history is never rewritten" {
   rule = "the history is never rewritten"
-  other = Event { act: act(), what: :shift_ended("ann") }
+  other = Event { act: act(), what: :arrived("en", false) }
   expect rule_broken_by(state => state.history.put(1, other)) == rule
   expect rule_broken_by(state => state.history.remove(1)) == rule
   expect rule_broken_by(state => state.history.put(2, other)) == ""
