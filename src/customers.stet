@@ -19,23 +19,93 @@ pub fn add(edit state: State, id: Str, customer: Customer, is_returning: Bool) {
 }
 
 pub fn has_claim(state: State, id: Str, name: Str, now: Moment) -> Bool {
+  claim succeeds == (state.customers.row(id) is not none)
+  claim if succeeds { result == is_held(state, id, name, now) }
+
   find(state, id).claims.claimants(now).has(name)
 }
 
 // Gives the salesperson a claim on the customer, or renews the one that they have.
 pub fn record_contact(edit state: State, act: Act, id: Str, name: Str) {
+  claim succeeds == ((old state).customers.row(id) is not none)
+  claim if succeeds { were_in_contact(old state, state, id, [name], act.at) }
+
   var customer = find(state, id)
   lapses_at = customer.claims.record_contact(name, act.at, state.claim_days)
   state.customers.put(id, customer)
   state.record_for_customer(act, id, :contact(name, lapses_at))
 }
 
+pub fn record_contacts(edit state: State, act: Act, id: Str, names: [Text]) {
+  claim if succeeds { were_in_contact(old state, state, id, names, act.at) }
+  claim adds_only_contacts(old state, state)
+
+  for done, name in names {
+    invariant were_in_contact(old state, state, id, names[..done], act.at)
+    invariant adds_only_contacts(old state, state)
+
+    record_contact(edit state, act, id, name)
+  }
+}
+
 // A call or a message keeps a claim alive. It can't make one, or anyone could take a share of a
 // sale by logging a call.
 pub fn follow_up(edit state: State, act: Act, id: Str, name: Str) {
+  claim succeeds == is_held(old state, id, name, act.at)
+  claim if succeeds { were_in_contact(old state, state, id, [name], act.at) }
+
   if not has_claim(state, id, name, act.at) {
     fail error.conflict("that salesperson has no claim on the customer", code: "no_claim")
   }
 
   record_contact(edit state, act, id, name)
+}
+
+pub spec fn is_held(state: State, id: Str, name: Str, time: Moment) -> Bool {
+  state.customers.row(id) is some(customer) and customer.claims.is_held_by(name, time)
+}
+
+// Each of those salespeople has a claim on the customer for just the set days from now. Any other
+// claim, on any customer, lapses when it would have.
+pub spec fn were_in_contact(
+  before: State,
+  after: State,
+  id: Str,
+  names: [Text],
+  now: Moment,
+) -> Bool {
+  (every other: Text {
+    other == id or identical(after.customers.row(other), before.customers.row(other))
+  })
+    and keeps_ages(before, after, id, now)
+    and every name: Text, time: Moment {
+      if time >= now {
+        is_held(after, id, name, time)
+          == if names.has(name) {
+            time < now + 24h * before.claim_days
+          } else {
+            is_held(before, id, name, time)
+          }
+      }
+    }
+}
+
+// The claims that hadn't lapsed stay in their order, and ahead of any new one.
+spec fn keeps_ages(before: State, after: State, id: Str, now: Moment) -> Bool {
+  earlier = before.customers.row(id)?.claims else return true
+  later = after.customers.row(id)?.claims else return false
+  every one: Text, other: Text {
+    if earlier.is_held_by(one, now) and later.is_held_by(other, now) {
+      later.is_older(one, other)
+        == (earlier.is_older(one, other) or not earlier.is_held_by(other, now))
+    }
+  }
+}
+
+spec fn adds_only_contacts(before: State, after: State) -> Bool {
+  after.history.size() >= before.history.size() and every number: Int {
+    identical(after.history.row(number), before.history.row(number))
+      or (before.history.row(number) is none
+        and after.history.row(number)?.what is some(:contact(_, _)))
+  }
 }

@@ -54,13 +54,13 @@ pub fn claim_visitor(edit state: State, act: Act, id: Str, name: Str) {
     succeeds == not fair_offers.is_serving(old state, name)
   }
 
-  claim if succeeds {
-    state.visits.row(id)?.stage is some(:serving(server, _)) and server == name
-  }
+  claim if succeeds { servers(state, id) == [name] }
 
   claim if succeeds and owes_turn(old state, id, name) {
     rotation.spends_turn(old state, state, name, id)
   }
+
+  claim if succeeds { renews_any_claim(old state, state, id, name, act.at) }
 
   // Nobody who was skipped loses anything, and nor does someone who serves a returning customer.
   claim state.salespeople.differs_only_at(old state.salespeople, name)
@@ -102,6 +102,8 @@ pub fn pass_visitor(edit state: State, act: Act, id: Str, name: Str) {
     identical(state.salespeople, old state.salespeople)
   }
 
+  claim identical(state.customers, old state.customers)
+
   visit = find_visit(state, id)
   :waiting(passed_by) = visit.stage else fail not_waiting()
   offer = offer_to(state, id, name, act.at)
@@ -119,6 +121,14 @@ pub fn pass_visitor(edit state: State, act: Act, id: Str, name: Str) {
 
 pub fn hand_over(edit state: State, act: Act, id: Str, receiver: Str) {
   claim identical(state.salespeople, old state.salespeople)
+  claim if succeeds { renews_any_claim(old state, state, id, receiver, act.at) }
+
+  // Nobody who has served the visitor is forgotten, and only the receiver is added.
+  claim if succeeds {
+    every name: Text {
+      servers(state, id).has(name) == (name == receiver or servers(old state, id).has(name))
+    }
+  }
 
   visit = find_visit(state, id)
   :serving(giver, earlier) = visit.stage else fail not_served()
@@ -140,6 +150,20 @@ fn renew_any_claim(edit state: State, act: Act, customer: Str, name: Str) {
   }
 }
 
+spec fn renews_any_claim(before: State, after: State, id: Str, name: Str, now: Moment) -> Bool {
+  before.visits.row(id) is some(visit)
+    and if customers.is_held(before, visit.customer, name, now) {
+      customers.were_in_contact(before, after, visit.customer, [name], now)
+    } else {
+      identical(after.customers, before.customers)
+    }
+}
+
+// Whoever is with the visitor, and then those who handed them over.
+spec fn servers(state: State, id: Str) -> [Text] {
+  if state.visits.row(id)?.stage is some(:serving(last, earlier)) { [last] + earlier } else { [] }
+}
+
 pub fn end_visit(edit state: State, act: Act, id: Str, outcome: Outcome) {
   // Any open visit can end as directions. Every turn then comes back, and otherwise none does.
   claim if outcome == :directions {
@@ -151,6 +175,20 @@ pub fn end_visit(edit state: State, act: Act, id: Str, outcome: Outcome) {
       and rotation.only_gives_back(old state, state)
   } else {
     identical(state.salespeople, old state.salespeople) and identical(state.turns, old state.turns)
+  }
+
+  // Everyone who served a customer who was helped has been in contact. No other outcome counts.
+  claim if succeeds and outcome == :helped {
+    (old state).visits.row(id) is some(visit)
+      and customers.were_in_contact(
+        old state,
+        state,
+        visit.customer,
+        servers(old state, id),
+        act.at,
+      )
+  } else {
+    fails or identical(state.customers, old state.customers)
   }
 
   claim moves.tells_of_each_return(old state, state, id)
@@ -170,8 +208,6 @@ pub fn end_visit(edit state: State, act: Act, id: Str, outcome: Outcome) {
 
   // Whoever saw the visit through goes first, so they hold the relationship if nobody did before.
   if outcome == :helped and visit.stage is :serving(last, handed_over_by) {
-    for name in [last] + handed_over_by {
-      customers.record_contact(edit state, act, visit.customer, name)
-    }
+    customers.record_contacts(edit state, act, visit.customer, [last] + handed_over_by)
   }
 }
