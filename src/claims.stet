@@ -41,6 +41,16 @@ pub fn Claims.claimants(self, now: Moment) -> List<Text> {
   @live(now).map(each => each.salesperson)
 }
 
+// When the salesperson's claim will lapse, which is `now` if they have none left.
+pub fn Claims.lapse_of(self, name: Str, now: Moment) -> Moment {
+  claim now <= result
+  claim every time: Moment {
+    if time >= now { @is_held_by(name, time) == (time < result) }
+  }
+
+  @all.first_where(each => each.salesperson == name and now < each.lapses_at)?.lapses_at else now
+}
+
 // Renews the salesperson's claim. If they have none, or it has lapsed, their new one is the
 // youngest. Returns when it will lapse.
 pub fn Claims.record_contact(
@@ -76,6 +86,9 @@ pub fn Claims.record_contact(
   }
 
   claim result == now + 24h * days
+  claim every each: Text {
+    @lapse_of(each, now) == if each == name { result } else { (old self).lapse_of(each, now) }
+  }
 
   var kept = @live(now)
   renewed = Claim { salesperson: name, lapses_at: now + 24h * days }

@@ -1,6 +1,7 @@
 // The people who have visited. Everyone who has been logged stays on file.
 import error
 import unicode
+import ./contacts
 import ./events { Act }
 import ./state { Customer, State }
 
@@ -65,8 +66,8 @@ pub spec fn is_held(state: State, id: Str, name: Str, time: Moment) -> Bool {
   state.customers.row(id) is some(customer) and customer.claims.is_held_by(name, time)
 }
 
-// Each of those salespeople has a claim on the customer for just the set days from now. Any other
-// claim, on any customer, lapses when it would have.
+// Each of those salespeople has a claim on the customer for just the set days from now, and the
+// history says so. Any other claim, on any customer, lapses when it would have.
 pub spec fn were_in_contact(
   before: State,
   after: State,
@@ -78,16 +79,21 @@ pub spec fn were_in_contact(
     other == id or identical(after.customers.row(other), before.customers.row(other))
   })
     and keeps_ages(before, after, id, now)
-    and every name: Text, time: Moment {
-      if time >= now {
-        is_held(after, id, name, time)
-          == if names.has(name) {
-            time < now + 24h * before.claim_days
-          } else {
-            is_held(before, id, name, time)
-          }
-      }
+    and (every name in names {
+      contacts.is_told(before, after, id, name, now + 24h * before.claim_days)
+    })
+    and every name: Text {
+      lapse_of(after, id, name, now)
+        == if names.has(name) {
+          now + 24h * before.claim_days
+        } else {
+          lapse_of(before, id, name, now)
+        }
     }
+}
+
+spec fn lapse_of(state: State, id: Str, name: Str, now: Moment) -> Moment {
+  if state.customers.row(id) is some(customer) { customer.claims.lapse_of(name, now) } else { now }
 }
 
 // The claims that hadn't lapsed stay in their order, and ahead of any new one.

@@ -3,6 +3,7 @@ import unicode
 import server/saved_state { Tx }
 import server/store
 import ./claims { ClaimDays, Claims }
+import ./contacts
 import ./credit { Split }
 import ./events { Act, Event, Happening, Outcome }
 import ./fair_offers
@@ -229,6 +230,10 @@ pub State is saved_state.Stored {
     kept_moves_true =
       tx.keeps_rule("what the history says of a place is true", moves.are_told_truly(before, after))
     proved require kept_moves_true
+
+    follow_contacts = contacts.explain_all_claims(before, after, tx.now)
+    kept_claims = tx.keeps_rule("only a contact changes a customer's claims", follow_contacts)
+    proved require kept_claims
 
     history_is_fixed = history.all_old_rows(before.history, _ => false)
     kept_history = tx.keeps_rule("the history is never rewritten", history_is_fixed)

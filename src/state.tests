@@ -163,6 +163,50 @@ test "the history can't tell of a move that didn't happen, or give a false reaso
   expect rule_broken_by(state => record_claim(edit state, "ann", "v", each(Cost.all))) == untrue
 }
 
+// Ann has a claim on the customer "c" for ten more days, and Bo has none.
+fn rule_broken_with_claim(make_edit: fn(edit State)) -> Text {
+  rule_broken_after(state => {
+    state.customers.insert("c", Customer { name: "Pat", phone: none })
+    set_claim(edit state, "ann", 10)
+  }, make_edit)
+}
+
+fn set_claim(edit state: State, name: Str, days: ClaimDays) {
+  expect state.customers.update("c", pat => { pat.claims.record_contact(name, act().at, days) })
+}
+
+// Ann's claim is set to last for `days`, and the history gets the contact that's described.
+fn rule_broken_by_contact(days: ClaimDays, customer: Str, name: Str, told_days: Int) -> Text {
+  rule_broken_with_claim(state => {
+    set_claim(edit state, "ann", days)
+    state.record_for_customer(act(), customer, :contact(name, act().at + 24h * told_days))
+  })
+}
+
+const no_contact = "only a contact changes a customer's claims"
+
+test "a claim isn't made, changed or dropped without a contact" {
+  expect rule_broken_with_claim(state => set_claim(edit state, each("ann", "bo"), each(1, 30)))
+    == no_contact
+  expect rule_broken_with_claim(state => state.customers.remove("c")) == no_contact
+  expect rule_broken_with_claim(state => state.customers.put("c", Customer {
+    name: "Pat",
+    phone: none,
+  })) == no_contact
+
+  expect rule_broken_with_claim(state => {
+    expect state.customers.update("c", pat => { pat.phone = "555-0100" })
+  }) == ""
+}
+
+test rule_broken_by_contact {
+  30, "c", "ann", 30     => ""
+  31, "c", "ann", 31     => no_contact
+  30, "c", "ann", 29     => no_contact
+  30, "c", "bo", 30      => no_contact
+  30, "other", "ann", 30 => no_contact
+}
+
 test "the history is never rewritten" {
   rule = "the history is never rewritten"
   other = Event { act: act(), what: :arrived("en", false) }

@@ -1,0 +1,30 @@
+// Holds each customer's claims to the contacts in the history, for `State.rules`.
+import ./claims { Claims }
+import ./state { State }
+
+// A claim that hasn't lapsed is made, lengthened or cut short only by its own salesperson's
+// contact, and then it lasts for the set days. A customer is never removed, since their claims
+// would go too.
+pub inline fn explain_all_claims(before: State, after: State, now: Moment) -> Bool {
+  after.customers.all_changes(before.customers, (id, was, is_now) => {
+    earlier = was?.claims else Claims()
+    later = is_now?.claims else return false
+    renewed_until = now + 24h * before.claim_days
+    (earlier.claimants(now) + later.claimants(now)).all(name => {
+      lapses_at = later.lapse_of(name, now)
+      lapses_at == earlier.lapse_of(name, now)
+        or (lapses_at == renewed_until and is_told(before, after, id, name, renewed_until))
+    })
+  })
+}
+
+// Whether an event that this change added tells of the contact.
+pub fn is_told(before: State, after: State, customer: Str, name: Str, lapses_at: Moment) -> Bool {
+  any number in before.history.size() + 1..after.history.size() + 1 {
+    after.history.get(number) is some(event)
+      and event.customer == customer
+      and event.what is :contact(who, until)
+      and who == name
+      and until == lapses_at
+  }
+}
