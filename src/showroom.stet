@@ -165,6 +165,12 @@ spec fn servers(state: State, id: Str) -> [Text] {
 }
 
 pub fn end_visit(edit state: State, act: Act, id: Str, outcome: Outcome) {
+  claim state.visits.differs_only_at(old state.visits, id)
+  claim if succeeds {
+    (old state).visits.row(id) is some(visit)
+      and state.visits.row(id) == Visit { ..visit, stage: :ended(outcome) }
+  }
+
   // Any open visit can end as directions. Every turn then comes back, and otherwise none does.
   claim if outcome == :directions {
     succeeds == ((old state).visits.row(id) is some(visit) and visit.stage is not :ended(_))

@@ -174,7 +174,7 @@ pub State is saved_state.Stored {
     State {
       staff,
       salespeople,
-      places_issued: _,
+      places_issued,
       claim_days: _,
       customers: _,
       visits,
@@ -189,7 +189,7 @@ pub State is saved_state.Stored {
 
     tx.guard_rule("a name always means the same person", names_are_kept)
 
-    // These two together keep anyone from losing their place over a returning customer.
+    // These three together keep anyone from losing their place over a returning customer.
     moves_back_fairly = salespeople.all_changes(before.salespeople, (name, was, now) => {
       match (was, now) {
         (some(earlier), some(later)) => later.standing.keeps_all_of(earlier.standing)
@@ -209,6 +209,29 @@ pub State is saved_state.Stored {
     kept_returning_free =
       tx.keeps_rule("no turn is spent on a returning visitor", only_new_visitors)
     proved require kept_returning_free
+
+    // Without this, a route could charge for a returning customer by logging them as new.
+    knows_returners = visits.all_changes(before.visits, (_, was, now) => {
+      match (was, now) {
+        (none, some(visit)) => visit.is_returning or not before.customers.has(visit.customer)
+        _ => was?.is_returning == now?.is_returning and was?.customer == now?.customer
+      }
+    })
+
+    kept_returners = tx.keeps_rule("a customer who is on file counts as returning", knows_returners)
+    proved require kept_returners
+
+    back_is_new = places_issued >= before.places_issued
+      and salespeople.all_changes(before.salespeople, (_, was, now) => {
+        later = now else return true
+        stays = was is some(earlier)
+          and later.standing.place == earlier.standing.place
+          and (earlier.is_on_duty or not later.is_on_duty)
+        stays or before.places_issued < later.standing.place <= places_issued
+      })
+
+    kept_back = tx.keeps_rule("a shift or a move starts behind every earlier place", back_is_new)
+    proved require kept_back
 
     restores_what_was_spent = salespeople.all_changes(before.salespeople, (name, was, now) => {
       match (was, now) {

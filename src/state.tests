@@ -12,7 +12,7 @@ fn rule_broken_by(make_edit: fn(edit State)) -> Text {
 
 // The same, where `set_up` is an earlier change.
 fn rule_broken_after(set_up: fn(edit State), make_edit: fn(edit State)) -> Text {
-  var before = State {}
+  var before = State { places_issued: 1 }
   before.staff.insert("ann", Employee { account: "1", job: :salesperson })
   before.salespeople.insert("ann", Salesperson {
     languages: ["en"],
@@ -42,6 +42,7 @@ fn rule_broken_after(set_up: fn(edit State), make_edit: fn(edit State)) -> Text 
 }
 
 fn move_ann(edit state: State, place: Int) {
+  state.places_issued = max(state.places_issued, place)
   expect state.salespeople.update("ann", ann => { ann.standing = Standing(place) })
 }
 
@@ -53,7 +54,7 @@ test "a name always means the same person" {
 }
 
 fn spend_anns_turn(edit state: State, is_returning: Bool) {
-  state.visits.put("v", Visit { customer: "c", language: "en", is_returning, arrived_at: act().at })
+  expect state.visits.update("v", visit => { visit.is_returning = is_returning })
   state.turns.put(("ann", "v"), Turn { place: 1 })
   move_ann(edit state, 2)
 }
@@ -66,6 +67,28 @@ test "a place is lost only by a turn or a new shift" {
 test "no turn is spent on a returning visitor" {
   expect rule_broken_by(state => spend_anns_turn(edit state, true))
     == "no turn is spent on a returning visitor"
+}
+
+test "a customer who is on file counts as returning" {
+  rule = "a customer who is on file counts as returning"
+  is_returning = each(true, false)
+  visit = Visit { customer: "c", language: "en", is_returning, arrived_at: act().at }
+  expect rule_broken_with_claim(state => state.visits.insert("new", visit))
+    == if is_returning { "" } else { rule }
+  expect rule_broken_by(state => state.visits.put("v", visit)) == rule
+}
+
+test "a shift or a move starts behind every earlier place" {
+  rule = "a shift or a move starts behind every earlier place"
+  expect rule_broken_by(state => { state.places_issued = 0 }) == rule
+  expect rule_broken_after(
+    state => { state.places_issued = 2 },
+    state => spend_anns_turn(edit state, false),
+  ) == rule
+  expect rule_broken_after(
+    state => set_anns_duty(edit state, false),
+    state => set_anns_duty(edit state, true),
+  ) == rule
 }
 
 test "only a spent turn is restored, and only once" {
@@ -119,7 +142,10 @@ test "joining or leaving the line needs an event" {
   expect rule_broken_by(state => state.salespeople.remove("ann")) == untold
   expect rule_broken_after(
     state => set_anns_duty(edit state, false),
-    state => set_anns_duty(edit state, true),
+    state => {
+      set_anns_duty(edit state, true)
+      move_ann(edit state, 2)
+    },
   ) == untold
 }
 
