@@ -8,6 +8,8 @@ import web
 data Login is Json { name: Text, password: Text }
 data Session is Json { token: Text }
 data Share is Json { percent: Int }
+data InLine is Json { name: Text, restored_turns: Int }
+data Rotation is Json { line: List<InLine> }
 data Sale is Json { shares: List<Share> }
 
 const team_size = 100
@@ -85,6 +87,20 @@ fn main() {
 
   _ = post(owner, "/visits/{id}/end", json.object().put("outcome", "helped"))
   sold = post(owner, "/sales", json.object().put("deal", "D-1").put("customer", customer))
+
+  // Everyone passes the next visitor, who only wanted directions, so one change moves them all.
+  line = owner.get_json<Rotation>("/rotation").line.map(each => each.name)
+  lost = json.parse(owner.get("/visits").body).at("visits").item(0).at("id").text()
+  for name in line {
+    _ = post(owner, "/visits/{lost}/pass", json.object().put("salesperson", name))
+  }
+
+  _ = post(owner, "/visits/{lost}/end", json.object().put("outcome", "directions"))
+  restored = owner.get_json<Rotation>("/rotation").line
+  check(
+    restored == line.map(name => InLine { name, restored_turns: 1 }),
+    "every turn is back in its place",
+  )
   showroom = owner.get("/visits").body
 
   // It's all really on the disk.
