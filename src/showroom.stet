@@ -54,8 +54,8 @@ pub fn claim_visitor(edit state: State, act: Act, id: Str, name: Str) {
     succeeds == not fair_offers.is_serving(old state, name)
   }
 
+  // They're the visit's only server, spend any turn that they owe, and renew any claim they have.
   claim if succeeds { servers(state, id) == [name] }
-
   claim if succeeds and owes_turn(old state, id, name) {
     rotation.spends_turn(old state, state, name, id)
   }
@@ -100,6 +100,11 @@ pub fn pass_visitor(edit state: State, act: Act, id: Str, name: Str) {
       and (old state).salespeople.row(name) is some(person)
       and (visit.is_returning or not person.languages.has(visit.language)) {
     identical(state.salespeople, old state.salespeople)
+  }
+
+  // The pass is remembered, and doesn't count as contact.
+  claim if succeeds {
+    state.visits.row(id) is some(visit) and fair_offers.has_passed(name, visit)
   }
 
   claim identical(state.customers, old state.customers)
@@ -197,6 +202,7 @@ pub fn end_visit(edit state: State, act: Act, id: Str, outcome: Outcome) {
     fails or identical(state.customers, old state.customers)
   }
 
+  // The proofs of `State.rules` rest on these.
   claim moves.tells_of_each_return(old state, state, id)
   claim moves.tells_of_no_other_move(old state, state, id)
 
