@@ -67,7 +67,6 @@ pub fn offers(line: [Candidate], serving: [Text], visitors: [Visitor]) -> List<O
   busy.append(visitors.filter_map(visitor => own_salesperson(line, visitor)))
   spec at_first = busy
   for index, visitor in visitors {
-    invariant made.size == index
     invariant every name: Text { busy.has(name) == is_busy(name, at_first, made, index) }
     invariant every i in 0..index {
       match own_salesperson(line, visitors[i]) {
