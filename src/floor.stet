@@ -35,6 +35,8 @@ pub fn offers(state: State, now: Moment) -> Map<Text, Offer> {
   Floor { ids, visitors, serving } = look_around(state, now)
   made = greeting.offers(line, serving, visitors)
   offered = by_visit(ids, made)
+
+  // These carry what `greeting.offers` says of its lists over to the stored rows.
   prove every i, id in ids {
     every name: Text {
       if greeting.is_taken(name, serving, made, i) {

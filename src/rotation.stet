@@ -127,6 +127,13 @@ pub fn restore_turn(edit state: State, act: Act, name: Str, visit_id: Str, groun
   claim if succeeds { gets_turn_back(old state, state, name, visit_id) }
   claim state.salespeople.differs_only_at(old state.salespeople, name)
   claim state.turns.differs_only_at(old state.turns, (name, visit_id))
+  claim if succeeds {
+    state.history.size() == (old state).history.size() + 1
+      and state.history.differs_only_at(old state.history, state.history.size())
+      and state.history.row(state.history.size())?.what is some(:turn_restored(who, why))
+      and who == name
+      and why == grounds
+  }
 
   var person = salesperson(state, name)
   turn = state.turns.get((name, visit_id))
