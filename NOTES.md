@@ -8,6 +8,8 @@ SPEC.md leaves these open. Each has the answer that the program gives today.
 - **How is credit divided?** Equally, among those whose claim on the buyer hasn't lapsed when the sale is recorded. It isn't weighted by time or by visits.
 - **How many are "the set days"?** 30 until a manager sets them. A new number applies from each claim's next contact, so it neither revives a claim nor cuts one short.
 - **Can a sale that was recorded by mistake be corrected?** No. The spec has no way to void one, so a sale is final.
+- **Should the history record a dismissal?** It doesn't. Someone who is dismissed on duty gets an event for the end of their shift, and someone who is off duty gets none, though they lose any restored turns.
+- **Does a visit for directions renew a claim that someone already has?** Yes. Claiming the visitor renews it, before the outcome is known.
 
 ## Rules that must always hold
 1. Serving a returning customer never costs me my place.
@@ -23,7 +25,7 @@ SPEC.md leaves these open. Each has the answer that the program gives today.
 - A visitor waits for a busy speaker of their language. A claimant gets their customer whatever they speak.
 - Someone whose own customer is waiting isn't offered a new visitor.
 - Once everyone on duty has passed a visitor, they're all asked again. Nobody spends more than one turn on one visit.
-- A restored turn is held as well as the ordinary place, and is used first. It outlasts a shift, and doesn't expire.
+- A restored turn is held as well as the ordinary place, and is used first. It outlasts a shift, and doesn't expire. The history still says that such a shift began at the back, which is where the ordinary place is.
 - Passes stay spent if the visitor leaves unserved.
 - Shifts don't end by themselves. A break is the end of one and the start of another, so it goes to the back. Nobody's shift can end, and nobody can be dismissed, while they're serving.
 - A handover needs no consent, but the receiver has to be on duty and not serving.
@@ -32,6 +34,7 @@ SPEC.md leaves these open. Each has the answer that the program gives today.
 - A dismissed salesperson keeps their claims until those lapse, and so their share of a sale. Their name is never used again.
 - Anyone who is on file counts as returning, even if they only asked for directions before. A returning visitor whose name is on file has to be logged by id, so a namesake needs a fuller name.
 - A customer has one visit at a time. A sale can't be recorded while they're being served.
+- If more than 100 people share a sale, those after the first 100 are listed with 0%.
 - A sale doesn't end any claim. `closed_by` adds a salesperson to the split, and is needed if no claim is left. A deal's number is used once, whatever its case.
 - Only the owner can dismiss a manager or reset a manager's password. A manager who sets someone's password could sign in as them until they change it. Nobody's job changes: hire them again under another name.
 - There can be 100 salespeople with 20 languages each, and 200 visits that haven't ended.

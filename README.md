@@ -66,13 +66,34 @@ Filters go in the query string. Customers, sales and history come in pages: pass
 
 ## What's proved
 
-- **On every route,** a salesperson loses a place only by spending a turn, starting a shift or being dismissed, and no turn is spent on a visit that was logged as returning. A turn is restored only by using up the record of a spent one.
-- Claiming or passing a visitor changes nobody else's place, so being skipped costs nothing. A handover changes nobody's, and nor does passing a visitor whose language you don't speak.
-- A visitor is claimed or passed only in the name of the salesperson who is offered them. The search down the line finds the first who is free and suits the visitor. The rest of making an offer is only tested: ordering the line, working out who is busy, and choosing among claimants.
-- Spending a turn and restoring it leaves a salesperson's next turn where it was. Keeping that place with the visit, and finding all of a visit's turns when it ends as `directions`, are only tested.
-- A contact makes a claim last exactly the days that it's given, and changes nobody else's. Which actions count as contact, and that they're given `claim_days`, are only tested.
-- A sale's shares are whole percentages that total 100, and differ by one point at most. They go to just those who have a claim, and anyone whom the manager named.
+These follow the rules in NOTES.md. One that says *on every route* covers routes that are added later, and is also checked on every change. The rest are proved of the function that the route calls.
 
-**Checked on every change:** the history and the sales are never rewritten, a change of place adds to the history, and a salesperson serves one visitor at a time.
+1. **Returning customers.** On every route, a salesperson loses a place only by spending a turn, starting a shift or being dismissed, and no turn is spent on a visitor who is on file or was logged as returning. Recognizing someone is up to the desk.
+2. **Being skipped.** Claiming or passing a visitor changes nobody else's place. A handover changes nobody's, and nor does passing a visitor whose language you don't speak.
+3. **The line.**
+   - It has just those on duty, in order of place. On every route, a shift or a move to the back gets a place behind all that were issued before. That no two people ever tie is only tested.
+   - A visitor whom no claimant can take is offered to the first in line who suits them, passing over only those who are serving or are offered their own customer or an earlier visitor. They wait only if that leaves nobody. "Earlier" means a lower id, and that ids follow the order of arrival is only tested.
+   - Nobody is offered a visitor by rotation while they're serving or have any other offer.
+   - Whoever is offered a visitor can pass, or claim them once free, and nobody else can do either. When a new round of passes starts is only tested.
+4. **Restored turns.**
+   - Claiming a new visitor, or passing one whose language you speak, spends your next turn unless you've already spent one on them. Its place is saved with the visit.
+   - Any open visit can end as `directions`. Each turn that's saved with it then comes back in that place, to everyone who hasn't been dismissed. Nobody else gets one, and no other outcome restores one.
+   - On every route, a turn is restored only by using up the record of a spent one.
+5. **Claims.**
+   - A customer is offered to the oldest claimant who is on duty and hasn't passed, and nobody is offered them by relationship once their own claim has lapsed.
+   - On every route, a claim that hasn't lapsed is made or changed only by a contact of its own salesperson's that the history records, and it then lasts for exactly `claim_days`.
+   - Ending a visit as `helped` is a contact for just those who served it. Claiming a visitor, receiving a handover and following up renew a claim, and never make one. A pass and the other outcomes change no claim.
+   - A contact leaves the claims in their order, and a new claim is the youngest. The order of several that come from one visit is only tested.
+6. **Credit.** A sale's shares are whole percentages that total 100, and differ by one point at most. Just those who have a claim are listed, once each, with anyone whom the manager named. The odd points go to the oldest claims. That a valid sale is accepted is only tested.
+7. **The history.** On every route:
+   - Whenever a salesperson joins or leaves the line, goes to the back, uses a restored turn or gets one back, the same change adds an event that names them and that move.
+   - No event tells of such a move that didn't happen. An event for a claim or a pass gives the true cost, and one for a spent or restored turn is on that turn's visit.
+   - The history and the sales are never rewritten.
 
-**Only tested:** who may use each route, the history's wording, the replies, requests that race, and recovery from crashes and disk failures. The line, the offers and the shares are also compared with a plain model.
+**The proofs assume** that the store does what its authors say, and they cover calls that don't panic. A panic saves nothing. They say nothing of rows that were saved before a rule was added.
+
+**Checked on every change:** a name always means the same person, a salesperson serves one visitor at a time, a customer has one open visit, and a deal's number is used once.
+
+**Only tested:** who may use each route, that a route passes on the values that it was sent, the replies, requests that race, and recovery from crashes and disk failures. So are the history's wording and filters, who it says acted, and its account of skips and of the grounds for a restored turn.
+
+The showroom's functions are also compared with a plain model, on random steps that include refused ones, dismissals and changes of settings. It checks each refusal's code, the line, the offers, the claims and the shares.
