@@ -68,7 +68,7 @@ Filters go in the query string. Customers, sales and history come in pages: pass
 
 These follow the rules in NOTES.md. One that says *on every route* covers routes that are added later, and is also checked on every change. The rest are proved of the function that the route calls.
 
-1. **Returning customers.** On every route, a salesperson loses a place only by spending a turn, starting a shift or being dismissed, and no turn is spent on a visitor who is on file or was logged as returning. Recognizing someone is up to the desk.
+1. **Returning customers.** On every route, a salesperson loses a place only by spending a turn, starting a shift or being dismissed, and no turn is spent on a visitor who was already on file or was logged as returning. Recognizing someone is up to the desk.
 2. **Being skipped.** Claiming or passing a visitor changes nobody else's place. A handover changes nobody's, and nor does passing a visitor whose language you don't speak.
 3. **The line.**
    - It has just those on duty, in order of place. On every route, a shift or a move to the back gets a place behind all that were issued before. That no two people ever tie is only tested.
