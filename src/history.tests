@@ -18,3 +18,16 @@ test "the history comes in pages, newest first" with scenarios {
     expect column(team.ann.get("/history?from={first.text_at("next")}"), "events", "by") == "ann"
   })
 }
+
+test "a shift that starts with a restored turn isn't said to start at the back" with scenarios {
+  with_team(team => {
+    visit = team.new_visitor()
+    expect visit.claim_as(team.ann).status() == 200
+    expect visit.end_as(team.ann, "directions").status() == 200
+    expect team.ann.delete("/staff/ann/shift").status() == 204
+    expect team.ann.put("/staff/ann/shift", "").status() == 204
+    expect team.line() == "ann bo cy"
+    expect team.bo.get("/history").text_at("events.0.explanation")
+      == "ann started a shift, and joined the line in the place of a restored turn."
+  })
+}
