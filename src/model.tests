@@ -6,7 +6,7 @@ import random
 import server/saved_state
 import ./claims { Claim }
 import ./customers
-import ./events { Act, Outcome }
+import ./events { Act, Happening, Outcome }
 import ./floor
 import ./rotation
 import ./sales { NewSale }
@@ -277,7 +277,18 @@ fn World.attempt(
   expect (step, done) == (step, expected)
   saved_state.run_rules(@real, after, edit tx)
   expect tx.broken_rule is none
+  for event in after.history.all().after(@real.history.size()).values() { @check_words(event.what) }
   @real = after
+}
+
+// The store's rules judge an event's data, but people read its words. Those who are said to be at
+// the back are last, and nobody starts a shift anywhere else without the history saying why.
+fn World.check_words(self, what: Happening) {
+  name = what.salespeople().first() else return
+  words = what.explanation()
+  is_last = @model.line().last() == name
+  if words.contains("the back") { expect is_last }
+  if words.contains("started a shift") and not is_last { expect words.contains("restored turn") }
 }
 
 fn World.hire(edit self, languages: Languages) {
