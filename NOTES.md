@@ -25,7 +25,7 @@ SPEC.md leaves these open. Each has the answer that the program gives today.
 - A visitor waits for a busy speaker of their language. A claimant gets their customer whatever they speak.
 - Someone whose own customer is waiting isn't offered a new visitor.
 - Once everyone on duty has passed a visitor, they're all asked again. Nobody spends more than one turn on one visit.
-- A restored turn is held as well as the ordinary place, and is used first. It outlasts a shift, and doesn't expire. The history still says that such a shift began at the back, which is where the ordinary place is.
+- A restored turn is held as well as the ordinary place, and is used first. It outlasts a shift, and doesn't expire.
 - Passes stay spent if the visitor leaves unserved.
 - Shifts don't end by themselves. A break is the end of one and the start of another, so it goes to the back. Nobody's shift can end, and nobody can be dismissed, while they're serving.
 - A handover needs no consent, but the receiver has to be on duty and not serving.

@@ -24,7 +24,7 @@ In another shell, hire a salesperson and take a visitor through to a sale:
 
 ## How it decides
 
-- **The line.** A shift starts at the back. Each visitor, in order of arrival, is offered to the first free salesperson who speaks their language, or to the first free one if no speaker is left to ask. Those who are skipped stay where they are.
+- **The line.** A shift starts at the back, unless you hold a restored turn. Each visitor, in order of arrival, is offered to the first free salesperson who speaks their language, or to the first free one if no speaker is left to ask. Those who are skipped stay where they are.
 - **Turns.** Claiming or passing a new visitor spends a turn, and sends you to the back. A returning visitor is free, and so are a handover and passing someone whose language you don't speak.
 - **Restored turns.** If a visitor only wanted directions, every turn that was spent on them comes back in its old place. A manager can restore any other, with a reason.
 - **Claims.** Everyone who served a visit that ends as `helped` gets a claim on the customer. It lapses `claim_days` after their own last contact, which is a visit or a logged follow-up. A returning customer goes to the oldest claimant who is on duty, and waits if they're busy.
@@ -87,7 +87,7 @@ These follow the rules in NOTES.md. One that says *on every route* covers routes
 6. **Credit.** A sale's shares are whole percentages that total 100, and differ by one point at most. Just those who have a claim are listed, once each, with anyone whom the manager named. The odd points go to the oldest claims. That a valid sale is accepted is only tested.
 7. **The history.** On every route:
    - Whenever a salesperson joins or leaves the line, goes to the back, uses a restored turn or gets one back, the same change adds an event that names them and that move.
-   - No event tells of such a move that didn't happen. An event for a claim or a pass gives the true cost, and one for a spent or restored turn is on that turn's visit.
+   - No event tells of such a move that didn't happen. An event for a claim or a pass gives the true cost, one for a new shift says whether a restored turn is held, and one for a spent or restored turn is on that turn's visit.
    - The history and the sales are never rewritten.
 
 **The proofs assume** that the store does what its authors say, and they cover calls that don't panic. A panic saves nothing. They say nothing of rows that were saved before a rule was added.

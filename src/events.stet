@@ -17,6 +17,7 @@ pub type Grounds = directions | ruling(reason: Text)
 
 pub type Happening =
   | shift_started(salesperson: Text)
+  | shift_started_with_turn(salesperson: Text)  // They held a restored turn, which comes first.
   | shift_ended(salesperson: Text)
   | arrived(language: Text, is_returning: Bool)
   | claimed(offer: Offer, cost: Cost)
@@ -31,7 +32,7 @@ pub data Event { act: Act, what: Happening, visit: Text? = none, customer: Text?
 
 pub fn Happening.kind(self) -> Text {
   match self {
-    :shift_started(_) => "shift_started"
+    :shift_started(_) | :shift_started_with_turn(_) => "shift_started"
     :shift_ended(_) => "shift_ended"
     :arrived(_, _) => "arrived"
     :claimed(_, _) => "claimed"
@@ -47,9 +48,8 @@ pub fn Happening.kind(self) -> Text {
 // Those in whose own history this appears.
 pub fn Happening.salespeople(self) -> List<Text> {
   match self {
-    :shift_started(name) | :shift_ended(name) | :turn_restored(name, _) | :contact(name, _) => [
-      name,
-    ]
+    :shift_started(name) | :shift_started_with_turn(name) | :shift_ended(name) => [name]
+    :turn_restored(name, _) | :contact(name, _) => [name]
     :handed_over(giver, receiver) => [giver, receiver]
     :claimed(offer, _) | :passed(offer, _) =>
       [offer.salesperson] + offer.skipped.map(skip => skip.salesperson)
@@ -61,6 +61,8 @@ pub fn Happening.salespeople(self) -> List<Text> {
 pub fn Happening.explanation(self) -> Text {
   match self {
     :shift_started(name) => "{name} started a shift, and joined the back of the line."
+    :shift_started_with_turn(name) =>
+      "{name} started a shift, and joined the line in the place of a restored turn."
     :shift_ended(name) => "{name} ended a shift, and left the line."
     :arrived(language, true) => "A returning visitor arrived, speaking {language}."
     :arrived(language, false) => "A new visitor arrived, speaking {language}."

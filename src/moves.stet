@@ -22,7 +22,7 @@ fn Move.happened(self, was: Salesperson?, now: Salesperson?) -> Bool {
 // Who an event says has moved, and how.
 fn move_told_by(what: Happening) -> (Text, Move)? {
   match what {
-    :shift_started(name) => (name, :joined)
+    :shift_started(name) | :shift_started_with_turn(name) => (name, :joined)
     :shift_ended(name) => (name, :left)
     :claimed(offer, :turn) | :passed(offer, :turn) => (offer.salesperson, :went_to_back)
     :claimed(offer, :restored_turn) | :passed(offer, :restored_turn) =>
@@ -57,6 +57,8 @@ pub inline fn are_told_truly(before: State, after: State) -> Bool {
     }
 
     match event.what {
+      :shift_started(name) => not has_restored_turn(after, name)
+      :shift_started_with_turn(name) => has_restored_turn(after, name)
       :claimed(offer, cost) | :passed(offer, cost) =>
         event.visit is some(id) and is_the_cost(before, after, offer.salesperson, id, cost)
       :turn_restored(name, _) =>
@@ -64,6 +66,10 @@ pub inline fn are_told_truly(before: State, after: State) -> Bool {
       else => true
     }
   })
+}
+
+fn has_restored_turn(state: State, name: Str) -> Bool {
+  state.salespeople.get(name) is some(person) and not person.standing.restored.is_empty()
 }
 
 // A turn was spent on that very visit, or they kept their place for the reason that's given.

@@ -58,15 +58,16 @@ pub fn set_languages(edit state: State, name: Str, languages: Languages) {
   state.salespeople.put(name, Salesperson { ..salesperson(state, name), languages })
 }
 
-// A shift starts at the back of the line, so stepping out is no way to dodge a visitor. Starting
-// one that has already started changes nothing.
+// A shift starts at the back of the line, except that a restored turn keeps its place. Starting one
+// that has already started changes nothing.
 pub fn start_shift(edit state: State, act: Act, name: Str) {
   var person = salesperson(state, name)
   if person.is_on_duty { return }
   person.is_on_duty = true
   person.standing.go_to_back(issue_back_place(edit state))
   state.salespeople.put(name, person)
-  state.record(act, :shift_started(name))
+  has_turn = not person.standing.restored.is_empty()
+  state.record(act, if has_turn { :shift_started_with_turn(name) } else { :shift_started(name) })
 }
 
 pub fn end_shift(edit state: State, act: Act, name: Str) {

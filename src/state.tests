@@ -183,6 +183,28 @@ test "using a restored turn needs an event that says so" {
   expect broken == if cost == :restored_turn { "" } else { untold }
 }
 
+test "a shift's event says whether it starts with a restored turn" {
+  (has_turn, says_so) = (each(true, false), each(true, false))
+  broken = rule_broken_after(
+    state => {
+      spend_anns_turn(edit state, false)
+      if has_turn { give_anns_turn_back(edit state, 1) }
+      set_anns_duty(edit state, false)
+    },
+    state => {
+      state.places_issued = 3
+      expect state.salespeople.update("ann", ann => ann.standing.go_to_back(3))
+      set_anns_duty(edit state, true)
+      state.record(
+        act(),
+        if says_so { :shift_started_with_turn("ann") } else { :shift_started("ann") },
+      )
+    },
+  )
+
+  expect broken == if has_turn == says_so { "" } else { untrue }
+}
+
 test "the history can't tell of a move that didn't happen, or give a false reason for staying" {
   expect rule_broken_by(state => state.record(act(), :shift_ended("ann"))) == untrue
   expect rule_broken_by(state => state.record(act(), :shift_started("ann"))) == untrue
