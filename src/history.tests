@@ -31,3 +31,19 @@ test "a shift that starts with a restored turn isn't said to start at the back" 
       == "ann started a shift, and joined the line in the place of a restored turn."
   })
 }
+
+test "the history records a salesperson's dismissal, on duty or off" with scenarios {
+  with_team(team => {
+    visit = team.new_visitor()
+    expect visit.claim_as(team.ann).status() == 200
+    expect visit.end_as(team.ann, "directions").status() == 200
+    if each(true, false) { expect team.ann.delete("/staff/ann/shift").status() == 204 }
+    for _ in 0..2 { expect team.owner.delete("/staff/ann").status() == 204 }
+
+    history = team.bo.get("/history?salesperson=ann&limit=3")
+    expect column(history, "events", "kind") == "dismissed shift_ended turn_restored"
+    expect history.text_at("events.0.by") == "owner"
+    expect history.text_at("events.0.explanation")
+      == "ann was dismissed, and lost their place and any restored turns."
+  })
+}
