@@ -3,7 +3,7 @@ import ./events { Cost, Event, Happening }
 import ./state { Salesperson, State }
 
 // The ways in which someone's place can change.
-type Move = joined | left | went_to_back | used_restored_turn | got_turn_back
+type Move = joined | left | went_to_back | used_restored_turn | got_turn_back | lost_every_place
 
 // Whether that happened to a salesperson. A row is none before hiring and after dismissal.
 fn Move.happened(self, was: Salesperson?, now: Salesperson?) -> Bool {
@@ -11,6 +11,7 @@ fn Move.happened(self, was: Salesperson?, now: Salesperson?) -> Bool {
   match (self, was?.standing, now?.standing) {
     (:joined, _, _) => joined
     (:left, _, _) => was?.is_on_duty == true and now?.is_on_duty != true
+    (:lost_every_place, _, _) => was is not none and now is none
     (_, none, _) | (_, _, none) => false
     (:went_to_back, some(earlier), some(later)) => later.place != earlier.place and not joined
     (:used_restored_turn, some(earlier), some(later)) =>
