@@ -8,7 +8,6 @@ SPEC.md leaves these open. Each has the answer that the program gives today.
 - **How is credit divided?** Equally, among those whose claim on the buyer hasn't lapsed when the sale is recorded. It isn't weighted by time or by visits.
 - **How many are "the set days"?** 30 until a manager sets them. A new number applies from each claim's next contact, so it neither revives a claim nor cuts one short.
 - **Can a sale that was recorded by mistake be corrected?** No. The spec has no way to void one, so a sale is final.
-- **Should the history record a dismissal?** It doesn't. Someone who is dismissed on duty gets an event for the end of their shift, and someone who is off duty gets none, though they lose any restored turns.
 - **Does a visit for directions renew a claim that someone already has?** Yes. Claiming the visitor renews it, before the outcome is known.
 
 ## Rules that must always hold

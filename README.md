@@ -86,7 +86,7 @@ These follow the rules in NOTES.md. One that says *on every route* covers routes
    - A contact leaves the claims in their order, and a new claim is the youngest. The order of several that come from one visit is only tested.
 6. **Credit.** A sale's shares are whole percentages that total 100, and differ by one point at most. Just those who have a claim are listed, once each, with anyone whom the manager named. The odd points go to the oldest claims. That a valid sale is accepted is only tested.
 7. **The history.** On every route:
-   - Whenever a salesperson joins or leaves the line, goes to the back, uses a restored turn or gets one back, the same change adds an event that names them and that move.
+   - Whenever a salesperson joins or leaves the line, is dismissed, goes to the back, uses a restored turn or gets one back, the same change adds an event that names them and that move.
    - No event tells of such a move that didn't happen. An event for a claim or a pass gives the true cost, one for a new shift says whether a restored turn is held, and one for a spent or restored turn is on that turn's visit.
    - The history and the sales are never rewritten.
 

@@ -19,6 +19,7 @@ pub type Happening =
   | shift_started(salesperson: Text)
   | shift_started_with_turn(salesperson: Text)  // They held a restored turn, which comes first.
   | shift_ended(salesperson: Text)
+  | dismissed(salesperson: Text)
   | arrived(language: Text, is_returning: Bool)
   | claimed(offer: Offer, cost: Cost)
   | passed(offer: Offer, cost: Cost)
@@ -34,6 +35,7 @@ pub fn Happening.kind(self) -> Text {
   match self {
     :shift_started(_) | :shift_started_with_turn(_) => "shift_started"
     :shift_ended(_) => "shift_ended"
+    :dismissed(_) => "dismissed"
     :arrived(_, _) => "arrived"
     :claimed(_, _) => "claimed"
     :passed(_, _) => "passed"
@@ -49,7 +51,7 @@ pub fn Happening.kind(self) -> Text {
 pub fn Happening.salespeople(self) -> List<Text> {
   match self {
     :shift_started(name) | :shift_started_with_turn(name) | :shift_ended(name) => [name]
-    :turn_restored(name, _) | :contact(name, _) => [name]
+    :dismissed(name) | :turn_restored(name, _) | :contact(name, _) => [name]
     :handed_over(giver, receiver) => [giver, receiver]
     :claimed(offer, _) | :passed(offer, _) =>
       [offer.salesperson] + offer.skipped.map(skip => skip.salesperson)
@@ -64,6 +66,7 @@ pub fn Happening.explanation(self) -> Text {
     :shift_started_with_turn(name) =>
       "{name} started a shift, and joined the line in the place of a restored turn."
     :shift_ended(name) => "{name} ended a shift, and left the line."
+    :dismissed(name) => "{name} was dismissed, and lost their place and any restored turns."
     :arrived(language, true) => "A returning visitor arrived, speaking {language}."
     :arrived(language, false) => "A new visitor arrived, speaking {language}."
     :claimed(offer, cost) => explain_offer(offer, "claimed the visitor", cost)

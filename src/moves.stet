@@ -25,6 +25,7 @@ fn move_told_by(what: Happening) -> (Text, Move)? {
   match what {
     :shift_started(name) | :shift_started_with_turn(name) => (name, :joined)
     :shift_ended(name) => (name, :left)
+    :dismissed(name) => (name, :lost_every_place)
     :claimed(offer, :turn) | :passed(offer, :turn) => (offer.salesperson, :went_to_back)
     :claimed(offer, :restored_turn) | :passed(offer, :restored_turn) =>
       (offer.salesperson, :used_restored_turn)

@@ -52,6 +52,13 @@ pub fn remove_salesperson(edit state: State, act: Act, name: Str) {
   if not state.salespeople.has(name) { return }
   end_shift(edit state, act, name)
   state.salespeople.remove(name)
+  state.record(act, :dismissed(name))
+
+  // This shows the proof of `State.rules` where the end of their shift is told.
+  prove if (old state).salespeople.row(name)?.is_on_duty == true {
+    state.history.row((old state).history.size() + 1)?.what is some(:shift_ended(who))
+      and who == name
+  }
 }
 
 pub fn set_languages(edit state: State, name: Str, languages: Languages) {

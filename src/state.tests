@@ -149,6 +149,18 @@ test "joining or leaving the line needs an event" {
   ) == untold
 }
 
+test "a dismissal needs an event, even off duty" {
+  (is_removed, is_told, broken) =
+    each((true, true, ""), (true, false, untold), (false, true, untrue))
+  expect rule_broken_after(
+    state => set_anns_duty(edit state, false),
+    state => {
+      if is_removed { state.salespeople.remove("ann") }
+      if is_told { state.record(act(), :dismissed("ann")) }
+    },
+  ) == broken
+}
+
 fn give_anns_turn_back(edit state: State, place: Int) {
   state.turns.remove(("ann", "v"))
   expect state.salespeople.update("ann", ann => ann.standing.restore_turn(place))
