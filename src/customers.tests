@@ -130,3 +130,28 @@ test "whoever sees a first visit through holds the relationship, and directions 
     expect claimants(team, lost) == ""
   })
 }
+
+test "a dismissed salesperson's claim can't be kept alive by follow-ups" with scenarios {
+  with_anns_customer((team, first) => {
+    expect team.owner.delete("/staff/ann").status() == 204
+    wait(day * 2)
+    expect team.rita.post("/customers/{first.customer}/contacts", naming("ann")).status() == 404
+    expect claimants(team, first) == "ann"
+
+    wait(day)
+    team.comes_back(first).served_by(team.bo)
+    expect column(team.owner.post("/sales", first.sale("D-1")), "shares", "salesperson") == "bo"
+  })
+}
+
+test "someone who is dismissed after a handover still gets their claim from that visit"
+    with scenarios {
+  with_team(team => {
+    visit = team.new_visitor()
+    expect visit.claim_as(team.ann).status() == 200
+    expect visit.hand_over_as(team.ann, "cy").status() == 200
+    expect team.owner.delete("/staff/ann").status() == 204
+    expect visit.end_as(team.cy, "helped").status() == 200
+    expect claimants(team, visit) == "cy ann"
+  })
+}
