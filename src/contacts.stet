@@ -18,6 +18,21 @@ pub inline fn explain_all_claims(before: State, after: State, now: Moment) -> Bo
   })
 }
 
+// Someone who has been dismissed has no more contacts, except from a visit that they had already
+// served, as it ends. So their claims run out.
+pub inline fn stop_at_dismissal(before: State, after: State) -> Bool {
+  after.history.all_changes(before.history, (_, _, added) => {
+    event = added else return true
+    :contact(name, _) = event.what else return true
+    if before.salespeople.has(name) { return true }
+    (id, visit) = before.visits.find(it => it.customer, event.customer else return false)
+      else return false
+    visit.stage is :serving(_, handed_over_by)
+      and handed_over_by.has(name)
+      and after.visits.get(id)?.stage == :ended(:helped)
+  })
+}
+
 // Whether an event that this change added tells of the contact.
 pub fn is_told(before: State, after: State, customer: Str, name: Str, lapses_at: Moment) -> Bool {
   any number in before.history.size() + 1..after.history.size() + 1 {

@@ -440,7 +440,11 @@ fn World.take_a_step(edit self, edit rng: random.Rng) {
       if rng.below(3) == 0 { return @restore(recent else return, name) }
       @restore(card.spent_on else return, card.name)
     }
-    38..=39 => @follow_up(known else return, name)
+    38..=39 => {
+      if rng.below(2) == 0 { return @follow_up(known else return, name) }
+      contact = rng.choice(@model.contacts) else return
+      @follow_up(copy contact.customer, copy contact.name)
+    }
     40..=42 => {
       closers: List<Text?> = [none, none, none, name, name, manager]
       deal = "{["d", "D"][rng.below(2)]}-{rng.below(40)}"

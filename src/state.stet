@@ -258,6 +258,9 @@ pub State is saved_state.Stored {
     kept_claims = tx.keeps_rule("only a contact changes a customer's claims", follow_contacts)
     proved require kept_claims
 
+    claims_run_out = contacts.stop_at_dismissal(before, after)
+    tx.guard_rule("a dismissed salesperson makes no new contact", claims_run_out)
+
     history_is_fixed = history.all_old_rows(before.history, _ => false)
     kept_history = tx.keeps_rule("the history is never rewritten", history_is_fixed)
     proved require kept_history

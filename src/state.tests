@@ -267,6 +267,25 @@ test rule_broken_by_contact {
   30, "other", "ann", 30 => no_contact
 }
 
+test "a dismissed salesperson has a contact only as a visit that they served ends" {
+  rule = "a dismissed salesperson makes no new contact"
+  (giver, outcome) = (each("ann", "cy"), each(Outcome.all))
+  broken = rule_broken_after(
+    state => {
+      state.salespeople.remove("ann")
+      expect state.visits.update("v", visit => { visit.stage = :serving("bo", [giver]) })
+    },
+    state => {
+      expect state.visits.update("v", visit => { visit.stage = :ended(outcome) })
+      state.record_for_customer(act(), "v", :contact("ann", act().at))
+    },
+  )
+
+  expect broken == if giver == "ann" and outcome == :helped { "" } else { rule }
+  expect rule_broken_by(state => state.record_for_customer(act(), "c", :contact("gone", act().at)))
+    == rule
+}
+
 test "the history is never rewritten" {
   rule = "the history is never rewritten"
   other = Event { act: act(), what: :arrived("en", false) }
