@@ -30,7 +30,7 @@ SPEC.md leaves these open. Each has the answer that the program gives today.
 - A handover needs no consent, but the receiver has to be on duty and not serving.
 - Among those who get their first claim from one visit, the one who saw it through is the oldest.
 - A day is 24 hours, and `claim_days` is 1 to 3,650. A follow-up renews a claim, but can't make one or revive one.
-- A dismissed salesperson keeps their claims until those lapse, and so their share of a sale. Their name is never used again.
+- A dismissed salesperson keeps their claims until those lapse, and so their share of a sale. No follow-up can be logged for them. Their name is never used again.
 - Anyone who is on file counts as returning, even if they only asked for directions before. A returning visitor whose name is on file has to be logged by id, so a namesake needs a fuller name.
 - A customer has one visit at a time. A sale can't be recorded while they're being served.
 - If more than 100 people share a sale, those after the first 100 are listed with 0%.

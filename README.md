@@ -92,7 +92,7 @@ These follow the rules in NOTES.md. One that says *on every route* covers routes
 
 **The proofs assume** that the store does what its authors say, and they cover calls that don't panic. A panic saves nothing. They say nothing of rows that were saved before a rule was added.
 
-**Checked on every change:** a name always means the same person, a salesperson serves one visitor at a time, a customer has one open visit, and a deal's number is used once.
+**Checked on every change:** a name always means the same person, a salesperson serves one visitor at a time, a customer has one open visit, a deal's number is used once, and a dismissed salesperson has no more contacts, except as a visit that they served ends.
 
 **Only tested:** who may use each route, that a route passes on the values that it was sent, the replies, requests that race, and recovery from crashes and disk failures. So are the history's wording and filters, who it says acted, and its account of skips and of the grounds for a restored turn.
 

@@ -25,8 +25,8 @@ pub inline fn stop_at_dismissal(before: State, after: State) -> Bool {
     event = added else return true
     :contact(name, _) = event.what else return true
     if before.salespeople.has(name) { return true }
-    (id, visit) = before.visits.find(it => it.customer, event.customer else return false)
-      else return false
+    (id, visit) =
+      before.visits.find(it => it.customer, event.customer else return false) else return false
     visit.stage is :serving(_, handed_over_by)
       and handed_over_by.has(name)
       and after.visits.get(id)?.stage == :ended(:helped)

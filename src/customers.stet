@@ -3,6 +3,7 @@ import error
 import unicode
 import ./contacts
 import ./events { Act }
+import ./rotation
 import ./state { Customer, State }
 
 pub fn find(state: State, id: Str) -> Customer {
@@ -50,15 +51,17 @@ pub fn record_contacts(edit state: State, act: Act, id: Str, names: [Text]) {
 }
 
 // A call or a message keeps a claim alive. It can't make one, or anyone could take a share of a
-// sale by logging a call.
+// sale by logging a call. Nor can someone who has been dismissed keep theirs.
 pub fn follow_up(edit state: State, act: Act, id: Str, name: Str) {
-  claim succeeds == is_held(old state, id, name, act.at)
+  claim succeeds
+    == (is_held(old state, id, name, act.at) and (old state).salespeople.row(name) is not none)
   claim if succeeds { were_in_contact(old state, state, id, [name], act.at) }
 
   if not has_claim(state, id, name, act.at) {
     fail error.conflict("that salesperson has no claim on the customer", code: "no_claim")
   }
 
+  _ = rotation.salesperson(state, name)
   record_contact(edit state, act, id, name)
 }
 

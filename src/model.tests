@@ -220,6 +220,7 @@ fn Model.restore(edit self, visit: Str, name: Str) -> Text {
 
 fn Model.follow_up(edit self, customer: Str, name: Str) -> Text {
   if not @claimants(customer).has(name) { return "no_claim" }
+  if not @languages.has(name) { return not_found }
   @contact(customer, name)
   done
 }
@@ -510,7 +511,7 @@ test "the model's steps reach every way in which they can end" {
     ("hand over", "done not_served not_found unavailable"),
     ("end", "done ended not_served served"),
     ("restore", "done not_found nothing_to_restore"),
-    ("follow up", "done no_claim"),
+    ("follow up", "done no_claim not_found"),
     ("sell", "done not_found duplicate_deal serving no_claim"),
   ]
 
