@@ -71,8 +71,8 @@ These follow the rules in NOTES.md. One that says *on every route* covers routes
 1. **Returning customers.** On every route, a salesperson loses a place only by spending a turn, starting a shift or being dismissed, and no turn is spent on a visitor who was already on file or was logged as returning. Recognizing someone is up to the desk.
 2. **Being skipped.** Claiming or passing a visitor changes nobody else's place. A handover changes nobody's, and nor does passing a visitor whose language you don't speak.
 3. **The line.**
-   - It has just those on duty, in order of place. On every route, a shift or a move to the back gets a place behind all that were issued before. That no two people ever tie is only tested.
-   - A visitor whom no claimant can take is offered to the first in line who suits them, passing over only those who are serving or are offered their own customer or an earlier visitor. They wait only if that leaves nobody. "Earlier" means a lower id, and that ids follow the order of arrival is only tested.
+   - It has just those on duty, in order of place. On every route, a shift or a move to the back gets an ordinary place behind all that were issued before. That no two people ever tie is only tested.
+   - A visitor whom no claimant can take is offered to the first in line who suits them, passing over only those who are serving or are offered their own customer or an earlier visitor. They wait only if that leaves nobody. Someone who has passed doesn't suit them until everyone on duty has. "Earlier" means a lower id, and that ids follow the order of arrival is only tested.
    - Nobody is offered a visitor by rotation while they're serving or have any other offer.
    - Whoever is offered a visitor can pass, or claim them once free, and nobody else can do either. When a new round of passes starts is only tested.
 4. **Restored turns.**
@@ -81,10 +81,10 @@ These follow the rules in NOTES.md. One that says *on every route* covers routes
    - On every route, a turn is restored only by using up the record of a spent one.
 5. **Claims.**
    - A customer is offered to the oldest claimant who is on duty and hasn't passed, and nobody is offered them by relationship once their own claim has lapsed.
-   - On every route, a claim that hasn't lapsed is made or changed only by a contact of its own salesperson's that the history records, and it then lasts for exactly `claim_days`.
+   - On every route, a claim is made, lengthened or cut short only by a contact of its own salesperson's that the history records, and it then lasts for exactly `claim_days`.
    - Ending a visit as `helped` is a contact for just those who served it. Claiming a visitor, receiving a handover and following up renew a claim, and never make one. A pass and the other outcomes change no claim.
    - A contact leaves the claims in their order, and a new claim is the youngest. The order of several that come from one visit is only tested.
-6. **Credit.** A sale's shares are whole percentages that total 100, and differ by one point at most. Just those who have a claim are listed, once each, with anyone whom the manager named. The odd points go to the oldest claims. That a valid sale is accepted is only tested.
+6. **Credit.** A sale's shares are whole percentages that total 100, and differ by one point at most. Just those who have a claim are listed, once each, with anyone whom the manager named. The odd points go to the oldest claims, so beyond 100 people the youngest get 0%.
 7. **The history.** On every route:
    - Whenever a salesperson joins or leaves the line, is dismissed, goes to the back, uses a restored turn or gets one back, the same change adds an event that names them and that move.
    - No event tells of such a move that didn't happen. An event for a claim or a pass gives the true cost, one for a new shift says whether a restored turn is held, and one for a spent or restored turn is on that turn's visit.
@@ -94,6 +94,6 @@ These follow the rules in NOTES.md. One that says *on every route* covers routes
 
 **Checked on every change:** a name always means the same person, a salesperson serves one visitor at a time, a customer has one open visit, a deal's number is used once, and a dismissed salesperson has no more contacts, except as a visit that they served ends.
 
-**Only tested:** who may use each route, that a route passes on the values that it was sent, the replies, requests that race, and recovery from crashes and disk failures. So are the history's wording and filters, who it says acted, and its account of skips and of the grounds for a restored turn.
+**Only tested:** that a valid arrival, shift, handover, sale or ending other than `directions` is accepted, who may use each route, that a route passes on the values that it was sent, the replies, requests that race, and recovery from crashes and disk failures. So are the history's wording and filters, who it says acted, and its account of skips and of the grounds for a restored turn.
 
-The showroom's functions are also compared with a plain model, on random steps that include refused ones, dismissals and changes of settings. It checks each refusal's code, the line, the offers, the claims and the shares.
+The showroom's functions are also compared with a plain model, on random steps that include refused ones, dismissals and changes of settings. It checks each refusal's code, the line, the offers, the claims, the shares, and what the history says of the back of the line.
