@@ -1,6 +1,6 @@
 import json
-import server/scenarios { day, hour, wait }
-import ./dealership { Logged, Team, column, naming, with_team }
+import server/scenarios { day, hour, kill, start, wait }
+import ./dealership { Logged, Team, column, naming, with_pair, with_team }
 
 test "customers are found by how their name begins" with scenarios {
   with_team(team => {
@@ -70,6 +70,78 @@ test "a customer waits for their busy salesperson, unless the desk passes for th
     expect team.greeter(visit) == "ann"
     expect visit.claim_as(team.ann).text_at("error") == "serving"
     expect team.rita.post(visit.path("pass"), naming("ann")).text_at("offer.salesperson") == "bo"
+  })
+}
+
+data Rush { pat: Logged, quinn: Logged, rae: Logged, sam: Logged }
+
+// Bo is serving Quinn, and Ann is serving Rae. Her customer Pat has come back, and the desk has
+// passed for her. Sam is new, and came after Pat.
+fn with_a_rush(scene: fn(Team, Rush)) {
+  with_pair(team => {
+    first = team.new_visitor()
+    first.served_by(team.ann)
+    (quinn, rae) = (team.new_visitor(), team.new_visitor())
+    expect quinn.claim_as(team.bo).status() == 200
+    expect rae.claim_as(team.ann).status() == 200
+    pat = team.comes_back(first)
+    expect team.rita.post(pat.path("pass"), naming("ann")).status() == 200
+    sam = team.new_visitor()
+    expect team.greeter(pat) == "nobody" and team.greeter(sam) == "nobody"
+    scene(team, Rush { pat, quinn, rae, sam })
+  })
+}
+
+test "someone who finishes is offered their waiting customer, and not a stranger" with scenarios {
+  with_a_rush((team, Rush { pat, rae, sam, .. }) => {
+    expect rae.end_as(team.ann, "helped").status() == 200
+    expect team.offer(pat) == "ann by relationship" and team.greeter(sam) == "nobody"
+    expect column(team.rita.get("/history?visit={pat.id}"), "events", "kind") == "passed arrived"
+
+    pat.served_by(team.ann)
+    expect team.line() == "bo ann"
+    expect team.owner.post("/sales", pat.sale("D-1")).json_at("shares")
+      == `[{"salesperson":"ann","percent":100}]`
+  })
+}
+
+test "a customer's offer moves back to their salesperson, who can pass again" with scenarios {
+  with_a_rush((team, Rush { pat, quinn, rae, sam }) => {
+    expect quinn.end_as(team.bo, "helped").status() == 200
+    expect team.offer(pat) == "bo by rotation"
+    kill()
+    start([])
+
+    expect rae.end_as(team.ann, "helped").status() == 200
+    expect team.offer(pat) == "ann by relationship" and team.greeter(sam) == "bo"
+    expect pat.pass_as(team.ann).status() == 200
+    expect team.greeter(pat) == "bo" and team.greeter(sam) == "ann"
+  })
+}
+
+test "directions and a handover also free someone for their waiting customer" with scenarios {
+  with_a_rush((team, Rush { pat, quinn, rae, .. }) => {
+    if each(true, false) {
+      expect rae.end_as(team.ann, "directions").status() == 200
+    } else {
+      expect quinn.end_as(team.bo, "helped").status() == 200
+      expect rae.hand_over_as(team.rita, "bo").status() == 200
+    }
+
+    expect team.offer(pat) == "ann by relationship"
+  })
+}
+
+test "finishing leaves a colleague's pass, and a pass on someone else's customer" with scenarios {
+  with_a_rush((team, Rush { pat, quinn, rae, sam }) => {
+    expect team.cy.put("/staff/cy/shift", "").status() == 204
+    expect quinn.end_as(team.bo, "helped").status() == 200
+    expect pat.pass_as(team.bo).status() == 200
+    expect sam.claim_as(team.bo).status() == 200
+    expect sam.end_as(team.bo, "directions").status() == 200
+    expect rae.end_as(team.ann, "helped").status() == 200
+    expect pat.pass_as(team.ann).json_at("offer.skipped")
+      == `[{"salesperson":"bo","reason":"passed"},{"salesperson":"ann","reason":"passed"}]`
   })
 }
 

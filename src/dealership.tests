@@ -52,6 +52,14 @@ pub fn with_team(scene: fn(Team)) {
   })
 }
 
+// The same, but only Ann and Bo are on duty.
+pub fn with_pair(scene: fn(Team)) {
+  with_team(team => {
+    expect team.cy.delete("/staff/cy/shift").status() == 204
+    scene(team)
+  })
+}
+
 // One field of each item in a reply's list, with spaces between them.
 pub fn column(reply: Reply, list: Str, field: Str) -> Text {
   List.filled_by(reply.int_at("{list}.size"), i => reply.text_at("{list}.{i}.{field}")).join(" ")
@@ -82,6 +90,12 @@ pub fn Team.comes_back(self, earlier: Logged) -> Logged {
 pub fn Team.greeter(self, visit: Logged) -> Text {
   reply = @rita.get("/visits/{visit.id}")
   if reply.body.contains(`"offer"`) { reply.text_at("offer.salesperson") } else { "nobody" }
+}
+
+// Who is being offered the visitor and why, as in "ann by rotation".
+pub fn Team.offer(self, visit: Logged) -> Text {
+  reply = @rita.get("/visits/{visit.id}")
+  "{reply.text_at("offer.salesperson")} by {reply.text_at("offer.basis")}"
 }
 
 pub fn naming(salesperson: Str) -> Text { json.object().put("salesperson", salesperson).finish() }
