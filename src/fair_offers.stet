@@ -29,6 +29,22 @@ pub spec fn follow_claims(state: State, now: Moment, offers: Map<Text, Offer>) -
   }
 }
 
+// Someone who could take back a waiting customer is offered a stranger only if an older claimant is
+// offered that customer.
+pub spec fn put_own_customers_first(state: State, now: Moment, offers: Map<Text, Offer>) -> Bool {
+  every id: Text, stranger: Text {
+    if state.visits.row(id) is some(visit)
+        and visit.stage is :waiting(_)
+        and offers.get(stranger) is some(offer)
+        and offer.basis == :rotation
+        and can_take_back(state, offer.salesperson, visit, now) {
+      offers.get(id)?.salesperson is some(other)
+        and state.customers.row(visit.customer) is some(customer)
+        and customer.claims.is_older(other, offer.salesperson)
+    }
+  }
+}
+
 // An offer by rotation goes to someone who suits the visitor, isn't serving and has no other offer.
 pub spec fn go_to_free_people(state: State, offers: Map<Text, Offer>) -> Bool {
   every id: Text {

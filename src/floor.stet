@@ -30,6 +30,7 @@ pub fn offers(state: State, now: Moment) -> Map<Text, Offer> {
   claim fair_offers.follow_claims(state, now, result)
   claim fair_offers.go_to_free_people(state, result)
   claim fair_offers.follow_the_line(state, result)
+  claim fair_offers.put_own_customers_first(state, now, result)
 
   line = candidates(state)
   Floor { ids, visitors, serving } = look_around(state, now)

@@ -8,6 +8,7 @@ import ./credit { Split }
 import ./events { Act, Event, Happening, Outcome }
 import ./fair_offers
 import ./moves
+import ./offer_rules
 import ./standing { Standing }
 
 pub type Job = manager | receptionist | salesperson
@@ -260,6 +261,10 @@ pub State is saved_state.Stored {
 
     claims_run_out = contacts.stop_at_dismissal(before, after)
     tx.guard_rule("a dismissed salesperson makes no new contact", claims_run_out)
+
+    asks_again = offer_rules.ask_again_once_free(before, after, tx.now)
+    kept_asking = tx.keeps_rule("whoever stops serving is asked about their customers", asks_again)
+    proved require kept_asking
 
     history_is_fixed = history.all_old_rows(before.history, _ => false)
     kept_history = tx.keeps_rule("the history is never rewritten", history_is_fixed)

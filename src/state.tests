@@ -286,6 +286,29 @@ test "a dismissed salesperson has a contact only as a visit that they served end
     == rule
 }
 
+test "whoever stops serving is asked about their customers" {
+  stage = each(Stage.ended(:helped), :serving("bo", ["ann"]), :serving("ann", []))
+  (customer, passer) = (each("c", "other"), each("ann", "bo"))
+  broken = rule_broken_after(
+    state => {
+      state.customers.insert("c", Customer { name: "Pat", phone: none })
+      set_claim(edit state, "ann", 10)
+      expect state.visits.update("v", visit => { visit.stage = :serving("ann", []) })
+      expect state.visits.update("other", visit => {
+        visit.customer = customer
+        visit.stage = :waiting([passer])
+      })
+    },
+    state => {
+      expect state.visits.update("v", visit => { visit.stage = stage })
+    },
+  )
+
+  is_shut_out = stage != :serving("ann", []) and customer == "c" and passer == "ann"
+  expect broken
+    == if is_shut_out { "whoever stops serving is asked about their customers" } else { "" }
+}
+
 test "the history is never rewritten" {
   rule = "the history is never rewritten"
   other = Event { act: act(), what: :arrived("en", false) }

@@ -1,0 +1,21 @@
+// Keeps a change from costing someone a visitor who should be theirs, for `State.rules`.
+import ./floor
+import ./state { State }
+
+// Whoever stops serving a visit is left with no pass on a waiting customer of their own.
+pub inline fn ask_again_once_free(before: State, after: State, now: Moment) -> Bool {
+  after.visits.all_changes(before.visits, (_, was, is_now) => {
+    some(:serving(name, _)) = was?.stage else return true
+    (is_now?.stage is some(:serving(server, _)) and server == name)
+      or not has_passed_own_customer(after, name, now)
+  })
+}
+
+fn has_passed_own_customer(state: State, name: Str, now: Moment) -> Bool {
+  floor.open_visits(state).any(((_, visit)) => {
+    visit.stage is :waiting(passed_by)
+      and passed_by.has(name)
+      and state.customers.get(visit.customer) is some(customer)
+      and now < customer.claims.lapse_of(name, now)
+  })
+}
