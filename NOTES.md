@@ -5,7 +5,6 @@ SPEC.md leaves these open. Each has the answer that the program gives today.
 
 - **If the data already had two owners before they were ranked, does the later outrank the earlier?** No. An upgrade gives nobody new powers, so neither can dismiss the other. An owner who is added now outranks both.
 - **When does a new `claim_days` apply?** From each claim's next contact. So after it's lowered, someone who follows up can lose their claim sooner than a colleague who doesn't. The alternative is to apply it to every claim at once.
-- **Should the desk's pass for a busy claimant be final?** It is, until everyone on duty has passed. If the claimant is then the first to be free, they're offered a new visitor while their own customer waits. The alternative is to offer the customer to them again.
 
 ## Rules that must always hold
 1. Serving a returning customer never costs me my place.
@@ -16,12 +15,14 @@ SPEC.md leaves these open. Each has the answer that the program gives today.
 6. The shares of a sale are whole percentages that total exactly 100, and nobody with a claim is left out.
 7. Whenever my place changes, the history says why, and nobody can rewrite the history or a sale.
 8. No salesperson can hand me their visitor while I have an offer.
+9. When I finish with someone and my own customer is still waiting, I'm not offered a stranger, unless I pass that customer again or an older claimant is offered them.
 
 ## Other rules
 - An offer isn't a reservation. It can move to someone else until it's claimed, as when a turn is restored, and it never times out. The desk passes for someone who doesn't come, which costs them the turn.
 - A visitor waits for a busy speaker of their language. A claimant gets their customer whatever they speak.
 - A returning visitor is always free, even if every claim on them has lapsed. The first in line greets them and stays first.
 - Someone who is offered their own customer isn't offered a new visitor.
+- Whenever a salesperson stops serving, because the visit ends or is handed over, their passes on their own waiting customers are forgotten, whether they or the desk made them. Other passes stand, and the history keeps every pass.
 - Once everyone on duty has passed a visitor, they're all asked again. Nobody spends more than one turn on one visit.
 - A restored turn is held as well as the ordinary place, and is used first. It outlasts a shift, and doesn't expire.
 - Someone who holds a restored turn and is offered a visitor by rotation can't end their own shift (409 `has_offer`). They claim or pass first, or the desk ends it. If a pass leaves them with a restored turn and an offer, as it can when they're alone on duty, they're still refused.

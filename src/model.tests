@@ -105,6 +105,14 @@ fn Model.renew(edit self, customer: Str, name: Str) {
   if @claimants(customer).has(name) { @contact(customer, name) }
 }
 
+fn Model.stop_serving(edit self, name: Str) {
+  for index in 0..@guests.size {
+    if @claimants(@guests[index].customer).has(name) {
+      @guests[index].passed.retain(each => each != name)
+    }
+  }
+}
+
 fn Model.find_guest(self, visit: Str) -> Int? { @guests.find_where(guest => guest.visit == visit) }
 
 fn Model.is_waiting(self, visit: Str) -> Bool {
@@ -192,6 +200,7 @@ fn Model.hand_over(edit self, visit: Str, name: Str) -> Text {
   guest = @guests[index]
   @guests[index].served_by = guest.served_by.filter(each => each != name) + [name]
   @renew(guest.customer, name)
+  @stop_serving(guest.served_by.last() else panic("they're being served"))
   done
 }
 
@@ -208,6 +217,7 @@ fn Model.end_visit(edit self, visit: Str, outcome: Outcome) -> Text {
     for name in [last] + guest.served_by { @contact(guest.customer, name) }
   }
 
+  if guest.served_by.last() is some(last) { @stop_serving(last) }
   done
 }
 

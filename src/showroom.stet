@@ -135,6 +135,12 @@ pub fn hand_over(edit state: State, act: Act, id: Str, receiver: Str) {
     }
   }
 
+  claim if succeeds {
+    state.visits.row(id)?.stage is some(:serving(name, _))
+      and name == receiver
+      and updates_other_passes(old state, state, id, act.at)
+  }
+
   visit = find_visit(state, id)
   :serving(giver, earlier) = visit.stage else fail not_served()
   if not rotation.salesperson(state, receiver).is_on_duty or state.is_serving(receiver) {
@@ -146,6 +152,64 @@ pub fn hand_over(edit state: State, act: Act, id: Str, receiver: Str) {
   state.visits.put(id, Visit { ..visit, stage: :serving(receiver, givers) })
   state.record_for_visit(act, id, :handed_over(giver, receiver))
   renew_any_claim(edit state, act, visit.customer, receiver)
+  forget_passes(edit state, giver, act.at)
+}
+
+// Someone who has stopped serving is asked again about each waiting customer of their own, since
+// the pass may only have meant that they were busy.
+fn forget_passes(edit state: State, name: Str, now: Moment) {
+  claim succeeds
+  claim every id: Text { forgets_own_pass(old state, state, id, name, now) }
+
+  open = floor.open_visits(state)
+  for done, (id, visit) in open {
+    invariant every each: Text {
+      if any i in 0..done { open[i].0 == each } {
+        forgets_own_pass(old state, state, each, name, now)
+      } else {
+        state.visits.row(each) == (old state).visits.row(each)
+      }
+    }
+
+    if visit.stage is :waiting(passed_by)
+        and passed_by.has(name)
+        and state.customers.get(visit.customer) is some(customer)
+        and customer.claims.claimants(now).has(name) {
+      state.visits.put(id, Visit {
+        ..visit,
+        stage: :waiting(passed_by.filter(each => each != name)),
+      })
+    }
+  }
+}
+
+// The visit is as it was, except that it loses their pass if it's their own waiting customer's.
+spec fn forgets_own_pass(before: State, after: State, id: Str, name: Str, now: Moment) -> Bool {
+  if before.visits.row(id) is some(visit)
+      and visit.stage is :waiting(passed_by)
+      and customers.is_held(after, visit.customer, name, now) {
+    after.visits.row(id) is some(later)
+      and later == Visit { ..visit, stage: later.stage }
+      and later.stage is :waiting(still_passed_by)
+      and every each: Text {
+        still_passed_by.has(each) == (passed_by.has(each) and each != name)
+      }
+  } else {
+    after.visits.row(id) == before.visits.row(id)
+  }
+}
+
+// Whoever was serving the visit loses their passes on their own waiting customers. Nothing else
+// changes in any other visit.
+spec fn updates_other_passes(before: State, after: State, id: Str, now: Moment) -> Bool {
+  every other: Text {
+    other == id
+      or if before.visits.row(id)?.stage is some(:serving(name, _)) {
+        forgets_own_pass(before, after, other, name, now)
+      } else {
+        after.visits.row(other) == before.visits.row(other)
+      }
+  }
 }
 
 // A new claim waits for the visit's outcome, but one that exists mustn't lapse during the visit.
@@ -170,7 +234,12 @@ spec fn servers(state: State, id: Str) -> [Text] {
 }
 
 pub fn end_visit(edit state: State, act: Act, id: Str, outcome: Outcome) {
-  claim state.visits.differs_only_at(old state.visits, id)
+  claim if succeeds {
+    updates_other_passes(old state, state, id, act.at)
+  } else {
+    state.visits.differs_only_at(old state.visits, id)
+  }
+
   claim if succeeds {
     (old state).visits.row(id) is some(visit)
       and state.visits.row(id) == Visit { ..visit, stage: :ended(outcome) }
@@ -222,4 +291,6 @@ pub fn end_visit(edit state: State, act: Act, id: Str, outcome: Outcome) {
   if outcome == :helped and visit.stage is :serving(last, handed_over_by) {
     customers.record_contacts(edit state, act, visit.customer, [last] + handed_over_by)
   }
+
+  if visit.stage is :serving(name, _) { forget_passes(edit state, name, act.at) }
 }
