@@ -1,6 +1,6 @@
 import json
 import server/scenarios { day, hour, kill, start, wait }
-import ./dealership { Logged, Team, column, naming, with_pair, with_team }
+import ./dealership { Logged, Team, column, naming, signed_in, with_pair, with_team }
 
 test "customers are found by how their name begins" with scenarios {
   with_team(team => {
@@ -173,6 +173,34 @@ test "a claim lapses without contact, and a call can't bring it back" with scena
     team.comes_back(first).served_by(team.bo)
     expect claimants(team, first) == "bo"
     expect team.line() == "bo cy ann"
+  })
+}
+
+test "a follow-up doesn't shorten a claim after the set days are lowered" with scenarios {
+  with_pair(team => {
+    pat = team.new_visitor()
+    expect pat.claim_as(team.ann).status() == 200
+    expect pat.hand_over_as(team.ann, "bo").status() == 200
+    expect pat.end_as(team.bo, "helped").status() == 200
+    path = "/customers/{pat.customer}"
+    at_first = team.rita.get(path)
+    day_30 = at_first.text_at("claims.1.lapses_at")
+    expect day_30.starts_with("2027-03-31T")
+
+    wait(day)
+    expect team.owner.put("/settings", `{"claim_days":3}`).status() == 200
+    expect team.ann.post("{path}/contacts", naming("ann")).body == at_first.body
+    expect team.rita.get("/history").text_at("events.0.explanation")
+      == "ann was in contact with the customer, and has a claim until {day_30}."
+
+    wait(day * 28)
+    renewed = team.ann.post("{path}/contacts", naming("ann"))
+    expect renewed.text_at("claims.0.lapses_at") == day_30
+    expect renewed.text_at("claims.1.lapses_at").starts_with("2027-04-02T")
+
+    wait(day * 2)
+    expect signed_in("owner").post("/sales", pat.sale("D-1")).json_at("shares")
+      == `[{"salesperson":"ann","percent":100}]`
   })
 }
 
