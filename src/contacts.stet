@@ -2,6 +2,14 @@
 import ./claims { Claims }
 import ./state { State }
 
+// Whatever a change does, no claim lapses sooner than it would have.
+pub inline fn shorten_no_claim(before: State, after: State, now: Moment) -> Bool {
+  after.customers.all_changes(before.customers, (_, was, is_now) => {
+    (earlier, later) = (was?.claims else Claims(), is_now?.claims else Claims())
+    earlier.claimants(now).all(name => later.lapse_of(name, now) >= earlier.lapse_of(name, now))
+  })
+}
+
 // A claim that hasn't lapsed is made, lengthened or cut short only by its own salesperson's
 // contact, and then it lasts for the set days. A customer is never removed, since their claims
 // would go too.

@@ -255,6 +255,10 @@ pub State is saved_state.Stored {
       tx.keeps_rule("what the history says of a place is true", moves.are_told_truly(before, after))
     proved require kept_moves_true
 
+    claims_last = contacts.shorten_no_claim(before, after, tx.now)
+    kept_lapses = tx.keeps_rule("a claim never lapses sooner than it would have", claims_last)
+    proved require kept_lapses
+
     follow_contacts = contacts.explain_all_claims(before, after, tx.now)
     kept_claims = tx.keeps_rule("only a contact changes a customer's claims", follow_contacts)
     proved require kept_claims

@@ -245,14 +245,25 @@ fn rule_broken_by_contact(days: ClaimDays, customer: Str, name: Str, told_days: 
 
 const no_contact = "only a contact changes a customer's claims"
 
-test "a claim isn't made, changed or dropped without a contact" {
-  expect rule_broken_with_claim(state => set_claim(edit state, each("ann", "bo"), each(1, 30)))
-    == no_contact
-  expect rule_broken_with_claim(state => state.customers.remove("c")) == no_contact
-  expect rule_broken_with_claim(state => state.customers.put("c", Customer {
-    name: "Pat",
-    phone: none,
-  })) == no_contact
+test "a claim isn't cut short or dropped, even by a contact" {
+  rule = "a claim never lapses sooner than it would have"
+  expect rule_broken_with_claim(state => state.customers.remove("c")) == rule
+  days: ClaimDays? = each(none, some(9))
+  expect rule_broken_with_claim(state => {
+    state.customers.put("c", Customer { name: "Pat", phone: none })
+    state.claim_days = days else return
+    set_claim(edit state, "ann", state.claim_days)
+    state.record_for_customer(act(), "c", :contact("ann", act().at + 24h * state.claim_days))
+  }) == rule
+}
+
+test "a claim isn't made or lengthened without a contact, and a customer isn't removed" {
+  (name, days) = each(("ann", 11), ("ann", 30), ("bo", 1), ("bo", 30))
+  expect rule_broken_with_claim(state => set_claim(edit state, name, days)) == no_contact
+  expect rule_broken_after(
+    state => state.customers.insert("c", Customer { name: "Pat", phone: none }),
+    state => state.customers.remove("c"),
+  ) == no_contact
 
   expect rule_broken_with_claim(state => {
     expect state.customers.update("c", pat => { pat.phone = "555-0100" })
