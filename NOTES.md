@@ -4,18 +4,18 @@
 SPEC.md leaves these open. Each has the answer that the program gives today.
 
 - **If the data already had two owners before they were ranked, does the later outrank the earlier?** No. An upgrade gives nobody new powers, so neither can dismiss the other. An owner who is added now outranks both.
-- **When does a new `claim_days` apply?** From each claim's next contact. So after it's lowered, someone who follows up can lose their claim sooner than a colleague who doesn't. The alternative is to apply it to every claim at once.
 
 ## Rules that must always hold
 1. Serving a returning customer never costs me my place.
 2. Being skipped for language never costs me my place.
 3. A new visitor goes to the first free person in line who can serve them, and nobody else can take them.
 4. A turn that I spent on someone who only wanted directions comes back, once, in the place that it had.
-5. My customer comes back to me until the set days have passed without contact, and no longer.
+5. My customer comes back to me until the set days have passed without contact, and no longer. If the days have been changed, each contact counts with the number that was set at its time.
 6. The shares of a sale are whole percentages that total exactly 100, and nobody with a claim is left out.
 7. Whenever my place changes, the history says why, and nobody can rewrite the history or a sale.
 8. No salesperson can hand me their visitor while I have an offer.
 9. When I finish with someone and my own customer is still waiting, I'm not offered a stranger, unless I pass that customer again or an older claimant is offered them.
+10. Being in contact with my customer never makes my claim lapse sooner.
 
 ## Other rules
 - An offer isn't a reservation. It can move to someone else until it's claimed, as when a turn is restored, and it never times out. The desk passes for someone who doesn't come, which costs them the turn.
@@ -33,6 +33,7 @@ SPEC.md leaves these open. Each has the answer that the program gives today.
 - A handover's receiver has to be on duty and not serving (409 `unavailable`). If they're free but have an offer, on either basis, only the desk may make the handover (409 `has_offer`).
 - Among those who get their first claim from one visit, the one who saw it through is the oldest.
 - A day is 24 hours, and `claim_days` is 1 to 3,650. It starts at 30, and changing it moves no claim by itself. A follow-up renews a claim, but can't make one or revive one.
+- After any contact, a claim lapses at the later of two times: when it would have anyway, and `claim_days` after this contact. The history gives that time.
 - A claim can lapse while its customer is in the showroom. If they're waiting, they then go to the next claimant or the next in line, and so does the credit.
 - A dismissed salesperson keeps their claims until those lapse, and so their share of a sale. No follow-up can be logged for them. Their name is never used again.
 - Anyone who is on file counts as returning, even if they only asked for directions before. A returning visitor whose name is on file has to be logged by id, so a namesake needs a fuller name.

@@ -27,7 +27,7 @@ In another shell, hire a salesperson and take a visitor through to a sale:
 - **The line.** A shift starts at the back, unless you hold a restored turn. Each visitor, in order of arrival, is offered to the first free salesperson who speaks their language, or to the first free one if no speaker is left to ask. Those who are skipped stay where they are.
 - **Turns.** Claiming or passing a new visitor spends a turn, and sends you to the back. A returning visitor is free, and so are a handover and passing someone whose language you don't speak.
 - **Restored turns.** If a visitor only wanted directions, every turn that was spent on them comes back in its old place. A manager can restore any other, with a reason.
-- **Claims.** Everyone who served a visit that ends as `helped` gets a claim on the customer. It lapses `claim_days` after their own last contact, which is a visit or a logged follow-up. A returning customer goes to the oldest claimant who is on duty, and waits if they're busy. If that claimant passes, or the desk does for them, they're asked again when they next finish with someone.
+- **Claims.** Everyone who served a visit that ends as `helped` gets a claim on the customer. It lapses `claim_days` after their own last contact, which is a visit or a logged follow-up, unless an earlier contact gave it longer. A returning customer goes to the oldest claimant who is on duty, and waits if they're busy. If that claimant passes, or the desk does for them, they're asked again when they next finish with someone.
 - **Credit.** Those with a claim share a sale equally, and odd points go to the oldest claims, as in 34, 33 and 33.
 
 NOTES.md has the finer rules and the open questions.
@@ -81,7 +81,8 @@ These follow the rules in NOTES.md. One that says *on every route* covers routes
    - On every route, a turn is restored only by using up the record of a spent one.
 5. **Claims.**
    - A customer is offered to the oldest claimant who is on duty and hasn't passed, and nobody is offered them by relationship once their own claim has lapsed.
-   - On every route, a claim is made, lengthened or cut short only by a contact of its own salesperson's that the history records, and it then lasts for exactly `claim_days`.
+   - On every route, no claim lapses sooner than it would have. One is made or lengthened only by a contact of its own salesperson's that the history records, and it then lasts for exactly `claim_days`.
+   - After a contact, a claim lapses at the later of when it would have and `claim_days` from then, and the contact's event has that time.
    - Ending a visit as `helped` is a contact for just those who served it. Claiming a visitor, receiving a handover and following up renew a claim, and never make one. A pass and the other outcomes change no claim.
    - A contact leaves the claims in their order, and a new claim is the youngest. The order of several that come from one visit is only tested.
 6. **Credit.** A sale's shares are whole percentages that total 100, and differ by one point at most. Just those who have a claim are listed, once each, with anyone whom the manager named. The odd points go to the oldest claims, so beyond 100 people the youngest get 0%.

@@ -59,8 +59,12 @@ pub fn Claims.record_contact(
   now: Moment,
   days: ClaimDays,
 ) -> ignorable Moment {
-  // Their claim lasts for exactly the set days, and nobody else's is cut short or made longer.
-  claim every time: Moment { @is_held_by(name, time) == (time < now + 24h * days) }
+  // Their claim lasts for the set days, or as long as it would have if that's longer. Nobody else's
+  // is cut short or made longer.
+  claim every time: Moment {
+    @is_held_by(name, time) == (time < now + 24h * days or (old self).is_held_by(name, time))
+  }
+
   claim every other: Text, time: Moment {
     if other != name and time >= now {
       @is_held_by(other, time) == (old self).is_held_by(other, time)
@@ -85,13 +89,13 @@ pub fn Claims.record_contact(
     }
   }
 
-  claim result == now + 24h * days
+  claim result == max(now + 24h * days, (old self).lapse_of(name, now))
   claim every each: Text {
     @lapse_of(each, now) == if each == name { result } else { (old self).lapse_of(each, now) }
   }
 
   var kept = @live(now)
-  renewed = Claim { salesperson: name, lapses_at: now + 24h * days }
+  renewed = Claim { salesperson: name, lapses_at: max(now + 24h * days, @lapse_of(name, now)) }
   if kept.find_where(each => each.salesperson == name) is some(index) {
     kept[index] = renewed
   } else {

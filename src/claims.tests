@@ -21,6 +21,15 @@ test "a renewed claim keeps its age, and one that lapsed starts again as the you
   expect claims.claimants(on_day(3)) == ["bo", "ann"]
 }
 
+test "a contact shortens no claim, with fewer days or a clock that was set back" {
+  var claims = Claims()
+  claims.record_contact("ann", on_day(10), 30)
+  expect claims.record_contact("ann", on_day(11), 3) == on_day(40)
+  expect claims.record_contact("ann", on_day(0), 30) == on_day(40)
+  expect claims.record_contact("ann", on_day(37), 3) == on_day(40)
+  expect claims.record_contact("ann", on_day(38), 3) == on_day(41)
+}
+
 test "the longest claim can be made far in the future" {
   var claims = Claims()
   claims.record_contact("ann", on_day(3_000_000), 3_650)

@@ -5,14 +5,14 @@ import ./state { State }
 // Whatever a change does, no claim lapses sooner than it would have.
 pub inline fn shorten_no_claim(before: State, after: State, now: Moment) -> Bool {
   after.customers.all_changes(before.customers, (_, was, is_now) => {
-    (earlier, later) = (was?.claims else Claims(), is_now?.claims else Claims())
+    earlier = was?.claims else return true
+    later = is_now?.claims else return earlier.claimants(now).is_empty()
     earlier.claimants(now).all(name => later.lapse_of(name, now) >= earlier.lapse_of(name, now))
   })
 }
 
-// A claim that hasn't lapsed is made, lengthened or cut short only by its own salesperson's
-// contact, and then it lasts for the set days. A customer is never removed, since their claims
-// would go too.
+// A claim is made or lengthened only by its own salesperson's contact, and then it lasts for the
+// set days. A customer is never removed, since their claims would go too.
 pub inline fn explain_all_claims(before: State, after: State, now: Moment) -> Bool {
   after.customers.all_changes(before.customers, (id, was, is_now) => {
     earlier = was?.claims else Claims()
@@ -24,6 +24,23 @@ pub inline fn explain_all_claims(before: State, after: State, now: Moment) -> Bo
         or (lapses_at == renewed_until and is_told(before, after, id, name, renewed_until))
     })
   })
+}
+
+// The two rules above, for a change that adds no customer, as a function can claim them.
+pub spec fn only_lengthen_claims(before: State, after: State, now: Moment) -> Bool {
+  every id: Text, name: Text {
+    match (before.customers.row(id), after.customers.row(id)) {
+      (some(earlier), some(later)) => {
+        (was, lapses_at) = (earlier.claims.lapse_of(name, now), later.claims.lapse_of(name, now))
+        lapses_at == was
+          or (was < lapses_at
+            and lapses_at == now + 24h * before.claim_days
+            and is_told(before, after, id, name, lapses_at))
+      }
+      (none, none) => true
+      else => false
+    }
+  }
 }
 
 // Someone who has been dismissed has no more contacts, except from a visit that they had already

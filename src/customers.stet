@@ -69,8 +69,9 @@ pub spec fn is_held(state: State, id: Str, name: Str, time: Moment) -> Bool {
   state.customers.row(id) is some(customer) and customer.claims.is_held_by(name, time)
 }
 
-// Each of those salespeople has a claim on the customer for just the set days from now, and the
-// history says so. Any other claim, on any customer, lapses when it would have.
+// Each of those salespeople has a claim on the customer for the set days from now, or as long as
+// they would have had if that's longer, and the history gives that time. Any other claim, on any
+// customer, lapses when it would have.
 pub spec fn were_in_contact(
   before: State,
   after: State,
@@ -81,14 +82,15 @@ pub spec fn were_in_contact(
   (every other: Text {
     other == id or identical(after.customers.row(other), before.customers.row(other))
   })
+    and (after.customers.row(id) is none) == (before.customers.row(id) is none)
     and keeps_ages(before, after, id, now)
     and (every name in names {
-      contacts.is_told(before, after, id, name, now + 24h * before.claim_days)
+      contacts.is_told(before, after, id, name, lapse_of(after, id, name, now))
     })
     and every name: Text {
       lapse_of(after, id, name, now)
         == if names.has(name) {
-          now + 24h * before.claim_days
+          max(now + 24h * before.claim_days, lapse_of(before, id, name, now))
         } else {
           lapse_of(before, id, name, now)
         }

@@ -96,7 +96,7 @@ fn Model.spend(edit self, name: Str, guest: Guest) {
 fn Model.contact(edit self, customer: Str, name: Str) {
   contact = Contact { customer, name, days_left: @claim_days }
   match @contacts.find_where(each => each.customer == customer and each.name == name) {
-    some(index) => @contacts[index] = contact
+    some(index) => if @contacts[index].days_left < @claim_days { @contacts[index] = contact }
     none => @contacts.push(contact)
   }
 }

@@ -58,10 +58,9 @@ test "only a manager records a sale, once, after the visit has ended" with scena
 
 test "a lapsed claim earns no share, and a manager can name who closed the sale" with scenarios {
   with_team(team => {
+    expect team.owner.put("/settings", `{"claim_days":1}`).status() == 200
     visit = team.new_visitor()
     visit.served_by(team.ann)
-    expect team.owner.put("/settings", `{"claim_days":1}`).status() == 200
-    expect team.ann.post("/customers/{visit.customer}/contacts", naming("ann")).status() == 200
     expect shares(team.owner.post("/sales", closed_by(visit, "D-1", "ann"))) == "ann: 100"
     expect shares(team.owner.post("/sales", closed_by(visit, "D-2", "bo"))) == "ann bo: 50 50"
 

@@ -1,5 +1,6 @@
 // What happens to a visitor, from when they arrive until they leave.
 import error
+import ./contacts
 import ./customers
 import ./events { Act, Cost, Outcome }
 import ./fair_offers
@@ -274,6 +275,7 @@ pub fn end_visit(edit state: State, act: Act, id: Str, outcome: Outcome) {
   // The proofs of `State.rules` rest on these.
   claim moves.tells_of_each_return(old state, state, id)
   claim moves.tells_of_no_other_move(old state, state, id)
+  claim if succeeds { contacts.only_lengthen_claims(old state, state, act.at) }
 
   visit = find_visit(state, id)
   match (visit.stage, outcome) {
