@@ -26,7 +26,7 @@ In another shell, hire a salesperson and take a visitor through to a sale:
 
 - **The line.** A shift starts at the back, unless you hold a restored turn. Each visitor, in order of arrival, is offered to the first free salesperson who speaks their language, or to the first free one if no speaker is left to ask. Those who are skipped stay where they are.
 - **Turns.** Claiming or passing a new visitor spends a turn, and sends you to the back. A returning visitor is free, and so are a handover and passing someone whose language you don't speak.
-- **Restored turns.** If a visitor only wanted directions, every turn that was spent on them comes back in its old place. A manager can restore any other, with a reason.
+- **Restored turns.** If a visitor only wanted directions, every turn that was spent on them comes back in its old place. A manager can restore any other, with a reason. Someone who holds one can't end their own shift while they're offered a visitor by rotation. The service can't stop someone who steps out before the visitor is logged.
 - **Claims.** Everyone who served a visit that ends as `helped` gets a claim on the customer. It lapses `claim_days` after their own last contact, which is a visit or a logged follow-up, unless an earlier contact gave it longer. A returning customer goes to the oldest claimant who is on duty, and waits if they're busy. If that claimant passes, or the desk does for them, they're asked again when they next finish with someone.
 - **Credit.** Those with a claim share a sale equally, and odd points go to the oldest claims, as in 34, 33 and 33.
 
@@ -46,7 +46,7 @@ Bodies are JSON, and `?` marks an optional field. *The desk* is the receptionist
 | `DELETE /staff/:name` | managers | Dismisses them |
 | `PUT /staff/:name/languages` | managers | `languages`, as codes such as `es` |
 | `PUT /staff/:name/password` | managers | `password` |
-| `PUT`, `DELETE /staff/:name/shift` | that salesperson, the desk | Starts or ends a shift |
+| `PUT`, `DELETE /staff/:name/shift` | that salesperson, the desk | Starts or ends a shift. Only the desk can end it for someone who is up with a restored turn |
 | `GET /rotation` | all staff | The line, from first to last |
 | `POST /visits` | the desk | `language`, and either a `customer` id or `name`, `phone?` and `is_returning?` |
 | `GET /visits`, `/visits/:id` | all staff | Those in the showroom, or any one visit. Its `offer` says who is up |

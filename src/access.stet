@@ -3,6 +3,8 @@ import error
 import server/http
 import server/saved_state { Tx }
 import ./events { Act }
+import ./floor
+import ./greeting { Offer }
 import ./state { Job, State, Visit }
 
 pub type Manager = http.Staff<Text>
@@ -54,6 +56,33 @@ pub fn Actor.acting_for(self, salesperson: Str) -> Act {
   }
 
   @act
+}
+
+// A restored turn outlasts a shift. So someone who holds one can't step out when they're up, or
+// they could dodge a visitor and come back first.
+pub fn Actor.ending_shift_of(self, state: State, name: Str) -> Act {
+  claim if floor.offers(state, @act.at) returns offers {
+    succeeds == (@job != :salesperson or (@act.by == name and not would_dodge(state, offers, name)))
+  }
+
+  act = @acting_for(name)
+  if @job == :salesperson
+      and state.salespeople.get(name) is some(person)
+      and not person.standing.restored.is_empty()
+      and floor.offers(state, act.at)
+        .any((_, offer) => offer.salesperson == name and offer.basis == :rotation) {
+    fail error.conflict("claim or pass the visitor first", code: "has_offer")
+  }
+
+  act
+}
+
+spec fn would_dodge(state: State, offers: Map<Text, Offer>, name: Str) -> Bool {
+  state.salespeople.row(name) is some(person)
+    and person.standing.restored.size > 0
+    and any id: Text {
+      offers.get(id)?.salesperson == name and offers.get(id)?.basis == :rotation
+    }
 }
 
 // A visit is in the hands of the desk, and of the salesperson who is serving it.

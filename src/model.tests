@@ -4,6 +4,7 @@
 import error
 import random
 import server/saved_state
+import ./access { Actor }
 import ./claims { Claim }
 import ./customers
 import ./events { Act, Happening, Outcome }
@@ -150,9 +151,13 @@ fn Model.start_shift(edit self, name: Str) -> Text {
   done
 }
 
-fn Model.end_shift(edit self, name: Str) -> Text {
+fn Model.end_shift(edit self, by: Str, name: Str) -> Text {
+  if by != manager and by != name { return "not_allowed" }
   if not @languages.has(name) { return not_found }
   if @is_serving(name) { return "serving" }
+  is_up =
+    @guests.any(guest => @greeters().get(guest.visit) == name and @own_salesperson(guest) is none)
+  if by == name and is_up and @cards.count(card => card == Card { name }) > 1 { return "has_offer" }
   @on_duty.retain(each => each != name)
   done
 }
@@ -264,23 +269,33 @@ data World {
   seen: Set<Text> = Set(),  // how each kind of step has ended, as in "claim: not_their_turn"
 }
 
-fn World.act(self) -> Act { Act { by: manager, at: Moment.epoch() + 24h * @model.day } }
+fn World.now(self) -> Moment { Moment.epoch() + 24h * @model.day }
 
 fn World.new_id(edit self) -> Text {
   @ids += 1
   "{@ids}"
 }
 
-// Makes a change as the store would: it has to pass the rules, and one that fails is undone.
 fn World.attempt(
   edit self,
   step: Str,
   expected: Str,
   change: fn(edit State, Act) fails error.Error,
 ) {
+  @attempt_as(manager, step, expected, (state, actor) => change(edit state, actor.as_manager()))
+}
+
+// Makes a change as the store would: it has to pass the rules, and one that fails is undone.
+fn World.attempt_as(
+  edit self,
+  by: Str,
+  step: Str,
+  expected: Str,
+  change: fn(edit State, Actor) fails error.Error,
+) {
   @seen.add("{step}: {expected}")
-  var after = copy @real, tx = saved_state.fake_tx(manager, @act().at)
-  change(edit after, @act()) catch e {
+  var after = copy @real, tx = saved_state.fake_tx(by, @now())
+  change(edit after, access.actor(@real, tx)) catch e {
     expect (step, if e.status == 404 { not_found } else { e.client_code() }) == (step, expected)
     return
   }
@@ -335,9 +350,11 @@ fn World.start_shift(edit self, name: Str) {
   @attempt("start shift", expected, (state, act) => rotation.start_shift(edit state, act, name))
 }
 
-fn World.end_shift(edit self, name: Str) {
-  expected = @model.end_shift(name)
-  @attempt("end shift", expected, (state, act) => rotation.end_shift(edit state, act, name))
+fn World.end_shift(edit self, by: Str, name: Str) {
+  expected = @model.end_shift(by, name)
+  @attempt_as(by, "end shift", expected, (state, actor) => {
+    rotation.end_shift(edit state, actor.ending_shift_of(state, name), name)
+  })
 }
 
 // A visitor who has a `name` isn't on file yet.
@@ -430,7 +447,8 @@ fn World.take_a_step(edit self, edit rng: random.Rng) {
 
   match rng.below(48) {
     0..=3 => @start_shift(name)
-    4..=5 => @end_shift(name)
+    4 => @end_shift(manager, name)
+    5 => @end_shift(greeter, if rng.below(8) == 0 { name } else { greeter })
     6..=10 => {
       customer = @new_id()
       @arrive(
@@ -469,7 +487,7 @@ fn World.take_a_step(edit self, edit rng: random.Rng) {
 }
 
 fn World.compare(self) {
-  now = @act().at
+  now = @now()
   expect rotation.line(@real).map(((name, _)) => name) == @model.line()
   offers = floor.offers(@real, now)
   expect Map.of(offers.entry_list(), offer => (offer.key, offer.value.salesperson))
@@ -514,7 +532,7 @@ test "the model's steps reach every way in which they can end" {
     ("dismiss", "done serving"),
     ("languages", "done not_found"),
     ("start shift", "done not_found"),
-    ("end shift", "done not_found serving"),
+    ("end shift", "done not_allowed not_found serving has_offer"),
     ("arrive", "done on_file already_here"),
     ("claim", "done not_waiting not_their_turn serving"),
     ("pass", "done not_waiting not_their_turn"),

@@ -1,5 +1,5 @@
 import server/scenarios
-import ./dealership { Logged, column, try_hiring, with_team }
+import ./dealership { Logged, column, try_hiring, with_pair, with_team }
 
 test "a shift starts at the back of the line, and starting it again changes nothing"
     with scenarios {
@@ -117,6 +117,42 @@ test "restored turns add up, and outlast a shift" with scenarios {
     expect team.ann.put("/staff/ann/shift", "").status() == 204
     for client in [team.ann, team.ann, team.bo, team.cy, team.ann] {
       team.new_visitor().served_by(client)
+    }
+  })
+}
+
+test "someone with a restored turn can't step out while they're up, but the desk can send them"
+    with scenarios {
+  with_pair(team => {
+    pat = team.new_visitor()
+    expect pat.claim_as(team.ann).status() == 200
+    expect pat.end_as(team.ann, "directions").status() == 200
+    quinn = team.new_visitor()
+    history = team.rita.get("/history").body
+    refused = team.ann.delete("/staff/ann/shift")
+    expect refused.status() == 409 and refused.text_at("error") == "has_offer"
+    expect team.offer(quinn) == "ann by rotation" and team.rita.get("/history").body == history
+    expect team.bo.delete("/staff/ann/shift").status() == 403
+
+    is_by_desk = each(true, false)
+    if not is_by_desk { expect quinn.pass_as(team.ann).status() == 200 }
+    client = if is_by_desk { team.rita } else { team.ann }
+    expect client.delete("/staff/ann/shift").status() == 204
+    expect team.ann.put("/staff/ann/shift", "").status() == 204
+    expect team.line() == if is_by_desk { "ann bo" } else { "bo ann" }
+  })
+}
+
+test "an offer keeps someone on duty only if it's by rotation and they hold a restored turn"
+    with scenarios {
+  with_pair(team => {
+    pat = team.new_visitor()
+    pat.served_by(team.ann)
+    expect team.owner.post(pat.path("restore"), ruling).status() == 200
+    (again, quinn) = (team.comes_back(pat), team.new_visitor())
+    expect team.offer(again) == "ann by relationship" and team.offer(quinn) == "bo by rotation"
+    for client in [team.bo, team.ann] {
+      expect client.delete("/staff/{client.name}/shift").status() == 204
     }
   })
 }

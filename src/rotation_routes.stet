@@ -38,7 +38,7 @@ fn start_shift(caller: SignedIn<Text>, request: Request, name: Str) -> Response 
 
 fn end_shift(caller: SignedIn<Text>, request: Request, name: Str) -> Response {
   database.write(request, caller, (state, tx) => {
-    act = access.actor(state, tx).acting_for(name)
+    act = access.actor(state, tx).ending_shift_of(state, name)
     rotation.end_shift(edit state, act, name)
     http.empty(204)
   })
