@@ -3,6 +3,7 @@ import error
 import server/http
 import server/saved_state { Tx }
 import ./events { Act }
+import ./fair_offers
 import ./floor
 import ./greeting { Offer }
 import ./state { Job, State, Visit }
@@ -87,7 +88,34 @@ spec fn would_dodge(state: State, offers: Map<Text, Offer>, name: Str) -> Bool {
 
 // A visit is in the hands of the desk, and of the salesperson who is serving it.
 pub fn Actor.in_charge_of(self, visit: Visit) -> Act {
-  claim succeeds == (@job != :salesperson or visit.stage is :serving(name, _) and name == @act.by)
+  claim succeeds == (@job != :salesperson or is_served_by(visit, @act.by))
 
   if visit.stage is :serving(salesperson, _) { @acting_for(salesperson) } else { @as_desk() }
+}
+
+// A salesperson can't hand over to a colleague who has an offer, or they could take that visitor.
+// One who is serving is let through, since the handover itself refuses them as unavailable.
+pub fn Actor.handing_over(self, state: State, visit: Visit, receiver: Str) -> Act {
+  claim if floor.offers(state, @act.at) returns offers {
+    succeeds
+      == (@job != :salesperson
+        or (is_served_by(visit, @act.by)
+          and (fair_offers.is_serving(state, receiver)
+            or every id: Text { offers.get(id)?.salesperson != receiver })))
+  }
+
+  claim if succeeds { result == @act }
+
+  act = @in_charge_of(visit)
+  if @job == :salesperson
+      and not state.is_serving(receiver)
+      and floor.offers(state, act.at).any((_, offer) => offer.salesperson == receiver) {
+    fail error.conflict("that salesperson is offered another visitor", code: "has_offer")
+  }
+
+  act
+}
+
+spec fn is_served_by(visit: Visit, name: Str) -> Bool {
+  visit.stage is :serving(server, _) and server == name
 }

@@ -53,6 +53,24 @@ test "directions that race a manager's ruling restore the turn once" with scenar
   })
 }
 
+test "a handover that races an arrival never takes the new visitor's offer" with scenarios {
+  dealership.with_pair(team => {
+    visit = team.new_visitor()
+    expect visit.claim_as(team.ann).status() == 200
+    replies = simulate(only: [], () => tasks.map_index(2, i => {
+      if i == 0 {
+        team.rita.post("/visits", `{"name":"Quinn","language":"en"}`)
+      } else {
+        visit.hand_over_as(team.ann, "bo")
+      }
+    }))
+
+    first_offer = replies[0].text_at("offer.salesperson")
+    expect replies[1].status() == if first_offer == "bo" { 409 } else { 200 }
+    expect team.rita.get("/visits").text_at("visits.1.offer.salesperson") == first_offer
+  })
+}
+
 fn once(client: TestClient, key: Str) -> TestClient { client.with_header("idempotency-key", key) }
 
 // `simulate` runs this many times, with a crash, a power loss or a bad disk at each write in turn.

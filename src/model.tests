@@ -197,10 +197,16 @@ fn Model.pass_visitor(edit self, visit: Str, name: Str) -> Text {
   done
 }
 
-fn Model.hand_over(edit self, visit: Str, name: Str) -> Text {
+fn Model.is_in_charge(self, by: Str, visit: Str) -> Bool {
+  by == manager or @guests.any(guest => guest.visit == visit and guest.served_by.last() == by)
+}
+
+fn Model.hand_over(edit self, by: Str, visit: Str, name: Str) -> Text {
+  if not @is_in_charge(by, visit) { return "not_allowed" }
   if not @is_served(visit) { return "not_served" }
   if not @languages.has(name) { return not_found }
   if not @on_duty.has(name) or @is_serving(name) { return "unavailable" }
+  if by != manager and @greeters().values().has(name) { return "has_offer" }
   index = @find_guest(visit) else panic("they're being served")
   guest = @guests[index]
   @guests[index].served_by = guest.served_by.filter(each => each != name) + [name]
@@ -387,9 +393,12 @@ fn World.pass_visitor(edit self, visit: Str, name: Str) {
   @attempt("pass", expected, (state, act) => showroom.pass_visitor(edit state, act, visit, name))
 }
 
-fn World.hand_over(edit self, visit: Str, name: Str) {
-  expected = @model.hand_over(visit, name)
-  @attempt("hand over", expected, (state, act) => showroom.hand_over(edit state, act, visit, name))
+fn World.hand_over(edit self, by: Str, visit: Str, name: Str) {
+  expected = @model.hand_over(by, visit, name)
+  @attempt_as(by, "hand over", expected, (state, actor) => {
+    act = actor.handing_over(state, showroom.find_visit(state, visit), name)
+    showroom.hand_over(edit state, act, visit, name)
+  })
 }
 
 fn World.end_visit(edit self, visit: Str, outcome: Outcome) {
@@ -445,6 +454,13 @@ fn World.take_a_step(edit self, edit rng: random.Rng) {
     @model.greeters().get(visit else "") else name
   }
 
+  server: Text? = @model.guests.first_where(guest => guest.visit == visit)?.served_by.last()
+  by: Text = match rng.below(8) {
+    0 => name
+    1..=4 => server else manager
+    else => manager
+  }
+
   match rng.below(48) {
     0..=3 => @start_shift(name)
     4 => @end_shift(manager, name)
@@ -461,7 +477,7 @@ fn World.take_a_step(edit self, edit rng: random.Rng) {
     11..=14 => @arrive(known else return, none, language, true)
     15..=22 => @claim_visitor(visit else return, greeter)
     23..=26 => @pass_visitor(visit else return, greeter)
-    27..=29 => @hand_over(visit else return, name)
+    27..=29 => @hand_over(by, visit else return, name)
     30..=35 =>
       @end_visit(visit else return, [Outcome.helped, :helped, :directions, :left][rng.below(4)])
     36..=37 => {
@@ -536,7 +552,7 @@ test "the model's steps reach every way in which they can end" {
     ("arrive", "done on_file already_here"),
     ("claim", "done not_waiting not_their_turn serving"),
     ("pass", "done not_waiting not_their_turn"),
-    ("hand over", "done not_served not_found unavailable"),
+    ("hand over", "done not_allowed not_served not_found unavailable has_offer"),
     ("end", "done ended not_served served"),
     ("restore", "done not_found nothing_to_restore"),
     ("follow up", "done no_claim not_found"),

@@ -19,3 +19,15 @@ fn has_passed_own_customer(state: State, name: Str, now: Moment) -> Bool {
       and now < customer.claims.lapse_of(name, now)
   })
 }
+
+// A change that a salesperson makes moves no visitor from a colleague to someone who has an offer.
+pub inline fn hand_over_fairly(before: State, after: State, account: Str, now: Moment) -> Bool {
+  after.visits.all_changes(before.visits, (_, was, is_now) => {
+    some(:serving(giver, _)) = was?.stage else return true
+    some(:serving(receiver, _)) = is_now?.stage else return true
+    (_, caller) = before.staff.find(it => it.account, account) else return true
+    giver == receiver
+      or caller.job != :salesperson
+      or floor.offers(before, now).all((_, offer) => offer.salesperson != receiver)
+  })
+}

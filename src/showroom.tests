@@ -1,5 +1,5 @@
 import server/scenarios
-import ./dealership { column, naming, with_team }
+import ./dealership { column, naming, with_pair, with_team }
 
 test "each visitor is offered to the next in line, which moves nobody" with scenarios {
   with_team(team => {
@@ -132,5 +132,33 @@ test "a visitor is handed to a free colleague, which moves nobody" with scenario
 
     expect team.ann.delete("/staff/ann/shift").status() == 204
     expect visit.hand_over_as(team.cy, "ann").text_at("error") == "unavailable"
+  })
+}
+
+test "only the desk hands a visitor to someone who is up for another" with scenarios {
+  with_pair(team => {
+    pat = team.new_visitor()
+    expect pat.claim_as(team.ann).status() == 200
+    quinn = team.new_visitor()
+    refused = pat.hand_over_as(team.ann, "bo")
+    expect refused.status() == 409 and refused.text_at("error") == "has_offer"
+    expect team.greeter(quinn) == "bo"
+    expect pat.hand_over_as(team.rita, "bo").status() == 200
+    expect team.greeter(quinn) == "ann"
+  })
+}
+
+test "an offer by relationship stops a handover too, and a busy receiver is still unavailable"
+    with scenarios {
+  with_pair(team => {
+    pat = team.new_visitor()
+    pat.served_by(team.ann)
+    (quinn, rae) = (team.new_visitor(), team.new_visitor())
+    expect quinn.claim_as(team.bo).status() == 200
+    expect rae.claim_as(team.ann).status() == 200
+    expect team.offer(team.comes_back(pat)) == "ann by relationship"
+    expect quinn.hand_over_as(team.bo, "ann").text_at("error") == "unavailable"
+    expect rae.end_as(team.ann, "helped").status() == 200
+    expect quinn.hand_over_as(team.bo, "ann").text_at("error") == "has_offer"
   })
 }

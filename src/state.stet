@@ -270,6 +270,10 @@ pub State is saved_state.Stored {
     kept_asking = tx.keeps_rule("whoever stops serving is asked about their customers", asks_again)
     proved require kept_asking
 
+    spares_offers = offer_rules.hand_over_fairly(before, after, tx.user_id, tx.now)
+    kept_offers = tx.keeps_rule("no salesperson hands over to someone with an offer", spares_offers)
+    proved require kept_offers
+
     history_is_fixed = history.all_old_rows(before.history, _ => false)
     kept_history = tx.keeps_rule("the history is never rewritten", history_is_fixed)
     proved require kept_history

@@ -25,6 +25,7 @@ fn rule_broken_after(set_up: fn(edit State), make_edit: fn(edit State)) -> Text 
   before.sales.insert("s", Sale { deal: "D-1", customer: "c", recorded: act(), split, event: 1 })
 
   for id in ["v", "other"] {
+    before.customers.insert(id, Customer { name: id, phone: none })
     before.visits.insert(id, Visit {
       customer: id,
       language: "en",
@@ -318,6 +319,25 @@ test "whoever stops serving is asked about their customers" {
   is_shut_out = stage != :serving("ann", []) and customer == "c" and passer == "ann"
   expect broken
     == if is_shut_out { "whoever stops serving is asked about their customers" } else { "" }
+}
+
+// Ann is the only one on duty, so she's offered the visitor who is waiting. The caller is
+// account 1.
+test "no salesperson hands over to someone with an offer" {
+  (job, receiver) = (each(Job.all), each("ann", "bo", "cy"))
+  broken = rule_broken_after(
+    state => {
+      state.staff.put("ann", Employee { account: "2", job: :salesperson })
+      state.staff.put("bo", Employee { account: "1", job })
+      expect state.visits.update("v", visit => { visit.stage = :serving("bo", []) })
+    },
+    state => {
+      expect state.visits.update("v", visit => { visit.stage = :serving(receiver, ["bo"]) })
+    },
+  )
+
+  rule = "no salesperson hands over to someone with an offer"
+  expect broken == if job == :salesperson and receiver == "ann" { rule } else { "" }
 }
 
 test "the history is never rewritten" {

@@ -137,7 +137,7 @@ data Handover is Json { to: Text }
 
 fn hand_over(caller: SignedIn<Text>, request: Request, id: Str, handover: Handover) -> Response {
   database.write(request, caller, (state, tx) => {
-    act = access.actor(state, tx).in_charge_of(showroom.find_visit(state, id))
+    act = access.actor(state, tx).handing_over(state, showroom.find_visit(state, id), handover.to)
     showroom.hand_over(edit state, act, id, handover.to)
     http.json_of(200, describe_one(state, id, tx.now))
   })
