@@ -52,7 +52,7 @@ Bodies are JSON, and `?` marks an optional field. *The desk* is the receptionist
 | `GET /visits`, `/visits/:id` | all staff | Those in the showroom, or any one visit. Its `offer` says who is up |
 | `POST /visits/:id/claim`, `/pass` | that salesperson, the desk | `salesperson` |
 | `POST /visits/:id/handover` | whoever is serving, the desk | `to`. Only the desk can hand over to someone who has an offer |
-| `POST /visits/:id/end` | whoever is serving, the desk | `outcome`: `helped`, `directions` or `left` (before being served) |
+| `POST /visits/:id/end` | whoever is serving, the desk | `outcome`: `helped`, `directions` or `left` (before being served). After a handover, only the desk can say `directions` |
 | `POST /visits/:id/restore` | managers | `salesperson`, `reason` |
 | `GET /customers`, `/customers/:id` | all staff | Customers and their claims. Filter by the start of a `name` |
 | `POST /customers/:id/contacts` | that salesperson, the desk | `salesperson`, who has followed up |

@@ -2,7 +2,7 @@
 import error
 import server/http
 import server/saved_state { Tx }
-import ./events { Act }
+import ./events { Act, Outcome }
 import ./fair_offers
 import ./floor
 import ./greeting { Offer }
@@ -87,7 +87,7 @@ spec fn would_dodge(state: State, offers: Map<Text, Offer>, name: Str) -> Bool {
 }
 
 // A visit is in the hands of the desk, and of the salesperson who is serving it.
-pub fn Actor.in_charge_of(self, visit: Visit) -> Act {
+fn Actor.in_charge_of(self, visit: Visit) -> Act {
   claim succeeds == (@job != :salesperson or is_served_by(visit, @act.by))
 
   if visit.stage is :serving(salesperson, _) { @acting_for(salesperson) } else { @as_desk() }
@@ -111,6 +111,22 @@ pub fn Actor.handing_over(self, state: State, visit: Visit, receiver: Str) -> Ac
       and not state.is_serving(receiver)
       and floor.offers(state, act.at).any((_, offer) => offer.salesperson == receiver) {
     fail error.conflict("that salesperson is offered another visitor", code: "has_offer")
+  }
+
+  act
+}
+
+// Directions earn no claim, so after a handover a salesperson's word would cost a colleague theirs.
+pub fn Actor.ending(self, visit: Visit, outcome: Outcome) -> Act {
+  claim succeeds
+    == (@job != :salesperson
+      or (visit.stage is :serving(name, givers)
+        and name == @act.by
+        and (outcome != :directions or givers.size == 0)))
+
+  act = @in_charge_of(visit)
+  if outcome == :directions and visit.stage is :serving(_, givers) and not givers.is_empty() {
+    return @as_desk()
   }
 
   act

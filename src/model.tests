@@ -215,8 +215,13 @@ fn Model.hand_over(edit self, by: Str, visit: Str, name: Str) -> Text {
   done
 }
 
-fn Model.end_visit(edit self, visit: Str, outcome: Outcome) -> Text {
+fn Model.end_visit(edit self, by: Str, visit: Str, outcome: Outcome) -> Text {
+  if not @is_in_charge(by, visit) { return "not_allowed" }
   index = @find_guest(visit) else return "ended"
+  if by != manager and outcome == :directions and @guests[index].served_by.size > 1 {
+    return "not_allowed"
+  }
+
   if outcome == :helped and @is_waiting(visit) { return "not_served" }
   if outcome == :left and @is_served(visit) { return "served" }
   guest = @guests.remove(index)
@@ -401,9 +406,12 @@ fn World.hand_over(edit self, by: Str, visit: Str, name: Str) {
   })
 }
 
-fn World.end_visit(edit self, visit: Str, outcome: Outcome) {
-  expected = @model.end_visit(visit, outcome)
-  @attempt("end", expected, (state, act) => showroom.end_visit(edit state, act, visit, outcome))
+fn World.end_visit(edit self, by: Str, visit: Str, outcome: Outcome) {
+  expected = @model.end_visit(by, visit, outcome)
+  @attempt_as(by, "end", expected, (state, actor) => {
+    act = actor.ending(showroom.find_visit(state, visit), outcome)
+    showroom.end_visit(edit state, act, visit, outcome)
+  })
 }
 
 fn World.restore(edit self, visit: Str, name: Str) {
@@ -479,7 +487,7 @@ fn World.take_a_step(edit self, edit rng: random.Rng) {
     23..=26 => @pass_visitor(visit else return, greeter)
     27..=29 => @hand_over(by, visit else return, name)
     30..=35 =>
-      @end_visit(visit else return, [Outcome.helped, :helped, :directions, :left][rng.below(4)])
+      @end_visit(by, visit else return, [Outcome.helped, :helped, :directions, :left][rng.below(4)])
     36..=37 => {
       card = @model.cards[rng.below(@model.cards.size)]
       if rng.below(3) == 0 { return @restore(recent else return, name) }
@@ -553,14 +561,14 @@ test "the model's steps reach every way in which they can end" {
     ("claim", "done not_waiting not_their_turn serving"),
     ("pass", "done not_waiting not_their_turn"),
     ("hand over", "done not_allowed not_served not_found unavailable has_offer"),
-    ("end", "done ended not_served served"),
+    ("end", "done not_allowed ended not_served served"),
     ("restore", "done not_found nothing_to_restore"),
     ("follow up", "done no_claim not_found"),
     ("sell", "done not_found duplicate_deal serving no_claim"),
   ]
 
   var missed = endings.flat_map(((step, codes)) => codes.words().map(code => "{step}: {code}"))
-  for seed in 0..20 {
+  for seed in 0..60 {
     seen = run(u64(seed), 300).seen
     missed.retain(ending => not seen.has(ending))
   }

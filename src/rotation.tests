@@ -67,7 +67,7 @@ test "directions give turns back to those who passed, and not to one who was han
     expect visit.pass_as(team.ann).status() == 200
     expect visit.claim_as(team.bo).status() == 200
     expect visit.hand_over_as(team.bo, "cy").status() == 200
-    expect visit.end_as(team.cy, "directions").status() == 200
+    expect visit.end_as(team.rita, "directions").status() == 200
     expect team.line() == "ann bo cy"
     expect column(team.rita.get("/rotation"), "line", "restored_turns") == "1 1 0"
   })

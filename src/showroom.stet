@@ -137,8 +137,9 @@ pub fn hand_over(edit state: State, act: Act, id: Str, receiver: Str) {
   }
 
   claim if succeeds {
-    state.visits.row(id)?.stage is some(:serving(name, _))
+    state.visits.row(id)?.stage is some(:serving(name, handed_over_by))
       and name == receiver
+      and handed_over_by.size > 0
       and updates_other_passes(old state, state, id, act.at)
   }
 

@@ -162,3 +162,33 @@ test "an offer by relationship stops a handover too, and a busy receiver is stil
     expect quinn.hand_over_as(team.bo, "ann").text_at("error") == "has_offer"
   })
 }
+
+test "after a handover, only the desk can say that a visitor wanted directions" with scenarios {
+  with_pair(team => {
+    pat = team.new_visitor()
+    expect pat.claim_as(team.ann).status() == 200
+    expect pat.hand_over_as(team.ann, "bo").status() == 200
+    refused = pat.end_as(team.bo, "directions")
+    expect refused.status() == 403 and refused.text_at("error") == "not_allowed"
+    expect team.rita.get("/visits/{pat.id}").text_at("salesperson") == "bo"
+
+    if each(true, false) {
+      expect pat.end_as(team.bo, "helped").status() == 200
+      expect team.owner.post("/sales", pat.sale("D-1")).json_at("shares")
+        == `[{"salesperson":"bo","percent":50},{"salesperson":"ann","percent":50}]`
+    } else {
+      expect pat.end_as(team.rita, "directions").status() == 200
+      expect team.line() == "ann bo"
+    }
+  })
+}
+
+test "a visit that's handed back has still been handed over" with scenarios {
+  with_pair(team => {
+    pat = team.new_visitor()
+    expect pat.claim_as(team.ann).status() == 200
+    expect pat.hand_over_as(team.ann, "bo").status() == 200
+    expect pat.hand_over_as(team.bo, "ann").status() == 200
+    expect pat.end_as(team.ann, "directions").status() == 403
+  })
+}

@@ -147,7 +147,7 @@ data Ending is Json { outcome: Outcome }
 
 fn end_visit(caller: SignedIn<Text>, request: Request, id: Str, ending: Ending) -> Response {
   database.write(request, caller, (state, tx) => {
-    act = access.actor(state, tx).in_charge_of(showroom.find_visit(state, id))
+    act = access.actor(state, tx).ending(showroom.find_visit(state, id), ending.outcome)
     showroom.end_visit(edit state, act, id, ending.outcome)
     http.json_of(200, describe_one(state, id, tx.now))
   })
