@@ -59,7 +59,7 @@ Bodies are JSON, and `?` marks an optional field. *The desk* is the receptionist
 | `GET`, `PUT /settings` | managers, to change | `claim_days` |
 | `POST /sales` | managers | `deal`, `customer`, `closed_by?`. Replies with the `shares` and the buyer's `history` |
 | `GET /sales`, `/sales/:id` | all staff | Sales, newest first. Filter by `salesperson` |
-| `GET /history` | all staff | Events, newest first. Filter by one of `salesperson`, `visit` or `customer` |
+| `GET /history` | all staff | Events, newest first, including changes of `claim_days` and of languages. Filter by one of `salesperson`, `visit` or `customer` |
 | `GET /healthz` | anyone | Whether it's up |
 
 Filters go in the query string. Customers, sales and history come in pages: pass a reply's `next` as `from`, and `limit` for up to 200 items.

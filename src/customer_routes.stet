@@ -63,8 +63,8 @@ fn show_settings(_: SignedIn<Text>) -> Settings {
 }
 
 fn change_settings(manager: Manager, request: Request, new: Settings) -> Response {
-  database.write(request, manager, (state, _) => {
-    state.claim_days = new.claim_days
+  database.write(request, manager, (state, tx) => {
+    customers.set_claim_days(edit state, access.actor(state, tx).as_manager(), new.claim_days)
     http.json_of(200, new)
   })
 }

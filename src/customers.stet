@@ -1,6 +1,7 @@
 // The people who have visited. Everyone who has been logged stays on file.
 import error
 import unicode
+import ./claims { ClaimDays }
 import ./contacts
 import ./events { Act }
 import ./rotation
@@ -63,6 +64,13 @@ pub fn follow_up(edit state: State, act: Act, id: Str, name: Str) {
 
   _ = rotation.salesperson(state, name)
   record_contact(edit state, act, id, name)
+}
+
+// The new number counts from each claim's next contact.
+pub fn set_claim_days(edit state: State, act: Act, days: ClaimDays) {
+  if days == state.claim_days { return }
+  state.record(act, :claim_days_changed(state.claim_days, days))
+  state.claim_days = days
 }
 
 pub spec fn is_held(state: State, id: Str, name: Str, time: Moment) -> Bool {

@@ -28,6 +28,8 @@ pub type Happening =
   | turn_restored(salesperson: Text, grounds: Grounds)
   | contact(salesperson: Text, lapses_at: Moment)
   | sold(deal: Text, shares: List<Share>, added: Text?)  // `added` had no claim on the buyer.
+  | claim_days_changed(earlier: Int, later: Int)
+  | languages_changed(salesperson: Text, earlier: List<Text>, later: List<Text>)
 
 pub data Event { act: Act, what: Happening, visit: Text? = none, customer: Text? = none }
 
@@ -44,6 +46,8 @@ pub fn Happening.kind(self) -> Text {
     :turn_restored(_, _) => "turn_restored"
     :contact(_, _) => "contact"
     :sold(_, _, _) => "sold"
+    :claim_days_changed(_, _) => "settings_changed"
+    :languages_changed(_, _, _) => "languages_changed"
   }
 }
 
@@ -52,11 +56,12 @@ pub fn Happening.salespeople(self) -> List<Text> {
   match self {
     :shift_started(name) | :shift_started_with_turn(name) | :shift_ended(name) => [name]
     :dismissed(name) | :turn_restored(name, _) | :contact(name, _) => [name]
+    :languages_changed(name, _, _) => [name]
     :handed_over(giver, receiver) => [giver, receiver]
     :claimed(offer, _) | :passed(offer, _) =>
       [offer.salesperson] + offer.skipped.map(skip => skip.salesperson)
     :sold(_, shares, _) => shares.map(share => share.salesperson)
-    :arrived(_, _) | :ended(_) => []
+    :arrived(_, _) | :ended(_) | :claim_days_changed(_, _) => []
   }
 }
 
@@ -82,6 +87,9 @@ pub fn Happening.explanation(self) -> Text {
     :contact(name, lapses_at) =>
       "{name} was in contact with the customer, and has a claim until {lapses_at}."
     :sold(deal, shares, added) => explain_sale(deal, shares, added)
+    :claim_days_changed(earlier, later) => "claim_days was changed from {earlier} to {later}."
+    :languages_changed(name, earlier, later) =>
+      "{name}'s languages were changed from {earlier.join(", ")} to {later.join(", ")}."
   }
 }
 

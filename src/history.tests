@@ -1,4 +1,4 @@
-import server/scenarios
+import server/scenarios { kill, start }
 import ./dealership { column, with_team }
 
 test "the history says what happened to a salesperson, and who did it" with scenarios {
@@ -45,5 +45,31 @@ test "the history records a salesperson's dismissal, on duty or off" with scenar
     expect history.text_at("events.0.by") == "owner"
     expect history.text_at("events.0.explanation")
       == "ann was dismissed, and lost their place and any restored turns."
+  })
+}
+
+test "the history records a change of the set days or of languages, and nothing less"
+    with scenarios {
+  with_team(team => {
+    for _ in 0..2 {
+      expect team.owner.put("/settings", `{"claim_days":14}`).status() == 200
+    }
+
+    for languages in [`["en","es"]`, `["en","es","en"]`, `["es","en"]`] {
+      expect team.owner.put("/staff/ann/languages", "\{\"languages\":{languages}\}").status() == 204
+    }
+
+    kill()
+    start([])
+    expect team.bo.get("/rotation").json_at("line.0.languages") == `["es","en"]`
+    history = team.bo.get("/history")
+    expect column(history, "events", "kind")
+      == "languages_changed settings_changed shift_started shift_started shift_started"
+    expect column(history, "events", "by") == "owner owner cy bo ann"
+    expect history.text_at("events.0.explanation")
+      == "ann's languages were changed from en to en, es."
+    expect history.text_at("events.1.explanation") == "claim_days was changed from 30 to 14."
+    expect column(team.bo.get("/history?salesperson=ann"), "events", "kind")
+      == "languages_changed shift_started"
   })
 }

@@ -347,13 +347,23 @@ fn World.dismiss(edit self, name: Str) {
 }
 
 fn World.set_languages(edit self, name: Str, languages: Languages) {
+  is_new = @model.languages.get(name) is some(spoken)
+    and (spoken + languages).any(each => spoken.has(each) != languages.has(each))
+  events = @real.history.size() + if is_new { 1 } else { 0 }
   expected = @model.set_languages(name, languages)
-  @attempt("languages", expected, (state, _) => rotation.set_languages(edit state, name, languages))
+  @attempt(
+    "languages",
+    expected,
+    (state, act) => rotation.set_languages(edit state, act, name, languages),
+  )
+  expect @real.history.size() == events
 }
 
 fn World.set_claim_days(edit self, days: Int) {
+  events = @real.history.size() + if days != @model.claim_days { 1 } else { 0 }
   @model.claim_days = days
-  @attempt("claim days", done, (state, _) => { state.claim_days = days })
+  @attempt("claim days", done, (state, act) => customers.set_claim_days(edit state, act, days))
+  expect @real.history.size() == events
 }
 
 fn World.start_shift(edit self, name: Str) {
@@ -503,7 +513,7 @@ fn World.take_a_step(edit self, edit rng: random.Rng) {
       deal = "{["d", "D"][rng.below(2)]}-{rng.below(40)}"
       @sell(deal, known else return, closers[rng.below(closers.size)])
     }
-    43 => @set_languages(name, if rng.below(2) == 0 { [language] } else { ["en", "es"] })
+    43 => @set_languages(name, if rng.below(2) == 0 { [language] } else { ["es", "en"] })
     44 => @set_claim_days(1 + rng.below(4))
     45 => if rng.below(2) == 0 { @dismiss(name) }
     else => @model.next_day()

@@ -61,8 +61,13 @@ pub fn remove_salesperson(edit state: State, act: Act, name: Str) {
   }
 }
 
-pub fn set_languages(edit state: State, name: Str, languages: Languages) {
-  state.salespeople.put(name, Salesperson { ..salesperson(state, name), languages })
+// A new order is saved, but decides nothing, so the history leaves it out.
+pub fn set_languages(edit state: State, act: Act, name: Str, languages: Languages) {
+  person = salesperson(state, name)
+  state.salespeople.put(name, Salesperson { ..person, languages })
+  if Set.of(languages) != Set.of(person.languages) {
+    state.record(act, :languages_changed(name, person.languages, languages))
+  }
 }
 
 // A shift starts at the back of the line, except that a restored turn keeps its place. Starting one

@@ -94,8 +94,8 @@ fn dismiss(manager: Manager, request: Request, name: Str) -> Response {
 data NewLanguages is Json { languages: Languages }
 
 fn set_languages(manager: Manager, request: Request, name: Str, new: NewLanguages) -> Response {
-  database.write(request, manager, (state, _) => {
-    rotation.set_languages(edit state, name, new.languages)
+  database.write(request, manager, (state, tx) => {
+    rotation.set_languages(edit state, access.actor(state, tx).as_manager(), name, new.languages)
     http.empty(204)
   })
 }
