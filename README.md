@@ -7,7 +7,7 @@ An HTTP service for one car dealership. It decides which salesperson greets the 
     stet build
     OWNER_NAME=meg OWNER_PASSWORD='a long password' tmp/main
 
-The owner is the first manager, and those two settings are needed only the first time. `HOST` and `PORT` say where it listens (127.0.0.1:8080), and `DATA` where it saves (data/).
+The owner is the first manager, and those two settings are needed only the first time. To replace an owner, start with a new `OWNER_NAME` and a password: the new owner outranks every earlier one, and can dismiss them. `HOST` and `PORT` say where it listens (127.0.0.1:8080), and `DATA` where it saves (data/).
 
 In another shell, hire a salesperson and take a visitor through to a sale:
 

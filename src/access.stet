@@ -12,10 +12,18 @@ pub type Manager = http.Staff<Text>
 
 // The ranks of accounts. Someone can dismiss, or set the password of, only those of a lower rank.
 pub const manager_rank = 1
-pub const owner_rank = 2
 
 pub fn rank_of(job: Job) -> Int {
   if job == :manager { manager_rank } else { 0 }
+}
+
+// An owner who is being added outranks everyone who has had an account, including earlier owners.
+pub fn new_owner_rank(ranks: [Int]) -> Int {
+  claim result > manager_rank and every rank in ranks { result > rank }
+
+  var highest = manager_rank
+  for rank in ranks { highest = max(highest, rank) }
+  highest + 1
 }
 
 // Whoever is making a change. Their `act` comes from a method that says who may make that change.

@@ -26,13 +26,14 @@ pub fn add_routes(edit router: http.Router<Text>) {
   })
 }
 
-// The owner is the first manager, and comes from the server's settings.
+// An owner is a manager who comes from the server's settings. Each name is added only once.
 pub fn add_owner() {
+  ranks = database.members().list().items.map(member => member.role)
   members.add_admin_from_env_with(
     "OWNER_NAME",
     "OWNER_PASSWORD",
     database,
-    access.owner_rank,
+    access.new_owner_rank(ranks),
     (Draft { state, .. }, owner) => {
       state.staff.insert(owner.name, Employee { account: owner.id, job: :manager })
     },

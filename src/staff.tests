@@ -1,5 +1,5 @@
-import server/scenarios { anonymous, kill, start }
-import ./dealership { hired, signed_in, try_hiring, with_server }
+import server/scenarios { TestClient, anonymous, kill, start }
+import ./dealership { column, hired, signed_in, try_hiring, with_server }
 
 test "the owner is added once, as a manager" with scenarios {
   with_server(() => {
@@ -56,5 +56,54 @@ test "people change their own password, and a manager resets a forgotten one" wi
     expect meg.put("/staff/rita/password", reset).status() == 204
     expect signed_in("rita").get("/staff").status() == 200
     expect meg.put("/staff/owner/password", reset).status() == 403
+  })
+}
+
+fn restart_with_owner(name: Str) {
+  kill()
+  start(["OWNER_NAME={name}", "OWNER_PASSWORD={name} password"])
+}
+
+fn expect_outranked(client: TestClient, name: Str) {
+  expect client.delete("/staff/{name}").status() == 403
+  expect client.put("/staff/{name}/password", `{"password":"taken over"}`).status() == 403
+}
+
+test "a new owner can shut out an earlier one, who can't come back" with scenarios {
+  with_server(() => {
+    owner = signed_in("owner")
+    restart_with_owner("nia")
+    expect_outranked(owner, "nia")
+    nia = signed_in("nia")
+    expect nia.delete("/staff/owner").status() == 204
+
+    for _ in 0..2 {
+      expect owner.get("/staff").status() == 401
+      expect anonymous().post("/login", "name=owner&password=owner+password", :form).status() == 403
+      restart_with_owner("owner")
+    }
+
+    expect column(nia.get("/staff"), "staff", "name") == "nia owner"
+    expect nia.get("/staff").json_at("staff.1.is_dismissed") == "true"
+    _ = hired(nia, "max", "manager")
+    expect nia.delete("/staff/max").status() == 204
+  })
+}
+
+test "each owner outranks all before them, and starting with a used name changes no rank"
+    with scenarios {
+  with_server(() => {
+    max = hired(signed_in("owner"), "max", "manager")
+    for name in ["nia", "zoe", "owner", "max", "nia"] { restart_with_owner(name) }
+    (owner, nia, zoe) = (signed_in("owner"), signed_in("nia"), signed_in("zoe"))
+    expect_outranked(max, "owner")
+    expect_outranked(owner, "nia")
+    for client in [owner, nia, zoe] { expect_outranked(client, "zoe") }
+
+    reset = `{"password":"a new password"}`
+    expect owner.put("/staff/max/password", reset).status() == 204
+    expect nia.put("/staff/owner/password", reset).status() == 204
+    expect zoe.put("/staff/nia/password", reset).status() == 204
+    for client in [max, owner, nia] { expect client.get("/staff").status() == 401 }
   })
 }
