@@ -10,6 +10,9 @@ data Session is Json { token: Text }
 data Share is Json { percent: Int }
 data InLine is Json { name: Text, restored_turns: Int }
 data Rotation is Json { line: List<InLine> }
+data Offer is Json { salesperson: Text, basis: Text }
+data Visit is Json { id: Text, customer: Text, offer: Offer? }
+data Showroom is Json { visits: List<Visit> }
 data Sale is Json { shares: List<Share> }
 
 const team_size = 100
@@ -63,6 +66,40 @@ fn hire_the_largest_team(owner: web.Client) {
   }
 }
 
+// Everyone in the showroom becomes one salesperson's customer, and comes back while she's busy. The
+// desk passes them all for her, so the end of her visit changes every other one.
+fn free_the_busiest_salesperson(owner: web.Client) {
+  busiest = salesperson(0)
+  (naming_her, helped) =
+    (json.object().put("salesperson", busiest), json.object().put("outcome", "helped"))
+  strangers = owner.get_json<Showroom>("/visits").visits
+  for Visit { id, .. } in strangers {
+    greeter = owner.get_json<Visit>("/visits/{id}").offer?.salesperson else panic("nobody is up")
+    _ = post(owner, "/visits/{id}/claim", json.object().put("salesperson", greeter))
+    if greeter != busiest {
+      _ = post(owner, "/visits/{id}/handover", json.object().put("to", busiest))
+    }
+
+    _ = post(owner, "/visits/{id}/end", copy helped)
+  }
+
+  returners = strangers.map(visit => {
+    post(owner, "/visits", json.object().put("customer", visit.customer).put("language", "en"))
+      .at("id")
+      .text()
+  })
+
+  _ = post(owner, "/visits/{returners[0]}/claim", copy naming_her)
+  for id in returners[1..] { _ = post(owner, "/visits/{id}/pass", copy naming_her) }
+  _ = post(owner, "/visits/{returners[0]}/end", helped)
+  offers = owner.get_json<Showroom>("/visits").visits.filter_map(visit => visit.offer)
+  check(
+    offers
+      == List.filled(returners.size - 1, Offer { salesperson: busiest, basis: "relationship" }),
+    "all of her customers are offered to her again",
+  )
+}
+
 fn main() {
   var server = start()
   owner = log_in("owner")
@@ -101,6 +138,7 @@ fn main() {
     restored == line.map(name => InLine { name, restored_turns: 1 }),
     "every turn is back in its place",
   )
+  free_the_busiest_salesperson(owner)
   showroom = owner.get("/visits").body
 
   // It's all really on the disk.
