@@ -1,9 +1,10 @@
 # Notes
 
 ## Open questions
-SPEC.md leaves these open. Each has the answer that the program gives today.
+SPEC.md and the tickets leave these open. Each has the answer that the program gives today.
 
 - **If the data already had two owners before they were ranked, does the later outrank the earlier?** No. An upgrade gives nobody new powers, so neither can dismiss the other. An owner who is added now outranks both.
+- **Can a claim that was made under too high a `claim_days` be cut short?** No. Lowering the number moves no claim, and nor does a contact, so one that was made while it was 3,650 lasts ten years.
 
 ## Rules that must always hold
 1. Serving a returning customer never costs me my place.

@@ -75,10 +75,14 @@ These follow the rules in NOTES.md. One that says *on every route* covers routes
    - A visitor whom no claimant can take is offered to the first in line who suits them, passing over only those who are serving or are offered their own customer or an earlier visitor. They wait only if that leaves nobody. Someone who has passed doesn't suit them until everyone on duty has. "Earlier" means a lower id, and that ids follow the order of arrival is only tested.
    - Nobody is offered a visitor by rotation while they're serving or have any other offer.
    - Whoever is offered a visitor can pass, or claim them once free, and nobody else can do either. When a new round of passes starts is only tested.
+   - On every route, whoever stops serving is left with no pass on a waiting customer of their own. Ending a visit or handing it over forgets no other pass.
+   - Someone who hasn't passed a waiting customer of their own is offered nobody by rotation, unless an older claimant is offered that customer. That a forgotten pass comes back only by passing again is only tested.
+   - On every route, no salesperson hands a visitor to someone who has an offer.
 4. **Restored turns.**
    - Claiming a new visitor, or passing one whose language you speak, spends your next turn unless you've already spent one on them. Its place is saved with the visit.
-   - Any open visit can end as `directions`. Each turn that's saved with it then comes back in that place, to everyone who hasn't been dismissed. Nobody else gets one, and no other outcome restores one.
+   - The desk can end any open visit as `directions`, and its salesperson can unless it has been handed over. Each turn that's saved with it then comes back in that place, to everyone who hasn't been dismissed. Nobody else gets one, and no other outcome restores one.
    - On every route, a turn is restored only by using up the record of a spent one.
+   - A salesperson may not end their own shift while they hold a restored turn and are offered a visitor by rotation.
 5. **Claims.**
    - A customer is offered to the oldest claimant who is on duty and hasn't passed, and nobody is offered them by relationship once their own claim has lapsed.
    - On every route, no claim lapses sooner than it would have. One is made or lengthened only by a contact of its own salesperson's that the history records, and it then lasts for exactly `claim_days`.
@@ -95,6 +99,6 @@ These follow the rules in NOTES.md. One that says *on every route* covers routes
 
 **Checked on every change:** a name always means the same person, a salesperson serves one visitor at a time, a customer has one open visit, a deal's number is used once, and a dismissed salesperson has no more contacts, except as a visit that they served ends.
 
-**Only tested:** that a valid arrival, shift, handover, sale or ending other than `directions` is accepted, who may use each route, that a route passes on the values that it was sent, the replies, requests that race, and recovery from crashes and disk failures. So are the history's wording and filters, who it says acted, and its account of skips and of the grounds for a restored turn.
+**Only tested:** that a valid arrival, shift, handover, sale or ending other than `directions` is accepted, who may use each route, that a route passes on the values that it was sent, the replies, requests that race, and recovery from crashes and disk failures. So are the history's wording and filters, who it says acted, its account of skips and of the grounds for a restored turn, and its events for `claim_days` and languages. So is that a new owner outranks the earlier ones.
 
-The showroom's functions are also compared with a plain model, on random steps that include refused ones, dismissals and changes of settings. It checks each refusal's code, the line, the offers, the claims, the shares, and what the history says of the back of the line.
+The showroom's functions are also compared with a plain model, on random steps that include refused ones, dismissals, changes of settings, and salespeople's own handovers, endings and ends of shifts. It checks each refusal's code, the line, the offers, the claims, the shares, and what the history says of the back of the line.
