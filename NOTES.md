@@ -1,10 +1,9 @@
 # Notes
 
 ## Open questions
-SPEC.md and the tickets leave these open. Each has the answer that the program gives today.
+SPEC.md and the tickets leave this open. It has the answer that the program gives today.
 
-- **If the data already had two owners before they were ranked, does the later outrank the earlier?** No. An upgrade gives nobody new powers, so neither can dismiss the other. An owner who is added now outranks both.
-- **Can a claim that was made under too high a `claim_days` be cut short?** No. Lowering the number moves no claim, and nor does a contact, so one that was made while it was 3,650 lasts ten years.
+- **Is a phone with a country code the same as one without?** Not for `on_file`, which needs exactly the same digits. So `+1 555 010 0100` can be logged beside `555 010 0100`, though a search for the shorter one finds both.
 
 ## Rules that must always hold
 1. Serving a returning customer never costs me my place.
@@ -17,6 +16,9 @@ SPEC.md and the tickets leave these open. Each has the answer that the program g
 8. No salesperson can hand me their visitor while I have an offer.
 9. When I finish with someone and my own customer is still waiting, I'm not offered a stranger, unless I pass that customer again or an older claimant is offered them.
 10. Being in contact with my customer never makes my claim lapse sooner.
+11. A merge never costs me my place or a moment of a claim, and gives me no longer a claim than I had on either record.
+12. After a merge, no turn of mine stays spent on any of that customer's visits but their first, and none comes back twice.
+13. No merge or correction changes a recorded sale or event.
 
 ## Other rules
 - An offer isn't a reservation. It can move to someone else until it's claimed, as when a turn is restored, and it never times out. The desk passes for someone who doesn't come, which costs them the turn.
@@ -34,16 +36,27 @@ SPEC.md and the tickets leave these open. Each has the answer that the program g
 - A handover's receiver has to be on duty and not serving (409 `unavailable`). If they're free but have an offer, on either basis, only the desk may make the handover (409 `has_offer`).
 - Among those who get their first claim from one visit, the one who saw it through is the oldest.
 - A day is 24 hours, and `claim_days` is 1 to 3,650. It starts at 30, and changing it moves no claim by itself. A follow-up renews a claim, but can't make one or revive one.
-- After any contact, a claim lapses at the later of two times: when it would have anyway, and `claim_days` after this contact. The history gives that time.
+- After any contact, a claim lapses at the later of two times: when it would have anyway, and `claim_days` after this contact. The history gives that time. Nothing cuts a claim short, so one that was made while `claim_days` was 3,650 lasts ten years.
 - A claim can lapse while its customer is in the showroom. If they're waiting, they then go to the next claimant or the next in line, and so does the credit.
 - A dismissed salesperson keeps their claims until those lapse, and so their share of a sale. No follow-up can be logged for them. Their name is never used again.
 - Anyone who is on file counts as returning, even if they only asked for directions before. A returning visitor whose name is on file has to be logged by id, so a namesake needs a fuller name.
+- A visitor who is logged by details, as new or as returning, gets 409 `on_file` if one customer has both that name, in any case, and exactly that phone's digits. A phone without digits matches nothing.
+- A search by `name` matches from the start of a name, or from just after any space or hyphen in it, which are the plain ` ` and `-`. One by `phone` compares only the digits 0 to 9, and finds phones that end with them. Fewer than four gets 400, and so does an empty `phone`. Given both, both must match. Each customer appears once, in the order of their whole names.
+- The desk's correction replaces a customer's name and phone, even if they then match someone else's, so leaving out `phone` removes it. If either differs at all, a `customer_changed` event gives the old and new values. It isn't a contact.
+- A manager can merge a duplicate into a customer who is kept, with a reason. That can't be undone. It's refused, in this order, for an unknown id (404), two ids that mean one customer (409 `same_customer`), and two records that both have an open visit (409 `already_here`).
+  - The kept customer keeps their name and phone, and takes the duplicate's phone only if they have none.
+  - Every unlapsed claim on either record stays, with its time. Someone who has both keeps the later time and the older position. Claims on the record whose first visit came earlier count as older, and otherwise keep their order. A merge isn't a contact, and revives nothing.
+  - All visits of both show the kept id and name. The earliest stays as it was logged, and the rest count as returning. Each turn that's still spent on those comes back in its old place, except to the dismissed, with a `turn_restored` event that gives the merge as its grounds.
+  - If the customer is waiting, all passes on that visit are forgotten. If they're being served, that goes on.
+  - The duplicate's id means the kept customer in every request, also after further merges. Searches and `on_file` no longer see the duplicate.
+  - A `customers_merged` event gives the reason, and both names and phones as they were. It's in the history of the customer and of everyone who then has a claim on them, and comes before the events for the turns.
+  - The customer's history has both records' events, and so does a later sale's. Earlier events and sales read as before, with their `customer` ids and a sale's `history`. A `next` from before the merge goes on from the same event, through both records.
 - A customer has one visit at a time. A sale can't be recorded while they're being served.
 - Credit is equal among those whose claim hasn't lapsed when the sale is recorded, and isn't weighted by time or by visits. A sale is final.
 - If more than 100 people share a sale, those after the first 100 are listed with 0%.
 - A sale doesn't end any claim. `closed_by` adds a salesperson to the split, and is needed if no claim is left. A deal's number is used once, whatever its case.
 - A change of `claim_days` adds a `settings_changed` event, and a change of a salesperson's languages adds a `languages_changed` event, which is in their own history too. Each says who made it, and gives the old and new values. The same number adds none, nor do the same languages in any order or with repeats, and nor does hiring.
-- An owner who is added by starting with a new `OWNER_NAME` outranks every earlier owner, and can dismiss them or reset their password. An earlier owner can do neither to a later one. A name that has ever been on the staff adds nobody, and changes nobody's rank.
+- An owner who is added by starting with a new `OWNER_NAME` outranks every earlier owner, and can dismiss them or reset their password. An earlier owner can do neither to a later one. A name that has ever been on the staff adds nobody, and changes nobody's rank. Owners who were in the data before owners were ranked are equals, so neither can dismiss the other.
 - Only an owner can dismiss a manager or reset a manager's password. A manager who sets someone's password could sign in as them until they change it. Nobody's job changes: hire them again under another name.
 - A staff name has to be spelled as it was hired, except to log in. A filter by `Ann` finds nothing of `ann`'s. Language codes are matched exactly too, so `es` isn't `spa`.
 - There can be 100 salespeople with 20 languages each, and 200 visits that haven't ended.
