@@ -6,6 +6,7 @@ import server/verbs { Verbs }
 import ./access { Manager }
 import ./claims { Claim, ClaimDays }
 import ./customers
+import ./lookup { Filter }
 import ./paging { PageSize, usual_page_size }
 import ./state { database, Customer }
 
@@ -29,15 +30,26 @@ fn describe(id: Str, customer: Customer, now: Moment) -> CustomerReply {
   }
 }
 
-data Search is http.Query { name: Text = "", from: Text = "", limit: PageSize = usual_page_size }
+type PhoneEnd = Text
+  where lookup.digits_of(it).size >= lookup.fewest_digits, "must have at least four digits"
 
-// Finds customers by how their name begins, in any case.
+data Search {
+  name: Text = "",
+  phone: PhoneEnd?,
+  from: Text = "",
+  limit: PageSize = usual_page_size,
+}
+
+Search is http.Query { null_is_none = false }
+
+// Finds customers by how a word of their name begins, in any case, and by how their phone ends.
 fn search(_: SignedIn<Text>, request: Request, wanted: Search) -> CustomersReply {
   now = Clock.now()
+  filter = Filter { name: unicode.name_key(wanted.name), digits: lookup.digits_of(wanted.phone) }
   database.read(request, state => {
-    rows = state.customers.all_by(it => it.name).with_prefix(unicode.name_key(wanted.name))
-    page = rows.page(wanted.from, wanted.limit, (id, customer) => describe(id, customer, now))
-    CustomersReply { customers: page.items, next: page.next }
+    page = customers.search(state, filter, wanted.from, wanted.limit)
+    found = page.items.map(((id, customer)) => describe(id, customer, now))
+    CustomersReply { customers: found, next: page.next }
   })
 }
 

@@ -1,14 +1,34 @@
 // The people who have visited. Everyone who has been logged stays on file.
 import error
 import unicode
+import server/store
 import ./claims { ClaimDays }
 import ./contacts
 import ./events { Act }
+import ./lookup { Filter }
 import ./rotation
 import ./state { Customer, State }
 
 pub fn find(state: State, id: Str) -> Customer {
   state.customers.get(id) else fail error.not_found("there's no such customer")
+}
+
+// An index narrows the search, unless it's for one letter or for everyone.
+pub fn search(state: State, filter: Filter, from: Str, limit: Int) -> store.Page<(Text, Customer)> {
+  rows = if filter.digits.size >= lookup.fewest_digits {
+    state.customers.all_by(it => it.phone_end).under(filter.digits.last_bytes(lookup.fewest_digits))
+  } else if filter.name.size >= lookup.initial_bytes {
+    state.customers.all_by(it => it.word_start).under(filter.name.first_bytes(lookup.initial_bytes))
+  } else {
+    everyone = state.customers.all_by(it => it.name)
+    return everyone.page(from, limit, (id, customer) => if_matching(filter, id, customer))
+  }
+
+  rows.page(from, limit, (id, customer) => if_matching(filter, id, customer))
+}
+
+fn if_matching(filter: Filter, id: Str, customer: Customer) -> (Text, Customer)? {
+  if filter.matches(customer.name, customer.phone) { (id, customer) } else { none }
 }
 
 // Someone who has come before may not be on file. But if their name is, a second record would

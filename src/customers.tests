@@ -13,6 +13,64 @@ test "customers are found by how their name begins" with scenarios {
   })
 }
 
+test "customers are found by any word of their name, and by how their phone ends" with scenarios {
+  with_team(team => {
+    _ = team.log_as_new("Maria Lopez", "(555) 010-0100")
+    _ = team.log_as_new("Luis Lopez-Long")
+    _ = team.log_as_new("Ana Long", "555 010 0177")
+    for name in ["l", "lo"] {
+      expect team.found("name={name}") == "Ana Long Luis Lopez-Long Maria Lopez"
+      expect pages_of_one(team, "name={name}") == ["Ana Long", "Luis Lopez-Long", "Maria Lopez"]
+    }
+
+    expect team.found("name=LONG") == "Ana Long Luis Lopez-Long"
+    expect team.found("name=lopez-l") == "Luis Lopez-Long"
+    for query in ["name=m", "name=maria+lo", "phone=01-00", "phone=5550100100&name=lo"] {
+      expect team.found(query) == "Maria Lopez"
+    }
+
+    for query in ["name=opez", "name=o", "name=long&phone=0100", "phone=5550", "phone=90100"] {
+      expect team.found(query) == ""
+    }
+
+    // The last has four Arabic digits.
+    for phone in ["1-00", "", "none", "%D9%A1".repeat(4)] {
+      expect team.ann.get("/customers?phone={phone}").status() == 400
+    }
+  })
+}
+
+fn pages_of_one(team: Team, query: Str) -> List<Text> {
+  var names = List<Text>(), from = ""
+  loop {
+    page = team.ann.get("/customers?{query}&limit=1&from={from}")
+    names.push(column(page, "customers", "name"))
+    if not page.body.contains(`"next"`) { return names }
+    from = page.text_at("next")
+  }
+}
+
+test "the indexes hide nobody from a search, in any script" (
+  picks: List<List<u8>>,
+  wanted: List<u8>,
+) {
+  var state = State {}
+  for number, each in picks {
+    (name, phone) = (spell(each.first_items(8)) + "a", "000" + spell(each.last_items(8)))
+    state.customers.insert("{number}", Customer { name, phone })
+  }
+
+  name = unicode.name_key(spell(wanted.first_items(each(0..4))))
+  filter = Filter { name, digits: each("", "0000", "00001") }
+  everyone = state.customers.all_by(it => it.name).to_list()
+  expect search(state, filter, "", picks.size + 1).items
+    == everyone.filter(((_, customer)) => filter.matches(customer.name, customer.phone))
+}
+
+fn spell(picks: [u8]) -> Text {
+  picks.map(pick => ["a", "É", "李", "ß", " ", "-", "0", "1"][pick % 8]).join("")
+}
+
 test "a customer who is on file is returning, and has one visit at a time" with scenarios {
   with_team(team => {
     first = team.new_visitor()

@@ -82,6 +82,20 @@ pub fn Team.new_visitor(self, language: Str = "en") -> Logged {
   @log(json.object().put("name", "Pat Doe").put("language", language).finish())
 }
 
+pub fn details(name: Str, phone: Str? = none) -> json.Writer {
+  body = json.object().put("name", name)
+  if phone is some(given) { body.put("phone", given) } else { body }
+}
+
+pub fn Team.log_as_new(self, name: Str, phone: Str? = none) -> Logged {
+  @log(details(name, phone).put("language", "en").finish())
+}
+
+// The names of the customers whom a search finds.
+pub fn Team.found(self, query: Str) -> Text {
+  column(@ann.get("/customers?{query}"), "customers", "name")
+}
+
 pub fn Team.comes_back(self, earlier: Logged) -> Logged {
   @log(json.object().put("customer", earlier.customer).put("language", "en").finish())
 }

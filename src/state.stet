@@ -7,6 +7,7 @@ import ./contacts
 import ./credit { Split }
 import ./events { Act, Event, Happening, Outcome }
 import ./fair_offers
+import ./lookup
 import ./moves
 import ./offer_rules
 import ./standing { Standing }
@@ -40,11 +41,23 @@ pub type Phone = Text where 1 <= it.char_count() <= 50, "must have 1 to 50 chara
 
 pub data Customer { name: CustomerName, phone: Phone?, claims: Claims = Claims() }
 
-pub data CustomerIndexes { name: store.Index<Text> }
+// Each key ends with the name, so that a search gives the same order whichever index it uses.
+pub data CustomerIndexes {
+  name: store.Index<Text>,
+  word_start: store.Index<(Text, Text)>,
+  phone_end: store.Index<(Text, Text)>,
+}
 
 pub CustomerIndexes is store.Indexes<Text, Customer> {
   fn add_keys(edit self, _id: Text, customer: Customer) {
-    @name.add(unicode.name_key(customer.name))
+    (name, digits) = (unicode.name_key(customer.name), lookup.digits_of(customer.phone))
+    @name.add(name)
+    for part in lookup.from_each_word(name) {
+      @word_start.add((part.first_bytes(lookup.initial_bytes), name))
+    }
+
+    if digits.is_empty() { return }
+    @phone_end.add((digits.last_bytes(lookup.fewest_digits), name))
   }
 }
 
