@@ -38,7 +38,20 @@ pub fn add(edit state: State, id: Str, customer: Customer, is_returning: Bool) {
     fail error.conflict("that name is on file, so log them by their id", code: "on_file")
   }
 
+  if has_name_and_phone(state, customer) {
+    fail error.conflict("that name and phone are on file, so log them by their id", code: "on_file")
+  }
+
   state.customers.insert(id, customer)
+}
+
+// The index leaves out a phone that has no digits, so one matches nothing.
+fn has_name_and_phone(state: State, visitor: Customer) -> Bool {
+  digits = lookup.digits_of(visitor.phone)
+  key: (Text, Text) = (digits.last_bytes(lookup.fewest_digits), unicode.name_key(visitor.name))
+  state.customers
+    .all_with_key(it => it.phone_end, key)
+    .any(row => lookup.digits_of(row.value().phone) == digits)
 }
 
 pub fn has_claim(state: State, id: Str, name: Str, now: Moment) -> Bool {

@@ -95,6 +95,22 @@ test "a returning visitor whose name is on file has to be looked up" with scenar
   })
 }
 
+test "a visitor whose name and phone are one customer's has to be looked up" with scenarios {
+  with_team(team => {
+    team.log_as_new("Maria Lopez", "(555) 010-0100").served_by(team.ann)
+    refused = team.try_logging("maria lopez", "5550100100")
+    expect refused.status() == 409 and refused.text_at("error") == "on_file"
+    expect team.found("") == "Maria Lopez"
+
+    _ = team.log_as_new("Jo Lopez", "12")
+    _ = team.log_as_new("Jo Lopez", "5550100100")
+    expect team.try_logging("JO LOPEZ", "ext. 12").text_at("error") == "on_file"
+    for phone in ["010-0100", "1 555 010 0100", "unlisted", "unlisted"] {
+      expect team.try_logging("Maria Lopez", phone).status() == 201
+    }
+  })
+}
+
 fn claimants(team: Team, visit: Logged) -> Text {
   column(team.rita.get("/customers/{visit.customer}"), "claims", "salesperson")
 }

@@ -91,6 +91,11 @@ pub fn Team.log_as_new(self, name: Str, phone: Str? = none) -> Logged {
   @log(details(name, phone).put("language", "en").finish())
 }
 
+pub fn Team.try_logging(self, name: Str, phone: Str?, is_returning: Bool = false) -> Reply {
+  body = details(name, phone).put("language", "en").put("is_returning", is_returning)
+  @rita.post("/visits", body.finish())
+}
+
 // The names of the customers whom a search finds.
 pub fn Team.found(self, query: Str) -> Text {
   column(@ann.get("/customers?{query}"), "customers", "name")

@@ -28,12 +28,16 @@ data Guest {
   served_by: List<Text> = [],  // The last is with them now.
 }
 
+data Record { id: Text, name: Text, phone: Text? }
+
+fn Record.digits(self) -> List<u8> { (@phone else "").bytes.filter(byte => byte is '0'..='9') }
+
 data Contact { customer: Text, name: Text, days_left: Int }
 
 data Model {
   languages: Map<Text, List<Text>> = Map(),  // of those who haven't been dismissed
   claim_days: Int = 30,
-  on_file: List<Text> = [],  // customers' names
+  on_file: List<Record> = [],
   cards: List<Card> = [],
   on_duty: List<Text> = [],
   guests: List<Guest> = [],
@@ -162,11 +166,16 @@ fn Model.end_shift(edit self, by: Str, name: Str) -> Text {
   done
 }
 
-// `name` is given for a visitor who isn't on file.
-fn Model.arrive(edit self, new: Guest, name: Text?) -> Text {
-  if name is some(given) {
-    if new.is_returning and @on_file.has(given.lower_ascii()) { return "on_file" }
-    @on_file.push(given.lower_ascii())
+// `record` is given for a visitor who isn't on file.
+fn Model.arrive(edit self, new: Guest, record: Record?) -> Text {
+  if record is some(given) {
+    for each in @on_file {
+      if each.name.lower_ascii() != given.name.lower_ascii() { continue }
+      has_same_phone = each.digits() == given.digits() and not given.digits().is_empty()
+      if new.is_returning or has_same_phone { return "on_file" }
+    }
+
+    @on_file.push(given)
   }
 
   if @guests.any(guest => guest.customer == new.customer) { return "already_here" }
@@ -378,15 +387,15 @@ fn World.end_shift(edit self, by: Str, name: Str) {
   })
 }
 
-// A visitor who has a `name` isn't on file yet.
-fn World.arrive(edit self, customer: Str, name: Text?, language: Str, is_returning: Bool) {
+// A visitor who has a `record` isn't on file yet.
+fn World.arrive(edit self, customer: Str, record: Record?, language: Str, is_returning: Bool) {
   // In a crowded showroom, few of the steps would be about the same visit.
   if @model.guests.size >= 4 { return }
   visit = @new_id()
-  expected = @model.arrive(Guest { visit, customer, language, is_returning }, name)
+  expected = @model.arrive(Guest { visit, customer, language, is_returning }, record)
   @attempt("arrive", expected, (state, act) => {
-    if name is some(given) {
-      customers.add(edit state, customer, Customer { name: given, phone: none }, is_returning)
+    if record is some(Record { name, phone, .. }) {
+      customers.add(edit state, customer, Customer { name, phone }, is_returning)
     }
 
     showroom.log_arrival(edit state, act, visit, Arrival { customer, language, is_returning })
@@ -457,6 +466,12 @@ fn World.sell(edit self, deal: Str, customer: Str, closed_by: Text?) {
   expect shares.map(share => Int(share.percent)) == points
 }
 
+fn random_record(edit rng: random.Rng, id: Str) -> Record {
+  phones: List<Text?> = [none, none, "unlisted", "555-0100", "(555) 0100", "0100"]
+  name = "{["pat", "Pat"][rng.below(2)]} {rng.below(40)}"
+  Record { id, name, phone: phones[rng.below(phones.size)] }
+}
+
 // Most steps name a visit that's open, and the salesperson who is up for it. A few name someone who
 // has been dismissed.
 fn World.take_a_step(edit self, edit rng: random.Rng) {
@@ -485,12 +500,7 @@ fn World.take_a_step(edit self, edit rng: random.Rng) {
     5 => @end_shift(greeter, if rng.below(8) == 0 { name } else { greeter })
     6..=10 => {
       customer = @new_id()
-      @arrive(
-        customer,
-        "{["pat", "Pat"][rng.below(2)]} {rng.below(40)}",
-        language,
-        rng.below(5) == 0,
-      )
+      @arrive(customer, random_record(edit rng, customer), language, rng.below(5) == 0)
     }
     11..=14 => @arrive(known else return, none, language, true)
     15..=22 => @claim_visitor(visit else return, greeter)
