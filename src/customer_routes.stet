@@ -8,11 +8,12 @@ import ./claims { Claim, ClaimDays }
 import ./customers
 import ./lookup { Filter }
 import ./paging { PageSize, usual_page_size }
-import ./state { database, Customer }
+import ./state { database, Customer, CustomerName, Phone }
 
 pub fn add_routes(edit router: http.Router<Text>) {
   router.read("GET /customers", search)
   router.read("GET /customers/:id", show)
+  router.write("PUT /customers/:id", correct)
   router.write("POST /customers/:id/contacts", follow_up)
   router.read("GET /settings", show_settings)
   router.write("PUT /settings", change_settings)
@@ -56,6 +57,15 @@ fn search(_: SignedIn<Text>, request: Request, wanted: Search) -> CustomersReply
 fn show(_: SignedIn<Text>, request: Request, id: Str) -> CustomerReply {
   now = Clock.now()
   database.read(request, state => describe(id, customers.find(state, id), now))
+}
+
+data Correction is Json { name: CustomerName, phone: Phone? }
+
+fn correct(caller: SignedIn<Text>, request: Request, id: Str, new: Correction) -> Response {
+  database.write(request, caller, (state, tx) => {
+    customers.correct(edit state, access.actor(state, tx).as_desk(), id, new.name, new.phone)
+    http.json_of(200, describe(id, customers.find(state, id), tx.now))
+  })
 }
 
 data Contact is Json { salesperson: Text }

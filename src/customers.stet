@@ -7,7 +7,7 @@ import ./contacts
 import ./events { Act }
 import ./lookup { Filter }
 import ./rotation
-import ./state { Customer, State }
+import ./state { Customer, CustomerName, Phone, State }
 
 pub fn find(state: State, id: Str) -> Customer {
   state.customers.get(id) else fail error.not_found("there's no such customer")
@@ -52,6 +52,15 @@ fn has_name_and_phone(state: State, visitor: Customer) -> Bool {
   state.customers
     .all_with_key(it => it.phone_end, key)
     .any(row => lookup.digits_of(row.value().phone) == digits)
+}
+
+// The new details may match another customer's, since the two may be one person and need merging.
+pub fn correct(edit state: State, act: Act, id: Str, name: CustomerName, phone: Phone?) {
+  customer = find(state, id)
+  corrected = Customer { ..customer, name, phone }
+  if corrected == customer { return }
+  state.customers.put(id, corrected)
+  state.record_for_customer(act, id, :customer_changed(customer.details(), corrected.details()))
 }
 
 pub fn has_claim(state: State, id: Str, name: Str, now: Moment) -> Bool {

@@ -1,6 +1,6 @@
 import json
 import server/scenarios { day, hour, kill, start, wait }
-import ./dealership { Logged, Team, column, naming, signed_in, with_pair, with_team }
+import ./dealership { Logged, Team, column, details, naming, signed_in, with_pair, with_team }
 
 test "customers are found by how their name begins" with scenarios {
   with_team(team => {
@@ -108,6 +108,49 @@ test "a visitor whose name and phone are one customer's has to be looked up" wit
     for phone in ["010-0100", "1 555 010 0100", "unlisted", "unlisted"] {
       expect team.try_logging("Maria Lopez", phone).status() == 201
     }
+  })
+}
+
+test "the desk corrects a customer, which is recorded once and isn't a contact" with scenarios {
+  with_team(team => {
+    maria = team.log_as_new("Maria Lopez", "(555) 010-0100")
+    maria.served_by(team.ann)
+    _ = team.log_as_new("Jo Lopez", "(555) 010-0100")
+    path = "/customers/{maria.customer}"
+    (at_first, sale) = (team.rita.get(path), team.owner.post("/sales", maria.sale("D-1")))
+
+    wait(day)
+    correction = details("Maria Diaz", "(555) 010-0100").finish()
+    expect team.ann.put(path, correction).status() == 403
+    for _ in 0..2 {
+      reply = team.rita.put(path, correction)
+      expect reply.status() == 200 and reply.text_at("name") == "Maria Diaz"
+      expect reply.json_at("claims") == at_first.json_at("claims")
+    }
+
+    expect team.found("name=diaz") == "Maria Diaz" and team.found("name=lopez") == "Jo Lopez"
+    expect column(team.ann.get("/history?customer={maria.customer}"), "events", "kind")
+      == "customer_changed sold contact ended claimed arrived"
+    expect team.ann.get("/sales/{sale.text_at("id")}").body == sale.body
+  })
+}
+
+test "a correction replaces both details, even with someone else's" with scenarios {
+  with_team(team => {
+    _ = team.log_as_new("Maria Lopez", "555-0100")
+    path = "/customers/{team.log_as_new("Mary").customer}"
+    expect team.rita.put(path, details("Maria Lopez", "555-0100").finish()).status() == 200
+    expect team.found("phone=0100") == "Maria Lopez Maria Lopez"
+    expect team.owner.put(path, details("Maria Lopez").finish()).status() == 200
+    expect team.found("phone=0100") == "Maria Lopez"
+    expect team.ann.get("/history").text_at("events.0.explanation")
+      == "The customer was changed from Maria Lopez with phone 555-0100 to Maria Lopez with no phone."
+
+    for body in [`{"phone":"555-0100"}`, `{"name":" "}`, `{"name":"Mary","phone":""}`] {
+      expect team.rita.put(path, body).status() == 400
+    }
+
+    expect team.rita.put("/customers/none", details("Mary").finish()).status() == 404
   })
 }
 

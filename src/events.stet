@@ -15,6 +15,9 @@ pub Outcome is Json
 // Why a turn was given back.
 pub type Grounds = directions | ruling(reason: Text)
 
+// A customer's name and phone, as they were at the time of an event.
+pub data Details { name: Text, phone: Text? }
+
 pub type Happening =
   | shift_started(salesperson: Text)
   | shift_started_with_turn(salesperson: Text)  // They held a restored turn, which comes first.
@@ -30,6 +33,7 @@ pub type Happening =
   | sold(deal: Text, shares: List<Share>, added: Text?)  // `added` had no claim on the buyer.
   | claim_days_changed(earlier: Int, later: Int)
   | languages_changed(salesperson: Text, earlier: List<Text>, later: List<Text>)
+  | customer_changed(earlier: Details, later: Details)
 
 pub data Event { act: Act, what: Happening, visit: Text? = none, customer: Text? = none }
 
@@ -48,6 +52,7 @@ pub fn Happening.kind(self) -> Text {
     :sold(_, _, _) => "sold"
     :claim_days_changed(_, _) => "settings_changed"
     :languages_changed(_, _, _) => "languages_changed"
+    :customer_changed(_, _) => "customer_changed"
   }
 }
 
@@ -61,7 +66,7 @@ pub fn Happening.salespeople(self) -> List<Text> {
     :claimed(offer, _) | :passed(offer, _) =>
       [offer.salesperson] + offer.skipped.map(skip => skip.salesperson)
     :sold(_, shares, _) => shares.map(share => share.salesperson)
-    :arrived(_, _) | :ended(_) | :claim_days_changed(_, _) => []
+    :arrived(_, _) | :ended(_) | :claim_days_changed(_, _) | :customer_changed(_, _) => []
   }
 }
 
@@ -90,7 +95,14 @@ pub fn Happening.explanation(self) -> Text {
     :claim_days_changed(earlier, later) => "claim_days was changed from {earlier} to {later}."
     :languages_changed(name, earlier, later) =>
       "{name}'s languages were changed from {earlier.join(", ")} to {later.join(", ")}."
+    :customer_changed(earlier, later) =>
+      "The customer was changed from {explain_details(earlier)} to {explain_details(later)}."
   }
+}
+
+fn explain_details(details: Details) -> Text {
+  phone = details.phone else return "{details.name} with no phone"
+  "{details.name} with phone {phone}"
 }
 
 fn explain_offer(offer: Offer, deed: Str, cost: Cost) -> Text {

@@ -121,6 +121,8 @@ fn set_up_staff(name: Str) -> Customer {
   ruling = json.object().put("salesperson", passer).put("reason", "unfair").finish()
   expect manager.post(visit.path("restore"), ruling).status() == 200
   expect desk.post("/customers/{visit.customer}/contacts", naming(passer)).status() == 200
+  correction = dealership.details("{name} Doe", "555-0100").finish()
+  expect desk.put("/customers/{visit.customer}", correction).status() == 200
   sale = json.object().put("deal", "{name}-deal").put("customer", visit.customer)
   expect manager.post("/sales", sale.put("closed_by", passer).finish()).status() == 201
   _ = team.comes_back(visit)
@@ -135,7 +137,7 @@ fn set_up_staff(name: Str) -> Customer {
     "POST /sales",
   ]
 
-  var refused: List<(TestClient, Text)> = [(seller, "POST /visits")]
+  var refused: List<(TestClient, Text)> = [(seller, "POST /visits"), (seller, "PUT /customers/:id")]
   for route in managers_only { refused.append([(desk, route), (seller, route)]) }
   Customer { people: [manager, desk, seller, colleague], refused }
 }

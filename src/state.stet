@@ -5,7 +5,7 @@ import server/store
 import ./claims { ClaimDays, Claims }
 import ./contacts
 import ./credit { Split }
-import ./events { Act, Event, Happening, Outcome }
+import ./events { Act, Details, Event, Happening, Outcome }
 import ./fair_offers
 import ./lookup
 import ./moves
@@ -40,6 +40,8 @@ pub type CustomerName = Text
 pub type Phone = Text where 1 <= it.char_count() <= 50, "must have 1 to 50 characters"
 
 pub data Customer { name: CustomerName, phone: Phone?, claims: Claims = Claims() }
+
+pub fn Customer.details(self) -> Details { Details { name: @name, phone: @phone } }
 
 // Each key ends with the name, so that a search gives the same order whichever index it uses.
 pub data CustomerIndexes {
