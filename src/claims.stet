@@ -106,6 +106,39 @@ pub fn Claims.record_contact(
   renewed.lapses_at
 }
 
+// The claims on two records of one customer, of which `older` had the earlier first visit.
+pub fn combine(older: Claims, younger: Claims, now: Moment) -> Claims {
+  claim are_combined(older, younger, result, now)
+
+  var all = older.live(now).map(each => Claim {
+    ..each,
+    lapses_at: max(each.lapses_at, younger.lapse_of(each.salesperson, now)),
+  })
+
+  listed = older.claimants(now)
+  all.append(younger.live(now).filter(each => not listed.has(each.salesperson)))
+  Claims { all }
+}
+
+// Everyone's claim lapses at the later of their two times. Those who have one on the older record
+// come first, in its order, and the rest follow in the younger's.
+pub spec fn are_combined(older: Claims, younger: Claims, both: Claims, now: Moment) -> Bool {
+  (every name: Text {
+    both.lapse_of(name, now) == max(older.lapse_of(name, now), younger.lapse_of(name, now))
+  })
+    and every one: Text, other: Text {
+      if both.is_held_by(one, now) and both.is_held_by(other, now) {
+        both.is_older(one, other)
+          == match (older.is_held_by(one, now), older.is_held_by(other, now)) {
+            (true, true) => older.is_older(one, other)
+            (true, false) => true
+            (false, true) => false
+            (false, false) => younger.is_older(one, other)
+          }
+      }
+    }
+}
+
 pub spec fn Claims.is_held_by(self, name: Str, time: Moment) -> Bool {
   any each in @all { each.salesperson == name and time < each.lapses_at }
 }

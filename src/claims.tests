@@ -35,3 +35,25 @@ test "the longest claim can be made far in the future" {
   claims.record_contact("ann", on_day(3_000_000), 3_650)
   expect claims.claimants(on_day(3_003_649)) == ["ann"]
 }
+
+fn made_on(day: Int, names: [Str]) -> Claims {
+  var claims = Claims()
+  for name in names { claims.record_contact(name, on_day(day), 30) }
+  claims
+}
+
+fn until(salesperson: Str, day: Int) -> Claim { Claim { salesperson, lapses_at: on_day(day) } }
+
+test "someone with a claim on both records keeps the later time and the older position" {
+  (early, late) = (made_on(0, ["cy", "ann"]), made_on(20, ["bo", "ann"]))
+  expect combine(early, late, on_day(25)).all
+    == [until("cy", 30), until("ann", 50), until("bo", 50)]
+  expect combine(late, early, on_day(25)).all
+    == [until("bo", 50), until("ann", 50), until("cy", 30)]
+}
+
+test "a claim that has just lapsed isn't revived by combining, and lends no position" {
+  (early, late) = (made_on(0, ["cy", "ann"]), made_on(20, ["bo", "ann"]))
+  expect combine(early, late, on_day(30)) == late
+  expect combine(early, Claims(), on_day(30)) == Claims()
+}
