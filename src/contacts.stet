@@ -1,26 +1,32 @@
 // Holds each customer's claims to the contacts in the history, for `State.rules`.
 import ./claims { Claims }
+import ./merge_rules
 import ./state { State }
 
-// Whatever a change does, no claim lapses sooner than it would have.
+// Whatever a change does, no claim lapses sooner than it would have. One on a duplicate goes on as
+// a claim on the customer who is kept.
 pub inline fn shorten_no_claim(before: State, after: State, now: Moment) -> Bool {
-  after.customers.all_changes(before.customers, (_, was, is_now) => {
+  after.customers.all_changes(before.customers, (id, was, _) => {
     earlier = was?.claims else return true
-    later = is_now?.claims else return earlier.claimants(now).is_empty()
+    heir = merge_rules.merged_into(before, after, id) else id
+    later = after.customers.get(heir)?.claims else return earlier.claimants(now).is_empty()
     earlier.claimants(now).all(name => later.lapse_of(name, now) >= earlier.lapse_of(name, now))
   })
 }
 
 // A claim is made or lengthened only by its own salesperson's contact, and then it lasts for the
-// set days. A customer is never removed, since their claims would go too.
+// set days. A customer is removed only by a merge, which brings their claims to the one who is
+// kept.
 pub inline fn explain_all_claims(before: State, after: State, now: Moment) -> Bool {
   after.customers.all_changes(before.customers, (id, was, is_now) => {
     earlier = was?.claims else Claims()
-    later = is_now?.claims else return false
+    later = is_now?.claims else return merge_rules.merged_into(before, after, id) is not none
+    brought = merge_rules.claims_brought_to(before, after, id)
     renewed_until = now + 24h * before.claim_days
     (earlier.claimants(now) + later.claimants(now)).all(name => {
       lapses_at = later.lapse_of(name, now)
       lapses_at == earlier.lapse_of(name, now)
+        or lapses_at == brought?.lapse_of(name, now)
         or (lapses_at == renewed_until and is_told(before, after, id, name, renewed_until))
     })
   })

@@ -6,7 +6,9 @@ import server/verbs { Verbs }
 import ./access { Manager }
 import ./claims { Claim, ClaimDays }
 import ./customers
+import ./events { Reason }
 import ./lookup { Filter }
+import ./merging
 import ./paging { PageSize, usual_page_size }
 import ./state { database, Customer, CustomerName, Phone }
 
@@ -14,6 +16,7 @@ pub fn add_routes(edit router: http.Router<Text>) {
   router.read("GET /customers", search)
   router.read("GET /customers/:id", show)
   router.write("PUT /customers/:id", correct)
+  router.write("POST /customers/:id/merge", merge)
   router.write("POST /customers/:id/contacts", follow_up)
   router.read("GET /settings", show_settings)
   router.write("PUT /settings", change_settings)
@@ -64,6 +67,15 @@ data Correction is Json { name: CustomerName, phone: Phone? }
 fn correct(caller: SignedIn<Text>, request: Request, id: Str, new: Correction) -> Response {
   database.write(request, caller, (state, tx) => {
     customers.correct(edit state, access.actor(state, tx).as_desk(), id, new.name, new.phone)
+    http.json_of(200, describe(id, customers.find(state, id), tx.now))
+  })
+}
+
+data NewMerge is Json { duplicate: Text, reason: Reason }
+
+fn merge(manager: Manager, request: Request, id: Str, new: NewMerge) -> Response {
+  database.write(request, manager, (state, tx) => {
+    merging.merge(edit state, access.actor(state, tx).as_manager(), id, new.duplicate, new.reason)
     http.json_of(200, describe(id, customers.find(state, id), tx.now))
   })
 }

@@ -141,6 +141,17 @@ pub fn Logged.served_by(self, client: TestClient) {
   expect @end_as(client, "helped").status() == 200
 }
 
+// Merges this visit's customer into the other's.
+pub fn Logged.merge_as(
+  self,
+  client: TestClient,
+  kept: Logged,
+  reason: Str = "Logged twice.",
+) -> Reply {
+  body = json.object().put("duplicate", @customer).put("reason", reason)
+  client.post("/customers/{kept.customer}/merge", body.finish())
+}
+
 pub fn Logged.sale(self, deal: Str) -> Text {
   json.object().put("deal", deal).put("customer", @customer).finish()
 }

@@ -1,5 +1,6 @@
 // What the history records, and the words that explain it.
 import json { Json }
+import unicode
 import ./credit { Share }
 import ./greeting { Offer, Skip }
 
@@ -12,11 +13,24 @@ pub type Cost = turn | restored_turn | none_for_returning | none_for_language | 
 pub type Outcome = helped | directions | left
 pub Outcome is Json
 
+// A manager's own words for why they did something.
+pub type Reason = Text
+  where not unicode.trim(it).is_empty() and it.char_count() <= 500, "must have 1 to 500 characters"
+
 // Why a turn was given back.
 pub type Grounds = directions | ruling(reason: Text)
 
 // A customer's name and phone, as they were at the time of an event.
 pub data Details { name: Text, phone: Text? }
+
+// The event's own customer is the one who was kept. `claimants` then had a claim on them.
+pub data Merge {
+  duplicate_id: Text,
+  kept: Details,
+  duplicate: Details,
+  reason: Text,
+  claimants: List<Text>,
+}
 
 pub type Happening =
   | shift_started(salesperson: Text)
@@ -34,6 +48,7 @@ pub type Happening =
   | claim_days_changed(earlier: Int, later: Int)
   | languages_changed(salesperson: Text, earlier: List<Text>, later: List<Text>)
   | customer_changed(earlier: Details, later: Details)
+  | customers_merged(Merge)
 
 pub data Event { act: Act, what: Happening, visit: Text? = none, customer: Text? = none }
 
@@ -53,6 +68,7 @@ pub fn Happening.kind(self) -> Text {
     :claim_days_changed(_, _) => "settings_changed"
     :languages_changed(_, _, _) => "languages_changed"
     :customer_changed(_, _) => "customer_changed"
+    :customers_merged(_) => "customers_merged"
   }
 }
 
@@ -66,6 +82,7 @@ pub fn Happening.salespeople(self) -> List<Text> {
     :claimed(offer, _) | :passed(offer, _) =>
       [offer.salesperson] + offer.skipped.map(skip => skip.salesperson)
     :sold(_, shares, _) => shares.map(share => share.salesperson)
+    :customers_merged(merge) => merge.claimants
     :arrived(_, _) | :ended(_) | :claim_days_changed(_, _) | :customer_changed(_, _) => []
   }
 }
@@ -97,6 +114,8 @@ pub fn Happening.explanation(self) -> Text {
       "{name}'s languages were changed from {earlier.join(", ")} to {later.join(", ")}."
     :customer_changed(earlier, later) =>
       "The customer was changed from {explain_details(earlier)} to {explain_details(later)}."
+    :customers_merged(Merge { kept, duplicate, reason, .. }) =>
+      "{explain_details(duplicate)} was merged into {explain_details(kept)}: {reason}"
   }
 }
 

@@ -115,7 +115,7 @@ fn look_around(state: State, now: Moment) -> Floor {
     match visit.stage {
       :waiting(passed_by) => {
         ids.push(id)
-        customer = state.customers.get(visit.customer) else panic("customers are never removed")
+        customer = state.customers.get(visit.customer) else panic("a visitor is on file")
         claimants = customer.claims.claimants(now)
         visitors.push(Visitor { language: visit.language, passed_by, claimants })
       }

@@ -125,6 +125,11 @@ fn set_up_staff(name: Str) -> Customer {
   expect desk.put("/customers/{visit.customer}", correction).status() == 200
   sale = json.object().put("deal", "{name}-deal").put("customer", visit.customer)
   expect manager.post("/sales", sale.put("closed_by", passer).finish()).status() == 201
+  twin = team.log_as_new("{name} Roe")
+  expect desk.post(twin.path("pass"), naming(team.greeter(twin))).status() == 200
+  expect twin.merge_as(manager, visit).status() == 200
+  expect twin.end_as(desk, "left").status() == 200
+  expect team.log_as_new("{name} Poe").end_as(desk, "left").status() == 200
   _ = team.comes_back(visit)
 
   managers_only = [
@@ -134,6 +139,7 @@ fn set_up_staff(name: Str) -> Customer {
     "PUT /staff/:name/password",
     "PUT /settings",
     "POST /visits/:id/restore",
+    "POST /customers/:id/merge",
     "POST /sales",
   ]
 

@@ -22,7 +22,7 @@ pub fn log_arrival(edit state: State, act: Act, id: Str, arrival: Arrival) {
   }
 
   Arrival { customer, language, is_returning } = arrival
-  if state.visits.count_by(it => it.customer, customer) > 0 {
+  if state.is_here(customer) {
     fail error.conflict("the customer's last visit hasn't ended", code: "already_here")
   }
 

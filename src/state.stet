@@ -8,6 +8,7 @@ import ./credit { Split }
 import ./events { Act, Details, Event, Happening, Outcome }
 import ./fair_offers
 import ./lookup
+import ./merge_rules
 import ./moves
 import ./offer_rules
 import ./standing { Standing }
@@ -63,6 +64,15 @@ pub CustomerIndexes is store.Indexes<Text, Customer> {
   }
 }
 
+// A record that was merged away, and the customer whom its id now means.
+pub data Duplicate { kept_id: Text }
+
+pub data DuplicateIndexes { kept_id: store.Index<Text> }
+
+pub DuplicateIndexes is store.Indexes<Text, Duplicate> {
+  fn add_keys(edit self, _id: Text, duplicate: Duplicate) { @kept_id.add(duplicate.kept_id) }
+}
+
 pub type Stage =
   | waiting(passed_by: List<Text>)
   | serving(salesperson: Text, handed_over_by: List<Text>)
@@ -76,8 +86,9 @@ pub data Visit {
   stage: Stage = :waiting([]),
 }
 
-// This has only the visits that haven't ended.
+// All but `made_by` have only the visits that haven't ended.
 pub data VisitIndexes {
+  made_by: store.Index<Text>,
   in_showroom: store.Index<Text>,
   customer: store.Index<Text>,
   served_by: store.Index<Text>,
@@ -88,6 +99,7 @@ pub const open_key = "open"
 
 pub VisitIndexes is store.Indexes<Text, Visit> {
   fn add_keys(edit self, _id: Text, visit: Visit) {
+    @made_by.add(visit.customer)
     if visit.stage is :ended(_) { return }
     @in_showroom.add(open_key)
     @customer.add_unique(visit.customer)
@@ -146,6 +158,7 @@ pub data State {
 
   claim_days: ClaimDays = 30,
   customers: store.Table<Text, Customer, store.InMemory, CustomerIndexes> = store.Table(),
+  duplicates: store.Table<Text, Duplicate, store.InMemory, DuplicateIndexes> = store.Table(),
 
   // By id, which is also the order that they arrived in.
   visits: store.Table<Text, Visit, store.InMemory, VisitIndexes> = store.Table(),
@@ -167,6 +180,15 @@ pub fn State.is_serving(self, name: Str) -> Bool {
   claim result == fair_offers.is_serving(self, name)
 
   @visits.count_by(it => it.served_by, name) > 0
+}
+
+pub fn State.is_here(self, customer: Str) -> Bool {
+  @visits.count_by(it => it.customer, customer) > 0
+}
+
+// The ids of the records that have been merged into the customer, directly or not.
+pub fn State.duplicates_of(self, customer: Str) -> List<Text> {
+  @duplicates.all_with_key(it => it.kept_id, customer).keys()
 }
 
 pub fn State.record(edit self, act: Act, take what: Happening) {
@@ -193,6 +215,7 @@ pub State is saved_state.Stored {
       places_issued,
       claim_days: _,
       customers: _,
+      duplicates: _,
       visits,
       turns,
       sales,
@@ -230,7 +253,10 @@ pub State is saved_state.Stored {
     knows_returners = visits.all_changes(before.visits, (_, was, now) => {
       match (was, now) {
         (none, some(visit)) => visit.is_returning or not before.customers.has(visit.customer)
-        _ => was?.is_returning == now?.is_returning and was?.customer == now?.customer
+        (some(earlier), some(later)) => (earlier.is_returning == later.is_returning
+            and earlier.customer == later.customer)
+          or merge_rules.explains_visit(before, after, earlier, later)
+        (_, none) => was is none
       }
     })
 
@@ -277,6 +303,10 @@ pub State is saved_state.Stored {
     follow_contacts = contacts.explain_all_claims(before, after, tx.now)
     kept_claims = tx.keeps_rule("only a contact changes a customer's claims", follow_contacts)
     proved require kept_claims
+
+    ids_lead_on = merge_rules.keep_every_id(before, after)
+    kept_ids = tx.keeps_rule("a duplicate's id means the customer who was kept", ids_lead_on)
+    proved require kept_ids
 
     claims_run_out = contacts.stop_at_dismissal(before, after)
     tx.guard_rule("a dismissed salesperson makes no new contact", claims_run_out)

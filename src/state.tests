@@ -1,7 +1,8 @@
 // These break each rule in `State.rules` on purpose. The routes never do, so nothing else would
 // notice if a rule were weakened or removed.
-import ./events { Cost }
+import ./events { Cost, Merge }
 import ./greeting { Offer }
+import ./merging
 
 fn act() -> Act { Act { by: "meg", at: Moment.epoch() } }
 
@@ -277,6 +278,55 @@ test rule_broken_by_contact {
   30, "c", "ann", 29     => no_contact
   30, "c", "bo", 30      => no_contact
   30, "other", "ann", 30 => no_contact
+}
+
+// Merges "c", on whom Ann has a claim for ten more days, into "v", and then makes a slip. "c" has
+// one visit, and an earlier duplicate.
+fn rule_broken_by_merge(slip: fn(edit State)) -> Text {
+  rule_broken_after(
+    state => {
+      state.customers.insert("c", Customer { name: "Pat", phone: none })
+      set_claim(edit state, "ann", 10)
+      state.duplicates.insert("earlier", Duplicate { kept_id: "c" })
+      visit = Visit { customer: "c", language: "en", is_returning: true, arrived_at: act().at }
+      state.visits.insert("w", Visit { ..visit, stage: :ended(:helped) })
+    },
+    state => {
+      merging.merge(edit state, act(), "v", "c", "twice") catch _ { panic("they can be merged") }
+      slip(edit state)
+    },
+  )
+}
+
+test "a merge brings a claim over with just the time that it had" {
+  (days, broken) =
+    each((9, "a claim never lapses sooner than it would have"), (10, ""), (30, no_contact))
+  expect rule_broken_by_merge(state => {
+    var claims = Claims()
+    claims.record_contact("ann", act().at, days)
+    state.customers.put("v", Customer { name: "v", phone: none, claims })
+  }) == broken
+}
+
+test "a merge makes no visit new, and takes nobody else's" {
+  rule = "a customer who is on file counts as returning"
+  (id, customer, is_returning) =
+    each(("w", "v", false), ("w", "x", true), ("other", "v", true), ("other", "other", true))
+  expect rule_broken_by_merge(state => {
+    expect state.visits.update(id, visit => { visit = Visit { ..visit, customer, is_returning } })
+  }) == rule
+}
+
+test "a duplicate's id means the customer who was kept" {
+  rule = "a duplicate's id means the customer who was kept"
+  expect rule_broken_by(state => state.duplicates.insert("other", Duplicate { kept_id: "v" }))
+    == rule
+  (id, kept_id) = (each("c", "earlier"), each("c", "other"))
+  expect rule_broken_by_merge(state => state.duplicates.remove(id)) == rule
+  expect rule_broken_by_merge(state => state.duplicates.put(id, Duplicate { kept_id })) == rule
+  expect rule_broken_by_merge(state => {
+    expect state.visits.update("w", visit => { visit.customer = "c" })
+  }) == rule
 }
 
 test "a dismissed salesperson has a contact only as a visit that they served ends" {

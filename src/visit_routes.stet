@@ -1,13 +1,12 @@
 // The routes for visits. Each write replies with the visit as it then is.
 import error
 import json { Json }
-import unicode
 import server/http { Created, Reply, Request, Response, SignedIn }
 import server/saved_state { Tx }
 import server/verbs { Verbs }
 import ./access { Manager }
 import ./customers
-import ./events { Outcome }
+import ./events { Outcome, Reason }
 import ./floor
 import ./greeting { Offer }
 import ./rotation
@@ -47,7 +46,7 @@ fn describe(state: State, id: Str, offers: Map<Text, Offer>) -> VisitReply {
   VisitReply {
     id,
     customer: visit.customer,
-    name: state.customers.get(visit.customer)?.name else panic("customers are never removed"),
+    name: state.customers.get(visit.customer)?.name else panic("a visitor is on file"),
     language: visit.language,
     is_returning: visit.is_returning,
     arrived_at: visit.arrived_at,
@@ -152,9 +151,6 @@ fn end_visit(caller: SignedIn<Text>, request: Request, id: Str, ending: Ending) 
     http.json_of(200, describe_one(state, id, tx.now))
   })
 }
-
-type Reason = Text
-  where not unicode.trim(it).is_empty() and it.char_count() <= 500, "must have 1 to 500 characters"
 
 data Ruling is Json { salesperson: Text, reason: Reason }
 

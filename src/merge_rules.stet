@@ -1,0 +1,52 @@
+// Holds each merge to its event in the history, for `State.rules`.
+import ./claims { Claims }
+import ./state { State, Visit }
+
+data Pair { kept: Text, duplicate: Text }
+
+// A change that merges two records says so in the first event that it adds.
+fn merged_in(before: State, after: State) -> Pair? {
+  number = before.history.size() + 1
+  if before.history.has(number) { return none }
+  event = try after.history.get(number)
+  :customers_merged(merge) = event.what else return none
+  Pair { kept: try event.customer, duplicate: merge.duplicate_id }
+}
+
+// The customer into whom this change merged the record.
+pub fn merged_into(before: State, after: State, id: Str) -> Text? {
+  pair = try merged_in(before, after)
+  if pair.duplicate == id { pair.kept } else { none }
+}
+
+// The claims that were on a record which this change merged into the customer.
+pub fn claims_brought_to(before: State, after: State, id: Str) -> Claims? {
+  pair = try merged_in(before, after)
+  if pair.kept == id { before.customers.get(pair.duplicate)?.claims } else { none }
+}
+
+// A merge may give a visit to the kept customer, and make it count as returning.
+pub fn explains_visit(before: State, after: State, was: Visit, now: Visit) -> Bool {
+  pair = merged_in(before, after) else return false
+  (was.customer == pair.kept or was.customer == pair.duplicate)
+    and now.customer == pair.kept
+    and (now.is_returning or not was.is_returning)
+}
+
+// Only a merge changes whom an id means, and it leaves nothing that refers to the duplicate.
+pub inline fn keep_every_id(before: State, after: State) -> Bool {
+  follow_the_merge = after.duplicates.all_changes(before.duplicates, (id, was, now) => {
+    now is some(row) and merged_into(before, after, was?.kept_id else id) == row.kept_id
+  })
+
+  pair = merged_in(before, after) else return follow_the_merge
+  follow_the_merge and is_finished(after, pair)
+}
+
+fn is_finished(state: State, pair: Pair) -> Bool {
+  state.customers.has(pair.kept)
+    and not state.customers.has(pair.duplicate)
+    and state.duplicates.get(pair.duplicate)?.kept_id == pair.kept
+    and state.duplicates.count_by(it => it.kept_id, pair.duplicate) == 0
+    and state.visits.count_by(it => it.made_by, pair.duplicate) == 0
+}

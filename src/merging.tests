@@ -1,0 +1,100 @@
+import server/scenarios { TestClient, day, wait }
+import ./dealership { Logged, Team, column, signed_in, with_team }
+
+// Ann has helped P, who has no phone, and then Bo has helped Q. They're the same person.
+fn with_two_records(scene: fn(Team, Logged, Logged)) {
+  with_team(team => {
+    p = team.log_as_new("P")
+    p.served_by(team.ann)
+    q = team.log_as_new("Q", "555-0100")
+    q.served_by(team.bo)
+    expect team.line() == "cy ann bo"
+    scene(team, p, q)
+  })
+}
+
+test "a merge keeps both records' claims and visits, whichever is kept" with scenarios {
+  with_two_records((team, p, q) => {
+    (kept, duplicate, name) = if each(true, false) { (p, q, "P") } else { (q, p, "Q") }
+    reply = duplicate.merge_as(team.owner, kept)
+    expect reply.status() == 200 and reply.text_at("id") == kept.customer
+    expect reply.text_at("name") == name and reply.text_at("phone") == "555-0100"
+    expect column(reply, "claims", "salesperson") == "ann bo"
+    expect team.found("") == name and team.found("phone=0100") == name
+
+    for (visit, is_returning) in [(p, "false"), (q, "true")] {
+      shown = team.rita.get("/visits/{visit.id}")
+      expect shown.text_at("customer") == kept.customer and shown.text_at("name") == name
+      expect shown.json_at("is_returning") == is_returning
+    }
+
+    expect team.owner.post("/sales", kept.sale("D-1")).json_at("shares")
+      == `[{"salesperson":"ann","percent":50},{"salesperson":"bo","percent":50}]`
+  })
+}
+
+test "a kept phone stays, and the duplicate's details are left only in the history" with scenarios {
+  with_two_records((team, _, q) => {
+    r = team.log_as_new("R", "555-0177")
+    expect q.merge_as(team.owner, r).text_at("phone") == "555-0177"
+    expect team.cy.get("/history?customer={r.customer}").text_at("events.0.explanation")
+      == "Q with phone 555-0100 was merged into R with phone 555-0177: Logged twice."
+    expect team.found("phone=0100") == "" and team.found("name=q") == ""
+    expect team.try_logging("Q", "555-0100", is_returning: true).status() == 201
+  })
+}
+
+fn handed_over(visit: Logged, giver: TestClient, receiver: TestClient) -> Logged {
+  expect visit.claim_as(giver).status() == 200
+  expect visit.hand_over_as(giver, receiver.name).status() == 200
+  expect visit.end_as(receiver, "helped").status() == 200
+  visit
+}
+
+test "the claims of the record that came first are older, unless they've lapsed" with scenarios {
+  with_team(team => {
+    p = handed_over(team.log_as_new("P"), team.ann, team.cy)
+    wait(day * 20)
+    q = handed_over(team.log_as_new("Q"), team.bo, team.ann)
+    day_30 = team.rita.get("/customers/{p.customer}").text_at("claims.0.lapses_at")
+    day_50 = team.rita.get("/customers/{q.customer}").text_at("claims.0.lapses_at")
+    (days_later, names, times, percents) = each(
+      (5, "cy ann bo", "{day_30} {day_50} {day_50}", "34 33 33"),
+      (11, "ann bo", "{day_50} {day_50}", "50 50"),
+    )
+
+    wait(day * days_later)
+    owner = signed_in("owner")
+    merged = p.merge_as(owner, q)
+    expect column(merged, "claims", "salesperson") == names
+    expect column(merged, "claims", "lapses_at") == times
+    sale = owner.post("/sales", q.sale("D-1"))
+    expect column(sale, "shares", "salesperson") == names
+    expect column(sale, "shares", "percent") == percents
+  })
+}
+
+test "only a manager merges, with a reason, two customers who aren't both here" with scenarios {
+  with_two_records((team, p, q) => {
+    for customer in [p, q] { _ = team.comes_back(customer) }
+    paths = ["/customers", "/visits", "/rotation", "/history"]
+    before = paths.map(path => team.rita.get(path).body)
+
+    for client in [team.rita, team.ann] { expect q.merge_as(client, p).status() == 403 }
+    for reason in [" ", "x".repeat(501)] {
+      expect q.merge_as(team.owner, p, reason).status() == 400
+    }
+
+    unknown = Logged { id: "", customer: "none" }
+    for (duplicate, kept) in [(unknown, p), (q, unknown), (unknown, unknown)] {
+      expect duplicate.merge_as(team.owner, kept).status() == 404
+    }
+
+    for (duplicate, code) in [(p, "same_customer"), (q, "already_here")] {
+      refused = duplicate.merge_as(team.owner, p)
+      expect refused.status() == 409 and refused.text_at("error") == code
+    }
+
+    expect paths.map(path => team.rita.get(path).body) == before
+  })
+}
