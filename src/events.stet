@@ -18,7 +18,7 @@ pub type Reason = Text
   where not unicode.trim(it).is_empty() and it.char_count() <= 500, "must have 1 to 500 characters"
 
 // Why a turn was given back.
-pub type Grounds = directions | ruling(reason: Text)
+pub type Grounds = directions | ruling(reason: Text) | merge
 
 // A customer's name and phone, as they were at the time of an event.
 pub data Details { name: Text, phone: Text? }
@@ -106,6 +106,8 @@ pub fn Happening.explanation(self) -> Text {
     :turn_restored(name, :directions) =>
       "{name} got their turn back, since the visitor only wanted directions."
     :turn_restored(name, :ruling(reason)) => "{name} got their turn back from a manager: {reason}"
+    :turn_restored(name, :merge) =>
+      "{name} got their turn back, since a merge showed that the visitor had come before."
     :contact(name, lapses_at) =>
       "{name} was in contact with the customer, and has a claim until {lapses_at}."
     :sold(deal, shares, added) => explain_sale(deal, shares, added)

@@ -3,7 +3,8 @@ import error
 import ./claims
 import ./customers
 import ./events { Act, Merge }
-import ./state { Customer, Duplicate, State, Visit }
+import ./rotation
+import ./state { Customer, Duplicate, Stage, State, Visit }
 
 pub fn merge(edit state: State, act: Act, kept_id: Str, duplicate_id: Str, reason: Str) {
   (kept, duplicate) = (customers.find(state, kept_id), customers.find(state, duplicate_id))
@@ -34,6 +35,9 @@ pub fn merge(edit state: State, act: Act, kept_id: Str, duplicate_id: Str, reaso
 
   redirect_ids(edit state, kept_id, duplicate_id)
   join_visits(edit state, kept_id, duplicate_id)
+  for id in visits_of(state, kept_id)[1..] {
+    rotation.restore_every_turn(edit state, act, id, :merge)
+  }
 }
 
 fn visits_of(state: State, customer: Str) -> List<Text> {
@@ -55,6 +59,7 @@ fn join_visits(edit state: State, kept_id: Str, duplicate_id: Str) {
   for id in visits_of(state, kept_id) + visits_of(state, duplicate_id) {
     visit = state.visits.get(id) else panic("the index has only saved visits")
     is_returning = visit.is_returning or id != first
-    state.visits.put(id, Visit { ..visit, customer: kept_id, is_returning })
+    stage: Stage = if visit.stage is :waiting(_) { :waiting([]) } else { visit.stage }
+    state.visits.put(id, Visit { ..visit, customer: kept_id, is_returning, stage })
   }
 }

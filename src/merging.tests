@@ -13,7 +13,13 @@ fn with_two_records(scene: fn(Team, Logged, Logged)) {
   })
 }
 
-test "a merge keeps both records' claims and visits, whichever is kept" with scenarios {
+// The line, and how many restored turns each in it holds.
+fn turns(team: Team) -> Text {
+  "{team.line()}: {column(team.rita.get("/rotation"), "line", "restored_turns")}"
+}
+
+test "a merge keeps the claims and visits of both, and restores a turn, whichever is kept"
+    with scenarios {
   with_two_records((team, p, q) => {
     (kept, duplicate, name) = if each(true, false) { (p, q, "P") } else { (q, p, "Q") }
     reply = duplicate.merge_as(team.owner, kept)
@@ -21,6 +27,9 @@ test "a merge keeps both records' claims and visits, whichever is kept" with sce
     expect reply.text_at("name") == name and reply.text_at("phone") == "555-0100"
     expect column(reply, "claims", "salesperson") == "ann bo"
     expect team.found("") == name and team.found("phone=0100") == name
+    expect turns(team) == "bo cy ann: 1 0 0"
+    expect team.latest(q)
+      == "bo got their turn back, since a merge showed that the visitor had come before."
 
     for (visit, is_returning) in [(p, "false"), (q, "true")] {
       shown = team.rita.get("/visits/{visit.id}")
@@ -96,5 +105,72 @@ test "only a manager merges, with a reason, two customers who aren't both here" 
     }
 
     expect paths.map(path => team.rita.get(path).body) == before
+  })
+}
+
+test "a merged customer who is waiting is offered afresh, and the passes come back" with scenarios {
+  with_team(team => {
+    p = team.log_as_new("P")
+    p.served_by(team.ann)
+    q = team.log_as_new("Q")
+    for client in [team.bo, team.cy, team.ann] { expect q.pass_as(client).status() == 200 }
+    expect q.merge_as(team.owner, p).status() == 200
+
+    shown = team.rita.get("/visits/{q.id}")
+    expect shown.text_at("customer") == p.customer and shown.text_at("name") == "P"
+    expect shown.json_at("is_returning") == "true" and team.offer(q) == "ann by relationship"
+    expect turns(team) == "bo cy ann: 1 1 1"
+    expect q.claim_as(team.ann).status() == 200
+    expect turns(team) == "bo cy ann: 1 1 1"
+  })
+}
+
+test "passes on a first visit are forgotten too, but their turns stay spent" with scenarios {
+  with_team(team => {
+    (p, q) = (team.log_as_new("P"), team.log_as_new("Q"))
+    expect p.pass_as(team.ann).status() == 200
+    expect q.end_as(team.rita, "left").status() == 200
+    for client in [team.bo, team.cy] {
+      expect client.delete("/staff/{client.name}/shift").status() == 204
+      expect client.put("/staff/{client.name}/shift", "").status() == 204
+    }
+
+    expect team.greeter(p) == "bo"
+    expect q.merge_as(team.owner, p).status() == 200
+    expect p.claim_as(team.ann).json_at("is_returning") == "false"
+    expect turns(team) == "ann bo cy: 0 0 0"
+  })
+}
+
+test "a merged customer is still served, and directions don't restore the turn again"
+    with scenarios {
+  with_team(team => {
+    p = team.log_as_new("P")
+    p.served_by(team.ann)
+    q = team.log_as_new("Q")
+    expect q.claim_as(team.bo).status() == 200
+    if each(false, true) {
+      _ = team.comes_back(p)
+      expect q.merge_as(team.owner, p).text_at("error") == "already_here"
+      expect turns(team) == "cy ann bo: 0 0 0" and team.found("") == "P Q"
+      return
+    }
+
+    expect q.merge_as(team.owner, p).status() == 200
+    expect team.rita.get("/visits/{q.id}").text_at("salesperson") == "bo"
+    expect turns(team) == "bo cy ann: 1 0 0"
+    expect q.end_as(team.bo, "directions").status() == 200
+    expect turns(team) == "bo cy ann: 1 0 0"
+    expect column(team.rita.get("/customers/{p.customer}"), "claims", "salesperson") == "ann"
+  })
+}
+
+test "someone who was dismissed keeps their claim through a merge, and gets no turn"
+    with scenarios {
+  with_two_records((team, p, q) => {
+    expect team.owner.delete("/staff/bo").status() == 204
+    expect column(q.merge_as(team.owner, p), "claims", "salesperson") == "ann bo"
+    expect column(team.rita.get("/history?salesperson=bo&limit=2"), "events", "kind")
+      == "customers_merged dismissed"
   })
 }

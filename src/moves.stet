@@ -1,5 +1,5 @@
 // Holds the history to what really happened to each place in line, for `State.rules`.
-import ./events { Cost, Event, Happening }
+import ./events { Cost, Event, Grounds, Happening }
 import ./state { Salesperson, State }
 
 // The ways in which someone's place can change.
@@ -89,25 +89,38 @@ fn is_the_cost(before: State, after: State, name: Str, visit_id: Str, cost: Cost
 }
 
 // The history has a new event for each turn that has come back from the visit.
-pub spec fn tells_of_each_return(before: State, after: State, visit_id: Str) -> Bool {
+pub spec fn tells_of_each_return(
+  before: State,
+  after: State,
+  visit_id: Str,
+  grounds: Grounds,
+) -> Bool {
   after.history.size() >= before.history.size() and every name: Text {
     if has_come_back(before, after, name, visit_id) {
       any number in before.history.size() + 1..after.history.size() + 1 {
-        after.history.row(number)?.what is some(:turn_restored(who, :directions)) and who == name
+        after.history.row(number)?.what is some(:turn_restored(who, why))
+          and who == name
+          and why == grounds
       }
     }
   }
 }
 
 // The history is only added to, and what's added says of places just that those turns came back.
-pub spec fn tells_of_no_other_move(before: State, after: State, visit_id: Str) -> Bool {
+pub spec fn tells_of_no_other_move(
+  before: State,
+  after: State,
+  visit_id: Str,
+  grounds: Grounds,
+) -> Bool {
   every number: Int {
     identical(after.history.row(number), before.history.row(number))
       or (before.history.row(number) is none
         and after.history.row(number) is some(event)
         and match event.what {
-          :turn_restored(name, :directions) =>
-            event.visit == visit_id and has_come_back(before, after, name, visit_id)
+          :turn_restored(name, why) => why == grounds
+            and event.visit == visit_id
+            and has_come_back(before, after, name, visit_id)
           :ended(_) | :contact(_, _) => true
           else => false
         })

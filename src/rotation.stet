@@ -169,17 +169,17 @@ spec fn gets_turn_back(before: State, after: State, name: Str, visit_id: Str) ->
 }
 
 // Gives back the turns of those who passed the visitor, as well as of the one who claimed them.
-pub fn restore_turns_for_directions(edit state: State, act: Act, visit_id: Str) {
+pub fn restore_every_turn(edit state: State, act: Act, visit_id: Str, grounds: Grounds) {
   claim succeeds and gives_back_every_turn(old state, state, visit_id)
   claim only_gives_back(old state, state)
-  claim moves.tells_of_each_return(old state, state, visit_id)
-    and moves.tells_of_no_other_move(old state, state, visit_id)
+  claim moves.tells_of_each_return(old state, state, visit_id, grounds)
+    and moves.tells_of_no_other_move(old state, state, visit_id, grounds)
 
   spent = state.turns.all_with_key(it => it.visit, visit_id).keys()
   for done, (name, _) in spent {
     invariant only_gives_back(old state, state)
-    invariant moves.tells_of_each_return(old state, state, visit_id)
-    invariant moves.tells_of_no_other_move(old state, state, visit_id)
+    invariant moves.tells_of_each_return(old state, state, visit_id, grounds)
+    invariant moves.tells_of_no_other_move(old state, state, visit_id, grounds)
     invariant every each: Text {
       if spent[..done].has((each, visit_id)) and (old state).salespeople.row(each) is not none {
         gets_turn_back(old state, state, each, visit_id)
@@ -189,7 +189,7 @@ pub fn restore_turns_for_directions(edit state: State, act: Act, visit_id: Str) 
     }
 
     // Someone who has since been dismissed has no place to go back to.
-    if state.salespeople.has(name) { restore_turn(edit state, act, name, visit_id, :directions) }
+    if state.salespeople.has(name) { restore_turn(edit state, act, name, visit_id, grounds) }
   }
 }
 

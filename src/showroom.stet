@@ -274,8 +274,8 @@ pub fn end_visit(edit state: State, act: Act, id: Str, outcome: Outcome) {
   }
 
   // The proofs of `State.rules` rest on these.
-  claim moves.tells_of_each_return(old state, state, id)
-  claim moves.tells_of_no_other_move(old state, state, id)
+  claim moves.tells_of_each_return(old state, state, id, :directions)
+  claim moves.tells_of_no_other_move(old state, state, id, :directions)
   claim if succeeds { contacts.only_lengthen_claims(old state, state, act.at) }
 
   visit = find_visit(state, id)
@@ -288,7 +288,9 @@ pub fn end_visit(edit state: State, act: Act, id: Str, outcome: Outcome) {
 
   state.visits.put(id, Visit { ..visit, stage: :ended(outcome) })
   state.record_for_visit(act, id, :ended(outcome))
-  if outcome == :directions { rotation.restore_turns_for_directions(edit state, act, id) }
+  if outcome == :directions {
+    rotation.restore_every_turn(edit state, act, id, :directions)
+  }
 
   // Whoever saw the visit through goes first, so they hold the relationship if nobody did before.
   if outcome == :helped and visit.stage is :serving(last, handed_over_by) {
