@@ -10,7 +10,7 @@ import ./events { Reason }
 import ./lookup { Filter }
 import ./merging
 import ./paging { PageSize, usual_page_size }
-import ./state { database, Customer, CustomerName, Phone }
+import ./state { database, Customer, CustomerName, Phone, State }
 
 pub fn add_routes(edit router: http.Router<Text>) {
   router.read("GET /customers", search)
@@ -32,6 +32,10 @@ fn describe(id: Str, customer: Customer, now: Moment) -> CustomerReply {
     phone: customer.phone,
     claims: customer.claims.live(now),
   }
+}
+
+fn describe_one(state: State, id: Str, now: Moment) -> CustomerReply {
+  describe(id, customers.find(state, id), now)
 }
 
 type PhoneEnd = Text
@@ -59,15 +63,17 @@ fn search(_: SignedIn<Text>, request: Request, wanted: Search) -> CustomersReply
 
 fn show(_: SignedIn<Text>, request: Request, id: Str) -> CustomerReply {
   now = Clock.now()
-  database.read(request, state => describe(id, customers.find(state, id), now))
+  database.read(request, state => describe_one(state, customers.current_id(state, id), now))
 }
 
 data Correction is Json { name: CustomerName, phone: Phone? }
 
 fn correct(caller: SignedIn<Text>, request: Request, id: Str, new: Correction) -> Response {
   database.write(request, caller, (state, tx) => {
-    customers.correct(edit state, access.actor(state, tx).as_desk(), id, new.name, new.phone)
-    http.json_of(200, describe(id, customers.find(state, id), tx.now))
+    act = access.actor(state, tx).as_desk()
+    customer = customers.current_id(state, id)
+    customers.correct(edit state, act, customer, new.name, new.phone)
+    http.json_of(200, describe_one(state, customer, tx.now))
   })
 }
 
@@ -75,8 +81,10 @@ data NewMerge is Json { duplicate: Text, reason: Reason }
 
 fn merge(manager: Manager, request: Request, id: Str, new: NewMerge) -> Response {
   database.write(request, manager, (state, tx) => {
-    merging.merge(edit state, access.actor(state, tx).as_manager(), id, new.duplicate, new.reason)
-    http.json_of(200, describe(id, customers.find(state, id), tx.now))
+    act = access.actor(state, tx).as_manager()
+    customer = customers.current_id(state, id)
+    merging.merge(edit state, act, customer, customers.current_id(state, new.duplicate), new.reason)
+    http.json_of(200, describe_one(state, customer, tx.now))
   })
 }
 
@@ -85,8 +93,9 @@ data Contact is Json { salesperson: Text }
 fn follow_up(caller: SignedIn<Text>, request: Request, id: Str, contact: Contact) -> Response {
   database.write(request, caller, (state, tx) => {
     act = access.actor(state, tx).acting_for(contact.salesperson)
-    customers.follow_up(edit state, act, id, contact.salesperson)
-    http.json_of(200, describe(id, customers.find(state, id), tx.now))
+    customer = customers.current_id(state, id)
+    customers.follow_up(edit state, act, customer, contact.salesperson)
+    http.json_of(200, describe_one(state, customer, tx.now))
   })
 }
 

@@ -9,6 +9,9 @@ import ./lookup { Filter }
 import ./rotation
 import ./state { Customer, CustomerName, Phone, State }
 
+// An id from a request has to go through this, since it may be that of a duplicate.
+pub fn current_id(state: State, id: Str) -> Text { state.duplicates.get(id)?.kept_id else id }
+
 pub fn find(state: State, id: Str) -> Customer {
   state.customers.get(id) else fail error.not_found("there's no such customer")
 }

@@ -1,5 +1,5 @@
 import server/scenarios { TestClient, day, wait }
-import ./dealership { Logged, Team, column, signed_in, with_team }
+import ./dealership { Logged, Team, column, details, naming, signed_in, with_team }
 
 // Ann has helped P, who has no phone, and then Bo has helped Q. They're the same person.
 fn with_two_records(scene: fn(Team, Logged, Logged)) {
@@ -37,7 +37,9 @@ test "a merge keeps the claims and visits of both, and restores a turn, whicheve
       expect shown.json_at("is_returning") == is_returning
     }
 
-    expect team.owner.post("/sales", kept.sale("D-1")).json_at("shares")
+    sale = team.owner.post("/sales", duplicate.sale("D-1"))
+    expect sale.text_at("customer") == kept.customer
+    expect sale.json_at("shares")
       == `[{"salesperson":"ann","percent":50},{"salesperson":"bo","percent":50}]`
   })
 }
@@ -172,5 +174,35 @@ test "someone who was dismissed keeps their claim through a merge, and gets no t
     expect column(q.merge_as(team.owner, p), "claims", "salesperson") == "ann bo"
     expect column(team.rita.get("/history?salesperson=bo&limit=2"), "events", "kind")
       == "customers_merged dismissed"
+  })
+}
+
+test "a duplicate's id means the kept customer in each request, after a further merge too"
+    with scenarios {
+  with_two_records((team, p, q) => {
+    r = team.log_as_new("R")
+    r.served_by(team.cy)
+    expect team.owner.post(r.path("restore"), `{"salesperson":"cy","reason":"unfair"}`).status()
+      == 200
+    expect q.merge_as(team.owner, r).status() == 200
+    expect turns(team) == "cy ann bo: 1 0 0"
+    expect (if each(true, false) { r } else { q }).merge_as(team.owner, p).status() == 200
+    expect turns(team) == "bo cy ann: 1 1 0"
+
+    path = "/customers/{q.customer}"
+    expect column(team.rita.get(path), "claims", "salesperson") == "ann bo cy"
+    expect team.found("") == "P"
+    for (duplicate, kept) in [(q, p), (p, q), (q, r)] {
+      expect duplicate.merge_as(team.owner, kept).text_at("error") == "same_customer"
+    }
+
+    expect team.rita.get(path).text_at("id") == p.customer
+    expect team.bo.post("{path}/contacts", naming("bo")).text_at("id") == p.customer
+    expect team.rita.put(path, details("Pat").finish()).text_at("id") == p.customer
+    again = team.comes_back(q)
+    expect again.customer == p.customer and team.offer(again) == "ann by relationship"
+    again.served_by(team.ann)
+    expect team.log_as_new("S").merge_as(team.owner, q).text_at("id") == p.customer
+    expect team.found("") == "Pat"
   })
 }

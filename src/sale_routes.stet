@@ -5,6 +5,7 @@ import server/http { Created, Reply, Request, Response, SignedIn }
 import server/verbs { Verbs }
 import ./access { Manager }
 import ./credit { Share }
+import ./customers
 import ./history { HistoryReply }
 import ./paging { PageSize, usual_page_size }
 import ./sales { NewSale }
@@ -68,7 +69,8 @@ fn show(_: SignedIn<Text>, request: Request, id: Str) -> SaleReply {
 fn record(manager: Manager, request: Request, new: NewSale) -> Response {
   database.write(request, manager, (state, tx) => {
     id = tx.new_id()
-    sales.record(edit state, access.actor(state, tx).as_manager(), id, new)
+    sale = NewSale { ..new, customer: customers.current_id(state, new.customer) }
+    sales.record(edit state, access.actor(state, tx).as_manager(), id, sale)
     Created(describe_with_history(state, id)).respond()
   })
 }

@@ -88,12 +88,13 @@ data NewVisit is Json {
 }
 
 fn identify_visitor(edit state: State, edit tx: Tx, new: NewVisit) -> Arrival {
-  if new.customer is some(id) {
+  if new.customer is some(given) {
     error.check(
       new.name is none and new.phone is none,
       "give a customer's id or their details, not both",
     )
     error.check(new.is_returning != false, "a customer who is on file has come before")
+    id = customers.current_id(state, given)
     _ = customers.find(state, id)
     return Arrival { customer: id, language: new.language, is_returning: true }
   }
