@@ -1,4 +1,4 @@
-import server/scenarios { TestClient, day, wait }
+import server/scenarios { Reply, TestClient, day, kill, start, wait }
 import ./dealership { Logged, Team, column, details, naming, signed_in, with_team }
 
 // Ann has helped P, who has no phone, and then Bo has helped Q. They're the same person.
@@ -204,5 +204,71 @@ test "a duplicate's id means the kept customer in each request, after a further 
     again.served_by(team.ann)
     expect team.log_as_new("S").merge_as(team.owner, q).text_at("id") == p.customer
     expect team.found("") == "Pat"
+  })
+}
+
+fn events_in(reply: Reply, list: Str = "events") -> List<Text> {
+  List.filled_by(reply.int_at("{list}.size"), i => reply.json_at("{list}.{i}"))
+}
+
+// Reads the customer's history to its end. Every page but the last is full, and none is empty.
+fn history_of(team: Team, visit: Logged, limit: Int = 200, cursor: Str = "") -> List<Text> {
+  page = team.rita.get("/history?customer={visit.customer}&limit={limit}&from={cursor}")
+  expect 1 <= page.int_at("events.size") <= limit
+  if not page.body.contains(`"next"`) { return events_in(page) }
+  expect page.int_at("events.size") == limit
+  events_in(page) + history_of(team, visit, limit, page.text_at("next"))
+}
+
+test "a merged history has both records' events, and earlier sales read as before" with scenarios {
+  with_two_records((team, p, q) => {
+    sales = [team.owner.post("/sales", p.sale("D-1")), team.owner.post("/sales", q.sale("D-2"))]
+    expect sales.map(sale => column(sale, "shares", "salesperson")) == ["ann", "bo"]
+    earlier = events_in(team.rita.get("/history")).filter(event => event.contains(`"customer":`))
+    expect q.merge_as(team.owner, p).status() == 200
+    kill()
+    start([])
+
+    added = team.rita.get("/history?limit=2")
+    expect column(added, "events", "kind") == "turn_restored customers_merged"
+    for (visit, limit) in [(p, 200), (q, 200), (p, 1), (q, 4), (q, 5)] {
+      expect history_of(team, visit, limit) == events_in(added) + earlier
+    }
+
+    expect history_of(team, p, cursor: "nonsense") == history_of(team, p)
+    for name in ["ann", "bo", "cy"] {
+      expect team.rita.get("/history?salesperson={name}").contains("customers_merged")
+        == (name != "cy")
+    }
+
+    later = team.owner.post("/sales", q.sale("D-3"))
+    expect events_in(later, "history.events") == history_of(team, p)
+    for sale in sales {
+      expect team.rita.get("/sales/{sale.text_at("id")}").body == sale.body
+    }
+  })
+}
+
+test "a sale's long history outlasts each later merge, and its cursor still goes on"
+    with scenarios {
+  with_two_records((team, p, q) => {
+    r = team.log_as_new("R")
+    for _ in 0..100 {
+      expect team.bo.post("/customers/{q.customer}/contacts", naming("bo")).status() == 200
+    }
+
+    var sales = List<Reply>()
+    for (duplicate, kept) in each([(p, q), (r, q)], [(q, p), (p, r)]) {
+      sales.push(team.owner.post("/sales", q.sale("D-{sales.size}")))
+      expect duplicate.merge_as(team.owner, kept).status() == 200
+    }
+
+    whole = history_of(team, q)
+    for sale in sales {
+      expect team.rita.get("/sales/{sale.text_at("id")}").body == sale.body
+      shown = events_in(sale, "history.events")
+      sold_at = whole.find(shown[0]) else panic("the sale isn't in the history")
+      expect shown + history_of(team, q, 3, sale.text_at("history.next")) == whole[sold_at..]
+    }
   })
 }

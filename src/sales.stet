@@ -58,6 +58,7 @@ pub fn record(edit state: State, act: Act, id: Str, new: NewSale) {
     recorded: act,
     split,
     event,
+    duplicates: state.duplicates_of(new.customer),
   })
 }
 

@@ -123,8 +123,15 @@ pub type Deal = Text
   where 1 <= it.char_count() <= 50 and unicode.trim(it) == it,
     "must have 1 to 50 characters, with no space at either end"
 
-// `event` is the sale's number in the history.
-pub data Sale { deal: Deal, customer: Text, recorded: Act, split: Split, event: Int }
+// `event` is the sale's number in the history. `duplicates` had been merged into the buyer by then.
+pub data Sale {
+  deal: Deal,
+  customer: Text,
+  recorded: Act,
+  split: Split,
+  event: Int,
+  duplicates: List<Text> = [],
+}
 
 pub data SaleIndexes { deal: store.Index<Text>, salesperson: store.Index<Text> }
 
