@@ -71,6 +71,27 @@ test "a handover that races an arrival never takes the new visitor's offer" with
   })
 }
 
+test "opposite merges that race directions leave one customer, and restore the turn once"
+    with scenarios {
+  with_team(team => {
+    p = team.log_as_new("P")
+    p.served_by(team.ann)
+    q = team.log_as_new("Q")
+    expect q.claim_as(team.bo).status() == 200
+    replies = simulate(only: [], () => tasks.map_index(3, i => match i {
+      0 => q.merge_as(team.owner, p)
+      1 => p.merge_as(team.owner, q)
+      else => q.end_as(team.bo, "directions")
+    }))
+
+    expect count_of(replies[..2], 200) == 1 and count_of(replies[..2], 409) == 1
+    expect replies[2].status() == 200
+    expect team.found("") == if replies[0].status() == 200 { "P" } else { "Q" }
+    expect team.line() == "bo cy ann"
+    expect column(team.rita.get("/rotation"), "line", "restored_turns") == "1 0 0"
+  })
+}
+
 fn once(client: TestClient, key: Str) -> TestClient { client.with_header("idempotency-key", key) }
 
 // `simulate` runs this many times, with a crash, a power loss or a bad disk at each write in turn.

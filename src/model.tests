@@ -9,6 +9,7 @@ import ./claims { Claim }
 import ./customers
 import ./events { Act, Happening, Outcome }
 import ./floor
+import ./merging
 import ./rotation
 import ./sales { NewSale }
 import ./showroom { Arrival }
@@ -38,6 +39,8 @@ data Model {
   languages: Map<Text, List<Text>> = Map(),  // of those who haven't been dismissed
   claim_days: Int = 30,
   on_file: List<Record> = [],
+  merged_into: Map<Text, Text> = Map(),
+  arrivals: List<Guest> = [],  // every visit, including those that have ended
   cards: List<Card> = [],
   on_duty: List<Text> = [],
   guests: List<Guest> = [],
@@ -47,6 +50,12 @@ data Model {
 }
 
 fn Model.speaks(self, name: Str, language: Str) -> Bool { @languages[name].has(language) }
+
+fn Model.meant_by(self, id: Str) -> Text { @meant_by(@merged_into.get(id) else return id) }
+
+fn Model.file_number(self, id: Str) -> Int {
+  @on_file.find_where(record => record.id == @meant_by(id)) else panic("they aren't on file")
+}
 
 fn Model.line(self) -> List<Text> {
   var line = List<Text>()
@@ -180,6 +189,7 @@ fn Model.arrive(edit self, new: Guest, record: Record?) -> Text {
 
   if @guests.any(guest => guest.customer == new.customer) { return "already_here" }
   @guests.push(new)
+  @arrivals.push(new)
   done
 }
 
@@ -270,6 +280,48 @@ fn Model.sell(edit self, deal: Str, customer: Str, closed_by: Text?) -> Text {
   if @claimants(customer).is_empty() and closed_by is none { return "no_claim" }
   @deals.push(deal.lower_ascii())
   done
+}
+
+fn Model.merge(edit self, kept: Str, duplicate: Str) -> Text {
+  both: List<Text> = [kept, duplicate]
+  if not both.all(id => @on_file.any(record => record.id == id)) { return not_found }
+  if kept == duplicate { return "same_customer" }
+  if @guests.count(guest => both.has(guest.customer)) == 2 { return "already_here" }
+
+  gone = @on_file.remove(@file_number(duplicate))
+  number = @file_number(kept)
+  if @on_file[number].phone is none { @on_file[number].phone = gone.phone }
+  @merged_into[duplicate] = kept
+
+  visits = @arrivals.filter(guest => both.has(guest.customer))
+  contacts = @contacts.filter(each => both.has(each.customer))
+  @contacts.retain(each => not both.has(each.customer))
+  for contact in contacts.filter(each => each.customer == visits[0].customer) + contacts {
+    if @claimants(kept).has(contact.name) { continue }
+    theirs = contacts.filter(each => each.name == contact.name).sorted_by(each => -each.days_left)
+    @contacts.push(Contact { ..theirs[0], customer: kept })
+  }
+
+  later = visits[1..].map(guest => guest.visit)
+  for edit card in @cards {
+    if card.spent_on is some(visit) and later.has(visit) { card.spent_on = none }
+  }
+
+  for edit guest in @guests {
+    if both.has(guest.customer) { guest.join(kept, later) }
+  }
+
+  for edit guest in @arrivals {
+    if both.has(guest.customer) { guest.join(kept, later) }
+  }
+
+  done
+}
+
+fn Guest.join(edit self, kept: Str, later_visits: [Text]) {
+  @customer = kept
+  @passed.clear()
+  if later_visits.has(@visit) { @is_returning = true }
 }
 
 fn Model.next_day(edit self) {
@@ -392,13 +444,17 @@ fn World.arrive(edit self, customer: Str, record: Record?, language: Str, is_ret
   // In a crowded showroom, few of the steps would be about the same visit.
   if @model.guests.size >= 4 { return }
   visit = @new_id()
-  expected = @model.arrive(Guest { visit, customer, language, is_returning }, record)
+  expected = @model.arrive(
+    Guest { visit, customer: @model.meant_by(customer), language, is_returning },
+    record,
+  )
   @attempt("arrive", expected, (state, act) => {
     if record is some(Record { name, phone, .. }) {
       customers.add(edit state, customer, Customer { name, phone }, is_returning)
     }
 
-    showroom.log_arrival(edit state, act, visit, Arrival { customer, language, is_returning })
+    id = customers.current_id(state, customer)
+    showroom.log_arrival(edit state, act, visit, Arrival { customer: id, language, is_returning })
   })
 
   if expected == done {
@@ -441,23 +497,44 @@ fn World.restore(edit self, visit: Str, name: Str) {
 }
 
 fn World.follow_up(edit self, customer: Str, name: Str) {
-  expected = @model.follow_up(customer, name)
+  expected = @model.follow_up(@model.meant_by(customer), name)
   @attempt("follow up", expected, (state, act) => {
-    customers.follow_up(edit state, act, customer, name)
+    customers.follow_up(edit state, act, customers.current_id(state, customer), name)
+  })
+}
+
+fn World.correct(edit self, new: Record) {
+  number = @model.file_number(new.id)
+  corrected = Record { ..new, id: @model.meant_by(new.id) }
+  events = @real.history.size() + if corrected != @model.on_file[number] { 1 } else { 0 }
+  @model.on_file[number] = corrected
+  @attempt("correct", done, (state, act) => {
+    customers.correct(edit state, act, customers.current_id(state, new.id), new.name, new.phone)
+  })
+
+  expect @real.history.size() == events
+}
+
+fn World.merge(edit self, kept: Str, duplicate: Str) {
+  expected = @model.merge(@model.meant_by(kept), @model.meant_by(duplicate))
+  @attempt("merge", expected, (state, act) => {
+    ids = [kept, duplicate].map(id => customers.current_id(state, id))
+    merging.merge(edit state, act, ids[0], ids[1], "logged twice")
   })
 }
 
 fn World.sell(edit self, deal: Str, customer: Str, closed_by: Text?) {
   id = @new_id()
-  expected = @model.sell(deal, customer, closed_by)
+  expected = @model.sell(deal, @model.meant_by(customer), closed_by)
   @attempt("sell", expected, (state, act) => {
-    sales.record(edit state, act, id, NewSale { deal, customer, closed_by })
+    buyer = customers.current_id(state, customer)
+    sales.record(edit state, act, id, NewSale { deal, customer: buyer, closed_by })
   })
 
   if expected != done { return }
 
   // Deal the points out one at a time.
-  var names = @model.claimants(customer)
+  var names = @model.claimants(@model.meant_by(customer))
   if closed_by is some(name) { names.push_unique(name) }
   var points = List.filled(names.size, 0)
   for point in 0..100 { points[point % names.size] += 1 }
@@ -494,7 +571,7 @@ fn World.take_a_step(edit self, edit rng: random.Rng) {
     else => manager
   }
 
-  match rng.below(48) {
+  match rng.below(52) {
     0..=3 => @start_shift(name)
     4 => @end_shift(manager, name)
     5 => @end_shift(greeter, if rng.below(8) == 0 { name } else { greeter })
@@ -526,6 +603,16 @@ fn World.take_a_step(edit self, edit rng: random.Rng) {
     43 => @set_languages(name, if rng.below(2) == 0 { [language] } else { ["es", "en"] })
     44 => @set_claim_days(1 + rng.below(4))
     45 => if rng.below(2) == 0 { @dismiss(name) }
+    46 => @correct(random_record(edit rng, known else return))
+    47..=49 => {
+      other: Text? = if rng.below(8) == 0 {
+        "unknown"
+      } else {
+        rng.choice(@customers.last_items(5))
+      }
+
+      @merge(known else return, other else return)
+    }
     else => @model.next_day()
   }
 }
@@ -542,9 +629,17 @@ fn World.compare(self) {
     expect person.standing.restored.size + 1 == @model.cards.count(card => card == Card { name })
   }
 
-  for id in @customers {
+  for guest in @model.arrivals {
+    visit = showroom.find_visit(@real, guest.visit)
+    expect (visit.customer, visit.is_returning) == (guest.customer, guest.is_returning)
+  }
+
+  expect @real.customers.size() == @model.on_file.size
+  for Record { id, name, phone } in @model.on_file {
+    customer = customers.find(@real, id)
+    expect customer.name == name and customer.phone == phone
     contacts = @model.contacts.filter(contact => contact.customer == id)
-    expect customers.find(@real, id).claims.live(now) == contacts.map(each => Claim {
+    expect customer.claims.live(now) == contacts.map(each => Claim {
       salesperson: each.name,
       lapses_at: now + 24h * each.days_left,
     })
@@ -584,6 +679,8 @@ test "the model's steps reach every way in which they can end" {
     ("end", "done not_allowed ended not_served served"),
     ("restore", "done not_found nothing_to_restore"),
     ("follow up", "done no_claim not_found"),
+    ("correct", "done"),
+    ("merge", "done not_found same_customer already_here"),
     ("sell", "done not_found duplicate_deal serving no_claim"),
   ]
 
