@@ -110,33 +110,76 @@ pub fn Claims.record_contact(
 pub fn combine(older: Claims, younger: Claims, now: Moment) -> Claims {
   claim are_combined(older, younger, result, now)
 
-  var all = older.live(now).map(each => Claim {
-    ..each,
-    lapses_at: max(each.lapses_at, younger.lapse_of(each.salesperson, now)),
-  })
+  var both = Claims { all: older.live(now) }
+  brought = younger.live(now)
+  for done, each in brought {
+    invariant every name: Text {
+      both.lapse_of(name, now)
+        == if any i in 0..done { brought[i].salesperson == name } {
+          max(older.lapse_of(name, now), younger.lapse_of(name, now))
+        } else {
+          older.lapse_of(name, now)
+        }
+    }
 
-  listed = older.claimants(now)
-  all.append(younger.live(now).filter(each => not listed.has(each.salesperson)))
-  Claims { all }
+    invariant every one in both.all { now < one.lapses_at }
+    invariant are_in_order(older, younger, both, now)
+
+    both.hold_until(each.salesperson, each.lapses_at, now)
+  }
+
+  both
 }
 
-// Everyone's claim lapses at the later of their two times. Those who have one on the older record
-// come first, in its order, and the rest follow in the younger's.
-pub spec fn are_combined(older: Claims, younger: Claims, both: Claims, now: Moment) -> Bool {
-  (every name: Text {
-    both.lapse_of(name, now) == max(older.lapse_of(name, now), younger.lapse_of(name, now))
-  })
-    and every one: Text, other: Text {
-      if both.is_held_by(one, now) and both.is_held_by(other, now) {
-        both.is_older(one, other)
-          == match (older.is_held_by(one, now), older.is_held_by(other, now)) {
-            (true, true) => older.is_older(one, other)
-            (true, false) => true
-            (false, true) => false
-            (false, false) => younger.is_older(one, other)
-          }
+// A claim that they already have keeps its position, and a new one is the youngest.
+fn Claims.hold_until(edit self, name: Str, time: Moment, now: Moment) {
+  proved require now < time and every each in @all { now < each.lapses_at }
+  claim every each in @all { now < each.lapses_at }
+  claim every each: Text {
+    @lapse_of(each, now)
+      == if each == name {
+        max(time, (old self).lapse_of(each, now))
+      } else {
+        (old self).lapse_of(each, now)
       }
+  }
+
+  claim every each: Text {
+    @is_held_by(each, now) == (each == name or (old self).is_held_by(each, now))
+  }
+
+  claim every each: Text {
+    if @is_held_by(each, now) { @rank(each) == (old self).rank(each) }
+  }
+
+  if @all.find_where(each => each.salesperson == name) is some(index) {
+    @all[index].lapses_at = max(time, @all[index].lapses_at)
+  } else {
+    @all.push(Claim { salesperson: name, lapses_at: time })
+  }
+}
+
+// Everyone's claim lapses at the later of their two times.
+pub spec fn are_combined(older: Claims, younger: Claims, both: Claims, now: Moment) -> Bool {
+  are_in_order(older, younger, both, now) and every name: Text {
+    both.lapse_of(name, now) == max(older.lapse_of(name, now), younger.lapse_of(name, now))
+  }
+}
+
+// Those who have a claim on the older record come first, in its order, and the rest follow in the
+// younger's.
+spec fn are_in_order(older: Claims, younger: Claims, both: Claims, now: Moment) -> Bool {
+  every one: Text, other: Text {
+    if both.is_held_by(one, now) and both.is_held_by(other, now) {
+      both.is_older(one, other)
+        == match (older.is_held_by(one, now), older.is_held_by(other, now)) {
+          (true, true) => older.is_older(one, other)
+          (true, false) => true
+          (false, true) => false
+          (false, false) => younger.is_older(one, other)
+        }
     }
+  }
 }
 
 pub spec fn Claims.is_held_by(self, name: Str, time: Moment) -> Bool {

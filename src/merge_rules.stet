@@ -35,18 +35,25 @@ pub fn explains_visit(before: State, after: State, was: Visit, now: Visit) -> Bo
 
 // Only a merge changes whom an id means, and it leaves nothing that refers to the duplicate.
 pub inline fn keep_every_id(before: State, after: State) -> Bool {
-  follow_the_merge = after.duplicates.all_changes(before.duplicates, (id, was, now) => {
-    now is some(row) and merged_into(before, after, was?.kept_id else id) == row.kept_id
+  pair = merged_in(before, after)
+    else return after.duplicates.all_changes(before.duplicates, (_, _, _) => false)
+  is_finished(after, pair) and after.duplicates.all_changes(before.duplicates, (id, was, now) => {
+    now?.kept_id == pair.kept and (id == pair.duplicate or was?.kept_id == pair.duplicate)
   })
-
-  pair = merged_in(before, after) else return follow_the_merge
-  follow_the_merge and is_finished(after, pair)
 }
 
 fn is_finished(state: State, pair: Pair) -> Bool {
   state.customers.has(pair.kept)
     and not state.customers.has(pair.duplicate)
     and state.duplicates.get(pair.duplicate)?.kept_id == pair.kept
-    and state.duplicates.count_by(it => it.kept_id, pair.duplicate) == 0
-    and state.visits.count_by(it => it.made_by, pair.duplicate) == 0
+    and not is_referred_to(state, pair.duplicate)
+}
+
+fn is_referred_to(state: State, customer: Str) -> Bool {
+  claim result == any id: Text {
+    state.duplicates.row(id)?.kept_id == customer or state.visits.row(id)?.customer == customer
+  }
+
+  state.duplicates.count_by(it => it.kept_id, customer) > 0
+    or state.visits.count_by(it => it.made_by, customer) > 0
 }

@@ -88,14 +88,18 @@ fn is_the_cost(before: State, after: State, name: Str, visit_id: Str, cost: Cost
   }
 }
 
-// The history has a new event for each turn that has come back from the visit.
-pub spec fn tells_of_each_return(
-  before: State,
-  after: State,
-  visit_id: Str,
-  grounds: Grounds,
-) -> Bool {
-  after.history.size() >= before.history.size() and every name: Text {
+// `are_all_told` for one salesperson, as a function can claim it.
+pub spec fn tells_of_every_move(before: State, after: State, name: Str) -> Bool {
+  every move: Move {
+    if move.happened(before.salespeople.row(name), after.salespeople.row(name)) {
+      is_told(before, after, name, move)
+    }
+  }
+}
+
+// The history has a new event for each turn that has come back.
+pub spec fn tells_of_each_return(before: State, after: State, grounds: Grounds) -> Bool {
+  after.history.size() >= before.history.size() and every name: Text, visit_id: Text {
     if has_come_back(before, after, name, visit_id) {
       any number in before.history.size() + 1..after.history.size() + 1 {
         after.history.row(number)?.what is some(:turn_restored(who, why))
@@ -107,23 +111,42 @@ pub spec fn tells_of_each_return(
 }
 
 // The history is only added to, and what's added says of places just that those turns came back.
-pub spec fn tells_of_no_other_move(
-  before: State,
-  after: State,
-  visit_id: Str,
-  grounds: Grounds,
-) -> Bool {
+pub spec fn tells_of_no_other_move(before: State, after: State, grounds: Grounds) -> Bool {
   every number: Int {
     identical(after.history.row(number), before.history.row(number))
       or (before.history.row(number) is none
         and after.history.row(number) is some(event)
         and match event.what {
-          :turn_restored(name, why) => why == grounds
-            and event.visit == visit_id
-            and has_come_back(before, after, name, visit_id)
+          :turn_restored(name, why) =>
+            why == grounds and event.visit is some(id) and has_come_back(before, after, name, id)
+          :customers_merged(_) => grounds == :merge
           :ended(_) | :contact(_, _) => true
           else => false
         })
+  }
+}
+
+// Whoever got a turn back holds more than they did, and nobody has moved in any other way.
+pub spec fn are_only_returns(before: State, after: State) -> Bool {
+  every name: Text {
+    if any id: Text { has_come_back(before, after, name, id) } {
+      before.salespeople.row(name) is some(was)
+        and after.salespeople.row(name) is some(now)
+        and now.is_on_duty == was.is_on_duty
+        and now.standing.place == was.standing.place
+        and now.standing.restored.size > was.standing.restored.size
+    } else {
+      after.salespeople.row(name) == before.salespeople.row(name)
+    }
+  }
+}
+
+pub proof fn returns_are_told(before: State, after: State, name: Text, grounds: Grounds) {
+  require are_only_returns(before, after), tells_of_each_return(before, after, grounds)
+  claim tells_of_every_move(before, after, name)
+
+  prove if any id: Text { has_come_back(before, after, name, id) } {
+    is_told(before, after, name, :got_turn_back)
   }
 }
 

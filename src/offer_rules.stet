@@ -1,4 +1,5 @@
 // Keeps a change from costing someone a visitor who should be theirs, for `State.rules`.
+import ./fair_offers
 import ./floor
 import ./state { State }
 
@@ -12,6 +13,13 @@ pub inline fn ask_again_once_free(before: State, after: State, now: Moment) -> B
 }
 
 fn has_passed_own_customer(state: State, name: Str, now: Moment) -> Bool {
+  claim result == any id: Text {
+    state.visits.row(id) is some(visit)
+      and fair_offers.has_passed(name, visit)
+      and state.customers.row(visit.customer) is some(customer)
+      and customer.claims.is_held_by(name, now)
+  }
+
   floor.open_visits(state).any(((_, visit)) => {
     visit.stage is :waiting(passed_by)
       and passed_by.has(name)

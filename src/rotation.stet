@@ -172,14 +172,15 @@ spec fn gets_turn_back(before: State, after: State, name: Str, visit_id: Str) ->
 pub fn restore_every_turn(edit state: State, act: Act, visit_id: Str, grounds: Grounds) {
   claim succeeds and gives_back_every_turn(old state, state, visit_id)
   claim only_gives_back(old state, state)
-  claim moves.tells_of_each_return(old state, state, visit_id, grounds)
-    and moves.tells_of_no_other_move(old state, state, visit_id, grounds)
+  claim moves.tells_of_each_return(old state, state, grounds)
+    and moves.tells_of_no_other_move(old state, state, grounds)
 
   spent = state.turns.all_with_key(it => it.visit, visit_id).keys()
   for done, (name, _) in spent {
     invariant only_gives_back(old state, state)
-    invariant moves.tells_of_each_return(old state, state, visit_id, grounds)
-    invariant moves.tells_of_no_other_move(old state, state, visit_id, grounds)
+    invariant spares_other_visits(old state, state, visit_id)
+    invariant moves.tells_of_each_return(old state, state, grounds)
+    invariant moves.tells_of_no_other_move(old state, state, grounds)
     invariant every each: Text {
       if spent[..done].has((each, visit_id)) and (old state).salespeople.row(each) is not none {
         gets_turn_back(old state, state, each, visit_id)
@@ -196,12 +197,18 @@ pub fn restore_every_turn(edit state: State, act: Act, visit_id: Str, grounds: G
 // Everyone who spent a turn on the visit and hasn't been dismissed gets it back, and nobody else
 // gets anything.
 pub spec fn gives_back_every_turn(before: State, after: State, visit_id: Str) -> Bool {
-  every name: Text {
+  spares_other_visits(before, after, visit_id) and every name: Text {
     if before.turns.row((name, visit_id)) is not none and before.salespeople.row(name) is not none {
       gets_turn_back(before, after, name, visit_id)
     } else {
       is_left_alone(before, after, name, visit_id)
     }
+  }
+}
+
+spec fn spares_other_visits(before: State, after: State, visit_id: Str) -> Bool {
+  every key: (Text, Text) {
+    key.1 == visit_id or after.turns.row(key) == before.turns.row(key)
   }
 }
 

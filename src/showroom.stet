@@ -274,8 +274,8 @@ pub fn end_visit(edit state: State, act: Act, id: Str, outcome: Outcome) {
   }
 
   // The proofs of `State.rules` rest on these.
-  claim moves.tells_of_each_return(old state, state, id, :directions)
-  claim moves.tells_of_no_other_move(old state, state, id, :directions)
+  claim moves.tells_of_each_return(old state, state, :directions)
+  claim moves.tells_of_no_other_move(old state, state, :directions)
   claim if succeeds { contacts.only_lengthen_claims(old state, state, act.at) }
 
   visit = find_visit(state, id)

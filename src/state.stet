@@ -6,6 +6,7 @@ import ./claims { ClaimDays, Claims }
 import ./contacts
 import ./credit { Split }
 import ./events { Act, Details, Event, Happening, Outcome }
+import ./fair_merges
 import ./fair_offers
 import ./lookup
 import ./merge_rules
@@ -190,6 +191,8 @@ pub fn State.is_serving(self, name: Str) -> Bool {
 }
 
 pub fn State.is_here(self, customer: Str) -> Bool {
+  claim result == fair_merges.has_open_visit(self, customer)
+
   @visits.count_by(it => it.customer, customer) > 0
 }
 
