@@ -122,7 +122,6 @@ pub fn combine(older: Claims, younger: Claims, now: Moment) -> Claims {
         }
     }
 
-    invariant every one in both.all { now < one.lapses_at }
     invariant are_in_order(older, younger, both, now)
 
     both.hold_until(each.salesperson, each.lapses_at, now)

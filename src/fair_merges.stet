@@ -86,7 +86,7 @@ pub spec fn redirects_ids(before: State, after: State, kept_id: Str, duplicate_i
   }
 }
 
-pub spec fn is_on_either(state: State, one: Str, other: Str, id: Str) -> Bool {
+spec fn is_on_either(state: State, one: Str, other: Str, id: Str) -> Bool {
   state.visits.row(id) is some(visit) and (visit.customer == one or visit.customer == other)
 }
 

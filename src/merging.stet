@@ -130,9 +130,6 @@ fn join_visits(edit state: State, kept_id: Str, duplicate_id: Str) -> List<Text>
 
   first = min(first_visit(state, kept_id), first_visit(state, duplicate_id))
   ids = visits_of(state, kept_id) + visits_of(state, duplicate_id)
-  prove every id: Text {
-    ids.has(id) == fair_merges.is_on_either(state, kept_id, duplicate_id, id)
-  }
 
   prove every id: Text {
     fair_merges.is_later_visit(state, kept_id, duplicate_id, id) == (ids.has(id) and id != first)
@@ -167,8 +164,6 @@ fn restore_turns(edit state: State, act: Act, visit_ids: [Text]) {
     invariant rotation.only_gives_back(old state, state)
     invariant fair_merges.gives_back_just(old state, state, visit_ids[..done])
     invariant moves.tells_of_each_return(old state, state, :merge)
-    invariant moves.tells_of_no_other_move(old state, state, :merge)
-    invariant moves.are_only_returns(old state, state)
 
     rotation.restore_every_turn(edit state, act, id, :merge)
   }

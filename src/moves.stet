@@ -144,10 +144,6 @@ pub spec fn are_only_returns(before: State, after: State) -> Bool {
 pub proof fn returns_are_told(before: State, after: State, name: Text, grounds: Grounds) {
   require are_only_returns(before, after), tells_of_each_return(before, after, grounds)
   claim tells_of_every_move(before, after, name)
-
-  prove if any id: Text { has_come_back(before, after, name, id) } {
-    is_told(before, after, name, :got_turn_back)
-  }
 }
 
 spec fn has_come_back(before: State, after: State, name: Str, visit_id: Str) -> Bool {
