@@ -100,6 +100,30 @@ fn free_the_busiest_salesperson(owner: web.Client) {
   )
 }
 
+// Everyone passes a visitor who turns out to be the buyer, so one merge moves them all.
+fn merge_into_the_buyer(owner: web.Client, buyer: Str) {
+  for visit in owner.get_json<Showroom>("/visits").visits {
+    _ = post(owner, "/visits/{visit.id}/end", json.object().put("outcome", "left"))
+  }
+
+  words = List.filled_by(100, i => "{Char(u8('a' + i % 26))}")
+  details = json.object().put("name", words.join("-")).put("phone", "1".repeat(50))
+  twin = post(owner, "/visits", details.put("language", "en"))
+  line = owner.get_json<Rotation>("/rotation").line
+  for InLine { name, .. } in line {
+    _ = post(owner, "/visits/{twin.at("id").text()}/pass", json.object().put("salesperson", name))
+  }
+
+  merge = json.object().put("duplicate", twin.at("customer").text()).put("reason", "é".repeat(500))
+  merged = post(owner, "/customers/{buyer}/merge", merge)
+  check(merged.at("claims").items().count() == team_size, "everyone still has a claim")
+  check(
+    owner.get_json<Rotation>("/rotation").line
+      == line.map(each => InLine { ..each, restored_turns: 1 }),
+    "the merge puts every turn back in its place",
+  )
+}
+
 fn main() {
   var server = start()
   owner = log_in("owner")
@@ -147,5 +171,6 @@ fn main() {
   sale = owner.get_json<Sale>("/sales/{sold.at("id").text()}")
   check(sale.shares == List.filled(team_size, Share { percent: 1 }), "everyone has one percent")
   check(owner.get("/visits").body == showroom, "the visitors and their offers are the same")
+  merge_into_the_buyer(owner, customer)
   check(exec.stop(server, :term, 10s) is :exited(0), "the server stops cleanly")
 }
