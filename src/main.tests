@@ -133,6 +133,8 @@ fn set_up_staff(name: Str) -> Customer {
   team = dealership.Team { owner: manager, rita: desk, ann: seller, bo: colleague, cy: colleague }
 
   // Those from an earlier set-up may be ahead in line, so the desk acts for whoever is up.
+  twin = team.log_as_new("{name} Roe")
+  expect twin.end_as(desk, "left").status() == 200
   visit = team.log(json.object().put("name", "{name} Doe").put("language", "en").finish())
   passer = team.greeter(visit)
   expect desk.post(visit.path("pass"), naming(passer)).status() == 200
@@ -146,10 +148,7 @@ fn set_up_staff(name: Str) -> Customer {
   expect desk.put("/customers/{visit.customer}", correction).status() == 200
   sale = json.object().put("deal", "{name}-deal").put("customer", visit.customer)
   expect manager.post("/sales", sale.put("closed_by", passer).finish()).status() == 201
-  twin = team.log_as_new("{name} Roe")
-  expect desk.post(twin.path("pass"), naming(team.greeter(twin))).status() == 200
   expect twin.merge_as(manager, visit).status() == 200
-  expect twin.end_as(desk, "left").status() == 200
   expect team.log_as_new("{name} Poe").end_as(desk, "left").status() == 200
   _ = team.comes_back(visit)
 
