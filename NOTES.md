@@ -46,7 +46,7 @@ SPEC.md and the tickets leave this open. It has the answer that the program give
 - A manager can merge a duplicate into a customer who is kept, with a reason. That can't be undone. It's refused, in this order, for an unknown id (404), two ids that mean one customer (409 `same_customer`), and two records that both have an open visit (409 `already_here`).
   - The kept customer keeps their name and phone, and takes the duplicate's phone only if they have none.
   - Every unlapsed claim on either record stays, with its time. Someone who has both keeps the later time and the older position. Claims on the record whose first visit came earlier count as older, and otherwise keep their order. A merge isn't a contact, and revives nothing.
-  - All visits of both show the kept id and name. The earliest stays as it was logged, and the rest count as returning. Each turn that's still spent on those comes back in its old place, except to the dismissed, with a `turn_restored` event that gives the merge as its grounds.
+  - All visits of both show the kept id and name. The earliest stays as it was logged, so if it's still waiting it can still cost a turn. The rest count as returning. Each turn that's still spent on those comes back in its old place, except to the dismissed, with a `turn_restored` event that gives the merge as its grounds.
   - If the customer is waiting, all passes on that visit are forgotten. If they're being served, that goes on.
   - The duplicate's id means the kept customer in every request, also after further merges. Searches and `on_file` no longer see the duplicate.
   - A `customers_merged` event gives the reason, and both names and phones as they were. It's in the history of the customer and of everyone who then has a claim on them, and comes before the events for the turns.

@@ -29,8 +29,9 @@ In another shell, hire a salesperson and take a visitor through to a sale:
 - **Restored turns.** If a visitor only wanted directions, every turn that was spent on them comes back in its old place. A manager can restore any other, with a reason. Someone who holds one can't end their own shift while they're offered a visitor by rotation. The service can't stop someone who steps out before the visitor is logged.
 - **Claims.** Everyone who served a visit that ends as `helped` gets a claim on the customer. It lapses `claim_days` after their own last contact, which is a visit or a logged follow-up, unless an earlier contact gave it longer. A returning customer goes to the oldest claimant who is on duty, and waits if they're busy. If that claimant passes, or the desk does for them, they're asked again when they next finish with someone.
 - **Credit.** Those with a claim share a sale equally, and odd points go to the oldest claims, as in 34, 33 and 33.
+- **Duplicates.** The desk finds a customer by any word of their name or the end of their phone, and can't log the same name and phone twice. If someone is logged twice anyway, a manager merges the records, which can't be undone. The claims on both stay, and the turns that were spent on all but the first visit come back. Merge before the sale, since a recorded sale never changes.
 
-NOTES.md has the finer rules and the open questions.
+NOTES.md has the finer rules and the open question.
 
 ## Routes
 
@@ -54,12 +55,14 @@ Bodies are JSON, and `?` marks an optional field. *The desk* is the receptionist
 | `POST /visits/:id/handover` | whoever is serving, the desk | `to`. Only the desk can hand over to someone who has an offer |
 | `POST /visits/:id/end` | whoever is serving, the desk | `outcome`: `helped`, `directions` or `left` (before being served). After a handover, only the desk can say `directions` |
 | `POST /visits/:id/restore` | managers | `salesperson`, `reason` |
-| `GET /customers`, `/customers/:id` | all staff | Customers and their claims. Filter by the start of a `name` |
+| `GET /customers`, `/customers/:id` | all staff | Customers and their claims. Filter by the start of any word of a `name`, and by the last four or more digits of a `phone` |
+| `PUT /customers/:id` | the desk | `name`, `phone?`. Replaces both |
+| `POST /customers/:id/merge` | managers | `duplicate`, `reason`. The customer in the path is kept, and the duplicate's id means them from then on |
 | `POST /customers/:id/contacts` | that salesperson, the desk | `salesperson`, who has followed up |
 | `GET`, `PUT /settings` | managers, to change | `claim_days` |
 | `POST /sales` | managers | `deal`, `customer`, `closed_by?`. Replies with the `shares` and the buyer's `history` |
 | `GET /sales`, `/sales/:id` | all staff | Sales, newest first. Filter by `salesperson` |
-| `GET /history` | all staff | Events, newest first, including changes of `claim_days` and of languages. Filter by one of `salesperson`, `visit` or `customer` |
+| `GET /history` | all staff | Events, newest first, including corrections, merges, and changes of `claim_days` and of languages. Filter by one of `salesperson`, `visit` or `customer` |
 | `GET /healthz` | anyone | Whether it's up |
 
 Filters go in the query string. Customers, sales and history come in pages: pass a reply's `next` as `from`, and `limit` for up to 200 items.
@@ -85,7 +88,7 @@ These follow the rules in NOTES.md. One that says *on every route* covers routes
    - A salesperson may not end their own shift while they hold a restored turn and are offered a visitor by rotation.
 5. **Claims.**
    - A customer is offered to the oldest claimant who is on duty and hasn't passed, and nobody is offered them by relationship once their own claim has lapsed.
-   - On every route, no claim lapses sooner than it would have. One is made or lengthened only by a contact of its own salesperson's that the history records, and it then lasts for exactly `claim_days`.
+   - On every route, no claim lapses sooner than it would have. One is made or lengthened only by a contact of its own salesperson's that the history records, and it then lasts for exactly `claim_days`. The only exception is a merge, which brings a duplicate's claims to the kept customer with their times.
    - After a contact, a claim lapses at the later of when it would have and `claim_days` from then, and the contact's event has that time.
    - Ending a visit as `helped` is a contact for just those who served it. Claiming a visitor, receiving a handover and following up renew a claim, and never make one. A pass and the other outcomes change no claim.
    - A contact leaves the claims in their order, and a new claim is the youngest. The order of several that come from one visit is only tested.
@@ -94,11 +97,18 @@ These follow the rules in NOTES.md. One that says *on every route* covers routes
    - Whenever a salesperson joins or leaves the line, is dismissed, goes to the back, uses a restored turn or gets one back, the same change adds an event that names them and that move.
    - No event tells of such a move that didn't happen. An event for a claim or a pass gives the true cost, one for a new shift says whether a restored turn is held, and one for a spent or restored turn is on that turn's visit.
    - The history and the sales are never rewritten.
+8. **Merges.**
+   - Two different customers can be merged unless both have an open visit. The kept one keeps their name and any phone, and no other customer changes.
+   - Each claim then lapses at the later of its times on the two records. Those on the record that had the first visit are older, and otherwise they keep their order.
+   - Every visit of both is the kept customer's, and all but the first are returning. One that's waiting has no passes left, and one that's being served goes on.
+   - Nobody loses a place. Each turn that's still spent on a later visit comes back once, in its old place, to everyone who hasn't been dismissed. No other visit's turn does.
+   - The merge's event names just those who then have a claim.
+   - On every route, only a merge removes a customer or changes whom an id means, and it leaves no visit or id leading to the duplicate. That each route looks an id up that way is only tested, and so is that an earlier sale shows the same events afterward.
 
 **The proofs assume** that the store does what its authors say, and they cover calls that don't panic. A panic saves nothing. They say nothing of rows that were saved before a rule was added.
 
 **Checked on every change:** a name always means the same person, a salesperson serves one visitor at a time, a customer has one open visit, a deal's number is used once, and a dismissed salesperson has no more contacts, except as a visit that they served ends.
 
-**Only tested:** that a valid arrival, shift, handover, sale or ending other than `directions` is accepted, who may use each route, that a route passes on the values that it was sent, the replies, requests that race, and recovery from crashes and disk failures. So are the history's wording and filters, who it says acted, its account of skips and of the grounds for a restored turn, and its events for `claim_days` and languages. So is that a new owner outranks the earlier ones.
+**Only tested:** that a valid arrival, shift, handover, sale or ending other than `directions` is accepted, who may use each route, that a route passes on the values that it was sent, the replies, requests that race, and recovery from crashes and disk failures. So are the history's wording and filters, who it says acted, its account of skips and of the grounds for a restored turn, and its events for `claim_days` and languages. So are searches, `on_file`, corrections, the pages of a merged history, and that a new owner outranks the earlier ones.
 
-The showroom's functions are also compared with a plain model, on random steps that include refused ones, dismissals, changes of settings, and salespeople's own handovers, endings and ends of shifts. It checks each refusal's code, the line, the offers, the claims, the shares, and what the history says of the back of the line.
+The showroom's functions are also compared with a plain model, on random steps that include refused ones, dismissals, changes of settings, corrections, merges, and salespeople's own handovers, endings and ends of shifts. It checks each refusal's code, the line, the offers, the claims, the customers and their visits, the shares, and what the history says of the back of the line.
