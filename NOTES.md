@@ -1,9 +1,10 @@
 # Notes
 
 ## Open questions
-SPEC.md and the tickets leave this open. It has the answer that the program gives today.
+SPEC.md and the tickets leave these open. Each has the answer that the program gives today.
 
-- **Is a phone with a country code the same as one without?** Not for `on_file`, which needs exactly the same digits. So `+1 555 010 0100` can be logged beside `555 010 0100`, though a search for the shorter one finds both.
+- **Who gets the rest, if `closer_percent` is under 100 and nobody but the closer has a claim?** Nobody can, and the shares have to total 100 (rule 6). So the sale gets 409 `no_other_claim`, if nothing else refuses it first. The manager can send it again with 100, or without `closer_percent`.
+- **May a closer's share leave a claimant with nothing?** Yes. If fewer points are left than there are other claimants, as with 100, the youngest claims get 0%. They aren't left out (rule 6): the sale lists them, and it's in their sales and their history.
 
 ## Rules that must always hold
 1. Serving a returning customer never costs me my place.
@@ -19,6 +20,7 @@ SPEC.md and the tickets leave this open. It has the answer that the program give
 11. A merge never costs me my place or a moment of a claim, and gives me no longer a claim than I had on either record.
 12. After a merge, no turn of mine stays spent on any of that customer's visits but their first, and none comes back twice.
 13. No merge or correction changes a recorded sale or event.
+14. Whenever a manager has set a share of a sale that I'm in, my history says so.
 
 ## Other rules
 - An offer isn't a reservation. It can move to someone else until it's claimed, as when a turn is restored, and it never times out. The desk passes for someone who doesn't come, which costs them the turn.
@@ -41,6 +43,7 @@ SPEC.md and the tickets leave this open. It has the answer that the program give
 - A dismissed salesperson keeps their claims until those lapse, and so their share of a sale. No follow-up can be logged for them. Their name is never used again.
 - Anyone who is on file counts as returning, even if they only asked for directions before. A returning visitor whose name is on file has to be logged by id, so a namesake needs a fuller name.
 - A visitor who is logged by details, as new or as returning, gets 409 `on_file` if one customer has both that name, in any case, and exactly that phone's digits. A phone without digits matches nothing.
+- For `on_file`, a country code makes a different phone. So `+1 555 010 0100` can be logged beside `555 010 0100`, though a search for the shorter one finds both.
 - A search by `name` matches from the start of a name, or from just after any space or hyphen in it, which are the plain ` ` and `-`. One by `phone` compares only the digits 0 to 9, and finds phones that end with them. Fewer than four gets 400, and so does an empty `phone`. Given both, both must match. Each customer appears once, in the order of their whole names.
 - The desk's correction replaces a customer's name and phone, even if they then match someone else's, so leaving out `phone` removes it. If either differs at all, a `customer_changed` event gives the old and new values. It isn't a contact.
 - A manager can merge a duplicate into a customer who is kept, with a reason. That can't be undone. It's refused, in this order, for an unknown id (404), two ids that mean one customer (409 `same_customer`), and two records that both have an open visit (409 `already_here`).
@@ -52,8 +55,14 @@ SPEC.md and the tickets leave this open. It has the answer that the program give
   - A `customers_merged` event gives the reason, and both names and phones as they were. It's in the history of the customer and of everyone who then has a claim on them, and comes before the events for the turns.
   - The customer's history has both records' events, and so does a later sale's. Earlier events and sales read as before, with their `customer` ids and a sale's `history`. A `next` from before the merge goes on from the same event, through both records.
 - A customer has one visit at a time. A sale can't be recorded while they're being served.
-- Credit is equal among those whose claim hasn't lapsed when the sale is recorded, and isn't weighted by time or by visits. A sale is final.
-- If more than 100 people share a sale, those after the first 100 are listed with 0%.
+- Unless a manager sets the closer's share, credit is equal among those whose claim hasn't lapsed when the sale is recorded. It isn't weighted by time or by visits. A sale is final.
+- With `closer_percent`, a whole number from 1 to 100, the salesperson in `closed_by` gets exactly that share, even if they have no claim or it's less than an equal one. The other claimants divide the rest equally, and odd points go to the oldest of their claims.
+  - Any other value gets 400, including `null`, and so does `closer_percent` without `closed_by`.
+  - The `sold` event names the closer and says that the manager set their share, even if the shares come out equal. It also says if they had no claim.
+  - Setting a share isn't a contact, and changes no claim and nobody's place.
+- Shares are listed with the oldest claim first, and a closer who has no claim last.
+- A sale that's refused records nothing, and leaves its deal's number free.
+- If more than 100 people share a sale equally, those after the first 100 are listed with 0%.
 - A sale doesn't end any claim. `closed_by` adds a salesperson to the split, and is needed if no claim is left. A deal's number is used once, whatever its case.
 - A change of `claim_days` adds a `settings_changed` event, and a change of a salesperson's languages adds a `languages_changed` event, which is in their own history too. Each says who made it, and gives the old and new values. The same number adds none, nor do the same languages in any order or with repeats, and nor does hiring.
 - An owner who is added by starting with a new `OWNER_NAME` outranks every earlier owner, and can dismiss them or reset their password. An earlier owner can do neither to a later one. A name that has ever been on the staff adds nobody, and changes nobody's rank. Owners who were in the data before owners were ranked are equals, so neither can dismiss the other.

@@ -29,9 +29,9 @@ In another shell, hire a salesperson and take a visitor through to a sale:
 - **Restored turns.** If a visitor only wanted directions, every turn that was spent on them comes back in its old place. A manager can restore any other, with a reason. Someone who holds one can't end their own shift while they're offered a visitor by rotation. The service can't stop someone who steps out before the visitor is logged.
 - **Claims.** Everyone who served a visit that ends as `helped` gets a claim on the customer. It lapses `claim_days` after their own last contact, which is a visit or a logged follow-up, unless an earlier contact gave it longer. A returning customer goes to the oldest claimant who is on duty, and waits if they're busy. If that claimant passes, or the desk does for them, they're asked again when they next finish with someone.
 - **Credit.** Those with a claim share a sale equally, and odd points go to the oldest claims, as in 34, 33 and 33.
-- **Duplicates.** The desk finds a customer by any word of their name or the end of their phone, and can't log the same name and phone twice. If someone is logged twice anyway, a manager merges the records, which can't be undone. The claims on both stay, and the turns that were spent on all but the first visit come back. Merge before the sale, since a recorded sale never changes.
+- **Duplicates.** The desk finds a customer by any word of their name or the end of their phone, and can't log the same name and phone twice. That check needs exactly the same digits, so a phone with a country code counts as different from the same one without. If someone is logged twice anyway, a manager merges the records, which can't be undone. The claims on both stay, and the turns that were spent on all but the first visit come back. Merge before the sale, since a recorded sale never changes.
 
-NOTES.md has the finer rules and the open question.
+NOTES.md has the finer rules and the open questions.
 
 ## Routes
 
