@@ -4,6 +4,7 @@ import server/store
 
 pub data Share is Json { salesperson: Text, percent: Percent }
 pub type Percent = Int where 0 <= it <= 100
+pub type CloserPercent = Int where 1 <= it <= 100
 
 pub type Split { pub readonly shares: List<Share> }
   claim @shares.sum(share => share.percent) == 100
@@ -11,7 +12,6 @@ pub type Split { pub readonly shares: List<Share> }
 pub Split is store.Row
 pub Split is Equal
 
-// The points that don't divide evenly go one each to the first names.
 pub fn split_equally(names: [Text]) -> Split {
   require not names.is_empty()
   claim result.shares.size == names.size
@@ -29,7 +29,27 @@ pub fn split_equally(names: [Text]) -> Split {
     every share in result.shares { share.percent > 0 }
   }
 
-  (each, left_over) = (100 / names.size, 100 % names.size)
+  Split { shares: divide(100, names) }
+}
+
+// The name at `closer_at` gets `percent`, and the others divide the rest equally.
+pub fn split_with_closer(names: [Text], closer_at: Int, percent: CloserPercent) -> Split {
+  require 0 <= closer_at < names.size
+  require names.size > 1 or percent == 100
+
+  var others = copy names
+  closer = others.remove(closer_at)
+  var shares = divide(100 - percent, others)
+  shares.insert(closer_at, Share { salesperson: closer, percent })
+  Split { shares }
+}
+
+// The points that don't divide evenly go one each to the first names.
+fn divide(points: Percent, names: [Text]) -> List<Share> {
+  require points == 0 or not names.is_empty()
+
+  if names.is_empty() { return [] }
+  (each, left_over) = (points / names.size, points % names.size)
   var shares = List<Share>()
   for index, name in names {
     invariant shares.sum(share => share.percent) == index * each + min(index, left_over)
@@ -40,5 +60,5 @@ pub fn split_equally(names: [Text]) -> Split {
     })
   }
 
-  Split { shares }
+  shares
 }
