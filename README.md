@@ -28,7 +28,7 @@ In another shell, hire a salesperson and take a visitor through to a sale:
 - **Turns.** Claiming or passing a new visitor spends a turn, and sends you to the back. A returning visitor is free, and so are a handover and passing someone whose language you don't speak.
 - **Restored turns.** If a visitor only wanted directions, every turn that was spent on them comes back in its old place. A manager can restore any other, with a reason. Someone who holds one can't end their own shift while they're offered a visitor by rotation. The service can't stop someone who steps out before the visitor is logged.
 - **Claims.** Everyone who served a visit that ends as `helped` gets a claim on the customer. It lapses `claim_days` after their own last contact, which is a visit or a logged follow-up, unless an earlier contact gave it longer. A returning customer goes to the oldest claimant who is on duty, and waits if they're busy. If that claimant passes, or the desk does for them, they're asked again when they next finish with someone.
-- **Credit.** Those with a claim share a sale equally, and odd points go to the oldest claims, as in 34, 33 and 33.
+- **Credit.** Those with a claim share a sale equally, and odd points go to the oldest claims, as in 34, 33 and 33. A manager can instead set the share of whoever closed the sale, claim or no claim. The other claimants then divide the rest in the same way, and each one's history says that the share was set, even if it leaves them 0%. If there's no other claimant, the closer's share has to be 100.
 - **Duplicates.** The desk finds a customer by any word of their name or the end of their phone, and can't log the same name and phone twice. That check needs exactly the same digits, so a phone with a country code counts as different from the same one without. If someone is logged twice anyway, a manager merges the records, which can't be undone. The claims on both stay, and the turns that were spent on all but the first visit come back. Merge before the sale, since a recorded sale never changes.
 
 NOTES.md has the finer rules and the open questions.
@@ -60,7 +60,7 @@ Bodies are JSON, and `?` marks an optional field. *The desk* is the receptionist
 | `POST /customers/:id/merge` | managers | `duplicate`, `reason`. The customer in the path is kept, and the duplicate's id means them from then on |
 | `POST /customers/:id/contacts` | that salesperson, the desk | `salesperson`, who has followed up |
 | `GET`, `PUT /settings` | managers, to change | `claim_days` |
-| `POST /sales` | managers | `deal`, `customer`, `closed_by?`. Replies with the `shares` and the buyer's `history` |
+| `POST /sales` | managers | `deal`, `customer`, `closed_by?`, and with it `closer_percent?`, from 1 to 100. Replies with the `shares` and the buyer's `history` |
 | `GET /sales`, `/sales/:id` | all staff | Sales, newest first. Filter by `salesperson` |
 | `GET /history` | all staff | Events, newest first, including corrections, merges, and changes of `claim_days` and of languages. Filter by one of `salesperson`, `visit` or `customer` |
 | `GET /healthz` | anyone | Whether it's up |

@@ -156,6 +156,11 @@ pub fn Logged.sale(self, deal: Str) -> Text {
   json.object().put("deal", deal).put("customer", @customer).finish()
 }
 
+pub fn Logged.sale_with_share(self, deal: Str, closer: Str, percent: Int) -> Text {
+  body = json.object().put("deal", deal).put("customer", @customer)
+  body.put("closed_by", closer).put("closer_percent", percent).finish()
+}
+
 // The explanation of the latest thing that happened to the visit.
 pub fn Team.latest(self, visit: Logged) -> Text {
   @rita.get("/history?visit={visit.id}").text_at("events.0.explanation")

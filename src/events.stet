@@ -49,6 +49,7 @@ pub type Happening =
   | languages_changed(salesperson: Text, earlier: List<Text>, later: List<Text>)
   | customer_changed(earlier: Details, later: Details)
   | customers_merged(Merge)
+  | sold_with_set_share(deal: Text, shares: List<Share>, added: Text?, closer: Text)
 
 pub data Event { act: Act, what: Happening, visit: Text? = none, customer: Text? = none }
 
@@ -64,7 +65,7 @@ pub fn Happening.kind(self) -> Text {
     :ended(_) => "ended"
     :turn_restored(_, _) => "turn_restored"
     :contact(_, _) => "contact"
-    :sold(_, _, _) => "sold"
+    :sold(_, _, _) | :sold_with_set_share(_, _, _, _) => "sold"
     :claim_days_changed(_, _) => "settings_changed"
     :languages_changed(_, _, _) => "languages_changed"
     :customer_changed(_, _) => "customer_changed"
@@ -81,7 +82,8 @@ pub fn Happening.salespeople(self) -> List<Text> {
     :handed_over(giver, receiver) => [giver, receiver]
     :claimed(offer, _) | :passed(offer, _) =>
       [offer.salesperson] + offer.skipped.map(skip => skip.salesperson)
-    :sold(_, shares, _) => shares.map(share => share.salesperson)
+    :sold(_, shares, _) | :sold_with_set_share(_, shares, _, _) =>
+      shares.map(share => share.salesperson)
     :customers_merged(merge) => merge.claimants
     :arrived(_, _) | :ended(_) | :claim_days_changed(_, _) | :customer_changed(_, _) => []
   }
@@ -111,6 +113,8 @@ pub fn Happening.explanation(self) -> Text {
     :contact(name, lapses_at) =>
       "{name} was in contact with the customer, and has a claim until {lapses_at}."
     :sold(deal, shares, added) => explain_sale(deal, shares, added)
+    :sold_with_set_share(deal, shares, added, closer) => explain_sale(deal, shares, added)
+      + " {closer} closed the sale, and the manager set their share."
     :claim_days_changed(earlier, later) => "claim_days was changed from {earlier} to {later}."
     :languages_changed(name, earlier, later) =>
       "{name}'s languages were changed from {earlier.join(", ")} to {later.join(", ")}."

@@ -4,12 +4,12 @@ import json { Json }
 import server/http { Created, Reply, Request, Response, SignedIn }
 import server/verbs { Verbs }
 import ./access { Manager }
-import ./credit { Share }
+import ./credit { CloserPercent, Share }
 import ./customers
 import ./history { HistoryReply }
 import ./paging { PageSize, usual_page_size }
 import ./sales { NewSale }
-import ./state { database, Sale, State }
+import ./state { database, Deal, Sale, State }
 
 pub fn add_routes(edit router: http.Router<Text>) {
   router.read("GET /sales", list)
@@ -66,10 +66,27 @@ fn show(_: SignedIn<Text>, request: Request, id: Str) -> SaleReply {
   database.read(request, state => describe_with_history(state, id))
 }
 
-fn record(manager: Manager, request: Request, new: NewSale) -> Response {
+// A null `closer_percent` is `some(none)`, so that it can be refused.
+data SaleRequest is Json {
+  deal: Deal,
+  customer: Text,
+  closed_by: Text?,
+  closer_percent: CloserPercent??,
+}
+
+fn SaleRequest.checked_percent(self) -> CloserPercent? {
+  given = try @closer_percent
+  error.check(given is not none, "closer_percent must be a whole number from 1 to 100")
+  error.check(@closed_by is not none, "give closed_by with closer_percent")
+  given
+}
+
+fn record(manager: Manager, request: Request, body: SaleRequest) -> Response {
+  closer_percent = body.checked_percent()
   database.write(request, manager, (state, tx) => {
     id = tx.new_id()
-    sale = NewSale { ..new, customer: customers.current_id(state, new.customer) }
+    customer = customers.current_id(state, body.customer)
+    sale = NewSale { deal: body.deal, customer, closed_by: body.closed_by, closer_percent }
     sales.record(edit state, access.actor(state, tx).as_manager(), id, sale)
     Created(describe_with_history(state, id)).respond()
   })

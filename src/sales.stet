@@ -1,14 +1,18 @@
 // Records a sale, and decides who shares in it.
 import error
-import json { Json }
 import unicode
-import ./credit
+import ./credit { CloserPercent, Split }
 import ./customers
-import ./events { Act }
+import ./events { Act, Happening }
 import ./state { Deal, Sale, State }
 
 // `closed_by` shares in the sale even without a claim, as when it's made by phone or recorded late.
-pub data NewSale is Json { deal: Deal, customer: Text, closed_by: Text? = none }
+pub data NewSale {
+  deal: Deal,
+  customer: Text,
+  closed_by: Text?,
+  closer_percent: CloserPercent? = none,
+} where closer_percent is none or closed_by is not none
 
 pub fn record(edit state: State, act: Act, id: Str, new: NewSale) {
   // Everyone with a claim has a share, and nobody else has, unless the manager named them.
@@ -49,8 +53,13 @@ pub fn record(edit state: State, act: Act, id: Str, new: NewSale) {
     fail error.conflict("nobody has a claim on the buyer, so give closed_by", code: "no_claim")
   }
 
-  split = credit.split_equally(names)
-  state.record_for_customer(act, new.customer, :sold(new.deal, split.shares, added))
+  split = split_among(names, new)
+  sold: Happening = match (new.closed_by, new.closer_percent) {
+    (some(closer), some(_)) => :sold_with_set_share(new.deal, split.shares, added, closer)
+    else => :sold(new.deal, split.shares, added)
+  }
+
+  state.record_for_customer(act, new.customer, sold)
   event = state.history.size()
   state.sales.insert(id, Sale {
     deal: new.deal,
@@ -60,6 +69,19 @@ pub fn record(edit state: State, act: Act, id: Str, new: NewSale) {
     event,
     duplicates: state.duplicates_of(new.customer),
   })
+}
+
+fn split_among(names: [Text], new: NewSale) -> Split {
+  percent = new.closer_percent else return credit.split_equally(names)
+  if names.size == 1 and percent < 100 {
+    fail error.conflict(
+      "nobody else has a claim on the buyer, so the closer's share has to be 100",
+      code: "no_other_claim",
+    )
+  }
+
+  closer_at = names.find_where(name => name == new.closed_by) else panic("the closer is listed")
+  credit.split_with_closer(names, closer_at, percent)
 }
 
 fn check_recordable(state: State, new: NewSale) {

@@ -1,5 +1,6 @@
-import server/scenarios { Reply, day, wait }
-import ./dealership { column, naming, with_team }
+import json
+import server/scenarios { Reply, day, kill, start, wait }
+import ./dealership { Logged, Team, column, naming, on_duty, signed_in, with_team }
 
 fn shares(sale: Reply) -> Text {
   "{column(sale, "shares", "salesperson")}: {column(sale, "shares", "percent")}"
@@ -73,7 +74,7 @@ test "a lapsed claim earns no share, and a manager can name who closed the sale"
   })
 }
 
-fn closed_by(visit: dealership.Logged, deal: Str, name: Str) -> Text {
+fn closed_by(visit: Logged, deal: Str, name: Str) -> Text {
   json.object().put("deal", deal).put("customer", visit.customer).put("closed_by", name).finish()
 }
 
@@ -88,5 +89,156 @@ test "a long history goes on from the sale's cursor" with scenarios {
     cursor = team.owner.post("/sales", visit.sale("D-1")).text_at("history.next")
     rest = team.ann.get("/history?customer={visit.customer}&from={cursor}")
     expect column(rest, "events", "kind") == "claimed arrived"
+  })
+}
+
+// Ann, Bo and Cy have claims on the buyer, from oldest to youngest. Dee has none.
+fn with_three_claimants(scene: fn(Team, Logged)) {
+  with_team(team => {
+    buyer = team.new_visitor()
+    buyer.served_by(team.ann)
+    again = team.comes_back(buyer)
+    expect again.claim_as(team.ann).status() == 200
+    for name in ["cy", "bo"] { expect again.hand_over_as(team.rita, name).status() == 200 }
+    expect again.end_as(team.bo, "helped").status() == 200
+    _ = on_duty(team.owner, "dee", ["en"])
+    scene(team, buyer)
+  })
+}
+
+test "a closer's share is in everyone's history, and changes no claim or place" with scenarios {
+  with_three_claimants((team, buyer) => {
+    paths = ["/rotation", "/customers"]
+    before = paths.map(path => team.rita.get(path).body)
+    wait(1h)
+    sale = team.owner.post("/sales", buyer.sale_with_share("D-1", "cy", 50))
+    expect shares(sale) == "ann bo cy: 25 25 50"
+    expect sale.text_at("history.events.0.kind") == "sold"
+    expect sale.text_at("history.events.0.explanation")
+      == "Deal D-1 was credited to ann 25%, bo 25%, cy 50%. Each had a claim on the buyer. "
+        + "cy closed the sale, and the manager set their share."
+    for name in ["ann", "bo", "cy"] {
+      expect team.rita.get("/history?salesperson={name}").json_at("events.0")
+        == sale.json_at("history.events.0")
+    }
+
+    expect paths.map(path => team.rita.get(path).body) == before
+  })
+}
+
+test "the others divide the rest, and are told even if it's nothing or comes out equal"
+    with scenarios {
+  with_three_claimants((team, buyer) => {
+    for (closer, percent, percents) in [
+      ("ann", 55, "55 23 22"),
+      ("bo", 9, "46 9 45"),
+      ("cy", 33, "34 33 33"),
+      ("ann", 99, "99 1 0"),
+      ("cy", 100, "0 0 100"),
+    ] {
+      deal = "D-{percent}"
+      sale = team.owner.post("/sales", buyer.sale_with_share(deal, closer, percent))
+      expect shares(sale) == "ann bo cy: {percents}"
+      for name in ["ann", "bo", "cy"] {
+        expect team.rita.get("/sales?salesperson={name}").text_at("sales.0.deal") == deal
+        told = team.rita.get("/history?salesperson={name}").text_at("events.0.explanation")
+        expect told.starts_with("Deal {deal} ")
+        expect told.ends_with("{closer} closed the sale, and the manager set their share.")
+      }
+    }
+  })
+}
+
+test "a closer who has no claim is listed last, and gets none" with scenarios {
+  with_three_claimants((team, buyer) => {
+    sale = team.owner.post("/sales", buyer.sale_with_share("D-1", "dee", 50))
+    expect shares(sale) == "ann bo cy dee: 17 17 16 50"
+    expect sale.text_at("history.events.0.explanation")
+      == "Deal D-1 was credited to ann 17%, bo 17%, cy 16%, dee 50%. "
+        + "dee had no claim on the buyer, and was added by the manager. "
+        + "dee closed the sale, and the manager set their share."
+    expect column(team.rita.get("/sales?salesperson=dee"), "sales", "deal") == "D-1"
+    expect column(team.rita.get("/customers/{buyer.customer}"), "claims", "salesperson")
+      == "ann bo cy"
+  })
+}
+
+test "without closer_percent, the shares are equal and the event names no closer" with scenarios {
+  with_three_claimants((team, buyer) => {
+    body = with_fields(buyer.sale("D-1"), each(`"closed_by":"cy"`, `"closed_by":null`))
+    sale = team.owner.post("/sales", body)
+    expect shares(sale) == "ann bo cy: 34 33 33"
+    expect sale.text_at("history.events.0.explanation")
+      == "Deal D-1 was credited to ann 34%, bo 33%, cy 33%. Each had a claim on the buyer."
+  })
+}
+
+fn with_fields(object: Str, fields: Str) -> Text { object.trim_suffix(`}`) + "," + fields + `}` }
+
+test "a closer's share that's refused records nothing, and leaves the deal free" with scenarios {
+  with_three_claimants((team, buyer) => {
+    paths = ["/history", "/sales"]
+    before = paths.map(path => team.rita.get(path).body)
+    bad_percents = ["0", "101", "-1", "50.5", `"50"`, "true", "null"].map(
+      percent => `"closed_by":"cy","closer_percent":` + percent
+    )
+    no_closer: List<Text> = [`"closer_percent":50`, `"closed_by":null,"closer_percent":50`]
+    for fields in bad_percents + no_closer {
+      expect team.owner.post("/sales", with_fields(buyer.sale("D-1"), fields)).status() == 400
+    }
+
+    for name in ["nobody", "rita"] {
+      expect team.owner.post("/sales", buyer.sale_with_share("D-1", name, 50)).status() == 404
+    }
+
+    valid = buyer.sale_with_share("D-1", "cy", 50)
+    for client in [team.cy, team.rita] { expect client.post("/sales", valid).status() == 403 }
+    expect paths.map(path => team.rita.get(path).body) == before
+    expect shares(team.owner.post("/sales", valid)) == "ann bo cy: 25 25 50"
+    expect team.owner.post("/sales", valid).text_at("error") == "duplicate_deal"
+  })
+}
+
+test "a closer who shares with nobody can only be given 100" with scenarios {
+  with_team(team => {
+    buyer = team.new_visitor()
+    expect buyer.claim_as(team.ann).status() == 200
+    expect team.owner.post("/sales", buyer.sale_with_share("D-1", "ann", 99)).text_at("error")
+      == "serving"
+
+    // After directions, not even Ann has a claim.
+    expect buyer.end_as(team.ann, each("helped", "directions")).status() == 200
+    before = team.rita.get("/history").body
+
+    refused = team.owner.post("/sales", buyer.sale_with_share("D-1", "ann", 99))
+    expect refused.status() == 409 and refused.text_at("error") == "no_other_claim"
+    expect team.rita.get("/history").body == before
+    sale = team.owner.post("/sales", buyer.sale_with_share("D-1", "ann", 100))
+    expect shares(sale) == "ann: 100" and sale.contains("the manager set their share")
+  })
+}
+
+test "a lapsed claim gets none of what the closer leaves" with scenarios {
+  with_three_claimants((team, buyer) => {
+    wait(day)
+    for name in ["bo", "cy"] {
+      expect team.rita.post("/customers/{buyer.customer}/contacts", naming(name)).status() == 200
+    }
+
+    wait(day * 29)
+    owner = signed_in("owner")
+    expect shares(owner.post("/sales", buyer.sale_with_share("D-1", "cy", 70))) == "bo cy: 30 70"
+    expect shares(owner.post("/sales", buyer.sale_with_share("D-2", "ann", 9)))
+      == "bo cy ann: 46 45 9"
+  })
+}
+
+test "a sale with a closer's share reads the same after a merge and a restart" with scenarios {
+  with_three_claimants((team, buyer) => {
+    sale = team.owner.post("/sales", buyer.sale_with_share("D-1", "cy", 50))
+    expect buyer.merge_as(team.owner, team.log_as_new("Q")).status() == 200
+    kill()
+    start([])
+    expect team.rita.get("/sales/{sale.text_at("id")}").body == sale.body
   })
 }
