@@ -92,6 +92,26 @@ test "opposite merges that race directions leave one customer, and restore the t
   })
 }
 
+test "when two closers are given one deal at once, just one sale and its event are kept"
+    with scenarios {
+  with_team(team => {
+    buyer = team.new_visitor()
+    buyer.served_by(team.ann)
+    closers = ["bo", "cy"]
+    replies = simulate(only: [], () => tasks.map_index(2, i => {
+      team.owner.post("/sales", buyer.sale_with_share("D-1", closers[i], 70))
+    }))
+
+    expect count_of(replies, 201) == 1 and count_of(replies, 409) == 1
+    for i, name in closers {
+      for list in ["sales", "history"] {
+        expect team.rita.get("/{list}?salesperson={name}").body.contains("D-1")
+          == (replies[i].status() == 201)
+      }
+    }
+  })
+}
+
 fn once(client: TestClient, key: Str) -> TestClient { client.with_header("idempotency-key", key) }
 
 // `simulate` runs this many times, with a crash, a power loss or a bad disk at each write in turn.
@@ -148,6 +168,7 @@ fn set_up_staff(name: Str) -> Customer {
   expect desk.put("/customers/{visit.customer}", correction).status() == 200
   sale = json.object().put("deal", "{name}-deal").put("customer", visit.customer)
   expect manager.post("/sales", sale.put("closed_by", passer).finish()).status() == 201
+  expect manager.post("/sales", visit.sale_with_share("{name}-set", passer, 70)).status() == 201
   expect twin.merge_as(manager, visit).status() == 200
   expect team.log_as_new("{name} Poe").end_as(desk, "left").status() == 200
   _ = team.comes_back(visit)

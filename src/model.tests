@@ -6,6 +6,7 @@ import random
 import server/saved_state
 import ./access { Actor }
 import ./claims { Claim }
+import ./credit { CloserPercent }
 import ./customers
 import ./events { Act, Happening, Outcome }
 import ./floor
@@ -270,7 +271,13 @@ fn Model.follow_up(edit self, customer: Str, name: Str) -> Text {
   done
 }
 
-fn Model.sell(edit self, deal: Str, customer: Str, closed_by: Text?) -> Text {
+fn Model.sell(
+  edit self,
+  deal: Str,
+  customer: Str,
+  closed_by: Text?,
+  closer_percent: CloserPercent?,
+) -> Text {
   if closed_by == manager { return not_found }
   if @deals.has(deal.lower_ascii()) { return "duplicate_deal" }
   if @guests.any(guest => guest.customer == customer and @is_served(guest.visit)) {
@@ -278,6 +285,10 @@ fn Model.sell(edit self, deal: Str, customer: Str, closed_by: Text?) -> Text {
   }
 
   if @claimants(customer).is_empty() and closed_by is none { return "no_claim" }
+  if closer_percent is some(1..=99) and @claimants(customer).all(name => name == closed_by) {
+    return "no_other_claim"
+  }
+
   @deals.push(deal.lower_ascii())
   done
 }
@@ -523,12 +534,18 @@ fn World.merge(edit self, kept: Str, duplicate: Str) {
   })
 }
 
-fn World.sell(edit self, deal: Str, customer: Str, closed_by: Text?) {
+fn World.sell(
+  edit self,
+  deal: Str,
+  customer: Str,
+  closed_by: Text?,
+  closer_percent: CloserPercent?,
+) {
   id = @new_id()
-  expected = @model.sell(deal, @model.meant_by(customer), closed_by)
+  expected = @model.sell(deal, @model.meant_by(customer), closed_by, closer_percent)
   @attempt("sell", expected, (state, act) => {
     buyer = customers.current_id(state, customer)
-    sales.record(edit state, act, id, NewSale { deal, customer: buyer, closed_by })
+    sales.record(edit state, act, id, NewSale { deal, customer: buyer, closed_by, closer_percent })
   })
 
   if expected != done { return }
@@ -536,11 +553,26 @@ fn World.sell(edit self, deal: Str, customer: Str, closed_by: Text?) {
   // Deal the points out one at a time.
   var names = @model.claimants(@model.meant_by(customer))
   if closed_by is some(name) { names.push_unique(name) }
-  var points = List.filled(names.size, 0)
-  for point in 0..100 { points[point % names.size] += 1 }
+  var points = List.filled(names.size, 0), dealt_to = List<Int>()
+  for index, name in names {
+    if name == closed_by and closer_percent is some(percent) {
+      points[index] = percent
+    } else {
+      dealt_to.push(index)
+    }
+  }
+
+  for point in 0..100 - points.sum() { points[dealt_to[point % dealt_to.size]] += 1 }
   shares = @real.sales.get(id)?.split.shares else panic("the sale wasn't saved")
   expect shares.map(share => share.salesperson) == names
   expect shares.map(share => Int(share.percent)) == points
+
+  for name in names {
+    theirs = @real.history.all_with_key(it => it.salesperson, name).reversed().limit(1).values()
+    words = theirs[0].what.explanation()
+    expect words.starts_with("Deal {deal} ")
+    expect words.contains("the manager set their share") == (closer_percent is not none)
+  }
 }
 
 fn random_record(edit rng: random.Rng, id: Str) -> Record {
@@ -598,7 +630,10 @@ fn World.take_a_step(edit self, edit rng: random.Rng) {
     40..=42 => {
       closers: List<Text?> = [none, none, none, name, name, manager]
       deal = "{["d", "D"][rng.below(2)]}-{rng.below(40)}"
-      @sell(deal, known else return, closers[rng.below(closers.size)])
+      closer = closers[rng.below(closers.size)]
+      percents: List<CloserPercent?> = [none, none, 1 + rng.below(100), 99, 100]
+      percent = percents[rng.below(percents.size)]
+      @sell(deal, known else return, closer, if closer is none { none } else { percent })
     }
     43 => @set_languages(name, if rng.below(2) == 0 { [language] } else { ["es", "en"] })
     44 => @set_claim_days(1 + rng.below(4))
@@ -681,7 +716,7 @@ test "the model's steps reach every way in which they can end" {
     ("follow up", "done no_claim not_found"),
     ("correct", "done"),
     ("merge", "done not_found same_customer already_here"),
-    ("sell", "done not_found duplicate_deal serving no_claim"),
+    ("sell", "done not_found duplicate_deal serving no_claim no_other_claim"),
   ]
 
   var missed = endings.flat_map(((step, codes)) => codes.words().map(code => "{step}: {code}"))
