@@ -36,6 +36,21 @@ pub fn split_equally(names: [Text]) -> Split {
 pub fn split_with_closer(names: [Text], closer_at: Int, percent: CloserPercent) -> Split {
   require 0 <= closer_at < names.size
   require names.size > 1 or percent == 100
+  claim result.shares.size == names.size
+  claim every i in 0..names.size { result.shares[i].salesperson == names[i] }
+  claim result.shares[closer_at].percent == percent
+
+  claim every i in 0..names.size {
+    every j in i..names.size {
+      if i != closer_at and j != closer_at {
+        0 <= result.shares[i].percent - result.shares[j].percent <= 1
+      }
+    }
+  }
+
+  claim if names.size - 1 <= 100 - percent {
+    every share in result.shares { share.percent > 0 }
+  }
 
   var others = copy names
   closer = others.remove(closer_at)
@@ -47,6 +62,15 @@ pub fn split_with_closer(names: [Text], closer_at: Int, percent: CloserPercent) 
 // The points that don't divide evenly go one each to the first names.
 fn divide(points: Percent, names: [Text]) -> List<Share> {
   require points == 0 or not names.is_empty()
+  claim result.size == names.size and result.sum(share => share.percent) == points
+  claim every i in 0..names.size { result[i].salesperson == names[i] }
+  claim every i in 0..names.size {
+    every j in i..names.size { 0 <= result[i].percent - result[j].percent <= 1 }
+  }
+
+  claim if names.size <= points {
+    every share in result { share.percent > 0 }
+  }
 
   if names.is_empty() { return [] }
   (each, left_over) = (points / names.size, points % names.size)

@@ -14,6 +14,10 @@ pub data NewSale {
   closer_percent: CloserPercent? = none,
 } where closer_percent is none or closed_by is not none
 
+pub spec fn NewSale.sets_share_of(self, name: Str) -> Bool {
+  @closer_percent is not none and @closed_by == name
+}
+
 pub fn record(edit state: State, act: Act, id: Str, new: NewSale) {
   // Everyone with a claim has a share, and nobody else has, unless the manager named them.
   claim if succeeds {
@@ -25,20 +29,50 @@ pub fn record(edit state: State, act: Act, id: Str, new: NewSale) {
       }
   }
 
-  // Nobody is listed twice. The odd points go to the oldest claims, and someone who has none is
-  // last.
+  // Nobody is listed twice. The oldest claim is first, and someone who has none is last.
   claim if succeeds {
     (old state).customers.row(new.customer) is some(buyer)
       and state.sales.row(id)?.split.shares is some(shares)
       and every j in 0..shares.size {
         every i in 0..j {
-          0 <= shares[i].percent - shares[j].percent <= 1
-            and buyer.claims.is_held_by(shares[i].salesperson, act.at)
+          buyer.claims.is_held_by(shares[i].salesperson, act.at)
             and (buyer.claims.is_older(shares[i].salesperson, shares[j].salesperson)
               or not buyer.claims.is_held_by(shares[j].salesperson, act.at))
         }
       }
   }
+
+  // A share that the manager set is just what they said. The others are equal, but for the odd
+  // points, which go to the oldest claims.
+  claim if succeeds {
+    state.sales.row(id)?.split.shares is some(shares) and every j in 0..shares.size {
+      if new.sets_share_of(shares[j].salesperson) {
+        new.closer_percent is some(percent) and shares[j].percent == percent
+      } else {
+        every i in 0..j {
+          new.sets_share_of(shares[i].salesperson)
+            or 0 <= shares[i].percent - shares[j].percent <= 1
+        }
+      }
+    }
+  }
+
+  // The sale's event is for everyone in it, and says whose share was set, if anyone's was.
+  claim if succeeds {
+    state.sales.row(id) is some(sale)
+      and state.history.row(sale.event)?.what is some(told)
+      and sale.split.shares.all(share => told.salespeople().has(share.salesperson))
+      and match told {
+        :sold(_, shares, _) => shares == sale.split.shares and new.closer_percent is none
+        :sold_with_set_share(_, shares, _, closer) =>
+          shares == sale.split.shares and new.sets_share_of(closer)
+        else => false
+      }
+  }
+
+  // No claim or place changes, and a sale that's refused changes nothing at all.
+  claim identical(state, State { ..old state, sales: state.sales, history: state.history })
+  claim if fails { identical(state, old state) }
 
   buyer = customers.find(state, new.customer)
   check_recordable(state, new)
