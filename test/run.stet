@@ -124,6 +124,18 @@ fn merge_into_the_buyer(owner: web.Client, buyer: Str) {
   )
 }
 
+// The closer leaves one point too few for the rest of the team.
+fn set_the_closers_share(owner: web.Client, buyer: Str) {
+  sale = json.object().put("deal", "é".repeat(50)).put("customer", buyer)
+  oldest_claimant = salesperson(team_size - 1)
+  body = sale.put("closed_by", oldest_claimant).put("closer_percent", 2)
+  percents = owner.post_json<Sale>("/sales", body.finish()).shares.map(share => share.percent)
+  check(
+    percents == [2] + List.filled(team_size - 2, 1) + [0],
+    "only the youngest claim has nothing",
+  )
+}
+
 fn main() {
   var server = start()
   owner = log_in("owner")
@@ -172,5 +184,6 @@ fn main() {
   check(sale.shares == List.filled(team_size, Share { percent: 1 }), "everyone has one percent")
   check(owner.get("/visits").body == showroom, "the visitors and their offers are the same")
   merge_into_the_buyer(owner, customer)
+  set_the_closers_share(owner, customer)
   check(exec.stop(server, :term, 10s) is :exited(0), "the server stops cleanly")
 }
