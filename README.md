@@ -92,7 +92,11 @@ These follow the rules in NOTES.md. One that says *on every route* covers routes
    - After a contact, a claim lapses at the later of when it would have and `claim_days` from then, and the contact's event has that time.
    - Ending a visit as `helped` is a contact for just those who served it. Claiming a visitor, receiving a handover and following up renew a claim, and never make one. A pass and the other outcomes change no claim.
    - A contact leaves the claims in their order, and a new claim is the youngest. The order of several that come from one visit is only tested.
-6. **Credit.** A sale's shares are whole percentages that total 100, and differ by one point at most. Just those who have a claim are listed, once each, with anyone whom the manager named. The odd points go to the oldest claims, so beyond 100 people the youngest get 0%.
+6. **Credit.**
+   - A sale's shares are whole percentages that total 100. Just those who have a claim are listed, once each and oldest first, and then anyone else whom the manager named.
+   - A closer whose share the manager set gets exactly that. All other shares differ by one point at most. The odd points go to the oldest claims, so if there are fewer points than people the youngest get 0%.
+   - The sale's event has those shares, is for everyone who is listed, and records whose share was set, if anyone's was. Its wording, and that each one's history then shows it, are only tested.
+   - A sale changes no claim and nobody's place, and one that's refused changes nothing.
 7. **The history.** On every route:
    - Whenever a salesperson joins or leaves the line, is dismissed, goes to the back, uses a restored turn or gets one back, the same change adds an event that names them and that move.
    - No event tells of such a move that didn't happen. An event for a claim or a pass gives the true cost, one for a new shift says whether a restored turn is held, and one for a spent or restored turn is on that turn's visit.
