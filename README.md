@@ -69,22 +69,27 @@ Filters go in the query string. Customers, sales and history come in pages: pass
 
 ## What's proved
 
-These follow the rules in NOTES.md. One that says *on every route* covers routes that are added later, and is also checked on every change. The rest are proved of the function that the route calls.
+These follow the rules in NOTES.md. One that says *on every route* is proved of every request, covers routes that are added later, and is checked again whenever data is saved. Each of the rest is proved just of the action that it names, in the function that the route calls.
+
+An offer is *by relationship* if it sends a customer back to a claimant, and *by rotation* if it follows the line.
 
 1. **Returning customers.** On every route, a salesperson loses a place only by spending a turn, starting a shift or being dismissed, and no turn is spent on a visitor who was already on file or was logged as returning. Recognizing someone is up to the desk.
 2. **Being skipped.** Claiming or passing a visitor changes nobody else's place. A handover changes nobody's, and nor does passing a visitor whose language you don't speak.
 3. **The line.**
-   - It has just those on duty, in order of place. On every route, a shift or a move to the back gets an ordinary place behind all that were issued before. That no two people ever tie is only tested.
-   - A visitor whom no claimant can take is offered to the first in line who suits them, passing over only those who are serving or are offered their own customer or an earlier visitor. They wait only if that leaves nobody. Someone who has passed doesn't suit them until everyone on duty has. "Earlier" means a lower id, and that ids follow the order of arrival is only tested.
+   - It has just those on duty, in order of place. On every route, starting a shift or going to the back gives you a place behind everyone's, apart from any restored turn that you hold. That no two people ever tie is only tested.
+   - A visitor whom no claimant can take is offered to the first in line who suits them and is free, and waits only if there's nobody like that.
+     - You *suit* them if you speak their language, or if no speaker is left to ask. Once you've passed, you aren't asked again until everyone on duty has.
+     - You're *free* unless you're serving, or are offered your own customer or an earlier visitor.
    - Nobody is offered a visitor by rotation while they're serving or have any other offer.
-   - Whoever is offered a visitor can pass, or claim them once free, and nobody else can do either. When a new round of passes starts is only tested.
+   - Whoever is offered a visitor can pass, or claim them if they aren't serving, and nobody else can do either.
+   - A pass is remembered. That it leaves colleagues' passes as they were, until a new round starts, is only tested.
    - On every route, whoever stops serving is left with no pass on a waiting customer of their own. Ending a visit or handing it over forgets no other pass.
-   - Someone who hasn't passed a waiting customer of their own is offered nobody by rotation, unless an older claimant is offered that customer. That a forgotten pass comes back only by passing again is only tested.
+   - Someone who hasn't passed a waiting customer of their own is offered nobody by rotation, unless an older claimant is offered that customer.
    - On every route, no salesperson hands a visitor to someone who has an offer.
 4. **Restored turns.**
-   - Claiming a new visitor, or passing one whose language you speak, spends your next turn unless you've already spent one on them. Its place is saved with the visit.
+   - Claiming a new visitor, or passing one whose language you speak, spends your next turn unless you've already spent one on them. The turn is saved with the visit, along with the place that it had.
    - The desk can end any open visit as `directions`, and its salesperson can unless it has been handed over. Each turn that's saved with it then comes back in that place, to everyone who hasn't been dismissed. Nobody else gets one, and no other outcome restores one.
-   - On every route, a turn is restored only by using up the record of a spent one.
+   - On every route, only a turn that was spent can be restored, and only once.
    - A salesperson may not end their own shift while they hold a restored turn and are offered a visitor by rotation.
 5. **Claims.**
    - A customer is offered to the oldest claimant who is on duty and hasn't passed, and nobody is offered them by relationship once their own claim has lapsed.
@@ -95,10 +100,10 @@ These follow the rules in NOTES.md. One that says *on every route* covers routes
 6. **Credit.**
    - A sale's shares are whole percentages that total 100. Just those who have a claim are listed, once each and oldest first, and then anyone else whom the manager named.
    - A closer whose share the manager set gets exactly that. All other shares differ by one point at most. The odd points go to the oldest claims, so if there are fewer points than people the youngest get 0%.
-   - The sale's event has those shares, is for everyone who is listed, and records whose share was set, if anyone's was. Its wording, and that each one's history then shows it, are only tested.
+   - The sale's event has those shares, is for everyone who is listed, and records whose share was set, if anyone's was. The rest of what it says, such as that a closer had no claim, is only tested. So is that each one's history then shows it.
    - A sale changes no claim and nobody's place, and one that's refused changes nothing.
 7. **The history.** On every route:
-   - Whenever a salesperson joins or leaves the line, is dismissed, goes to the back, uses a restored turn or gets one back, the same change adds an event that names them and that move.
+   - Whenever a salesperson joins or leaves the line, is dismissed, goes to the back, uses a restored turn or gets one back, the same change adds an event that names them and that move. If a merge gives someone several turns back, the proof promises just one event.
    - No event tells of such a move that didn't happen. An event for a claim or a pass gives the true cost, one for a new shift says whether a restored turn is held, and one for a spent or restored turn is on that turn's visit.
    - The history and the sales are never rewritten.
 8. **Merges.**
@@ -113,6 +118,13 @@ These follow the rules in NOTES.md. One that says *on every route* covers routes
 
 **Checked on every change:** a name always means the same person, a salesperson serves one visitor at a time, a customer has one open visit, a deal's number is used once, and a dismissed salesperson has no more contacts, except as a visit that they served ends.
 
-**Only tested:** that a valid arrival, shift, handover, sale or ending other than `directions` is accepted, who may use each route, that a route passes on the values that it was sent, the replies, requests that race, and recovery from crashes and disk failures. So are the history's wording and filters, who it says acted, its account of skips and of the grounds for a restored turn, and its events for `claim_days` and languages. So are searches, `on_file`, corrections, the pages of a merged history, and that a new owner outranks the earlier ones.
+**Only tested:**
+- That other actions leave a visitor's passes, a spent turn and the order of claims alone. So it's only tested that a spent turn is still saved when it's due to come back, and that a forgotten pass stays forgotten.
+- That visits' ids follow the order of arrival. The proofs go by id to tell which visit was earlier or first.
+- Which arrivals, shifts, handovers, endings and sales are accepted or refused, beyond what's said above. That includes refusing a sale while its buyer is being served, and `no_other_claim`.
+- Who may use each route, that a route passes on the values that it was sent, and the replies.
+- The history's wording and filters, who it says acted, its account of skips and of the grounds for a restored turn, and its events for `claim_days` and languages.
+- Searches, `on_file`, corrections, the pages of a merged history, and that a new owner outranks the earlier ones.
+- Requests that race, and recovery from crashes and disk failures.
 
 The showroom's functions are also compared with a plain model, on random steps that include refused ones, dismissals, changes of settings, corrections, merges, and salespeople's own handovers, endings and ends of shifts. It checks each refusal's code, the line, the offers, the claims, the customers and their visits, the shares, and what the history says of the back of the line.
