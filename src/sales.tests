@@ -218,6 +218,40 @@ test "a closer who shares with nobody can only be given 100" with scenarios {
   })
 }
 
+test "a closer's share has to leave a point for each other claimant" with scenarios {
+  with_three_claimants((team, buyer) => {
+    expect team.rita.delete("/staff/dee/shift").status() == 204
+    before = team.rita.get("/history").body
+    for (closer, percent) in [("cy", 100), ("cy", 99), ("dee", 98)] {
+      refused = team.owner.post("/sales", buyer.sale_with_share("D-1", closer, percent))
+      expect refused.status() == 409 and refused.text_at("error") == "share_too_large"
+    }
+
+    expect team.rita.get("/history").body == before
+    expect shares(team.owner.post("/sales", buyer.sale_with_share("D-1", "cy", 98)))
+      == "ann bo cy: 1 1 98"
+    expect shares(team.owner.post("/sales", buyer.sale_with_share("D-2", "dee", 97)))
+      == "ann bo cy dee: 1 1 1 97"
+    expect team.owner.post("/sales", buyer.sale_with_share("D-1", "cy", 99)).text_at("error")
+      == "duplicate_deal"
+  })
+}
+
+test "a sole claimant keeps a point, unless they're the closer and get it all" with scenarios {
+  with_team(team => {
+    buyer = team.new_visitor()
+    buyer.served_by(team.ann)
+    for (closer, percent, code) in [("ann", 99, "no_other_claim"), ("bo", 100, "share_too_large")] {
+      refused = team.owner.post("/sales", buyer.sale_with_share("D-1", closer, percent))
+      expect refused.status() == 409 and refused.text_at("error") == code
+    }
+
+    expect shares(team.owner.post("/sales", buyer.sale_with_share("D-1", "ann", 100))) == "ann: 100"
+    expect shares(team.owner.post("/sales", buyer.sale_with_share("D-2", "bo", 99)))
+      == "ann bo: 1 99"
+  })
+}
+
 test "a lapsed claim gets none of what the closer leaves" with scenarios {
   with_three_claimants((team, buyer) => {
     wait(day)
