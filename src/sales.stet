@@ -57,6 +57,12 @@ pub fn record(edit state: State, act: Act, id: Str, new: NewSale) {
     }
   }
 
+  // Setting a share leaves nobody with nothing.
+  claim if succeeds and new.closer_percent is not none {
+    state.sales.row(id)?.split.shares is some(shares)
+      and every share in shares { share.percent >= 1 }
+  }
+
   // The sale's event is for everyone in it, and says whose share was set, if anyone's was.
   claim if succeeds {
     state.sales.row(id) is some(sale)

@@ -336,5 +336,14 @@ pub State is saved_state.Stored {
     sales_are_fixed = sales.all_old_rows(before.sales, _ => false)
     kept_sales = tx.keeps_rule("a sale is never rewritten", sales_are_fixed)
     proved require kept_sales
+
+    everyone_is_paid = sales.all_changes(before.sales, (_, _, added) => {
+      sale = added else return true
+      history.get(sale.event)?.what is not some(:sold_with_set_share(_, _, _, _))
+        or sale.split.shares.all(share => share.percent >= 1)
+    })
+
+    kept_points = tx.keeps_rule("a set share leaves everyone at least 1%", everyone_is_paid)
+    proved require kept_points
   }
 }

@@ -406,3 +406,23 @@ test "a sale is never rewritten" {
     expect state.sales.update("s", sale => { sale.split = split })
   }) == rule
 }
+
+test "a set share leaves everyone at least 1%" {
+  (people, is_set) = (each(100, 101), each(true, false))
+  split = credit.split_equally(List.filled_by(people, number => "s{number}"))
+  broken = rule_broken_by(state => {
+    state.record(
+      act(),
+      if is_set {
+        :sold_with_set_share("D-2", split.shares, none, "s0")
+      } else {
+        :sold("D-2", split.shares, none)
+      },
+    )
+
+    state.sales.insert("t", Sale { deal: "D-2", customer: "c", recorded: act(), split, event: 2 })
+  })
+
+  expect broken
+    == if is_set and people > 100 { "a set share leaves everyone at least 1%" } else { "" }
+}
