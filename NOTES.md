@@ -1,10 +1,7 @@
 # Notes
 
 ## Open questions
-SPEC.md and the tickets leave these open. Each has the answer that the program gives today.
-
-- **Who gets the rest, if `closer_percent` is under 100 and nobody but the closer has a claim?** Nobody can, and the shares have to total 100 (rule 6). So the sale gets 409 `no_other_claim`, if nothing else refuses it first. The manager can send it again with 100, or without `closer_percent`.
-- **May a closer's share leave a claimant with nothing?** Yes. If fewer points are left than there are other claimants, as with 100, the youngest claims get 0%. They aren't left out (rule 6): the sale lists them, and it's in their sales and their history.
+None.
 
 ## Rules that must always hold
 1. Serving a returning customer never costs me my place.
@@ -21,6 +18,7 @@ SPEC.md and the tickets leave these open. Each has the answer that the program g
 12. After a merge, no turn of mine stays spent on any of that customer's visits but their first, and none comes back twice.
 13. No merge or correction changes a recorded sale or event.
 14. Whenever a manager has set a share of a sale that I'm in, my history says so.
+15. When a manager sets a share, everyone in that sale gets at least 1%.
 
 ## Other rules
 - An offer isn't a reservation. It can move to someone else until it's claimed, as when a turn is restored, and it never times out. The desk passes for someone who doesn't come, which costs them the turn.
@@ -58,6 +56,7 @@ SPEC.md and the tickets leave these open. Each has the answer that the program g
 - Unless a manager sets the closer's share, credit is equal among those whose claim hasn't lapsed when the sale is recorded. It isn't weighted by time or by visits. A sale is final.
 - With `closer_percent`, a whole number from 1 to 100, the salesperson in `closed_by` gets exactly that share, even if they have no claim or it's less than an equal one. The other claimants divide the rest equally, and odd points go to the oldest of their claims.
   - Any other value gets 400, including `null`, and so does `closer_percent` without `closed_by`.
+  - If nothing else refuses the sale first, it gets 409 `share_too_large` if fewer points are left than there are other claimants, and 409 `no_other_claim` if points are left and there's no other claimant.
   - The `sold` event names the closer and says that the manager set their share, even if the shares come out equal. It also says if they had no claim.
   - Setting a share isn't a contact, and changes no claim and nobody's place.
 - Shares are listed with the oldest claim first, and a closer who has no claim last.

@@ -28,7 +28,7 @@ In another shell, hire a salesperson and take a visitor through to a sale:
 - **Turns.** Claiming or passing a new visitor spends a turn, and sends you to the back. A returning visitor is free, and so are a handover and passing someone whose language you don't speak.
 - **Restored turns.** If a visitor only wanted directions, every turn that was spent on them comes back in its old place. A manager can restore any other, with a reason. Someone who holds one can't end their own shift while they're offered a visitor by rotation. The service can't stop someone who steps out before the visitor is logged.
 - **Claims.** Everyone who served a visit that ends as `helped` gets a claim on the customer. It lapses `claim_days` after their own last contact, which is a visit or a logged follow-up, unless an earlier contact gave it longer. A returning customer goes to the oldest claimant who is on duty, and waits if they're busy. If that claimant passes, or the desk does for them, they're asked again when they next finish with someone.
-- **Credit.** Those with a claim share a sale equally, and odd points go to the oldest claims, as in 34, 33 and 33. A manager can instead set the share of whoever closed the sale, claim or no claim. The other claimants then divide the rest in the same way, and each one's history says that the share was set, even if it leaves them 0%. If there's no other claimant, the closer's share has to be 100.
+- **Credit.** Those with a claim share a sale equally, and odd points go to the oldest claims, as in 34, 33 and 33. A manager can instead set the share of whoever closed the sale, claim or no claim. The other claimants then divide the rest in the same way, and each one's history says that the share was set. It has to leave each of them at least 1% (409 `share_too_large`), and if there's no other claimant it has to be 100 (409 `no_other_claim`).
 - **Duplicates.** The desk finds a customer by any word of their name or the end of their phone, and can't log the same name and phone twice. That check needs exactly the same digits, so a phone with a country code counts as different from the same one without. If someone is logged twice anyway, a manager merges the records, which can't be undone. The claims on both stay, and the turns that were spent on all but the first visit come back. Merge before the sale, since a recorded sale never changes.
 
 NOTES.md has the finer rules and the open questions.
@@ -99,7 +99,8 @@ An offer is *by relationship* if it sends a customer back to a claimant, and *by
    - A contact leaves the claims in their order, and a new claim is the youngest. The order of several that come from one visit is only tested.
 6. **Credit.**
    - A sale's shares are whole percentages that total 100. Just those who have a claim are listed, once each and oldest first, and then anyone else whom the manager named.
-   - A closer whose share the manager set gets exactly that. All other shares differ by one point at most. The odd points go to the oldest claims, so if there are fewer points than people the youngest get 0%.
+   - A closer whose share the manager set gets exactly that. All other shares differ by one point at most. The odd points go to the oldest claims, so if more than 100 people share equally the youngest get 0%.
+   - On every route, everyone gets at least 1% of a sale whose event says that a share was set. A share is refused for its size only if the rest can't be divided that way.
    - The sale's event has those shares, is for everyone who is listed, and records whose share was set, if anyone's was. The rest of what it says, such as that a closer had no claim, is only tested. So is that each one's history then shows it.
    - A sale changes no claim and nobody's place, and one that's refused changes nothing.
 7. **The history.** On every route:
@@ -121,7 +122,7 @@ An offer is *by relationship* if it sends a customer back to a claimant, and *by
 **Only tested:**
 - That other actions leave a visitor's passes, a spent turn and the order of claims alone. So it's only tested that a spent turn is still saved when it's due to come back, and that a forgotten pass stays forgotten.
 - That visits' ids follow the order of arrival. The proofs go by id to tell which visit was earlier or first.
-- Which arrivals, shifts, handovers, endings and sales are accepted or refused, beyond what's said above. That includes refusing a sale while its buyer is being served, and `no_other_claim`.
+- Which arrivals, shifts, handovers, endings and sales are accepted or refused, beyond what's said above. That includes refusing a sale while its buyer is being served, and the code that each refusal has.
 - Who may use each route, that a route passes on the values that it was sent, and the replies.
 - The history's wording and filters, who it says acted, its account of skips and of the grounds for a restored turn, and its events for `claim_days` and languages.
 - Searches, `on_file`, corrections, the pages of a merged history, and that a new owner outranks the earlier ones.

@@ -36,6 +36,7 @@ pub fn split_equally(names: [Text]) -> Split {
 pub fn split_with_closer(names: [Text], closer_at: Int, percent: CloserPercent) -> Split {
   require 0 <= closer_at < names.size
   require names.size > 1 or percent == 100
+  require names.size - 1 <= 100 - percent
   claim result.shares.size == names.size
   claim every i in 0..names.size { result.shares[i].salesperson == names[i] }
   claim result.shares[closer_at].percent == percent
@@ -48,9 +49,7 @@ pub fn split_with_closer(names: [Text], closer_at: Int, percent: CloserPercent) 
     }
   }
 
-  claim if names.size - 1 <= 100 - percent {
-    every share in result.shares { share.percent > 0 }
-  }
+  claim every share in result.shares { share.percent > 0 }
 
   var others = copy names
   closer = others.remove(closer_at)

@@ -22,7 +22,7 @@ test percents_with_closer {
   3, 1, 9   => [46, 9, 45]
   4, 3, 50  => [17, 17, 16, 50]
   2, 0, 1   => [1, 99]
-  4, 1, 98  => [1, 98, 1, 0]
-  3, 1, 100 => [0, 100, 0]
+  4, 1, 97  => [1, 97, 1, 1]
+  3, 1, 98  => [1, 98, 1]
   1, 0, 100 => [100]
 }

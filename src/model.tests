@@ -289,6 +289,11 @@ fn Model.sell(
     return "no_other_claim"
   }
 
+  if closer_percent is some(percent)
+      and @claimants(customer).count(name => name != closed_by) > 100 - percent {
+    return "share_too_large"
+  }
+
   @deals.push(deal.lower_ascii())
   done
 }
@@ -716,7 +721,7 @@ test "the model's steps reach every way in which they can end" {
     ("follow up", "done no_claim not_found"),
     ("correct", "done"),
     ("merge", "done not_found same_customer already_here"),
-    ("sell", "done not_found duplicate_deal serving no_claim no_other_claim"),
+    ("sell", "done not_found duplicate_deal serving no_claim no_other_claim share_too_large"),
   ]
 
   var missed = endings.flat_map(((step, codes)) => codes.words().map(code => "{step}: {code}"))

@@ -112,11 +112,23 @@ pub fn record(edit state: State, act: Act, id: Str, new: NewSale) {
 }
 
 fn split_among(names: [Text], new: NewSale) -> Split {
+  // A share is refused only if the rest has nobody to go to, or can't give each of them a point.
+  claim fails
+    == (new.closer_percent is some(percent)
+      and if names.size == 1 { percent != 100 } else { percent + names.size - 1 > 100 })
+
   percent = new.closer_percent else return credit.split_equally(names)
   if names.size == 1 and percent < 100 {
     fail error.conflict(
       "nobody else has a claim on the buyer, so the closer's share has to be 100",
       code: "no_other_claim",
+    )
+  }
+
+  if 100 - percent < names.size - 1 {
+    fail error.conflict(
+      "the closer's share has to leave at least 1% for each other claimant",
+      code: "share_too_large",
     )
   }
 

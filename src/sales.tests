@@ -126,15 +126,15 @@ test "a closer's share is in everyone's history, and changes no claim or place" 
   })
 }
 
-test "the others divide the rest, and are told even if it's nothing or comes out equal"
+test "the others divide the rest, and are told even if it's one point or comes out equal"
     with scenarios {
   with_three_claimants((team, buyer) => {
     for (closer, percent, percents) in [
       ("ann", 55, "55 23 22"),
       ("bo", 9, "46 9 45"),
       ("cy", 33, "34 33 33"),
-      ("ann", 99, "99 1 0"),
-      ("cy", 100, "0 0 100"),
+      ("ann", 97, "97 2 1"),
+      ("cy", 98, "1 1 98"),
     ] {
       deal = "D-{percent}"
       sale = team.owner.post("/sales", buyer.sale_with_share(deal, closer, percent))

@@ -124,16 +124,14 @@ fn merge_into_the_buyer(owner: web.Client, buyer: Str) {
   )
 }
 
-// The closer leaves one point too few for the rest of the team.
+// The closer can have just one point, since the rest of the team needs the other 99.
 fn set_the_closers_share(owner: web.Client, buyer: Str) {
   sale = json.object().put("deal", "é".repeat(50)).put("customer", buyer)
-  oldest_claimant = salesperson(team_size - 1)
-  body = sale.put("closed_by", oldest_claimant).put("closer_percent", 2)
-  percents = owner.post_json<Sale>("/sales", body.finish()).shares.map(share => share.percent)
-  check(
-    percents == [2] + List.filled(team_size - 2, 1) + [0],
-    "only the youngest claim has nothing",
-  )
+  closed = sale.put("closed_by", salesperson(team_size - 1))
+  too_much = web.Request { method: "POST", body: :json(closed.put("closer_percent", 2).finish()) }
+  check(owner.send("/sales", too_much).status() == 409, "two points are too many")
+  shares = owner.post_json<Sale>("/sales", closed.put("closer_percent", 1).finish()).shares
+  check(shares == List.filled(team_size, Share { percent: 1 }), "everyone keeps a point")
 }
 
 fn main() {
