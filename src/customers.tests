@@ -111,6 +111,49 @@ test "a visitor whose name and phone are one customer's has to be looked up" wit
   })
 }
 
+test "an accent, an apostrophe or a space hides no customer" with scenarios {
+  with_team(team => {
+    customers = [
+      ("José Ruiz", "jose+r", "Jose Ruiz"),
+      ("Ayşe Yıldız", "YILDIZ", "AYŞE YILDIZ"),
+      ("Sean O’Brien", "o'brien", "Sean O'Brien"),
+      ("Maria  Lopez", "maria+lopez", "Maria Lopez"),
+    ]
+
+    for (name, _, _) in customers { _ = team.log_as_new(name, "555 0100") }
+    kill()
+    start([])
+    for (name, query, retyped) in customers {
+      expect team.found("name={query}") == name
+      for refused in [
+        team.try_logging(retyped, "555 0100"),
+        team.try_logging(retyped, none, true),
+      ] {
+        expect refused.status() == 409 and refused.text_at("error") == "on_file"
+      }
+    }
+
+    _ = team.log_as_new("Jose Ruiz", "555 0199")
+    expect team.found("name=jos%C3%A9") == "José Ruiz Jose Ruiz"
+  })
+}
+
+// Only a correction can now make such a pair, which earlier releases would log.
+test "two spellings that are on file with one phone are both found, and can be merged"
+    with scenarios {
+  with_team(team => {
+    (first, second) = (team.log_as_new("José Ruiz", "555 0100"), team.log_as_new("Joe"))
+    correction = details("Jose Ruiz", "555 0100").finish()
+    expect team.rita.put("/customers/{second.customer}", correction).status() == 200
+    for visit in [first, second] { expect visit.end_as(team.rita, "left").status() == 200 }
+    kill()
+    start([])
+    expect team.found("name=jose") == "José Ruiz Jose Ruiz"
+    expect second.merge_as(team.owner, first).status() == 200
+    expect team.found("name=jose") == "José Ruiz"
+  })
+}
+
 test "the desk corrects a customer, which is recorded once and isn't a contact" with scenarios {
   with_team(team => {
     maria = team.log_as_new("Maria Lopez", "(555) 010-0100")
