@@ -1,0 +1,127 @@
+// Compares searches and `on_file` with a plain list of customers, through the real routes. Every
+// name is typed afresh each time that it's used, in any of the ways that mean the same.
+import random
+import server/scenarios
+import ./dealership { Team, column, with_team }
+
+// Each row has the ways to type one letter, with the plain one first. No two rows are the same
+// letter, since only the accents of Latin letters are ignored, and no letter is spelled out.
+const letters: List<List<Text>> = [
+  ["a", "A", "á", "Ä", "å", "a\u{301}", "ặ"],
+  ["e", "E", "É", "ễ", "e\u{302}\u{303}"],
+  ["i", "I", "ı", "İ", "í", "i\u{307}"],
+  ["l", "L", "ł", "Ł", "ľ"],
+  ["o", "Ö", "ø", "Ø", "ǿ", "ơ"],
+  ["'", "’"],
+  ["æ", "Æ", "ǣ"],
+  ["и", "И"],
+  ["й", "Й", "и\u{306}"],
+  ["α", "Α"],
+  ["ά", "Ά", "α\u{301}"],
+  ["하"],
+  ["한", "\u{1112}\u{1161}\u{11ab}"],
+]
+
+const gaps: List<List<Text>> = [[" ", "  ", "\t", "\u{a0}", " \u{202f}\n", "\u{3000}"], ["-"]]
+
+fn pick<T: Copy>(edit rng: random.Rng, items: [T]) -> T { items[rng.below(items.size)] }
+
+fn random_name(edit rng: random.Rng) -> Text {
+  var name = ""
+  for word in 0..rng.between(1, 2) {
+    if word > 0 { name.add(pick(edit rng, gaps)[0]) }
+    for _ in 0..rng.between(1, 2) { name.add(pick(edit rng, letters)[0]) }
+  }
+
+  name
+}
+
+fn retyped(edit rng: random.Rng, plain: Str) -> Text {
+  var typed = pick<Text>(edit rng, ["", "", "\u{a0}"])
+  for char in plain.chars {
+    ways = (letters + gaps).first_where(row => row[0] == "{char}") else panic("it has a row")
+    typed.add(pick(edit rng, ways))
+  }
+
+  typed + pick<Text>(edit rng, ["", "", " \t"])
+}
+
+const phones: List<Text?> = [none, none, "unlisted", "0100", "5550100", "5550177", "5550142"]
+
+// `name` is the plain spelling of `typed`.
+data Record { id: Text, typed: Text, name: Text, phone: Text? }
+
+fn Record.is_found_by(self, name: Str, phone: Str) -> Bool {
+  (" " + @name).replace("-", "- ").contains((" " + name).replace("-", "- "))
+    and (@phone else "").ends_with(phone)
+}
+
+fn Record.is_on_file_as(self, name: Str, phone: Text?, is_returning: Bool) -> Bool {
+  @name == name
+    and (is_returning or (phone is not none and phone != "unlisted" and @phone == phone))
+}
+
+// The records are in the order that they were logged.
+data Desk { records: List<Record> = [], names_used: List<Text> = [] }
+
+fn Desk.some_name(edit self, edit rng: random.Rng) -> Text {
+  if @names_used.is_empty() or rng.below(2) == 0 {
+    @names_used.push(random_name(edit rng))
+    return @names_used[@names_used.size - 1]
+  }
+
+  pick(edit rng, @names_used)
+}
+
+fn Desk.log(edit self, team: Team, edit rng: random.Rng) {
+  (name, phone, is_returning) = (@some_name(edit rng), pick(edit rng, phones), rng.below(4) == 0)
+  typed = retyped(edit rng, name)
+  reply = team.try_logging(typed, phone, is_returning)
+  if @records.any(record => record.is_on_file_as(name, phone, is_returning)) {
+    expect reply.status() == 409 and reply.text_at("error") == "on_file"
+    return
+  }
+
+  expect reply.status() == 201
+  visit = dealership.Logged { id: reply.text_at("id"), customer: reply.text_at("customer") }
+  expect visit.end_as(team.rita, "left").status() == 200
+  @records.push(Record { id: visit.customer, typed, name, phone })
+}
+
+fn Desk.correct(edit self, team: Team, edit rng: random.Rng) {
+  (name, phone) = (@some_name(edit rng), pick(edit rng, phones))
+  edit record = @records[rng.below(@records.size)]
+  record = Record { ..record, typed: retyped(edit rng, name), name, phone }
+  body = dealership.details(record.typed, phone).finish()
+  expect team.rita.put("/customers/{record.id}", body).status() == 200
+}
+
+// Looks for any part of a name, which may be empty, or may start in the middle of a word.
+fn Desk.search(edit self, team: Team, edit rng: random.Rng) {
+  chars = @some_name(edit rng).char_list()
+  start = if rng.below(2) == 0 { 0 } else { rng.below(chars.size) }
+  part = chars[start..rng.between(start, chars.size)].map(char => "{char}").join("")
+  (name, phone) = (part.trim(), pick<Text>(edit rng, ["", "", "0100", "50100", "0177"]))
+  query = "name={retyped(edit rng, name).percent_encode()}"
+    + if phone == "" { "" } else { "&phone={phone}" }
+  found = team.ann.get("/customers?{query}")
+  expected =
+    @records.filter(record => record.is_found_by(name, phone)).sorted_by(record => record.name[..])
+  expect column(found, "customers", "name") == expected.map(record => record.typed).join(" ")
+  expect column(found, "customers", "id") == expected.map(record => record.id).join(" ")
+}
+
+test "however names are typed, the desk finds just whom a plain list does" with scenarios {
+  var desk = Desk {}, rng = random.new(each(0..8))
+  with_team(team => {
+    for _ in 0..80 {
+      if desk.records.size >= 2 and rng.below(6) == 0 {
+        desk.correct(team, edit rng)
+      } else {
+        desk.log(team, edit rng)
+      }
+
+      for _ in 0..2 { desk.search(team, edit rng) }
+    }
+  })
+}
