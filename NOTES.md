@@ -1,7 +1,9 @@
 # Notes
 
 ## Open questions
-None.
+SPEC.md and the tickets leave these open. Each has the answer that the program gives today.
+
+- **Is a stroke an accent?** In `ø`, `ł`, `đ`, `ħ` and `ŧ` it is, so `Lukasz` finds `Łukasz`. Other letters that Unicode doesn't split into a letter and a mark, such as `æ`, `œ`, `ð`, `þ` and `ɓ`, are letters of their own.
 
 ## Rules that must always hold
 1. Serving a returning customer never costs me my place.
@@ -40,9 +42,10 @@ None.
 - A claim can lapse while its customer is in the showroom. If they're waiting, they then go to the next claimant or the next in line, and so does the credit.
 - A dismissed salesperson keeps their claims until those lapse, and so their share of a sale. No follow-up can be logged for them. Their name is never used again.
 - Anyone who is on file counts as returning, even if they only asked for directions before. A returning visitor whose name is on file has to be logged by id, so a namesake needs a fuller name.
-- A visitor who is logged by details, as new or as returning, gets 409 `on_file` if one customer has both that name, in any case, and exactly that phone's digits. A phone without digits matches nothing.
+- Searches, their order and both `on_file` checks ignore a name's case, the accents on its Latin letters and white space at its ends. They treat `ı` and `İ` as `i`, `ß` as `ss`, `’` as `'`, and any run of white space as one space. Names are shown as they were typed. Staff names and deal numbers aren't compared this way.
+- A visitor who is logged by details, as new or as returning, gets 409 `on_file` if one customer has both that name and exactly that phone's digits. A phone without digits matches nothing.
 - For `on_file`, a country code makes a different phone. So `+1 555 010 0100` can be logged beside `555 010 0100`, though a search for the shorter one finds both.
-- A search by `name` matches from the start of a name, or from just after any space or hyphen in it, which are the plain ` ` and `-`. One by `phone` compares only the digits 0 to 9, and finds phones that end with them. Fewer than four gets 400, and so does an empty `phone`. Given both, both must match. Each customer appears once, in the order of their whole names.
+- A search by `name` matches from the start of a name, or from just after any white space or plain `-` in it. One by `phone` compares only the digits 0 to 9, and finds phones that end with them. Fewer than four gets 400, and so does an empty `phone`. Given both, both must match. Each customer appears once, in the order of their whole names.
 - The desk's correction replaces a customer's name and phone, even if they then match someone else's, so leaving out `phone` removes it. If either differs at all, a `customer_changed` event gives the old and new values. It isn't a contact.
 - A manager can merge a duplicate into a customer who is kept, with a reason. That can't be undone. It's refused, in this order, for an unknown id (404), two ids that mean one customer (409 `same_customer`), and two records that both have an open visit (409 `already_here`).
   - The kept customer keeps their name and phone, and takes the duplicate's phone only if they have none.

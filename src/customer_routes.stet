@@ -1,6 +1,5 @@
 // The routes for customers, and for the claims on them.
 import json { Json }
-import unicode
 import server/http { Request, Response, SignedIn }
 import server/verbs { Verbs }
 import ./access { Manager }
@@ -50,10 +49,10 @@ data Search {
 
 Search is http.Query { null_is_none = false }
 
-// Finds customers by how a word of their name begins, in any case, and by how their phone ends.
+// Finds customers by how a word of their name begins, and by how their phone ends.
 fn search(_: SignedIn<Text>, request: Request, wanted: Search) -> CustomersReply {
   now = Clock.now()
-  filter = Filter { name: unicode.name_key(wanted.name), digits: lookup.digits_of(wanted.phone) }
+  filter = Filter(wanted.name, wanted.phone)
   database.read(request, state => {
     page = customers.search(state, filter, wanted.from, wanted.limit)
     found = page.items.map(((id, customer)) => describe(id, customer, now))

@@ -1,6 +1,5 @@
 // The people who have visited. Everyone who has been logged stays on file.
 import error
-import unicode
 import server/store
 import ./claims { ClaimDays }
 import ./contacts
@@ -37,7 +36,7 @@ fn if_matching(filter: Filter, id: Str, customer: Customer) -> (Text, Customer)?
 // Someone who has come before may not be on file. But if their name is, a second record would
 // probably take them away from their salesperson, so the desk has to look them up.
 pub fn add(edit state: State, id: Str, customer: Customer, is_returning: Bool) {
-  if is_returning and state.customers.count_by(it => it.name, unicode.name_key(customer.name)) > 0 {
+  if is_returning and state.customers.count_by(it => it.name, lookup.name_key(customer.name)) > 0 {
     fail error.conflict("that name is on file, so log them by their id", code: "on_file")
   }
 
@@ -51,7 +50,7 @@ pub fn add(edit state: State, id: Str, customer: Customer, is_returning: Bool) {
 // The index leaves out a phone that has no digits, so one matches nothing.
 fn has_name_and_phone(state: State, visitor: Customer) -> Bool {
   digits = lookup.digits_of(visitor.phone)
-  key: (Text, Text) = (digits.last_bytes(lookup.fewest_digits), unicode.name_key(visitor.name))
+  key: (Text, Text) = (digits.last_bytes(lookup.fewest_digits), lookup.name_key(visitor.name))
   state.customers
     .all_with_key(it => it.phone_end, key)
     .any(row => lookup.digits_of(row.value().phone) == digits)

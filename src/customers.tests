@@ -60,8 +60,7 @@ test "the indexes hide nobody from a search, in any script" (
     state.customers.insert("{number}", Customer { name, phone })
   }
 
-  name = unicode.name_key(spell(wanted.first_items(each(0..4))))
-  filter = Filter { name, digits: each("", "0000", "00001") }
+  filter = Filter(spell(wanted.first_items(each(0..4))), each("", "0000", "00001"))
   everyone = state.customers.all_by(it => it.name).to_list()
   expect search(state, filter, "", picks.size + 1).items
     == everyone.filter(((_, customer)) => filter.matches(customer.name, customer.phone))

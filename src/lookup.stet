@@ -16,6 +16,33 @@ pub fn digits_of(phone: Str?) -> Text {
   digits
 }
 
+// Two customers have the same name if it has the same key. That ignores case, the accents of Latin
+// letters, the kind of apostrophe, and how words are spaced.
+pub fn name_key(name: Str) -> Text {
+  var key = "", is_after_latin = false
+  for char in unicode.nfd(unicode.name_key(name)).chars {
+    if is_after_latin and unicode.category(char) == :nonspacing_mark { continue }
+    is_after_latin = unicode.script(char) == :latin
+    key.push_char(plain_form(char))
+  }
+
+  unicode.words(unicode.nfc(key)).join(" ")
+}
+
+// Unicode doesn't split these into a plain character and an accent.
+fn plain_form(char: Char) -> Char {
+  match char {
+    '’' => '\''
+    'ı' => 'i'
+    'đ' => 'd'
+    'ħ' => 'h'
+    'ł' => 'l'
+    'ø' => 'o'
+    'ŧ' => 't'
+    else => char
+  }
+}
+
 // The whole name, and what follows each space or hyphen in it.
 pub fn from_each_word(name: Str) -> List<Str> {
   var parts: List<Str> = [name]
@@ -26,10 +53,14 @@ pub fn from_each_word(name: Str) -> List<Str> {
   parts
 }
 
-// What a search asks for. `name` is a `unicode.name_key`, and either may be empty.
-pub data Filter { name: Text, digits: Text }
+// What a search asks for. Either part may be empty.
+pub type Filter { pub readonly name: Text, pub readonly digits: Text }
+
+pub fn Filter.new(name: Str, phone: Str?) -> Filter {
+  Filter { name: name_key(name), digits: digits_of(phone) }
+}
 
 pub fn Filter.matches(self, name: Str, phone: Str?) -> Bool {
   digits_of(phone).ends_with(@digits)
-    and from_each_word(unicode.name_key(name)).any(part => part.starts_with(@name))
+    and from_each_word(name_key(name)).any(part => part.starts_with(@name))
 }

@@ -4,6 +4,13 @@ import random
 import server/scenarios
 import ./dealership { Team, column, with_team }
 
+test name_key {
+  "Đặng Ħal Ŧor"     => "dang hal tor"
+  "Müller Mueller"   => "muller mueller"
+  "Strauß Æbelø Þóð" => "strauss æbelo þoð"
+  "हिंदी"             => "हिंदी"
+}
+
 // Each row has the ways to type one letter, with the plain one first. No two rows are the same
 // letter, since only the accents of Latin letters are ignored, and no letter is spelled out.
 const letters: List<List<Text>> = [

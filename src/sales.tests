@@ -276,3 +276,11 @@ test "a sale with a closer's share reads the same after a merge and a restart" w
     expect team.rita.get("/sales/{sale.text_at("id")}").body == sale.body
   })
 }
+
+test "an accent or a space still makes another deal's number" with scenarios {
+  with_three_claimants((team, buyer) => {
+    for deal in ["E 1", "É 1", "E  1"] {
+      expect team.owner.post("/sales", buyer.sale(deal)).status() == 201
+    }
+  })
+}

@@ -54,7 +54,7 @@ pub data CustomerIndexes {
 
 pub CustomerIndexes is store.Indexes<Text, Customer> {
   fn add_keys(edit self, _id: Text, customer: Customer) {
-    (name, digits) = (unicode.name_key(customer.name), lookup.digits_of(customer.phone))
+    (name, digits) = (lookup.name_key(customer.name), lookup.digits_of(customer.phone))
     @name.add(name)
     for part in lookup.from_each_word(name) {
       @word_start.add((part.first_bytes(lookup.initial_bytes), name))
