@@ -55,6 +55,42 @@ test "a kept phone stays, and the duplicate's details are left only in the histo
   })
 }
 
+test "a duplicate's name and phone find the kept customer, whatever happens later" with scenarios {
+  with_team(team => {
+    visits = [
+      ("Maria Lopez", "555 0100"),
+      ("Maria Garcia", "555 0177"),
+      ("Mia Long", "555 0142"),
+    ].map(((name, phone)) => team.log_as_new(name, phone))
+    for visit in visits { expect visit.end_as(team.rita, "left").status() == 200 }
+    (lopez, garcia, long) = (visits[0], visits[1], visits[2])
+
+    expect garcia.merge_as(team.owner, lopez).status() == 200
+    for query in ["phone=0177", "name=garcia", "name=maria", "name=lopez&phone=0177"] {
+      expect team.found(query) == "Maria Lopez"
+      expect column(team.ann.get("/customers?{query}"), "customers", "phone") == "555 0100"
+    }
+
+    for refused in [
+      team.try_logging("Maria Lopez", "555 0177"),
+      team.try_logging("Maria Garcia", "555 0177"),
+      team.try_logging("Maria Garcia", none, is_returning: true),
+    ] {
+      expect refused.status() == 409 and refused.text_at("error") == "on_file"
+    }
+
+    expect lopez.merge_as(team.owner, long).status() == 200
+    expect team.rita.put("/customers/{long.customer}", details("Mia Lang").finish()).status() == 200
+    kill()
+    start([])
+    for query in ["name=garcia", "phone=0177", "phone=0100"] {
+      expect team.found(query) == "Mia Lang"
+    }
+
+    expect team.found("phone=0142") == "" and team.found("name=long") == ""
+  })
+}
+
 fn handed_over(visit: Logged, giver: TestClient, receiver: TestClient) -> Logged {
   expect visit.claim_as(giver).status() == 200
   expect visit.hand_over_as(giver, receiver.name).status() == 200
