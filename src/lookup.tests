@@ -1,5 +1,6 @@
 // Compares searches and `on_file` with a plain list of customers, through the real routes. Every
 // name is typed afresh each time that it's used, in any of the ways that mean the same.
+import json
 import random
 import server/scenarios
 import ./dealership { Team, column, with_team }
@@ -55,17 +56,22 @@ fn retyped(edit rng: random.Rng, plain: Str) -> Text {
 
 const phones: List<Text?> = [none, none, "unlisted", "0100", "5550100", "5550177", "5550142"]
 
-// `name` is the plain spelling of `typed`.
-data Record { id: Text, typed: Text, name: Text, phone: Text? }
+// `name` is the plain spelling of `typed`. `merged` has each duplicate as it was at its merge.
+data Record { id: Text, typed: Text, name: Text, phone: Text?, merged: List<Record> = [] }
+
+fn Record.any_part(self, is_wanted: fn(Record) -> Bool) -> Bool {
+  is_wanted(self) or @merged.any(part => is_wanted(part))
+}
 
 fn Record.is_found_by(self, name: Str, phone: Str) -> Bool {
-  (" " + @name).replace("-", "- ").contains((" " + name).replace("-", "- "))
-    and (@phone else "").ends_with(phone)
+  @any_part(it => (" " + it.name).replace("-", "- ").contains((" " + name).replace("-", "- ")))
+    and @any_part(it => (it.phone else "").ends_with(phone))
 }
 
 fn Record.is_on_file_as(self, name: Str, phone: Text?, is_returning: Bool) -> Bool {
-  @name == name
-    and (is_returning or (phone is not none and phone != "unlisted" and @phone == phone))
+  has_digits = phone is not none and phone != "unlisted"
+  @any_part(it => it.name == name)
+    and (is_returning or (has_digits and @any_part(it => it.phone == phone)))
 }
 
 // The records are in the order that they were logged.
@@ -103,29 +109,48 @@ fn Desk.correct(edit self, team: Team, edit rng: random.Rng) {
   expect team.rita.put("/customers/{record.id}", body).status() == 200
 }
 
+// Whatever the list says, the details that found either record still find the customer.
+fn Desk.merge(edit self, team: Team, edit rng: random.Rng) {
+  duplicate = @records.remove(rng.below(@records.size))
+  edit kept = @records[rng.below(@records.size)]
+  queries = ([copy kept, duplicate] + kept.merged + duplicate.merged).map(part => {
+    query_for(part.typed, (part.phone else "").replace("unlisted", ""))
+  })
+
+  body = json.object().put("duplicate", duplicate.id).put("reason", "Logged twice.")
+  expect team.owner.post("/customers/{kept.id}/merge", body.finish()).status() == 200
+  for query in queries { expect team.ann.get(query).contains(kept.id) }
+
+  kept.phone = kept.phone else duplicate.phone
+  kept.merged.append([duplicate] + duplicate.merged)
+}
+
+fn query_for(name: Str, phone: Str) -> Text {
+  "/customers?name={name.percent_encode()}" + if phone == "" { "" } else { "&phone={phone}" }
+}
+
 // Looks for any part of a name, which may be empty, or may start in the middle of a word.
 fn Desk.search(edit self, team: Team, edit rng: random.Rng) {
   chars = @some_name(edit rng).char_list()
   start = if rng.below(2) == 0 { 0 } else { rng.below(chars.size) }
   part = chars[start..rng.between(start, chars.size)].map(char => "{char}").join("")
   (name, phone) = (part.trim(), pick<Text>(edit rng, ["", "", "0100", "50100", "0177"]))
-  query = "name={retyped(edit rng, name).percent_encode()}"
-    + if phone == "" { "" } else { "&phone={phone}" }
-  found = team.ann.get("/customers?{query}")
+  found = team.ann.get(query_for(retyped(edit rng, name), phone))
   expected =
     @records.filter(record => record.is_found_by(name, phone)).sorted_by(record => record.name[..])
   expect column(found, "customers", "name") == expected.map(record => record.typed).join(" ")
   expect column(found, "customers", "id") == expected.map(record => record.id).join(" ")
 }
 
-test "however names are typed, the desk finds just whom a plain list does" with scenarios {
+test "however names are typed or merged, the desk finds just whom a plain list does"
+    with scenarios {
   var desk = Desk {}, rng = random.new(each(0..8))
   with_team(team => {
     for _ in 0..80 {
-      if desk.records.size >= 2 and rng.below(6) == 0 {
-        desk.correct(team, edit rng)
-      } else {
-        desk.log(team, edit rng)
+      match rng.below(8) {
+        0 if desk.records.size >= 2 => desk.correct(team, edit rng)
+        1 | 2 if desk.records.size >= 2 => desk.merge(team, edit rng)
+        else => desk.log(team, edit rng)
       }
 
       for _ in 0..2 { desk.search(team, edit rng) }

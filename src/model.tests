@@ -30,7 +30,8 @@ data Guest {
   served_by: List<Text> = [],  // The last is with them now.
 }
 
-data Record { id: Text, name: Text, phone: Text? }
+// `merged` has each of its duplicates, as it was at its merge.
+data Record { id: Text, name: Text, phone: Text?, merged: List<Record> = [] }
 
 fn Record.digits(self) -> List<u8> { (@phone else "").bytes.filter(byte => byte is '0'..='9') }
 
@@ -180,8 +181,10 @@ fn Model.end_shift(edit self, by: Str, name: Str) -> Text {
 fn Model.arrive(edit self, new: Guest, record: Record?) -> Text {
   if record is some(given) {
     for each in @on_file {
-      if each.name.lower_ascii() != given.name.lower_ascii() { continue }
-      has_same_phone = each.digits() == given.digits() and not given.digits().is_empty()
+      parts = [each] + each.merged
+      if parts.all(part => part.name.lower_ascii() != given.name.lower_ascii()) { continue }
+      has_same_phone =
+        parts.any(part => part.digits() == given.digits()) and not given.digits().is_empty()
       if new.is_returning or has_same_phone { return "on_file" }
     }
 
@@ -307,6 +310,7 @@ fn Model.merge(edit self, kept: Str, duplicate: Str) -> Text {
   gone = @on_file.remove(@file_number(duplicate))
   number = @file_number(kept)
   if @on_file[number].phone is none { @on_file[number].phone = gone.phone }
+  @on_file[number].merged.append([gone] + gone.merged)
   @merged_into[duplicate] = kept
 
   visits = @arrivals.filter(guest => both.has(guest.customer))
@@ -521,7 +525,7 @@ fn World.follow_up(edit self, customer: Str, name: Str) {
 
 fn World.correct(edit self, new: Record) {
   number = @model.file_number(new.id)
-  corrected = Record { ..new, id: @model.meant_by(new.id) }
+  corrected = Record { ..@model.on_file[number], name: new.name, phone: new.phone }
   events = @real.history.size() + if corrected != @model.on_file[number] { 1 } else { 0 }
   @model.on_file[number] = corrected
   @attempt("correct", done, (state, act) => {
@@ -675,7 +679,7 @@ fn World.compare(self) {
   }
 
   expect @real.customers.size() == @model.on_file.size
-  for Record { id, name, phone } in @model.on_file {
+  for Record { id, name, phone, .. } in @model.on_file {
     customer = customers.find(@real, id)
     expect customer.name == name and customer.phone == phone
     contacts = @model.contacts.filter(contact => contact.customer == id)
