@@ -21,6 +21,7 @@ SPEC.md and the tickets leave these open. Each has the answer that the program g
 13. No merge or correction changes a recorded sale or event.
 14. Whenever a manager has set a share of a sale that I'm in, my history says so.
 15. When a manager sets a share, everyone in that sale gets at least 1%.
+16. A search that found my customer before a merge still finds them after it.
 
 ## Other rules
 - An offer isn't a reservation. It can move to someone else until it's claimed, as when a turn is restored, and it never times out. The desk passes for someone who doesn't come, which costs them the turn.
@@ -45,14 +46,15 @@ SPEC.md and the tickets leave these open. Each has the answer that the program g
 - Searches, their order and both `on_file` checks ignore a name's case, the accents on its Latin letters and white space at its ends. They treat `ı` and `İ` as `i`, `ß` as `ss`, `’` as `'`, and any run of white space as one space. Names are shown as they were typed. Staff names and deal numbers aren't compared this way.
 - A visitor who is logged by details, as new or as returning, gets 409 `on_file` if one customer has both that name and exactly that phone's digits. A phone without digits matches nothing.
 - For `on_file`, a country code makes a different phone. So `+1 555 010 0100` can be logged beside `555 010 0100`, though a search for the shorter one finds both.
-- A search by `name` matches from the start of a name, or from just after any white space or plain `-` in it. One by `phone` compares only the digits 0 to 9, and finds phones that end with them. Fewer than four gets 400, and so does an empty `phone`. Given both, both must match. Each customer appears once, in the order of their whole names.
+- A search by `name` matches from the start of a name, or from just after any white space or plain `-` in it. One by `phone` compares only the digits 0 to 9, and finds phones that end with them. Fewer than four gets 400, and so does an empty `phone`. Given both, both must match. Each customer appears once, with their own name and phone, in the order of that whole name.
 - The desk's correction replaces a customer's name and phone, even if they then match someone else's, so leaving out `phone` removes it. If either differs at all, a `customer_changed` event gives the old and new values. It isn't a contact.
 - A manager can merge a duplicate into a customer who is kept, with a reason. That can't be undone. It's refused, in this order, for an unknown id (404), two ids that mean one customer (409 `same_customer`), and two records that both have an open visit (409 `already_here`).
   - The kept customer keeps their name and phone, and takes the duplicate's phone only if they have none.
   - Every unlapsed claim on either record stays, with its time. Someone who has both keeps the later time and the older position. Claims on the record whose first visit came earlier count as older, and otherwise keep their order. A merge isn't a contact, and revives nothing.
   - All visits of both show the kept id and name. The earliest stays as it was logged, so if it's still waiting it can still cost a turn. The rest count as returning. Each turn that's still spent on those comes back in its old place, except to the dismissed, with a `turn_restored` event that gives the merge as its grounds.
   - If the customer is waiting, all passes on that visit are forgotten. If they're being served, that goes on.
-  - The duplicate's id means the kept customer in every request, also after further merges. Searches and `on_file` no longer see the duplicate.
+  - The duplicate's id means the kept customer in every request, also after further merges.
+  - The name and phone that the duplicate had at the merge count as the kept customer's too, also after corrections and further merges. Searches and `on_file` match any of a customer's names together with any of their phones. Nothing removes them.
   - A `customers_merged` event gives the reason, and both names and phones as they were. It's in the history of the customer and of everyone who then has a claim on them, and comes before the events for the turns.
   - The customer's history has both records' events, and so does a later sale's. Earlier events and sales read as before, with their `customer` ids and a sale's `history`. A `next` from before the merge goes on from the same event, through both records.
 - A customer has one visit at a time. A sale can't be recorded while they're being served.

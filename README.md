@@ -29,7 +29,7 @@ In another shell, hire a salesperson and take a visitor through to a sale:
 - **Restored turns.** If a visitor only wanted directions, every turn that was spent on them comes back in its old place. A manager can restore any other, with a reason. Someone who holds one can't end their own shift while they're offered a visitor by rotation. The service can't stop someone who steps out before the visitor is logged.
 - **Claims.** Everyone who served a visit that ends as `helped` gets a claim on the customer. It lapses `claim_days` after their own last contact, which is a visit or a logged follow-up, unless an earlier contact gave it longer. A returning customer goes to the oldest claimant who is on duty, and waits if they're busy. If that claimant passes, or the desk does for them, they're asked again when they next finish with someone.
 - **Credit.** Those with a claim share a sale equally, and odd points go to the oldest claims, as in 34, 33 and 33. A manager can instead set the share of whoever closed the sale, claim or no claim. The other claimants then divide the rest in the same way, and each one's history says that the share was set. It has to leave each of them at least 1% (409 `share_too_large`), and if there's no other claimant it has to be 100 (409 `no_other_claim`).
-- **Duplicates.** The desk finds a customer by any word of their name or the end of their phone, and can't log the same name and phone twice. Case, accents on Latin letters, spacing, and `’` for `'` make no difference to a name. Other spellings do, so `Mueller` doesn't find `Müller`, and nor are accents ignored in other alphabets. The check needs exactly the same digits, so a phone with a country code counts as different from the same one without. If someone is logged twice anyway, a manager merges the records, which can't be undone. The claims on both stay, and the turns that were spent on all but the first visit come back. Merge before the sale, since a recorded sale never changes.
+- **Duplicates.** The desk finds a customer by any word of their name or the end of their phone, and can't log the same name and phone twice. Case, accents on Latin letters, spacing, and `’` for `'` make no difference to a name. Other spellings do, so `Mueller` doesn't find `Müller`, and nor are accents ignored in other alphabets. The check needs exactly the same digits, so a phone with a country code counts as different from the same one without. If someone is logged twice anyway, a manager merges the records, which can't be undone. The claims on both stay, and the turns that were spent on all but the first visit come back. The duplicate's name and phone go on finding the customer, and count for `on_file`. That doesn't hold for merges made by a release that didn't keep them: those duplicates' details are only in the history. Merge before the sale, since a recorded sale never changes.
 
 NOTES.md has the finer rules and the open questions.
 
@@ -109,6 +109,7 @@ An offer is *by relationship* if it sends a customer back to a claimant, and *by
    - The history and the sales are never rewritten.
 8. **Merges.**
    - Two different customers can be merged unless both have an open visit. The kept one keeps their name and any phone, and no other customer changes.
+   - The duplicate's name and phone are saved with the kept customer, as are those from either one's earlier merges. That searches and `on_file` then find them, and that other actions leave them alone, is only tested.
    - Each claim then lapses at the later of its times on the two records. Those on the record that had the first visit are older, and otherwise they keep their order.
    - Every visit of both is the kept customer's, and all but the first are returning. One that's waiting has no passes left, and one that's being served goes on.
    - Nobody loses a place. Each turn that's still spent on a later visit comes back once, in its old place, to everyone who hasn't been dismissed. No other visit's turn does.

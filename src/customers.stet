@@ -30,30 +30,35 @@ pub fn search(state: State, filter: Filter, from: Str, limit: Int) -> store.Page
 }
 
 fn if_matching(filter: Filter, id: Str, customer: Customer) -> (Text, Customer)? {
-  if filter.matches(customer.name, customer.phone) { (id, customer) } else { none }
+  if filter.matches(customer.names(), customer.phones()) { (id, customer) } else { none }
 }
 
 // Someone who has come before may not be on file. But if their name is, a second record would
 // probably take them away from their salesperson, so the desk has to look them up.
 pub fn add(edit state: State, id: Str, customer: Customer, is_returning: Bool) {
-  if is_returning and state.customers.count_by(it => it.name, lookup.name_key(customer.name)) > 0 {
+  name = lookup.name_key(customer.name)
+  if is_returning and has_name(state, name) {
     fail error.conflict("that name is on file, so log them by their id", code: "on_file")
   }
 
-  if has_name_and_phone(state, customer) {
+  if has_name_and_phone(state, name, lookup.digits_of(customer.phone)) {
     fail error.conflict("that name and phone are on file, so log them by their id", code: "on_file")
   }
 
   state.customers.insert(id, customer)
 }
 
-// The index leaves out a phone that has no digits, so one matches nothing.
-fn has_name_and_phone(state: State, visitor: Customer) -> Bool {
-  digits = lookup.digits_of(visitor.phone)
-  key: (Text, Text) = (digits.last_bytes(lookup.fewest_digits), lookup.name_key(visitor.name))
-  state.customers
-    .all_with_key(it => it.phone_end, key)
-    .any(row => lookup.digits_of(row.value().phone) == digits)
+fn has_name(state: State, name: Str) -> Bool {
+  state.customers.count_by(it => it.name, name) > 0
+    or state.customers.count_by(it => it.alias, name) > 0
+}
+
+fn has_name_and_phone(state: State, name: Str, digits: Str) -> Bool {
+  if digits.is_empty() { return false }
+  key: (Text, Text) = (digits.last_bytes(lookup.fewest_digits), name)
+  namesakes = state.customers.all_with_key(it => it.phone_end, key).values()
+    + state.customers.all_with_key(it => it.alias, name).values()
+  namesakes.any(customer => customer.phones().any(phone => lookup.digits_of(phone) == digits))
 }
 
 // The new details may match another customer's, since the two may be one person and need merging.

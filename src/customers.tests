@@ -63,7 +63,7 @@ test "the indexes hide nobody from a search, in any script" (
   filter = Filter(spell(wanted.first_items(each(0..4))), each("", "0000", "00001"))
   everyone = state.customers.all_by(it => it.name).to_list()
   expect search(state, filter, "", picks.size + 1).items
-    == everyone.filter(((_, customer)) => filter.matches(customer.name, customer.phone))
+    == everyone.filter(((_, customer)) => filter.matches(customer.names(), customer.phones()))
 }
 
 fn spell(picks: [u8]) -> Text {

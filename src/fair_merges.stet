@@ -1,6 +1,7 @@
 // What it means for a merge to be fair. This speaks only of the stored rows, and shares no code
 // with merging.stet.
 import ./claims
+import ./events { Details }
 import ./state { State }
 
 pub spec fn has_open_visit(state: State, customer: Str) -> Bool {
@@ -29,6 +30,19 @@ pub spec fn leaves_one_record(
       id == kept_id
         or id == duplicate_id
         or identical(after.customers.row(id), before.customers.row(id))
+    }
+}
+
+// The kept customer's aliases are just the duplicate's name and phone, and the aliases of both.
+pub spec fn keeps_details(before: State, after: State, kept_id: Str, duplicate_id: Str) -> Bool {
+  before.customers.row(kept_id) is some(kept)
+    and before.customers.row(duplicate_id) is some(duplicate)
+    and after.customers.row(kept_id) is some(merged)
+    and every details: Details {
+      merged.aliases.has(details)
+        == ((details.name == duplicate.name and details.phone == duplicate.phone)
+          or kept.aliases.has(details)
+          or duplicate.aliases.has(details))
     }
 }
 

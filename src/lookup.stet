@@ -60,7 +60,7 @@ pub fn Filter.new(name: Str, phone: Str?) -> Filter {
   Filter { name: name_key(name), digits: digits_of(phone) }
 }
 
-pub fn Filter.matches(self, name: Str, phone: Str?) -> Bool {
-  digits_of(phone).ends_with(@digits)
-    and from_each_word(name_key(name)).any(part => part.starts_with(@name))
+pub fn Filter.matches(self, names: [Text], phones: [Text?]) -> Bool {
+  phones.any(phone => digits_of(phone).ends_with(@digits))
+    and names.any(name => from_each_word(name_key(name)).any(part => part.starts_with(@name)))
 }

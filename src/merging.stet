@@ -20,6 +20,10 @@ pub fn merge(edit state: State, act: Act, kept_id: Str, duplicate_id: Str, reaso
   }
 
   claim if succeeds {
+    fair_merges.keeps_details(old state, state, kept_id, duplicate_id)
+  }
+
+  claim if succeeds {
     fair_merges.is_told(old state, state, kept_id, duplicate_id, act.at)
   }
 
@@ -73,7 +77,8 @@ pub fn merge(edit state: State, act: Act, kept_id: Str, duplicate_id: Str, reaso
   }
 
   phone = kept.phone else duplicate.phone
-  state.customers.put(kept_id, Customer { ..kept, phone, claims: combined })
+  aliases = kept.aliases + [duplicate.details()] + duplicate.aliases
+  state.customers.put(kept_id, Customer { ..kept, phone, claims: combined, aliases })
   state.customers.remove(duplicate_id)
   state.record_for_customer(act, kept_id, :customers_merged(Merge {
     duplicate_id,

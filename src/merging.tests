@@ -44,14 +44,14 @@ test "a merge keeps the claims and visits of both, and restores a turn, whicheve
   })
 }
 
-test "a kept phone stays, and the duplicate's details are left only in the history" with scenarios {
+test "a kept phone stays, and the history gives the details of both" with scenarios {
   with_two_records((team, _, q) => {
     r = team.log_as_new("R", "555-0177")
     expect q.merge_as(team.owner, r).text_at("phone") == "555-0177"
     expect team.cy.get("/history?customer={r.customer}").text_at("events.0.explanation")
       == "Q with phone 555-0100 was merged into R with phone 555-0177: Logged twice."
-    expect team.found("phone=0100") == "" and team.found("name=q") == ""
-    expect team.try_logging("Q", "555-0100", is_returning: true).status() == 201
+    expect team.found("phone=0100") == "R" and team.found("name=q") == "R"
+    expect team.try_logging("Q", "555-0100", is_returning: true).text_at("error") == "on_file"
   })
 }
 

@@ -41,27 +41,46 @@ pub type CustomerName = Text
 
 pub type Phone = Text where 1 <= it.char_count() <= 50, "must have 1 to 50 characters"
 
-pub data Customer { name: CustomerName, phone: Phone?, claims: Claims = Claims() }
+// `aliases` has the name and phone that each of their duplicates had at its merge.
+pub data Customer {
+  name: CustomerName,
+  phone: Phone?,
+  claims: Claims = Claims(),
+  aliases: List<Details> = [],
+}
 
 pub fn Customer.details(self) -> Details { Details { name: @name, phone: @phone } }
 
-// Each key ends with the name, so that a search gives the same order whichever index it uses.
+// They're found by any of these names, together with any of these phones. Their own come first.
+pub fn Customer.names(self) -> List<Text> { [copy @name] + @aliases.map(alias => alias.name) }
+pub fn Customer.phones(self) -> List<Text?> { [copy @phone] + @aliases.map(alias => alias.phone) }
+
+// Each key that a search walks ends with the customer's own name, so that it gives them once, and
+// in the same order whichever index it uses.
 pub data CustomerIndexes {
   name: store.Index<Text>,
   word_start: store.Index<(Text, Text)>,
   phone_end: store.Index<(Text, Text)>,
+  alias: store.Index<Text>,
 }
 
 pub CustomerIndexes is store.Indexes<Text, Customer> {
   fn add_keys(edit self, _id: Text, customer: Customer) {
-    (name, digits) = (lookup.name_key(customer.name), lookup.digits_of(customer.phone))
-    @name.add(name)
-    for part in lookup.from_each_word(name) {
-      @word_start.add((part.first_bytes(lookup.initial_bytes), name))
+    names = customer.names().map(name => lookup.name_key(name))
+    own_name = names[0]
+    @name.add(own_name)
+    for name in names[1..] { @alias.add(name) }
+    for name in names {
+      for part in lookup.from_each_word(name) {
+        @word_start.add((part.first_bytes(lookup.initial_bytes), own_name))
+      }
     }
 
-    if digits.is_empty() { return }
-    @phone_end.add((digits.last_bytes(lookup.fewest_digits), name))
+    for phone in customer.phones() {
+      digits = lookup.digits_of(phone)
+      if digits.is_empty() { continue }
+      @phone_end.add((digits.last_bytes(lookup.fewest_digits), own_name))
+    }
   }
 }
 
