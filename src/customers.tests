@@ -216,8 +216,7 @@ test "a customer comes back to their salesperson, who keeps their place" with sc
     expect visit.claim_as(team.bo).text_at("error") == "not_their_turn"
     expect visit.claim_as(team.ann).status() == 200
     expect team.line() == "bo cy ann"
-    expect team.latest(visit)
-      == "ann held the relationship, claimed the visitor and kept their place, since the visitor had come before."
+    expect team.latest(visit) == held_the_relationship("ann")
   })
 }
 
@@ -301,6 +300,80 @@ test "finishing leaves a colleague's pass, and a pass on someone else's customer
     expect rae.end_as(team.ann, "helped").status() == 200
     expect pat.pass_as(team.ann).json_at("offer.skipped")
       == `[{"salesperson":"bo","reason":"passed"},{"salesperson":"ann","reason":"passed"}]`
+  })
+}
+
+test "someone who is free takes back the pass on their waiting customer" with scenarios {
+  with_pair(team => {
+    first = team.new_visitor()
+    first.served_by(team.ann)
+    expect team.new_visitor().claim_as(team.bo).status() == 200
+    pat = team.comes_back(first)
+    expect team.rita.post(pat.path("pass"), naming("ann")).status() == 200
+    quinn = team.new_visitor()
+    expect team.greeter(pat) == "nobody" and team.greeter(quinn) == "ann"
+    expect pat.pass_as(team.ann).text_at("error") == "not_their_turn"
+
+    client = if each(true, false) { team.ann } else { team.rita }
+    expect client.post(pat.path("claim"), naming("ann")).status() == 200
+    expect team.line() == "ann bo" and team.greeter(quinn) == "nobody"
+    expect team.latest(pat) == held_the_relationship("ann")
+    expect pat.end_as(team.ann, "helped").status() == 200
+    expect team.owner.post("/sales", pat.sale("D-1")).json_at("shares")
+      == `[{"salesperson":"ann","percent":100}]`
+  })
+}
+
+fn held_the_relationship(name: Str) -> Text {
+  "{name} held the relationship, claimed the visitor and kept their place, since the visitor had come before."
+}
+
+test "a pass can't be taken back while an older claimant is offered the customer" with scenarios {
+  with_anns_customer((team, first) => {
+    expect team.ann.delete("/staff/ann/shift").status() == 204
+    team.comes_back(first).served_by(team.bo)
+    expect claimants(team, first) == "ann bo"
+    pat = team.comes_back(first)
+    expect pat.pass_as(team.bo).text_at("offer.salesperson") == "cy"
+    expect team.ann.put("/staff/ann/shift", "").status() == 204
+    expect team.greeter(pat) == "ann"
+    expect pat.claim_as(team.bo).text_at("error") == "not_their_turn"
+
+    expect pat.pass_as(team.ann).text_at("offer.salesperson") == "cy"
+    line = team.line()
+    expect pat.claim_as(team.bo).status() == 200
+    expect team.line() == line
+  })
+}
+
+test "a pass is taken back from a younger claimant, or in a new round, but not off duty"
+    with scenarios {
+  with_anns_customer((team, first) => {
+    covered = team.comes_back(first)
+    expect covered.pass_as(team.ann).status() == 200
+    covered.served_by(team.bo)
+    pat = team.comes_back(first)
+    expect pat.pass_as(team.ann).status() == 200
+    expect team.offer(pat) == "bo by relationship"
+    expect team.ann.delete("/staff/ann/shift").status() == 204
+    expect pat.claim_as(team.ann).text_at("error") == "not_their_turn"
+    expect team.ann.put("/staff/ann/shift", "").status() == 204
+    if each(false, true) {
+      for name in ["bo", "cy"] {
+        expect team.rita.delete("/staff/{name}/shift").status() == 204
+      }
+
+      expect team.offer(pat) == "ann by rotation"
+    }
+
+    expect pat.claim_as(team.ann).status() == 200
+    expect team.latest(pat) == held_the_relationship("ann")
+  })
+}
+
+test "someone who is serving can't take back a pass" with scenarios {
+  with_a_rush((team, Rush { pat, .. }) => {
+    expect pat.claim_as(team.ann).text_at("error") == "not_their_turn"
   })
 }
 
