@@ -113,6 +113,19 @@ pub spec fn can_take_back(state: State, name: Str, visit: Visit, now: Moment) ->
     and not has_passed(name, visit)
 }
 
+// They're free, and nothing but their own pass keeps them from being offered their own customer.
+pub spec fn may_take_back_pass(state: State, name: Str, id: Str, now: Moment) -> Bool {
+  state.visits.row(id) is some(visit)
+    and state.customers.row(visit.customer) is some(customer)
+    and has_passed(name, visit)
+    and customer.claims.is_held_by(name, now)
+    and is_on_duty(state, name)
+    and not is_serving(state, name)
+    and every other: Text {
+      not (can_take_back(state, other, visit, now) and customer.claims.is_older(other, name))
+    }
+}
+
 // Someone who has passed is asked again only once everyone on duty has.
 pub spec fn is_asked(state: State, name: Str, visit: Visit) -> Bool {
   is_on_duty(state, name)

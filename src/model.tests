@@ -199,10 +199,12 @@ fn Model.arrive(edit self, new: Guest, record: Record?) -> Text {
 
 fn Model.claim_visitor(edit self, visit: Str, name: Str) -> Text {
   if not @is_waiting(visit) { return "not_waiting" }
-  if @greeters().get(visit) != name { return "not_their_turn" }
-  if @is_serving(name) { return "serving" }
   index = @find_guest(visit) else panic("they're waiting")
   guest = @guests[index]
+  unpassed = Guest { ..guest, passed: guest.passed.filter(each => each != name) }
+  takes_back = not @is_serving(name) and @own_salesperson(unpassed) == name
+  if @greeters().get(visit) != name and not takes_back { return "not_their_turn" }
+  if @is_serving(name) { return "serving" }
   @spend(name, guest)
   @guests[index].served_by.push(name)
   @renew(guest.customer, name)
@@ -358,7 +360,7 @@ data World {
   hired: List<Text> = [],
   customers: List<Text> = [],
   visits: List<Text> = [],
-  seen: Set<Text> = Set(),  // how each kind of step has ended, as in "claim: not_their_turn"
+  seen: Set<Text> = Set(),  // how each kind of step has ended, as in "pass: not_their_turn"
 }
 
 fn World.now(self) -> Moment { Moment.epoch() + 24h * @model.day }
@@ -484,8 +486,9 @@ fn World.arrive(edit self, customer: Str, record: Record?, language: Str, is_ret
 }
 
 fn World.claim_visitor(edit self, visit: Str, name: Str) {
+  step = if @model.greeters().get(visit) == name { "claim" } else { "claim with no offer" }
   expected = @model.claim_visitor(visit, name)
-  @attempt("claim", expected, (state, act) => showroom.claim_visitor(edit state, act, visit, name))
+  @attempt(step, expected, (state, act) => showroom.claim_visitor(edit state, act, visit, name))
 }
 
 fn World.pass_visitor(edit self, visit: Str, name: Str) {
@@ -612,7 +615,7 @@ fn World.take_a_step(edit self, edit rng: random.Rng) {
     else => manager
   }
 
-  match rng.below(52) {
+  match rng.below(55) {
     0..=3 => @start_shift(name)
     4 => @end_shift(manager, name)
     5 => @end_shift(greeter, if rng.below(8) == 0 { name } else { greeter })
@@ -656,6 +659,10 @@ fn World.take_a_step(edit self, edit rng: random.Rng) {
       }
 
       @merge(known else return, other else return)
+    }
+    50..=52 => {
+      guest = rng.choice(@model.guests.filter(each => not each.passed.is_empty())) else return
+      @claim_visitor(guest.visit, guest.passed[rng.below(guest.passed.size)])
     }
     else => @model.next_day()
   }
@@ -717,7 +724,8 @@ test "the model's steps reach every way in which they can end" {
     ("start shift", "done not_found"),
     ("end shift", "done not_allowed not_found serving has_offer"),
     ("arrive", "done on_file already_here"),
-    ("claim", "done not_waiting not_their_turn serving"),
+    ("claim", "done serving"),
+    ("claim with no offer", "done not_waiting not_their_turn"),
     ("pass", "done not_waiting not_their_turn"),
     ("hand over", "done not_allowed not_served not_found unavailable has_offer"),
     ("end", "done not_allowed ended not_served served"),

@@ -49,10 +49,33 @@ spec fn owes_turn(state: State, id: Str, name: Str) -> Bool {
 }
 
 pub fn claim_visitor(edit state: State, act: Act, id: Str, name: Str) {
-  // Whoever is offered the visitor can claim them once they're free, and nobody else can.
-  claim if succeeds { floor.offers(old state, act.at).get(id)?.salesperson == name }
+  // Whoever is offered the visitor can claim them once they're free. So can a claimant who takes
+  // back their pass, which the history tells as a claim by relationship. Nobody else can.
+  claim if succeeds and not fair_offers.may_take_back_pass(old state, name, id, act.at) {
+    floor.offers(old state, act.at).get(id)?.salesperson == name
+  }
+
   claim if floor.offers(old state, act.at) returns offers and offers.get(id)?.salesperson == name {
     succeeds == not fair_offers.is_serving(old state, name)
+  }
+
+  claim if fair_offers.may_take_back_pass(old state, name, id, act.at) {
+    succeeds
+      and state.history.row((old state).history.size() + 1)?.what is some(:claimed(offer, _))
+      and offer.salesperson == name
+      and offer.basis == :relationship
+  }
+
+  // Nobody takes a customer who is offered to their claimant, except with an older claim.
+  claim if succeeds
+      and floor.offers(old state, act.at) returns offers
+      and offers.get(id) is some(offer)
+      and offer.basis == :relationship
+      and offer.salesperson != name {
+    (old state).visits.row(id) is some(visit)
+      and (old state).customers.row(visit.customer) is some(customer)
+      and customer.claims.is_held_by(name, act.at)
+      and customer.claims.is_older(name, offer.salesperson)
   }
 
   // They're the visit's only server, spend any turn that they owe, and renew any claim they have.
