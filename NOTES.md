@@ -22,6 +22,7 @@ SPEC.md and the tickets leave these open. Each has the answer that the program g
 14. Whenever a manager has set a share of a sale that I'm in, my history says so.
 15. When a manager sets a share, everyone in that sale gets at least 1%.
 16. A search that found my customer before a merge still finds them after it.
+17. Nobody can take a visitor who isn't offered to them, except a claimant taking back their own pass, and never from an older claimant.
 
 ## Other rules
 - An offer isn't a reservation. It can move to someone else until it's claimed, as when a turn is restored, and it never times out. The desk passes for someone who doesn't come, which costs them the turn.
@@ -29,6 +30,9 @@ SPEC.md and the tickets leave these open. Each has the answer that the program g
 - A returning visitor is always free, even if every claim on them has lapsed. The first in line greets them and stays first.
 - Someone who is offered their own customer isn't offered a new visitor.
 - Whenever a salesperson stops serving, because the visit ends or is handed over, their passes on their own waiting customers are forgotten, whether they or the desk made them. Other passes stand, and the history keeps every pass.
+- A claimant who has passed, and isn't serving, can claim that visitor whenever they'd be offered them by relationship but for their own pass, and so can the desk for them. So they have to be on duty, and any older claimant has to be off duty or have passed. Otherwise it's 409 `not_their_turn`.
+  - It's a claim by relationship, in its cost and in the history, even if a new round has offered them the visitor by rotation.
+  - It isn't an offer. Until they claim, the visitor can go to someone else, and they can be offered a stranger.
 - Once everyone on duty has passed a visitor, they're all asked again. Nobody spends more than one turn on one visit.
 - A restored turn is held as well as the ordinary place, and is used first. It outlasts a shift, and doesn't expire.
 - Someone who holds a restored turn and is offered a visitor by rotation can't end their own shift (409 `has_offer`). They claim or pass first, or the desk ends it. If a pass leaves them with a restored turn and an offer, as it can when they're alone on duty, they're still refused.

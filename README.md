@@ -27,7 +27,7 @@ In another shell, hire a salesperson and take a visitor through to a sale:
 - **The line.** A shift starts at the back, unless you hold a restored turn. Each visitor, in order of arrival, is offered to the first free salesperson who speaks their language, or to the first free one if no speaker is left to ask. Those who are skipped stay where they are.
 - **Turns.** Claiming or passing a new visitor spends a turn, and sends you to the back. A returning visitor is free, and so are a handover and passing someone whose language you don't speak.
 - **Restored turns.** If a visitor only wanted directions, every turn that was spent on them comes back in its old place. A manager can restore any other, with a reason. Someone who holds one can't end their own shift while they're offered a visitor by rotation. The service can't stop someone who steps out before the visitor is logged.
-- **Claims.** Everyone who served a visit that ends as `helped` gets a claim on the customer. It lapses `claim_days` after their own last contact, which is a visit or a logged follow-up, unless an earlier contact gave it longer. A returning customer goes to the oldest claimant who is on duty, and waits if they're busy. If that claimant passes, or the desk does for them, they're asked again when they next finish with someone.
+- **Claims.** Everyone who served a visit that ends as `helped` gets a claim on the customer. It lapses `claim_days` after their own last contact, which is a visit or a logged follow-up, unless an earlier contact gave it longer. A returning customer goes to the oldest claimant who is on duty, and waits if they're busy. If that claimant passes, or the desk does for them, they're asked again when they next finish with someone. While they're free they can also just claim the customer, unless an older claimant has the offer.
 - **Credit.** Those with a claim share a sale equally, and odd points go to the oldest claims, as in 34, 33 and 33. A manager can instead set the share of whoever closed the sale, claim or no claim. The other claimants then divide the rest in the same way, and each one's history says that the share was set. It has to leave each of them at least 1% (409 `share_too_large`), and if there's no other claimant it has to be 100 (409 `no_other_claim`).
 - **Duplicates.** The desk finds a customer by any word of their name or the end of their phone, and can't log the same name and phone twice. Case, accents on Latin letters, spacing, and `’` for `'` make no difference to a name. Other spellings do, so `Mueller` doesn't find `Müller`, and nor are accents ignored in other alphabets. The check needs exactly the same digits, so a phone with a country code counts as different from the same one without. If someone is logged twice anyway, a manager merges the records, which can't be undone. The claims on both stay, and the turns that were spent on all but the first visit come back. The duplicate's name and phone go on finding the customer, and count for `on_file`. That doesn't hold for merges made by a release that didn't keep them: those duplicates' details are only in the history. Merge before the sale, since a recorded sale never changes.
 
@@ -81,7 +81,8 @@ An offer is *by relationship* if it sends a customer back to a claimant, and *by
      - You *suit* them if you speak their language, or if no speaker is left to ask. Once you've passed, you aren't asked again until everyone on duty has.
      - You're *free* unless you're serving, or are offered your own customer or an earlier visitor.
    - Nobody is offered a visitor by rotation while they're serving or have any other offer.
-   - Whoever is offered a visitor can pass, or claim them if they aren't serving, and nobody else can do either.
+   - Whoever is offered a visitor can pass, or claim them if they aren't serving, and nobody else can do either, with one exception.
+   - A claimant who has passed can claim their customer if they're on duty and not serving, and every older claimant is off duty or has passed. Its event is that of a claim by relationship. Nobody takes a customer who is offered by relationship to someone else, except with an older claim.
    - A pass is remembered. That it leaves colleagues' passes as they were, until a new round starts, is only tested.
    - On every route, whoever stops serving is left with no pass on a waiting customer of their own. Ending a visit or handing it over forgets no other pass.
    - Someone who hasn't passed a waiting customer of their own is offered nobody by rotation, unless an older claimant is offered that customer.

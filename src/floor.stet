@@ -65,6 +65,29 @@ pub fn offers(state: State, now: Moment) -> Map<Text, Offer> {
   offered
 }
 
+// Whether they're free, and would be offered the visitor by relationship but for their own pass.
+pub fn may_take_back_pass(state: State, name: Str, id: Str, now: Moment) -> Bool {
+  claim result == fair_offers.may_take_back_pass(state, name, id, now)
+
+  visit = state.visits.get(id) else return false
+  :waiting(passed_by) = visit.stage else return false
+  if not passed_by.has(name) or state.is_serving(name) { return false }
+  customer = state.customers.get(visit.customer) else panic("a visitor is on file")
+  unpassed = Visitor {
+    language: visit.language,
+    passed_by: passed_by.filter(each => each != name),
+    claimants: customer.claims.claimants(now),
+  }
+
+  line = candidates(state)
+  prove every each in unpassed.claimants {
+    greeting.can_take_back(each, line, unpassed)
+      == (fair_offers.is_on_duty(state, each) and (each == name or not passed_by.has(each)))
+  }
+
+  greeting.own_salesperson(line, unpassed) == name
+}
+
 fn candidates(state: State) -> List<Candidate> {
   claim is_the_line(state, result)
 

@@ -111,7 +111,7 @@ spec fn is_busy(name: Str, at_first: [Text], made: [Offer?], index: Int) -> Bool
 }
 
 // The oldest claimant who is on duty and hasn't passed.
-fn own_salesperson(line: [Candidate], visitor: Visitor) -> Text? {
+pub fn own_salesperson(line: [Candidate], visitor: Visitor) -> Text? {
   claim match result {
     some(name) => is_their_own(name, line, visitor)
     none => every name in visitor.claimants { not can_take_back(name, line, visitor) }

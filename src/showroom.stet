@@ -94,7 +94,12 @@ pub fn claim_visitor(edit state: State, act: Act, id: Str, name: Str) {
 
   visit = find_visit(state, id)
   if visit.stage is not :waiting(_) { fail not_waiting() }
-  offer = offer_to(state, id, name, act.at)
+  offer = if floor.may_take_back_pass(state, name, id, act.at) {
+    Offer { salesperson: name, basis: :relationship }
+  } else {
+    offer_to(state, id, name, act.at)
+  }
+
   if state.is_serving(name) {
     fail error.conflict("end their visit or hand it over first", code: "serving")
   }
