@@ -1,4 +1,4 @@
-import server/scenarios { kill, start }
+import server/scenarios { count_writes_containing, kill, start }
 import ./dealership { column, with_team }
 
 test "the history says what happened to a salesperson, and who did it" with scenarios {
@@ -71,5 +71,26 @@ test "the history records a change of the set days or of languages, and nothing 
     expect history.text_at("events.1.explanation") == "claim_days was changed from 30 to 14."
     expect column(team.bo.get("/history?salesperson=ann"), "events", "kind")
       == "languages_changed shift_started"
+  })
+}
+
+test "the history records a manager's reset of a password, and never the password" with scenarios {
+  with_team(team => {
+    expect team.owner.put("/staff/bo/password", `{"password":"a secret of ours"}`).status() == 204
+    kill()
+    start([])
+    history = team.ann.get("/history")
+    expect history.text_at("events.0.kind") == "password_reset"
+    expect history.text_at("events.0.by") == "owner"
+    expect history.text_at("events.0.explanation") == "bo's password was reset by a manager."
+    expect count_writes_containing("a secret of ours") == 0
+    expect column(team.ann.get("/history?salesperson=bo"), "events", "kind")
+      == "password_reset shift_started"
+    expect column(team.ann.get("/history?salesperson=ann"), "events", "kind") == "shift_started"
+
+    expect team.owner.put("/staff/bo/password", `{"password":"short"}`).status() == 400
+    change = `{"old_password":"ann password","new_password":"only ann knows"}`
+    expect team.ann.put("/password", change).status() == 200
+    expect team.cy.get("/history").body == history.body
   })
 }
