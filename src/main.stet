@@ -13,8 +13,13 @@ import ./history
 import ./rotation_routes
 import ./sale_routes
 import ./staff
-import ./state { database }
+import ./state { database, State }
 import ./visit_routes
+
+// Whoever sets someone's password could sign in as them, so the same change has to record it.
+claim before members.set_password(_, _, _, _, _) inside saved_state.Database.write {
+  any State.record(_, _, what) returned _ { what.kind() == "password_reset" }
+}
 
 fn add_routes(edit router: http.Router<Text>) {
   staff.add_routes(edit router)

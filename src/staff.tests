@@ -1,3 +1,4 @@
+import json
 import server/scenarios { TestClient, anonymous, kill, start }
 import ./dealership { column, hired, signed_in, try_hiring, with_server }
 
@@ -105,5 +106,30 @@ test "each owner outranks all before them, and starting with a used name changes
     expect nia.put("/staff/owner/password", reset).status() == 204
     expect zoe.put("/staff/nia/password", reset).status() == 204
     for client in [max, owner, nia] { expect client.get("/staff").status() == 401 }
+  })
+}
+
+test "whoever resets whose password, the history tells of it just if it worked" with scenarios {
+  dealership.with_team(team => {
+    (meg, _) = (hired(team.owner, "meg", "manager"), hired(team.owner, "max", "manager"))
+    expect team.owner.delete("/staff/cy").status() == 204
+    client = [team.owner, meg, team.rita, team.ann][each(0..4)]
+    for name in ["owner", "meg", "max", "rita", "ann", "cy", "nobody"] {
+      for password in ["short", "a new password"] {
+        paths = ["/history", "/history?salesperson={name}"]
+        before = paths.map(path => team.bo.get(path).int_at("events.size"))
+        body = json.object().put("password", password).finish()
+        is_reset = client.put("/staff/{name}/password", body).status() == 204
+        is_told = [is_reset, is_reset and name is "ann" | "cy"]
+        for i, path in paths {
+          history = team.bo.get(path)
+          expect history.int_at("events.size") == before[i] + if is_told[i] { 1 } else { 0 }
+          if not is_told[i] { continue }
+          expect history.text_at("events.0.kind") == "password_reset"
+          expect history.text_at("events.0.by") == client.name
+          expect history.text_at("events.0.explanation").starts_with("{name}'s password ")
+        }
+      }
+    }
   })
 }
