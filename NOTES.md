@@ -73,6 +73,7 @@ SPEC.md and the tickets leave these open. Each has the answer that the program g
 - If more than 100 people share a sale equally, those after the first 100 are listed with 0%.
 - A sale doesn't end any claim. `closed_by` adds a salesperson to the split, and is needed if no claim is left. A deal's number is used once, whatever its case.
 - A change of `claim_days` adds a `settings_changed` event, and a change of a salesperson's languages adds a `languages_changed` event, which is in their own history too. Each says who made it, and gives the old and new values. The same number adds none, nor do the same languages in any order or with repeats, and nor does hiring.
+- Each reset of a password by a manager adds a `password_reset` event, which says who made it and whose password it was, and never shows the password. A salesperson's is in their own history too, even after their dismissal. A refused reset adds none, and nor does `PUT /password`.
 - An owner who is added by starting with a new `OWNER_NAME` outranks every earlier owner, and can dismiss them or reset their password. An earlier owner can do neither to a later one. A name that has ever been on the staff adds nobody, and changes nobody's rank. Owners who were in the data before owners were ranked are equals, so neither can dismiss the other.
 - Only an owner can dismiss a manager or reset a manager's password. A manager who sets someone's password could sign in as them until they change it. Nobody's job changes: hire them again under another name.
 - A staff name has to be spelled as it was hired, except to log in. A filter by `Ann` finds nothing of `ann`'s. Language codes are matched exactly too, so `es` isn't `spa`.

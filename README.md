@@ -62,7 +62,7 @@ Bodies are JSON, and `?` marks an optional field. *The desk* is the receptionist
 | `GET`, `PUT /settings` | managers, to change | `claim_days` |
 | `POST /sales` | managers | `deal`, `customer`, `closed_by?`, and with it `closer_percent?`, from 1 to 100. Replies with the `shares` and the buyer's `history` |
 | `GET /sales`, `/sales/:id` | all staff | Sales, newest first. Filter by `salesperson` |
-| `GET /history` | all staff | Events, newest first, including corrections, merges, and changes of `claim_days` and of languages. Filter by one of `salesperson`, `visit` or `customer` |
+| `GET /history` | all staff | Events, newest first, including corrections, merges, resets of passwords, and changes of `claim_days` and of languages. Filter by one of `salesperson`, `visit` or `customer` |
 | `GET /healthz` | anyone | Whether it's up |
 
 Filters go in the query string. Customers, sales and history come in pages: pass a reply's `next` as `from`, and `limit` for up to 200 items.
@@ -108,6 +108,7 @@ An offer is *by relationship* if it sends a customer back to a claimant, and *by
    - Whenever a salesperson joins or leaves the line, is dismissed, goes to the back, uses a restored turn or gets one back, the same change adds an event that names them and that move. If a merge gives someone several turns back, the proof promises just one event.
    - No event tells of such a move that didn't happen. An event for a claim or a pass gives the true cost, one for a new shift says whether a restored turn is held, and one for a spent or restored turn is on that turn's visit.
    - The history and the sales are never rewritten.
+   - A password is reset only in a change that has recorded a `password_reset` event. That the event names the right people, and that a refused reset leaves none, is only tested. Unlike the rest, this isn't checked again as data is saved.
 8. **Merges.**
    - Two different customers can be merged unless both have an open visit. The kept one keeps their name and any phone, and no other customer changes.
    - The duplicate's name and phone are saved with the kept customer, as are those from either one's earlier merges. That searches and `on_file` then find them, and that other actions leave them alone, is only tested.

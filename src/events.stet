@@ -50,6 +50,7 @@ pub type Happening =
   | customer_changed(earlier: Details, later: Details)
   | customers_merged(Merge)
   | sold_with_set_share(deal: Text, shares: List<Share>, added: Text?, closer: Text)
+  | password_reset(employee: Text, is_salesperson: Bool)
 
 pub data Event { act: Act, what: Happening, visit: Text? = none, customer: Text? = none }
 
@@ -70,6 +71,7 @@ pub fn Happening.kind(self) -> Text {
     :languages_changed(_, _, _) => "languages_changed"
     :customer_changed(_, _) => "customer_changed"
     :customers_merged(_) => "customers_merged"
+    :password_reset(_, _) => "password_reset"
   }
 }
 
@@ -85,6 +87,7 @@ pub fn Happening.salespeople(self) -> List<Text> {
     :sold(_, shares, _) | :sold_with_set_share(_, shares, _, _) =>
       shares.map(share => share.salesperson)
     :customers_merged(merge) => merge.claimants
+    :password_reset(name, is_salesperson) => if is_salesperson { [name] } else { [] }
     :arrived(_, _) | :ended(_) | :claim_days_changed(_, _) | :customer_changed(_, _) => []
   }
 }
@@ -122,6 +125,7 @@ pub fn Happening.explanation(self) -> Text {
       "The customer was changed from {explain_details(earlier)} to {explain_details(later)}."
     :customers_merged(Merge { kept, duplicate, reason, .. }) =>
       "{explain_details(duplicate)} was merged into {explain_details(kept)}: {reason}"
+    :password_reset(name, _) => "{name}'s password was reset by a manager."
   }
 }
 

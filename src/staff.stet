@@ -107,6 +107,8 @@ fn reset_password(manager: Manager, request: Request, name: Str, reset: Password
   password = members.hash_password(reset.password, database)
   database.write(request, manager, (state, tx) => {
     employee = error.found(state.staff.get(name))
+    act = access.actor(state, tx).as_manager()
+    state.record(act, :password_reset(name, employee.job == :salesperson))
     members.set_password(edit tx, employee.account, password, members.as_staff(manager), database)
     http.empty(204)
   })
