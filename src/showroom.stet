@@ -92,14 +92,30 @@ pub fn claim_visitor(edit state: State, act: Act, id: Str, name: Str) {
     identical(state.salespeople, old state.salespeople)
   }
 
-  visit = find_visit(state, id)
-  if visit.stage is not :waiting(_) { fail not_waiting() }
+  if find_visit(state, id).stage is not :waiting(_) { fail not_waiting() }
   offer = if floor.may_take_back_pass(state, name, id, act.at) {
     Offer { salesperson: name, basis: :relationship }
   } else {
     offer_to(state, id, name, act.at)
   }
 
+  start_serving(edit state, act, id, offer)
+}
+
+fn start_serving(edit state: State, act: Act, id: Str, offer: Offer) {
+  claim if succeeds {
+    state.history.row((old state).history.size() + 1)?.what is some(:claimed(told, _))
+      and told == offer
+  }
+
+  // The proofs of `State.rules` rest on these.
+  claim if succeeds {
+    every each: Text { moves.tells_of_every_move(old state, state, each) }
+  }
+
+  claim if succeeds { contacts.only_lengthen_claims(old state, state, act.at) }
+
+  (name, visit) = (offer.salesperson, find_visit(state, id))
   if state.is_serving(name) {
     fail error.conflict("end their visit or hand it over first", code: "serving")
   }
