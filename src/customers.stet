@@ -1,7 +1,7 @@
 // The people who have visited. Everyone who has been logged stays on file.
 import error
 import server/store
-import ./claims { ClaimDays }
+import ./claims { ClaimDays, Claims }
 import ./contacts
 import ./events { Act }
 import ./lookup { Filter }
@@ -88,16 +88,27 @@ pub fn record_contact(edit state: State, act: Act, id: Str, name: Str) {
   state.record_for_customer(act, id, :contact(name, lapses_at))
 }
 
+// The customer is saved once for them all, since each save indexes every alias again.
 pub fn record_contacts(edit state: State, act: Act, id: Str, names: [Text]) {
   claim if succeeds { were_in_contact(old state, state, id, names, act.at) }
   claim adds_only_contacts(old state, state)
 
+  var customer = find(state, id)
+  spec earlier = customer.claims
   for done, name in names {
-    invariant were_in_contact(old state, state, id, names[..done], act.at)
+    invariant are_renewed(earlier, customer.claims, names[..done], act.at, state.claim_days)
+    invariant keeps_ages(earlier, customer.claims, act.at)
+    invariant every each in names[..done] {
+      contacts.is_told(old state, state, id, each, customer.claims.lapse_of(each, act.at))
+    }
+
     invariant adds_only_contacts(old state, state)
 
-    record_contact(edit state, act, id, name)
+    lapses_at = customer.claims.record_contact(name, act.at, state.claim_days)
+    state.record_for_customer(act, id, :contact(name, lapses_at))
   }
+
+  state.customers.put(id, customer)
 }
 
 // A call or a message keeps a claim alive. It can't make one, or anyone could take a share of a
@@ -136,32 +147,37 @@ pub spec fn were_in_contact(
   names: [Text],
   now: Moment,
 ) -> Bool {
-  (every other: Text {
-    other == id or identical(after.customers.row(other), before.customers.row(other))
-  })
-    and (after.customers.row(id) is none) == (before.customers.row(id) is none)
-    and keeps_ages(before, after, id, now)
+  before.customers.row(id)?.claims is some(earlier)
+    and after.customers.row(id)?.claims is some(later)
+    and are_renewed(earlier, later, names, now, before.claim_days)
+    and keeps_ages(earlier, later, now)
     and (every name in names {
-      contacts.is_told(before, after, id, name, lapse_of(after, id, name, now))
+      contacts.is_told(before, after, id, name, later.lapse_of(name, now))
     })
-    and every name: Text {
-      lapse_of(after, id, name, now)
-        == if names.has(name) {
-          max(now + 24h * before.claim_days, lapse_of(before, id, name, now))
-        } else {
-          lapse_of(before, id, name, now)
-        }
+    and every other: Text {
+      other == id or identical(after.customers.row(other), before.customers.row(other))
     }
 }
 
-spec fn lapse_of(state: State, id: Str, name: Str, now: Moment) -> Moment {
-  if state.customers.row(id) is some(customer) { customer.claims.lapse_of(name, now) } else { now }
+spec fn are_renewed(
+  earlier: Claims,
+  later: Claims,
+  names: [Text],
+  now: Moment,
+  days: ClaimDays,
+) -> Bool {
+  every name: Text {
+    later.lapse_of(name, now)
+      == if names.has(name) {
+        max(now + 24h * days, earlier.lapse_of(name, now))
+      } else {
+        earlier.lapse_of(name, now)
+      }
+  }
 }
 
 // The claims that hadn't lapsed stay in their order, and ahead of any new one.
-spec fn keeps_ages(before: State, after: State, id: Str, now: Moment) -> Bool {
-  earlier = before.customers.row(id)?.claims else return true
-  later = after.customers.row(id)?.claims else return false
+spec fn keeps_ages(earlier: Claims, later: Claims, now: Moment) -> Bool {
   every one: Text, other: Text {
     if earlier.is_held_by(one, now) and later.is_held_by(other, now) {
       later.is_older(one, other)

@@ -17,6 +17,7 @@ data Sale is Json { shares: List<Share> }
 
 const team_size = 100
 const showroom_size = 200
+const duplicates = 300
 const password = "a long password"
 
 // Starts the server, and waits until it says that it's ready.
@@ -124,6 +125,24 @@ fn merge_into_the_buyer(owner: web.Client, buyer: Str) {
   )
 }
 
+// Each duplicate has as many words in its name, and as many digits in its phone, as it can.
+fn merge_many_duplicates(owner: web.Client, buyer: Str) {
+  for number in 0..duplicates {
+    name = "é ".repeat(98) + number.zero_pad(4)
+    details = json.object().put("name", name).put("phone", number.zero_pad(50))
+    twin = post(owner, "/visits", details.put("language", "en"))
+    _ = post(owner, "/visits/{twin.at("id").text()}/end", json.object().put("outcome", "left"))
+    merge = json.object().put("duplicate", twin.at("customer").text()).put("reason", "Again.")
+    _ = post(owner, "/customers/{buyer}/merge", merge)
+  }
+
+  found = json.parse(owner.get("/customers?name=e+0007&phone=00123").body).at("customers")
+  check(
+    found.items().count() == 1 and found.item(0).at("id").text() == buyer,
+    "one duplicate's name and another's phone find the buyer",
+  )
+}
+
 // The closer can have just one point, since the rest of the team needs the other 99.
 fn set_the_closers_share(owner: web.Client, buyer: Str) {
   sale = json.object().put("deal", "é".repeat(50)).put("customer", buyer)
@@ -142,6 +161,7 @@ fn main() {
   visitor = json.object().put("name", "é".repeat(200)).put("language", "en")
   first = post(owner, "/visits", copy visitor)
   (id, customer) = (first.at("id").text(), first.at("customer").text())
+  merge_many_duplicates(owner, customer)
   for _ in 1..showroom_size { _ = post(owner, "/visits", copy visitor) }
   one_more = owner.send("/visits", web.Request { method: "POST", body: :json(visitor.finish()) })
   check(one_more.status() == 409, "the showroom is full")
