@@ -19,6 +19,9 @@ pub fn digits_of(phone: Str?) -> Text {
 // Two customers have the same name if it has the same key. That ignores case, the accents of Latin
 // letters, the kind of apostrophe, and how words are spaced.
 pub fn name_key(name: Str) -> Text {
+  // A search for one letter may work out everyone's key, so most names take this shortcut.
+  if name.is_ascii() { return unicode.words(name.lower_ascii()).join(" ") }
+
   var key = "", is_after_latin = false
   for char in unicode.nfd(unicode.name_key(name)).chars {
     if is_after_latin and unicode.category(char) == :nonspacing_mark { continue }
