@@ -3,6 +3,7 @@
 ## Open questions
 SPEC.md and the tickets leave these open. Each has the answer that the program gives today.
 
+- **May a pass be taken back while a new round offers the customer to an older claimant, who had passed too?** No, it gets 409 `not_their_turn`. But for their own pass the younger claimant would be offered the customer by relationship, yet rule 17 says never from an older claimant. They get the offer as soon as the older one passes again.
 - **Is a stroke an accent?** In `ø`, `ł`, `đ`, `ħ` and `ŧ` it is, so `Lukasz` finds `Łukasz`. Other letters that Unicode doesn't split into a letter and a mark, such as `æ`, `œ`, `ð`, `þ` and `ɓ`, are letters of their own.
 
 ## Rules that must always hold
@@ -30,7 +31,7 @@ SPEC.md and the tickets leave these open. Each has the answer that the program g
 - A returning visitor is always free, even if every claim on them has lapsed. The first in line greets them and stays first.
 - Someone who is offered their own customer isn't offered a new visitor.
 - Whenever a salesperson stops serving, because the visit ends or is handed over, their passes on their own waiting customers are forgotten, whether they or the desk made them. Other passes stand, and the history keeps every pass.
-- A claimant who has passed, and isn't serving, can claim that visitor whenever they'd be offered them by relationship but for their own pass, and so can the desk for them. So they have to be on duty, and any older claimant has to be off duty or have passed. Otherwise it's 409 `not_their_turn`.
+- A claimant who has passed, and isn't serving, can claim that visitor whenever they'd be offered them by relationship but for their own pass, and so can the desk for them. So they have to be on duty, and any older claimant has to be off duty, or have passed and not have the offer. Otherwise it's 409 `not_their_turn`.
   - It's a claim by relationship, in its cost and in the history, even if a new round has offered them the visitor by rotation.
   - It isn't an offer. Until they claim, the visitor can go to someone else, and they can be offered a stranger.
 - Once everyone on duty has passed a visitor, they're all asked again. Nobody spends more than one turn on one visit.

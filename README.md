@@ -82,7 +82,7 @@ An offer is *by relationship* if it sends a customer back to a claimant, and *by
      - You're *free* unless you're serving, or are offered your own customer or an earlier visitor.
    - Nobody is offered a visitor by rotation while they're serving or have any other offer.
    - Whoever is offered a visitor can pass, or claim them if they aren't serving, and nobody else can do either, with one exception.
-   - A claimant who has passed can claim their customer if they're on duty and not serving, and every older claimant is off duty or has passed. Its event is that of a claim by relationship. Nobody takes a customer who is offered by relationship to someone else, except with an older claim.
+   - A claimant who has passed can claim their customer if they're on duty and not serving, and every older claimant is off duty, or has passed and isn't offered them again. Its event is that of a claim by relationship. Nobody takes a customer who is offered to another claimant, except with an older claim.
    - A pass is remembered. That it leaves colleagues' passes as they were, until a new round starts, is only tested.
    - On every route, whoever stops serving is left with no pass on a waiting customer of their own. Ending a visit or handing it over forgets no other pass.
    - Someone who hasn't passed a waiting customer of their own is offered nobody by rotation, unless an older claimant is offered that customer.

@@ -371,6 +371,27 @@ test "a pass is taken back from a younger claimant, or in a new round, but not o
   })
 }
 
+test "a pass can't be taken back from an older claimant whom a new round has asked again"
+    with scenarios {
+  with_anns_customer((team, first) => {
+    covered = team.comes_back(first)
+    expect covered.pass_as(team.ann).status() == 200
+    covered.served_by(team.bo)
+    for name in ["bo", "cy"] {
+      expect team.rita.delete("/staff/{name}/shift").status() == 204
+    }
+
+    expect team.bo.put("/staff/bo/shift", "").status() == 204
+    pat = team.comes_back(first)
+    for client in [team.ann, team.bo] { expect pat.pass_as(client).status() == 200 }
+    expect team.offer(pat) == "ann by rotation"
+    expect pat.claim_as(team.bo).text_at("error") == "not_their_turn"
+
+    expect pat.pass_as(team.ann).status() == 200
+    expect pat.claim_as(team.bo).status() == 200
+  })
+}
+
 test "someone who is serving can't take back a pass" with scenarios {
   with_a_rush((team, Rush { pat, .. }) => {
     expect pat.claim_as(team.ann).text_at("error") == "not_their_turn"

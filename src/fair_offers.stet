@@ -114,7 +114,14 @@ pub spec fn can_take_back(state: State, name: Str, visit: Visit, now: Moment) ->
 }
 
 // They're free, and nothing but their own pass keeps them from being offered their own customer.
-pub spec fn may_take_back_pass(state: State, name: Str, id: Str, now: Moment) -> Bool {
+// Nor has a new round offered that customer to an older claimant, by rotation.
+pub spec fn may_take_back_pass(
+  state: State,
+  name: Str,
+  id: Str,
+  offer: Offer?,
+  now: Moment,
+) -> Bool {
   state.visits.row(id) is some(visit)
     and state.customers.row(visit.customer) is some(customer)
     and has_passed(name, visit)
@@ -122,7 +129,9 @@ pub spec fn may_take_back_pass(state: State, name: Str, id: Str, now: Moment) ->
     and is_on_duty(state, name)
     and not is_serving(state, name)
     and every other: Text {
-      not (can_take_back(state, other, visit, now) and customer.claims.is_older(other, name))
+      if customer.claims.is_held_by(other, now) and customer.claims.is_older(other, name) {
+        not is_on_duty(state, other) or (has_passed(other, visit) and offer?.salesperson != other)
+      }
     }
 }
 

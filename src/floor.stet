@@ -66,8 +66,9 @@ pub fn offers(state: State, now: Moment) -> Map<Text, Offer> {
 }
 
 // Whether they're free, and would be offered the visitor by relationship but for their own pass.
-pub fn may_take_back_pass(state: State, name: Str, id: Str, now: Moment) -> Bool {
-  claim result == fair_offers.may_take_back_pass(state, name, id, now)
+// Whoever has the `offer` is being asked again, so a pass of theirs doesn't count either.
+pub fn may_take_back_pass(state: State, name: Str, id: Str, offer: Offer?, now: Moment) -> Bool {
+  claim result == fair_offers.may_take_back_pass(state, name, id, offer, now)
 
   visit = state.visits.get(id) else return false
   :waiting(passed_by) = visit.stage else return false
@@ -75,14 +76,15 @@ pub fn may_take_back_pass(state: State, name: Str, id: Str, now: Moment) -> Bool
   customer = state.customers.get(visit.customer) else panic("a visitor is on file")
   unpassed = Visitor {
     language: visit.language,
-    passed_by: passed_by.filter(each => each != name),
+    passed_by: passed_by.filter(each => each != name and offer?.salesperson != each),
     claimants: customer.claims.claimants(now),
   }
 
   line = candidates(state)
   prove every each in unpassed.claimants {
     greeting.can_take_back(each, line, unpassed)
-      == (fair_offers.is_on_duty(state, each) and (each == name or not passed_by.has(each)))
+      == (fair_offers.is_on_duty(state, each)
+        and (each == name or offer?.salesperson == each or not passed_by.has(each)))
   }
 
   greeting.own_salesperson(line, unpassed) == name

@@ -36,6 +36,22 @@ test "a claim that races the desk's pass costs one turn, and not the next person
   })
 }
 
+test "of two claimants who take back their passes, and the one who is up, just one gets the customer"
+    with scenarios {
+  with_team(team => {
+    first = team.new_visitor()
+    expect first.claim_as(team.ann).status() == 200
+    expect first.hand_over_as(team.ann, "bo").status() == 200
+    expect first.end_as(team.bo, "helped").status() == 200
+    visit = team.comes_back(first)
+    for client in [team.bo, team.ann] { expect visit.pass_as(client).status() == 200 }
+    clients = [team.ann, team.bo, team.cy]
+    replies = simulate(only: [], () => tasks.map_index(3, i => visit.claim_as(clients[i])))
+    expect count_of(replies, 200) == 1 and count_of(replies, 409) == 2
+    expect team.line() == "bo cy ann"
+  })
+}
+
 test "directions that race a manager's ruling restore the turn once" with scenarios {
   with_team(team => {
     visit = team.new_visitor()

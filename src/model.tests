@@ -202,7 +202,10 @@ fn Model.claim_visitor(edit self, visit: Str, name: Str) -> Text {
   index = @find_guest(visit) else panic("they're waiting")
   guest = @guests[index]
   unpassed = Guest { ..guest, passed: guest.passed.filter(each => each != name) }
-  takes_back = not @is_serving(name) and @own_salesperson(unpassed) == name
+  oldest_of_the_two =
+    @claimants(guest.customer).first_where(each => each == name or @greeters().get(visit) == each)
+  takes_back =
+    not @is_serving(name) and @own_salesperson(unpassed) == name and oldest_of_the_two == name
   if @greeters().get(visit) != name and not takes_back { return "not_their_turn" }
   if @is_serving(name) { return "serving" }
   @spend(name, guest)

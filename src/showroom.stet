@@ -39,8 +39,8 @@ fn not_served() -> error.Error {
 }
 
 // The caller names the salesperson, since the offer may have moved on since they saw it.
-fn offer_to(state: State, id: Str, name: Str, now: Moment) -> Offer {
-  if floor.offers(state, now).get(id) is some(offer) and offer.salesperson == name { return offer }
+fn offer_to(offers: Map<Text, Offer>, id: Str, name: Str) -> Offer {
+  if offers.get(id) is some(offer) and offer.salesperson == name { return offer }
   fail error.conflict("the visitor isn't offered to that salesperson", code: "not_their_turn")
 }
 
@@ -51,31 +51,32 @@ spec fn owes_turn(state: State, id: Str, name: Str) -> Bool {
 pub fn claim_visitor(edit state: State, act: Act, id: Str, name: Str) {
   // Whoever is offered the visitor can claim them once they're free. So can a claimant who takes
   // back their pass, which the history tells as a claim by relationship. Nobody else can.
-  claim if succeeds and not fair_offers.may_take_back_pass(old state, name, id, act.at) {
-    floor.offers(old state, act.at).get(id)?.salesperson == name
+  claim if succeeds {
+    offer = floor.offers(old state, act.at).get(id)
+    offer?.salesperson == name or fair_offers.may_take_back_pass(old state, name, id, offer, act.at)
   }
 
   claim if floor.offers(old state, act.at) returns offers and offers.get(id)?.salesperson == name {
     succeeds == not fair_offers.is_serving(old state, name)
   }
 
-  claim if fair_offers.may_take_back_pass(old state, name, id, act.at) {
+  claim if floor.offers(old state, act.at) returns offers
+      and fair_offers.may_take_back_pass(old state, name, id, offers.get(id), act.at) {
     succeeds
       and state.history.row((old state).history.size() + 1)?.what is some(:claimed(offer, _))
       and offer.salesperson == name
       and offer.basis == :relationship
   }
 
-  // Nobody takes a customer who is offered to their claimant, except with an older claim.
+  // Nobody takes a customer who is offered to another claimant, except with an older claim.
   claim if succeeds
       and floor.offers(old state, act.at) returns offers
-      and offers.get(id) is some(offer)
-      and offer.basis == :relationship
-      and offer.salesperson != name {
-    (old state).visits.row(id) is some(visit)
-      and (old state).customers.row(visit.customer) is some(customer)
-      and customer.claims.is_held_by(name, act.at)
-      and customer.claims.is_older(name, offer.salesperson)
+      and offers.get(id)?.salesperson is some(other)
+      and other != name
+      and (old state).visits.row(id) is some(visit)
+      and (old state).customers.row(visit.customer)?.claims is some(claims)
+      and claims.is_held_by(other, act.at) {
+    claims.is_held_by(name, act.at) and claims.is_older(name, other)
   }
 
   // They're the visit's only server, spend any turn that they owe, and renew any claim they have.
@@ -92,17 +93,22 @@ pub fn claim_visitor(edit state: State, act: Act, id: Str, name: Str) {
     identical(state.salespeople, old state.salespeople)
   }
 
+  start_serving(edit state, act, id, offer_to_claim(state, id, name, act.at))
+}
+
+// Someone who takes back their pass gets the offer that they'd have had without it.
+fn offer_to_claim(state: State, id: Str, name: Str, now: Moment) -> Offer {
   if find_visit(state, id).stage is not :waiting(_) { fail not_waiting() }
-  offer = if floor.may_take_back_pass(state, name, id, act.at) {
-    Offer { salesperson: name, basis: :relationship }
-  } else {
-    offer_to(state, id, name, act.at)
+  offers = floor.offers(state, now)
+  if floor.may_take_back_pass(state, name, id, offers.get(id), now) {
+    return Offer { salesperson: name, basis: :relationship }
   }
 
-  start_serving(edit state, act, id, offer)
+  offer_to(offers, id, name)
 }
 
 fn start_serving(edit state: State, act: Act, id: Str, offer: Offer) {
+  proved require fair_offers.is_on_duty(state, offer.salesperson)
   claim if succeeds {
     state.history.row((old state).history.size() + 1)?.what is some(:claimed(told, _))
       and told == offer
@@ -113,6 +119,7 @@ fn start_serving(edit state: State, act: Act, id: Str, offer: Offer) {
     every each: Text { moves.tells_of_every_move(old state, state, each) }
   }
 
+  claim if succeeds { moves.are_told_truly(old state, state) }
   claim if succeeds { contacts.only_lengthen_claims(old state, state, act.at) }
 
   (name, visit) = (offer.salesperson, find_visit(state, id))
@@ -156,7 +163,7 @@ pub fn pass_visitor(edit state: State, act: Act, id: Str, name: Str) {
 
   visit = find_visit(state, id)
   :waiting(passed_by) = visit.stage else fail not_waiting()
-  offer = offer_to(state, id, name, act.at)
+  offer = offer_to(floor.offers(state, act.at), id, name)
   cost: Cost = if rotation.salesperson(state, name).languages.has(visit.language) {
     rotation.charge_turn(edit state, name, id, visit.is_returning)
   } else {
