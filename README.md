@@ -131,4 +131,4 @@ An offer is *by relationship* if it sends a customer back to a claimant, and *by
 - Searches, `on_file`, corrections, the pages of a merged history, and that a new owner outranks the earlier ones.
 - Requests that race, and recovery from crashes and disk failures.
 
-The showroom's functions are also compared with a plain model, on random steps that include refused ones, dismissals, changes of settings, corrections, merges, and salespeople's own handovers, endings and ends of shifts. It checks each refusal's code, the line, the offers, the claims, the customers and their visits, the shares, and what the history says of the back of the line.
+The showroom's functions are also compared with a plain model, on random steps that include refused ones, dismissals, changes of settings, corrections, merges, and salespeople's own handovers, endings and ends of shifts. It checks each refusal's code, the line, the offers, the claims, the customers and their visits, the shares, and what the history says of the back of the line. Searches, their order and `on_file` are compared with a plain list of customers, through the routes, on random names that are retyped, corrected and merged.
