@@ -31,7 +31,7 @@ In another shell, hire a salesperson and take a visitor through to a sale:
 - **Credit.** Those with a claim share a sale equally, and odd points go to the oldest claims, as in 34, 33 and 33. A manager can instead set the share of whoever closed the sale, claim or no claim. The other claimants then divide the rest in the same way, and each one's history says that the share was set. It has to leave each of them at least 1% (409 `share_too_large`), and if there's no other claimant it has to be 100 (409 `no_other_claim`).
 - **Duplicates.** The desk finds a customer by any word of their name or the end of their phone, and can't log the same name and phone twice. Case, accents on Latin letters, spacing, and `’` for `'` make no difference to a name. Other spellings do, so `Mueller` doesn't find `Müller`, and nor are accents ignored in other alphabets. The check needs exactly the same digits, so a phone with a country code counts as different from the same one without. If someone is logged twice anyway, a manager merges the records, which can't be undone. The claims on both stay, and the turns that were spent on all but the first visit come back. The duplicate's name and phone go on finding the customer, and count for `on_file`. That doesn't hold for merges made by a release that didn't keep them: those duplicates' details are only in the history. Merge before the sale, since a recorded sale never changes.
 
-NOTES.md has the finer rules and the open questions.
+NOTES.md has the rules that must always hold, and the finer ones.
 
 ## Routes
 
@@ -66,6 +66,13 @@ Bodies are JSON, and `?` marks an optional field. *The desk* is the receptionist
 | `GET /healthz` | anyone | Whether it's up |
 
 Filters go in the query string. Customers, sales and history come in pages: pass a reply's `next` as `from`, and `limit` for up to 200 items.
+
+## Known limits
+
+- A restart with the same `OWNER_NAME` logs a warning that no working admin has that name, even when that owner works. Don't follow its advice to give a new name, which adds an owner who outranks the real one.
+- An unknown filter in a query is ignored, so `GET /sales?deal=D-1` lists every sale.
+- Hiring isn't in the history, and nor is dismissing anyone but a salesperson.
+- A visit's language can't be corrected, and a mistyped code, such as `sp` for `es`, is accepted.
 
 ## What's proved
 
