@@ -508,3 +508,24 @@ test "someone who is dismissed after a handover still gets their claim from that
     expect claimants(team, visit) == "cy ann"
   })
 }
+
+test "a claim can lapse while its customer waits, and the next in line then gets the credit"
+    with scenarios {
+  with_team(team => {
+    expect team.owner.put("/settings", `{"claim_days":1}`).status() == 200
+    first = team.new_visitor()
+    first.served_by(team.ann)
+    wait(hour * 23)
+    pat = team.comes_back(first)
+    expect team.offer(pat) == "ann by relationship"
+
+    wait(hour * 2)
+    expect team.offer(pat) == "bo by rotation"
+    refused = pat.claim_as(team.ann)
+    expect refused.status() == 409 and refused.text_at("error") == "not_their_turn"
+    pat.served_by(team.bo)
+    expect team.line() == "bo cy ann"
+    expect team.owner.post("/sales", pat.sale("D-1")).json_at("shares")
+      == `[{"salesperson":"bo","percent":100}]`
+  })
+}

@@ -1,5 +1,5 @@
 import server/scenarios { count_writes_containing, kill, start }
-import ./dealership { column, with_team }
+import ./dealership { column, try_hiring, with_team }
 
 test "the history says what happened to a salesperson, and who did it" with scenarios {
   with_team(team => {
@@ -16,6 +16,13 @@ test "the history comes in pages, newest first" with scenarios {
     first = team.ann.get("/history?limit=2")
     expect column(first, "events", "by") == "cy bo"
     expect column(team.ann.get("/history?from={first.text_at("next")}"), "events", "by") == "ann"
+  })
+}
+
+test "the history takes one filter at most" with scenarios {
+  with_team(team => {
+    pat = team.new_visitor()
+    expect team.rita.get("/history?salesperson=ann&customer={pat.customer}").status() == 400
   })
 }
 
@@ -45,6 +52,24 @@ test "the history records a salesperson's dismissal, on duty or off" with scenar
     expect history.text_at("events.0.by") == "owner"
     expect history.text_at("events.0.explanation")
       == "ann was dismissed, and lost their place and any restored turns."
+  })
+}
+
+test "the history leaves out hiring, and dismissing anyone but a salesperson" with scenarios {
+  with_team(team => {
+    before = team.rita.get("/history")
+    for (name, job) in [("rex", "receptionist"), ("max", "manager")] {
+      expect try_hiring(team.owner, name, job).status() == 201
+    }
+
+    dee = `{"name":"dee","password":"dee password","job":"salesperson","languages":["en"]}`
+    expect team.owner.post("/staff", dee).status() == 201
+    for name in ["rex", "max"] { expect team.owner.delete("/staff/{name}").status() == 204 }
+    expect team.rita.get("/history").body == before.body
+
+    expect team.owner.delete("/staff/dee").status() == 204
+    expect column(team.rita.get("/history"), "events", "kind")
+      == "dismissed " + column(before, "events", "kind")
   })
 }
 

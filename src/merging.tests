@@ -180,6 +180,22 @@ test "passes on a first visit are forgotten too, but their turns stay spent" wit
   })
 }
 
+test "a first visit that's still waiting costs its claimant a turn, and only one" with scenarios {
+  with_team(team => {
+    (pat, patrick) = (team.log_as_new("Pat"), team.log_as_new("Patrick"))
+    patrick.served_by(team.bo)
+    expect patrick.merge_as(team.owner, pat).status() == 200
+    expect turns(team) == "ann bo cy: 0 1 0" and team.offer(pat) == "bo by relationship"
+
+    expect pat.pass_as(team.bo).status() == 200
+    expect turns(team) == "ann cy bo: 0 0 0" and team.greeter(pat) == "ann"
+    expect pat.claim_as(team.bo).status() == 200
+    expect team.line() == "ann cy bo"
+    expect team.latest(pat)
+      == "bo held the relationship, claimed the visitor and kept their place, having already spent a turn on this visitor."
+  })
+}
+
 test "a merged customer is still served, and directions don't restore the turn again"
     with scenarios {
   with_team(team => {

@@ -100,6 +100,20 @@ test "a manager restores a spent turn once, with a reason" with scenarios {
   })
 }
 
+test "a pass on a visitor who leaves stays spent, until a manager restores it" with scenarios {
+  with_team(team => {
+    pat = team.new_visitor()
+    expect pat.pass_as(team.ann).status() == 200
+    expect pat.end_as(team.rita, "left").status() == 200
+    expect team.line() == "bo cy ann"
+    expect column(team.rita.get("/rotation"), "line", "restored_turns") == "0 0 0"
+
+    expect team.owner.post(pat.path("restore"), ruling).status() == 200
+    expect team.line() == "ann bo cy"
+    expect column(team.rita.get("/rotation"), "line", "restored_turns") == "1 0 0"
+  })
+}
+
 test "restored turns add up, and outlast a shift" with scenarios {
   with_team(team => {
     var visits = List<Logged>()

@@ -78,6 +78,43 @@ fn closed_by(visit: Logged, deal: Str, name: Str) -> Text {
   json.object().put("deal", deal).put("customer", visit.customer).put("closed_by", name).finish()
 }
 
+test "a sale can be recorded while its buyer waits, and closed by someone who was dismissed"
+    with scenarios {
+  with_team(team => {
+    first = team.new_visitor()
+    first.served_by(team.ann)
+    pat = team.comes_back(first)
+    expect shares(team.owner.post("/sales", pat.sale("D-1"))) == "ann: 100"
+    expect team.offer(pat) == "ann by relationship"
+
+    expect team.owner.delete("/staff/cy").status() == 204
+    expect shares(team.owner.post("/sales", pat.sale_with_share("D-2", "cy", 60)))
+      == "ann cy: 40 60"
+  })
+}
+
+test "sales come in pages, by a salesperson's exact name, and an unknown filter is ignored"
+    with scenarios {
+  with_team(team => {
+    pat = team.new_visitor()
+    pat.served_by(team.ann)
+    expect team.owner.post("/sales", pat.sale("D-1")).status() == 201
+    expect team.owner.post("/sales", pat.sale_with_share("D-2", "cy", 60)).status() == 201
+    for (query, deals) in [
+      ("deal=D-1", "D-2 D-1"),
+      ("salesperson=ann", "D-2 D-1"),
+      ("salesperson=Ann", ""),
+    ] {
+      expect column(team.rita.get("/sales?{query}"), "sales", "deal") == deals
+    }
+
+    page = team.rita.get("/sales?limit=1")
+    expect column(page, "sales", "deal") == "D-2"
+    expect column(team.rita.get("/sales?from={page.text_at("next")}"), "sales", "deal") == "D-1"
+    for limit in [0, 201] { expect team.rita.get("/sales?limit={limit}").status() == 400 }
+  })
+}
+
 test "a long history goes on from the sale's cursor" with scenarios {
   with_team(team => {
     visit = team.new_visitor()

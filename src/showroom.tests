@@ -55,6 +55,15 @@ test "someone who is skipped for language stays first" with scenarios {
   })
 }
 
+test "a mistyped language is accepted, and is one that nobody speaks" with scenarios {
+  with_team(team => {
+    visit = team.new_visitor("sp")
+    expect team.offer(visit) == "ann by rotation"
+    expect visit.claim_as(team.ann).status() == 200
+    expect team.line() == "bo cy ann"
+  })
+}
+
 test "a returning visitor costs no turn, even one who isn't on file" with scenarios {
   with_team(team => {
     visit = team.log(`{"name":"Lee","language":"en","is_returning":true}`)
