@@ -2,10 +2,10 @@
 import error
 import server/store
 import ./claims { ClaimDays, Claims }
-import ./contacts
 import ./events { Act }
 import ./lookup { Filter }
 import ./rotation
+import ./rules/claim_rules
 import ./state { Customer, CustomerName, Phone, State }
 
 // An id from a request has to go through this, since it may be that of a duplicate.
@@ -99,7 +99,13 @@ pub fn record_contacts(edit state: State, act: Act, id: Str, names: [Text]) {
     invariant are_renewed(earlier, customer.claims, names[..done], act.at, state.claim_days)
     invariant keeps_ages(earlier, customer.claims, act.at)
     invariant every each in names[..done] {
-      contacts.is_told(old state, state, id, each, customer.claims.lapse_of(each, act.at))
+      claim_rules.tells_of_contact(
+        old state,
+        state,
+        id,
+        each,
+        customer.claims.lapse_of(each, act.at),
+      )
     }
 
     invariant adds_only_contacts(old state, state)
@@ -152,7 +158,7 @@ pub spec fn were_in_contact(
     and are_renewed(earlier, later, names, now, before.claim_days)
     and keeps_ages(earlier, later, now)
     and (every name in names {
-      contacts.is_told(before, after, id, name, later.lapse_of(name, now))
+      claim_rules.tells_of_contact(before, after, id, name, later.lapse_of(name, now))
     })
     and every other: Text {
       other == id or identical(after.customers.row(other), before.customers.row(other))

@@ -47,7 +47,7 @@ pub spec fn keeps_details(before: State, after: State, kept_id: Str, duplicate_i
 }
 
 // The first new event tells of the merge, to just those who then have a claim.
-pub spec fn is_told(
+pub spec fn tells_of_merge(
   before: State,
   after: State,
   kept_id: Str,

@@ -4,8 +4,8 @@ import ./claims
 import ./customers
 import ./events { Act, Merge }
 import ./fair_merges
-import ./moves
 import ./rotation
+import ./rules/history_rules
 import ./state { Customer, Duplicate, Stage, State, Visit }
 
 pub fn merge(edit state: State, act: Act, kept_id: Str, duplicate_id: Str, reason: Str) {
@@ -24,7 +24,7 @@ pub fn merge(edit state: State, act: Act, kept_id: Str, duplicate_id: Str, reaso
   }
 
   claim if succeeds {
-    fair_merges.is_told(old state, state, kept_id, duplicate_id, act.at)
+    fair_merges.tells_of_merge(old state, state, kept_id, duplicate_id, act.at)
   }
 
   claim if succeeds {
@@ -54,11 +54,11 @@ pub fn merge(edit state: State, act: Act, kept_id: Str, duplicate_id: Str, reaso
   }
 
   // The proofs of `State.rules` rest on these.
-  claim moves.tells_of_each_return(old state, state, :merge)
-  claim moves.tells_of_no_other_move(old state, state, :merge)
-  claim moves.are_only_returns(old state, state)
-  claim every name: Text { moves.tells_of_every_move(old state, state, name) } by {
-    moves.returns_are_told(old state, state, name, :merge)
+  claim history_rules.tells_of_each_return(old state, state, :merge)
+  claim history_rules.tells_of_no_other_move(old state, state, :merge)
+  claim history_rules.are_only_returns(old state, state)
+  claim every name: Text { history_rules.tells_of_every_move(old state, state, name) } by {
+    history_rules.returns_are_told(old state, state, name, :merge)
   }
 
   (kept, duplicate) = (customers.find(state, kept_id), customers.find(state, duplicate_id))
@@ -161,14 +161,14 @@ fn join_visits(edit state: State, kept_id: Str, duplicate_id: Str) -> List<Text>
 fn restore_turns(edit state: State, act: Act, visit_ids: [Text]) {
   claim succeeds and rotation.only_gives_back(old state, state)
   claim fair_merges.gives_back_just(old state, state, visit_ids)
-  claim moves.tells_of_each_return(old state, state, :merge)
-  claim moves.tells_of_no_other_move(old state, state, :merge)
-  claim moves.are_only_returns(old state, state)
+  claim history_rules.tells_of_each_return(old state, state, :merge)
+  claim history_rules.tells_of_no_other_move(old state, state, :merge)
+  claim history_rules.are_only_returns(old state, state)
 
   for done, id in visit_ids {
     invariant rotation.only_gives_back(old state, state)
     invariant fair_merges.gives_back_just(old state, state, visit_ids[..done])
-    invariant moves.tells_of_each_return(old state, state, :merge)
+    invariant history_rules.tells_of_each_return(old state, state, :merge)
 
     rotation.restore_every_turn(edit state, act, id, :merge)
   }

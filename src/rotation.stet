@@ -1,7 +1,7 @@
 // The line of salespeople. Every change to someone's place in it is made here.
 import error
 import ./events { Act, Cost, Grounds }
-import ./moves
+import ./rules/history_rules
 import ./standing { Standing }
 import ./state { Languages, Salesperson, State, Turn, max_salespeople }
 
@@ -172,15 +172,15 @@ spec fn gets_turn_back(before: State, after: State, name: Str, visit_id: Str) ->
 pub fn restore_every_turn(edit state: State, act: Act, visit_id: Str, grounds: Grounds) {
   claim succeeds and gives_back_every_turn(old state, state, visit_id)
   claim only_gives_back(old state, state)
-  claim moves.tells_of_each_return(old state, state, grounds)
-    and moves.tells_of_no_other_move(old state, state, grounds)
+  claim history_rules.tells_of_each_return(old state, state, grounds)
+    and history_rules.tells_of_no_other_move(old state, state, grounds)
 
   spent = state.turns.all_with_key(it => it.visit, visit_id).keys()
   for done, (name, _) in spent {
     invariant only_gives_back(old state, state)
     invariant spares_other_visits(old state, state, visit_id)
-    invariant moves.tells_of_each_return(old state, state, grounds)
-    invariant moves.tells_of_no_other_move(old state, state, grounds)
+    invariant history_rules.tells_of_each_return(old state, state, grounds)
+    invariant history_rules.tells_of_no_other_move(old state, state, grounds)
     invariant every each: Text {
       if spent[..done].has((each, visit_id)) and (old state).salespeople.row(each) is not none {
         gets_turn_back(old state, state, each, visit_id)

@@ -1,13 +1,13 @@
 // What happens to a visitor, from when they arrive until they leave.
 import error
-import ./contacts
 import ./customers
 import ./events { Act, Cost, Outcome }
 import ./fair_offers
 import ./floor
 import ./greeting { Offer }
-import ./moves
 import ./rotation
+import ./rules/claim_rules
+import ./rules/history_rules
 import ./state { Language, State, Visit, max_visitors_at_once }
 
 pub fn find_visit(state: State, id: Str) -> Visit {
@@ -116,11 +116,11 @@ fn start_serving(edit state: State, act: Act, id: Str, offer: Offer) {
 
   // The proofs of `State.rules` rest on these.
   claim if succeeds {
-    every each: Text { moves.tells_of_every_move(old state, state, each) }
+    every each: Text { history_rules.tells_of_every_move(old state, state, each) }
   }
 
-  claim if succeeds { moves.are_told_truly(old state, state) }
-  claim if succeeds { contacts.only_lengthen_claims(old state, state, act.at) }
+  claim if succeeds { history_rules.are_told_truly(old state, state) }
+  claim if succeeds { claim_rules.only_lengthen_claims(old state, state, act.at) }
 
   (name, visit) = (offer.salesperson, find_visit(state, id))
   if state.is_serving(name) {
@@ -325,9 +325,9 @@ pub fn end_visit(edit state: State, act: Act, id: Str, outcome: Outcome) {
   }
 
   // The proofs of `State.rules` rest on these.
-  claim moves.tells_of_each_return(old state, state, :directions)
-  claim moves.tells_of_no_other_move(old state, state, :directions)
-  claim if succeeds { contacts.only_lengthen_claims(old state, state, act.at) }
+  claim history_rules.tells_of_each_return(old state, state, :directions)
+  claim history_rules.tells_of_no_other_move(old state, state, :directions)
+  claim if succeeds { claim_rules.only_lengthen_claims(old state, state, act.at) }
 
   visit = find_visit(state, id)
   match (visit.stage, outcome) {

@@ -3,15 +3,15 @@ import unicode
 import server/saved_state { Tx }
 import server/store
 import ./claims { ClaimDays, Claims }
-import ./contacts
 import ./credit { Split }
 import ./events { Act, Details, Event, Happening, Outcome }
 import ./fair_merges
 import ./fair_offers
 import ./lookup
-import ./merge_rules
-import ./moves
-import ./offer_rules
+import ./rules/claim_rules
+import ./rules/history_rules
+import ./rules/merge_rules
+import ./rules/offer_rules
 import ./standing { Standing }
 
 pub type Job = manager | receptionist | salesperson
@@ -317,27 +317,32 @@ pub State is saved_state.Stored {
       tx.keeps_rule("only a spent turn is restored, and only once", restores_what_was_spent)
     proved require kept_restored_once
 
-    kept_moves_told =
-      tx.keeps_rule("the history tells of each change of place", moves.are_all_told(before, after))
+    kept_moves_told = tx.keeps_rule(
+      "the history tells of each change of place",
+      history_rules.are_all_told(before, after),
+    )
     proved require kept_moves_told
 
-    kept_moves_true =
-      tx.keeps_rule("what the history says of a place is true", moves.are_told_truly(before, after))
+    kept_moves_true = tx.keeps_rule(
+      "what the history says of a place is true",
+      history_rules.are_told_truly(before, after),
+    )
     proved require kept_moves_true
 
-    claims_last = contacts.shorten_no_claim(before, after, tx.now)
+    claims_last = claim_rules.shorten_no_claim(before, after, tx.now)
     kept_lapses = tx.keeps_rule("a claim never lapses sooner than it would have", claims_last)
     proved require kept_lapses
 
-    follow_contacts = contacts.explain_all_claims(before, after, tx.now)
-    kept_claims = tx.keeps_rule("only a contact changes a customer's claims", follow_contacts)
+    follow_contacts = claim_rules.explain_all_claims(before, after, tx.now)
+    kept_claims =
+      tx.keeps_rule("only a contact or a merge changes a customer's claims", follow_contacts)
     proved require kept_claims
 
     ids_lead_on = merge_rules.keep_every_id(before, after)
     kept_ids = tx.keeps_rule("a duplicate's id means the customer who was kept", ids_lead_on)
     proved require kept_ids
 
-    claims_run_out = contacts.stop_at_dismissal(before, after)
+    claims_run_out = claim_rules.stop_at_dismissal(before, after)
     tx.guard_rule("a dismissed salesperson makes no new contact", claims_run_out)
 
     asks_again = offer_rules.ask_again_once_free(before, after, tx.now)

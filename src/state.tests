@@ -245,7 +245,7 @@ fn rule_broken_by_contact(days: ClaimDays, customer: Str, name: Str, told_days: 
   })
 }
 
-const no_contact = "only a contact changes a customer's claims"
+const unexplained = "only a contact or a merge changes a customer's claims"
 
 test "a claim isn't cut short or dropped, even by a contact" {
   rule = "a claim never lapses sooner than it would have"
@@ -261,11 +261,11 @@ test "a claim isn't cut short or dropped, even by a contact" {
 
 test "a claim isn't made or lengthened without a contact, and a customer isn't removed" {
   (name, days) = each(("ann", 11), ("ann", 30), ("bo", 1), ("bo", 30))
-  expect rule_broken_with_claim(state => set_claim(edit state, name, days)) == no_contact
+  expect rule_broken_with_claim(state => set_claim(edit state, name, days)) == unexplained
   expect rule_broken_after(
     state => state.customers.insert("c", Customer { name: "Pat", phone: none }),
     state => state.customers.remove("c"),
-  ) == no_contact
+  ) == unexplained
 
   expect rule_broken_with_claim(state => {
     expect state.customers.update("c", pat => { pat.phone = "555-0100" })
@@ -274,10 +274,10 @@ test "a claim isn't made or lengthened without a contact, and a customer isn't r
 
 test rule_broken_by_contact {
   30, "c", "ann", 30     => ""
-  31, "c", "ann", 31     => no_contact
-  30, "c", "ann", 29     => no_contact
-  30, "c", "bo", 30      => no_contact
-  30, "other", "ann", 30 => no_contact
+  31, "c", "ann", 31     => unexplained
+  30, "c", "ann", 29     => unexplained
+  30, "c", "bo", 30      => unexplained
+  30, "other", "ann", 30 => unexplained
 }
 
 // Merges "c", on whom Ann has a claim for ten more days, into "v", and then makes a slip. "c" has
@@ -300,7 +300,7 @@ fn rule_broken_by_merge(slip: fn(edit State)) -> Text {
 
 test "a merge brings a claim over with just the time that it had" {
   (days, broken) =
-    each((9, "a claim never lapses sooner than it would have"), (10, ""), (30, no_contact))
+    each((9, "a claim never lapses sooner than it would have"), (10, ""), (30, unexplained))
   expect rule_broken_by_merge(state => {
     var claims = Claims()
     claims.record_contact("ann", act().at, days)

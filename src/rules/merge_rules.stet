@@ -1,6 +1,6 @@
 // Holds each merge to its event in the history, for `State.rules`.
-import ./claims { Claims }
-import ./state { State, Visit }
+import ../claims { Claims }
+import ../state { State, Visit }
 
 data Pair { kept: Text, duplicate: Text }
 

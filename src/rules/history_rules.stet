@@ -1,6 +1,6 @@
 // Holds the history to what really happened to each place in line, for `State.rules`.
-import ./events { Cost, Event, Grounds, Happening }
-import ./state { Salesperson, State }
+import ../events { Cost, Event, Grounds, Happening }
+import ../state { Salesperson, State }
 
 // The ways in which someone's place can change.
 type Move = joined | left | went_to_back | used_restored_turn | got_turn_back | lost_every_place
@@ -35,7 +35,7 @@ fn move_told_by(what: Happening) -> (Text, Move)? {
 }
 
 // Whether an event that this change added tells of the move.
-fn is_told(before: State, after: State, name: Str, move: Move) -> Bool {
+fn tells_of_move(before: State, after: State, name: Str, move: Move) -> Bool {
   any number in before.history.size() + 1..after.history.size() + 1 {
     after.history.get(number) is some(event)
       and move_told_by(event.what) is some((who, how))
@@ -46,7 +46,7 @@ fn is_told(before: State, after: State, name: Str, move: Move) -> Bool {
 
 pub inline fn are_all_told(before: State, after: State) -> Bool {
   after.salespeople.all_changes(before.salespeople, (name, was, now) => {
-    Move.all.all(move => not move.happened(was, now) or is_told(before, after, name, move))
+    Move.all.all(move => not move.happened(was, now) or tells_of_move(before, after, name, move))
   })
 }
 
@@ -92,7 +92,7 @@ fn is_the_cost(before: State, after: State, name: Str, visit_id: Str, cost: Cost
 pub spec fn tells_of_every_move(before: State, after: State, name: Str) -> Bool {
   every move: Move {
     if move.happened(before.salespeople.row(name), after.salespeople.row(name)) {
-      is_told(before, after, name, move)
+      tells_of_move(before, after, name, move)
     }
   }
 }

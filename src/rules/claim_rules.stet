@@ -1,7 +1,7 @@
 // Holds each customer's claims to the contacts in the history, for `State.rules`.
-import ./claims { Claims }
+import ../claims { Claims }
+import ../state { State }
 import ./merge_rules
-import ./state { State }
 
 // Whatever a change does, no claim lapses sooner than it would have. One on a duplicate goes on as
 // a claim on the customer who is kept.
@@ -27,7 +27,7 @@ pub inline fn explain_all_claims(before: State, after: State, now: Moment) -> Bo
       lapses_at = later.lapse_of(name, now)
       lapses_at == earlier.lapse_of(name, now)
         or lapses_at == brought?.lapse_of(name, now)
-        or (lapses_at == renewed_until and is_told(before, after, id, name, renewed_until))
+        or (lapses_at == renewed_until and tells_of_contact(before, after, id, name, renewed_until))
     })
   })
 }
@@ -41,7 +41,7 @@ pub spec fn only_lengthen_claims(before: State, after: State, now: Moment) -> Bo
         lapses_at == was
           or (was < lapses_at
             and lapses_at == now + 24h * before.claim_days
-            and is_told(before, after, id, name, lapses_at))
+            and tells_of_contact(before, after, id, name, lapses_at))
       }
       (none, none) => true
       else => false
@@ -65,7 +65,13 @@ pub inline fn stop_at_dismissal(before: State, after: State) -> Bool {
 }
 
 // Whether an event that this change added tells of the contact.
-pub fn is_told(before: State, after: State, customer: Str, name: Str, lapses_at: Moment) -> Bool {
+pub fn tells_of_contact(
+  before: State,
+  after: State,
+  customer: Str,
+  name: Str,
+  lapses_at: Moment,
+) -> Bool {
   any number in before.history.size() + 1..after.history.size() + 1 {
     after.history.get(number) is some(event)
       and event.customer == customer

@@ -1,7 +1,7 @@
 // Keeps a change from costing someone a visitor who should be theirs, for `State.rules`.
-import ./fair_offers
-import ./floor
-import ./state { State }
+import ../fair_offers
+import ../floor
+import ../state { State }
 
 // Whoever stops serving a visit is left with no pass on a waiting customer of their own.
 pub inline fn ask_again_once_free(before: State, after: State, now: Moment) -> Bool {
