@@ -119,7 +119,7 @@ fn start_serving(edit state: State, act: Act, id: Str, offer: Offer) {
     every each: Text { history_rules.tells_of_every_move(old state, state, each) }
   }
 
-  claim if succeeds { history_rules.are_told_truly(old state, state) }
+  claim if succeeds { history_rules.tell_of_moves_truly(old state, state) }
   claim if succeeds { claim_rules.only_lengthen_claims(old state, state, act.at) }
 
   (name, visit) = (offer.salesperson, find_visit(state, id))

@@ -1,4 +1,4 @@
-// The stored data, and the rules that every change to it has to follow.
+// The stored data. Every change to it has to follow the rules in rules/, which `State.rules` runs.
 import unicode
 import server/saved_state { Tx }
 import server/store
@@ -12,6 +12,9 @@ import ./rules/claim_rules
 import ./rules/history_rules
 import ./rules/merge_rules
 import ./rules/offer_rules
+import ./rules/place_rules
+import ./rules/sale_rules
+import ./rules/staff_rules
 import ./standing { Standing }
 
 pub type Job = manager | receptionist | salesperson
@@ -237,137 +240,30 @@ pub State is saved_state.Stored {
   keeps_members = true
 
   fn rules(before: State, after: State, edit tx: Tx) {
-    // A new table won't compile until it's listed here.
+    // A new table won't compile until it's listed here, so that its rules aren't forgotten.
     State {
-      staff,
-      salespeople,
-      places_issued,
+      staff: _,
+      salespeople: _,
+      places_issued: _,
       claim_days: _,
       customers: _,
       duplicates: _,
-      visits,
-      turns,
-      sales,
-      history,
+      visits: _,
+      turns: _,
+      sales: _,
+      history: _,
     } = after
 
-    names_are_kept = staff.all_changes(before.staff, (_, was, now) => {
-      was is none or was?.account == now?.account
-    })
+    staff_rules.enforce(before, after, edit tx)
+    place_rules.enforce(before, after, edit tx)
+    history_rules.enforce(before, after, edit tx)
+    claim_rules.enforce(before, after, edit tx)
+    merge_rules.enforce(before, after, edit tx)
+    offer_rules.enforce(before, after, edit tx)
+    sale_rules.enforce(before, after, edit tx)
 
-    tx.guard_rule("a name always means the same person", names_are_kept)
-
-    // These three together keep anyone from losing their place over a returning customer.
-    moves_back_fairly = salespeople.all_changes(before.salespeople, (name, was, now) => {
-      match (was, now) {
-        (some(earlier), some(later)) => later.standing.keeps_all_of(earlier.standing)
-          or (later.is_on_duty and not earlier.is_on_duty)
-          or turns.count_under(name) > before.turns.count_under(name)
-        else => true
-      }
-    })
-
-    kept_places = tx.keeps_rule("a place is lost only by a turn or a new shift", moves_back_fairly)
-    proved require kept_places
-
-    only_new_visitors = turns.all_changes(before.turns, ((_, id), _, turn) => {
-      turn is none or (visits.get(id) is some(visit) and not visit.is_returning)
-    })
-
-    kept_returning_free =
-      tx.keeps_rule("no turn is spent on a returning visitor", only_new_visitors)
-    proved require kept_returning_free
-
-    // Without this, a route could charge for a returning customer by logging them as new.
-    knows_returners = visits.all_changes(before.visits, (_, was, now) => {
-      match (was, now) {
-        (none, some(visit)) => visit.is_returning or not before.customers.has(visit.customer)
-        (some(earlier), some(later)) => (earlier.is_returning == later.is_returning
-            and earlier.customer == later.customer)
-          or merge_rules.explains_visit(before, after, earlier, later)
-        (_, none) => was is none
-      }
-    })
-
-    kept_returners = tx.keeps_rule("a customer who is on file counts as returning", knows_returners)
-    proved require kept_returners
-
-    back_is_new = places_issued >= before.places_issued
-      and salespeople.all_changes(before.salespeople, (_, was, now) => {
-        later = now else return true
-        stays = was is some(earlier)
-          and later.standing.place == earlier.standing.place
-          and (earlier.is_on_duty or not later.is_on_duty)
-        stays or before.places_issued < later.standing.place <= places_issued
-      })
-
-    kept_back = tx.keeps_rule("a shift or a move starts behind every earlier place", back_is_new)
-    proved require kept_back
-
-    restores_what_was_spent = salespeople.all_changes(before.salespeople, (name, was, now) => {
-      match (was, now) {
-        (some(earlier), some(later)) => later.standing.restored.size
-            - earlier.standing.restored.size
-          <= max(before.turns.count_under(name) - turns.count_under(name), 0)
-        else => true
-      }
-    })
-
-    kept_restored_once =
-      tx.keeps_rule("only a spent turn is restored, and only once", restores_what_was_spent)
-    proved require kept_restored_once
-
-    kept_moves_told = tx.keeps_rule(
-      "the history tells of each change of place",
-      history_rules.are_all_told(before, after),
-    )
-    proved require kept_moves_told
-
-    kept_moves_true = tx.keeps_rule(
-      "what the history says of a place is true",
-      history_rules.are_told_truly(before, after),
-    )
-    proved require kept_moves_true
-
-    claims_last = claim_rules.shorten_no_claim(before, after, tx.now)
-    kept_lapses = tx.keeps_rule("a claim never lapses sooner than it would have", claims_last)
-    proved require kept_lapses
-
-    follow_contacts = claim_rules.explain_all_claims(before, after, tx.now)
-    kept_claims =
-      tx.keeps_rule("only a contact or a merge changes a customer's claims", follow_contacts)
-    proved require kept_claims
-
-    ids_lead_on = merge_rules.keep_every_id(before, after)
-    kept_ids = tx.keeps_rule("a duplicate's id means the customer who was kept", ids_lead_on)
-    proved require kept_ids
-
-    claims_run_out = claim_rules.stop_at_dismissal(before, after)
-    tx.guard_rule("a dismissed salesperson makes no new contact", claims_run_out)
-
-    asks_again = offer_rules.ask_again_once_free(before, after, tx.now)
-    kept_asking = tx.keeps_rule("whoever stops serving is asked about their customers", asks_again)
-    proved require kept_asking
-
-    spares_offers = offer_rules.hand_over_fairly(before, after, tx.user_id, tx.now)
-    kept_offers = tx.keeps_rule("no salesperson hands over to someone with an offer", spares_offers)
-    proved require kept_offers
-
-    history_is_fixed = history.all_old_rows(before.history, _ => false)
-    kept_history = tx.keeps_rule("the history is never rewritten", history_is_fixed)
-    proved require kept_history
-
-    sales_are_fixed = sales.all_old_rows(before.sales, _ => false)
-    kept_sales = tx.keeps_rule("a sale is never rewritten", sales_are_fixed)
-    proved require kept_sales
-
-    everyone_is_paid = sales.all_changes(before.sales, (_, _, added) => {
-      sale = added else return true
-      history.get(sale.event)?.what is not some(:sold_with_set_share(_, _, _, _))
-        or sale.split.shares.all(share => share.percent >= 1)
-    })
-
-    kept_points = tx.keeps_rule("a set share leaves everyone at least 1%", everyone_is_paid)
-    proved require kept_points
+    // A function passes on the `proved require` lines of those that it calls only if it has one of
+    // its own. So this is what has each route prove the rules above.
+    proved require true
   }
 }

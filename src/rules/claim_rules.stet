@@ -1,11 +1,28 @@
-// Holds each customer's claims to the contacts in the history, for `State.rules`.
+// The rules that hold each customer's claims to the contacts and merges in the history.
+import server/saved_state { Tx }
 import ../claims { Claims }
 import ../state { State }
 import ./merge_rules
 
+pub fn enforce(before: State, after: State, edit tx: Tx) {
+  kept_lapses = tx.keeps_rule(
+    "a claim never lapses sooner than it would have",
+    shorten_no_claim(before, after, tx.now),
+  )
+  proved require kept_lapses
+
+  kept_claims = tx.keeps_rule(
+    "only a contact or a merge changes a customer's claims",
+    explain_all_claims(before, after, tx.now),
+  )
+  proved require kept_claims
+
+  tx.guard_rule("a dismissed salesperson makes no new contact", stop_at_dismissal(before, after))
+}
+
 // Whatever a change does, no claim lapses sooner than it would have. One on a duplicate goes on as
 // a claim on the customer who is kept.
-pub inline fn shorten_no_claim(before: State, after: State, now: Moment) -> Bool {
+inline fn shorten_no_claim(before: State, after: State, now: Moment) -> Bool {
   after.customers.all_changes(before.customers, (id, was, _) => {
     earlier = was?.claims else return true
     heir = merge_rules.merged_into(before, after, id) else id
@@ -17,7 +34,7 @@ pub inline fn shorten_no_claim(before: State, after: State, now: Moment) -> Bool
 // A claim is made or lengthened only by its own salesperson's contact, and then it lasts for the
 // set days. A customer is removed only by a merge, which brings their claims to the one who is
 // kept.
-pub inline fn explain_all_claims(before: State, after: State, now: Moment) -> Bool {
+inline fn explain_all_claims(before: State, after: State, now: Moment) -> Bool {
   after.customers.all_changes(before.customers, (id, was, is_now) => {
     earlier = was?.claims else Claims()
     later = is_now?.claims else return merge_rules.merged_into(before, after, id) is not none
@@ -51,7 +68,7 @@ pub spec fn only_lengthen_claims(before: State, after: State, now: Moment) -> Bo
 
 // Someone who has been dismissed has no more contacts, except from a visit that they had already
 // served, as it ends. So their claims run out.
-pub inline fn stop_at_dismissal(before: State, after: State) -> Bool {
+inline fn stop_at_dismissal(before: State, after: State) -> Bool {
   after.history.all_changes(before.history, (_, _, added) => {
     event = added else return true
     :contact(name, _) = event.what else return true

@@ -1,6 +1,20 @@
-// Holds the history to what really happened to each place in line, for `State.rules`.
+// The rules that hold the history to what really happened to each place in line.
+import server/saved_state { Tx }
 import ../events { Cost, Event, Grounds, Happening }
 import ../state { Salesperson, State }
+
+pub fn enforce(before: State, after: State, edit tx: Tx) {
+  kept_moves_told =
+    tx.keeps_rule("the history tells of each change of place", tell_of_all_moves(before, after))
+  proved require kept_moves_told
+
+  kept_moves_true =
+    tx.keeps_rule("what the history says of a place is true", tell_of_moves_truly(before, after))
+  proved require kept_moves_true
+
+  kept_history = tx.keeps_rule("the history is never rewritten", rewrite_no_event(before, after))
+  proved require kept_history
+}
 
 // The ways in which someone's place can change.
 type Move = joined | left | went_to_back | used_restored_turn | got_turn_back | lost_every_place
@@ -44,13 +58,13 @@ fn tells_of_move(before: State, after: State, name: Str, move: Move) -> Bool {
   }
 }
 
-pub inline fn are_all_told(before: State, after: State) -> Bool {
+inline fn tell_of_all_moves(before: State, after: State) -> Bool {
   after.salespeople.all_changes(before.salespeople, (name, was, now) => {
     Move.all.all(move => not move.happened(was, now) or tells_of_move(before, after, name, move))
   })
 }
 
-pub inline fn are_told_truly(before: State, after: State) -> Bool {
+pub inline fn tell_of_moves_truly(before: State, after: State) -> Bool {
   after.history.all_changes(before.history, (_, _, added) => {
     event = added else return true
     if move_told_by(event.what) is some((name, move))
@@ -88,7 +102,11 @@ fn is_the_cost(before: State, after: State, name: Str, visit_id: Str, cost: Cost
   }
 }
 
-// `are_all_told` for one salesperson, as a function can claim it.
+inline fn rewrite_no_event(before: State, after: State) -> Bool {
+  after.history.all_old_rows(before.history, _ => false)
+}
+
+// `tell_of_all_moves` for one salesperson, as a function can claim it.
 pub spec fn tells_of_every_move(before: State, after: State, name: Str) -> Bool {
   every move: Move {
     if move.happened(before.salespeople.row(name), after.salespeople.row(name)) {

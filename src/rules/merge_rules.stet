@@ -1,6 +1,13 @@
-// Holds each merge to its event in the history, for `State.rules`.
+// The rule that holds each merge to its event, and what the other rules need to know of a merge.
+import server/saved_state { Tx }
 import ../claims { Claims }
 import ../state { State, Visit }
+
+pub fn enforce(before: State, after: State, edit tx: Tx) {
+  kept_ids =
+    tx.keeps_rule("a duplicate's id means the customer who was kept", keep_every_id(before, after))
+  proved require kept_ids
+}
 
 data Pair { kept: Text, duplicate: Text }
 
@@ -34,7 +41,7 @@ pub fn explains_visit(before: State, after: State, was: Visit, now: Visit) -> Bo
 }
 
 // Only a merge changes whom an id means, and it leaves nothing that refers to the duplicate.
-pub inline fn keep_every_id(before: State, after: State) -> Bool {
+inline fn keep_every_id(before: State, after: State) -> Bool {
   pair = merged_in(before, after)
     else return after.duplicates.all_changes(before.duplicates, (_, _, _) => false)
   is_finished(after, pair) and after.duplicates.all_changes(before.duplicates, (id, was, now) => {

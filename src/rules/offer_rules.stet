@@ -1,10 +1,25 @@
-// Keeps a change from costing someone a visitor who should be theirs, for `State.rules`.
+// The rules that keep a change from costing someone a visitor who should be theirs.
+import server/saved_state { Tx }
 import ../fair_offers
 import ../floor
 import ../state { State }
 
+pub fn enforce(before: State, after: State, edit tx: Tx) {
+  kept_asking = tx.keeps_rule(
+    "whoever stops serving is asked about their customers",
+    ask_again_once_free(before, after, tx.now),
+  )
+  proved require kept_asking
+
+  kept_offers = tx.keeps_rule(
+    "no salesperson hands over to someone with an offer",
+    hand_over_fairly(before, after, tx.user_id, tx.now),
+  )
+  proved require kept_offers
+}
+
 // Whoever stops serving a visit is left with no pass on a waiting customer of their own.
-pub inline fn ask_again_once_free(before: State, after: State, now: Moment) -> Bool {
+inline fn ask_again_once_free(before: State, after: State, now: Moment) -> Bool {
   after.visits.all_changes(before.visits, (_, was, is_now) => {
     some(:serving(name, _)) = was?.stage else return true
     (is_now?.stage is some(:serving(server, _)) and server == name)
@@ -29,7 +44,7 @@ fn has_passed_own_customer(state: State, name: Str, now: Moment) -> Bool {
 }
 
 // A change that a salesperson makes moves no visitor from a colleague to someone who has an offer.
-pub inline fn hand_over_fairly(before: State, after: State, account: Str, now: Moment) -> Bool {
+inline fn hand_over_fairly(before: State, after: State, account: Str, now: Moment) -> Bool {
   after.visits.all_changes(before.visits, (_, was, is_now) => {
     some(:serving(giver, _)) = was?.stage else return true
     some(:serving(receiver, _)) = is_now?.stage else return true
