@@ -4,6 +4,7 @@ import server/http { Request, Response, SignedIn }
 import server/verbs { Verbs }
 import ./access { Manager }
 import ./claims { Claim, ClaimDays }
+import ./customer_search
 import ./customers
 import ./events { Reason }
 import ./lookup { Filter }
@@ -54,7 +55,7 @@ fn search(_: SignedIn<Text>, request: Request, wanted: Search) -> CustomersReply
   now = Clock.now()
   filter = Filter(wanted.name, wanted.phone)
   database.read(request, state => {
-    page = customers.search(state, filter, wanted.from, wanted.limit)
+    page = customer_search.search(state, filter, wanted.from, wanted.limit)
     found = page.items.map(((id, customer)) => describe(id, customer, now))
     CustomersReply { customers: found, next: page.next }
   })

@@ -1,9 +1,8 @@
 // The people who have visited. Everyone who has been logged stays on file.
 import error
-import server/store
 import ./claims { ClaimDays, Claims }
+import ./customer_search
 import ./events { Act }
-import ./lookup { Filter }
 import ./rotation
 import ./rules/claim_rules
 import ./state { Customer, CustomerName, Phone, State }
@@ -15,50 +14,9 @@ pub fn find(state: State, id: Str) -> Customer {
   state.customers.get(id) else fail error.not_found("there's no such customer")
 }
 
-// An index narrows the search, unless it's for one letter or for everyone.
-pub fn search(state: State, filter: Filter, from: Str, limit: Int) -> store.Page<(Text, Customer)> {
-  rows = if filter.digits.size >= lookup.fewest_digits {
-    state.customers.all_by(it => it.phone_end).under(filter.digits.last_bytes(lookup.fewest_digits))
-  } else if filter.name.size >= lookup.initial_bytes {
-    state.customers.all_by(it => it.word_start).under(filter.name.first_bytes(lookup.initial_bytes))
-  } else {
-    everyone = state.customers.all_by(it => it.name)
-    return everyone.page(from, limit, (id, customer) => if_matching(filter, id, customer))
-  }
-
-  rows.page(from, limit, (id, customer) => if_matching(filter, id, customer))
-}
-
-fn if_matching(filter: Filter, id: Str, customer: Customer) -> (Text, Customer)? {
-  if filter.matches(customer.names(), customer.phones()) { (id, customer) } else { none }
-}
-
-// Someone who has come before may not be on file. But if their name is, a second record would
-// probably take them away from their salesperson, so the desk has to look them up.
 pub fn add(edit state: State, id: Str, customer: Customer, is_returning: Bool) {
-  name = lookup.name_key(customer.name)
-  if is_returning and has_name(state, name) {
-    fail error.conflict("that name is on file, so log them by their id", code: "on_file")
-  }
-
-  if has_name_and_phone(state, name, lookup.digits_of(customer.phone)) {
-    fail error.conflict("that name and phone are on file, so log them by their id", code: "on_file")
-  }
-
+  customer_search.check_not_on_file(state, customer, is_returning)
   state.customers.insert(id, customer)
-}
-
-fn has_name(state: State, name: Str) -> Bool {
-  state.customers.count_by(it => it.name, name) > 0
-    or state.customers.count_by(it => it.alias, name) > 0
-}
-
-fn has_name_and_phone(state: State, name: Str, digits: Str) -> Bool {
-  if digits.is_empty() { return false }
-  key: (Text, Text) = (digits.last_bytes(lookup.fewest_digits), name)
-  namesakes = state.customers.all_with_key(it => it.phone_end, key).values()
-    + state.customers.all_with_key(it => it.alias, name).values()
-  namesakes.any(customer => customer.phones().any(phone => lookup.digits_of(phone) == digits))
 }
 
 // The new details may match another customer's, since the two may be one person and need merging.

@@ -4,9 +4,6 @@ import unicode
 // A search by phone needs this many digits, so the index can file a phone under its last ones.
 pub const fewest_digits = 4
 
-// The index files a name under this many bytes from the start of each word.
-pub const initial_bytes = 2
-
 pub fn digits_of(phone: Str?) -> Text {
   var digits = ""
   for byte in (phone else "").bytes {

@@ -4,10 +4,10 @@ import server/saved_state { Tx }
 import server/store
 import ./claims { ClaimDays, Claims }
 import ./credit { Split }
+import ./customer_search { CustomerIndexes }
 import ./events { Act, Details, Event, Happening, Outcome }
 import ./fair_merges
 import ./fair_offers
-import ./lookup
 import ./rules/claim_rules
 import ./rules/history_rules
 import ./rules/merge_rules
@@ -57,35 +57,6 @@ pub fn Customer.details(self) -> Details { Details { name: @name, phone: @phone 
 // They're found by any of these names, together with any of these phones. Their own come first.
 pub fn Customer.names(self) -> List<Text> { [copy @name] + @aliases.map(alias => alias.name) }
 pub fn Customer.phones(self) -> List<Text?> { [copy @phone] + @aliases.map(alias => alias.phone) }
-
-// Each key that a search walks ends with the customer's own name, so that it gives them once, and
-// in the same order whichever index it uses.
-pub data CustomerIndexes {
-  name: store.Index<Text>,
-  word_start: store.Index<(Text, Text)>,
-  phone_end: store.Index<(Text, Text)>,
-  alias: store.Index<Text>,
-}
-
-pub CustomerIndexes is store.Indexes<Text, Customer> {
-  fn add_keys(edit self, _id: Text, customer: Customer) {
-    names = customer.names().map(name => lookup.name_key(name))
-    own_name = names[0]
-    @name.add(own_name)
-    for name in names[1..] { @alias.add(name) }
-    for name in names {
-      for part in lookup.from_each_word(name) {
-        @word_start.add((part.first_bytes(lookup.initial_bytes), own_name))
-      }
-    }
-
-    for phone in customer.phones() {
-      digits = lookup.digits_of(phone)
-      if digits.is_empty() { continue }
-      @phone_end.add((digits.last_bytes(lookup.fewest_digits), own_name))
-    }
-  }
-}
 
 // A record that was merged away, and the customer whom its id now means.
 pub data Duplicate { kept_id: Text }
