@@ -4,6 +4,7 @@ import server/http { Request, Response, SignedIn }
 import server/verbs { Verbs }
 import ./access { Manager }
 import ./claims { Claim, ClaimDays }
+import ./contacts
 import ./customer_search
 import ./customers
 import ./events { Reason }
@@ -94,7 +95,7 @@ fn follow_up(caller: SignedIn<Text>, request: Request, id: Str, contact: Contact
   database.write(request, caller, (state, tx) => {
     act = access.actor(state, tx).acting_for(contact.salesperson)
     customer = customers.current_id(state, id)
-    customers.follow_up(edit state, act, customer, contact.salesperson)
+    contacts.follow_up(edit state, act, customer, contact.salesperson)
     http.json_of(200, describe_one(state, customer, tx.now))
   })
 }

@@ -1,10 +1,8 @@
 // The people who have visited. Everyone who has been logged stays on file.
 import error
-import ./claims { ClaimDays, Claims }
+import ./claims { ClaimDays }
 import ./customer_search
 import ./events { Act }
-import ./rotation
-import ./rules/claim_rules
 import ./state { Customer, CustomerName, Phone, State }
 
 // An id from a request has to go through this, since it may be that of a duplicate.
@@ -28,132 +26,9 @@ pub fn correct(edit state: State, act: Act, id: Str, name: CustomerName, phone: 
   state.record_for_customer(act, id, :customer_changed(customer.details(), corrected.details()))
 }
 
-pub fn has_claim(state: State, id: Str, name: Str, now: Moment) -> Bool {
-  claim succeeds == (state.customers.row(id) is not none)
-  claim if succeeds { result == is_held(state, id, name, now) }
-
-  find(state, id).claims.claimants(now).has(name)
-}
-
-// Gives the salesperson a claim on the customer, or renews the one that they have.
-pub fn record_contact(edit state: State, act: Act, id: Str, name: Str) {
-  claim succeeds == ((old state).customers.row(id) is not none)
-  claim if succeeds { were_in_contact(old state, state, id, [name], act.at) }
-
-  var customer = find(state, id)
-  lapses_at = customer.claims.record_contact(name, act.at, state.claim_days)
-  state.customers.put(id, customer)
-  state.record_for_customer(act, id, :contact(name, lapses_at))
-}
-
-// The customer is saved once for them all, since each save indexes every alias again.
-pub fn record_contacts(edit state: State, act: Act, id: Str, names: [Text]) {
-  claim if succeeds { were_in_contact(old state, state, id, names, act.at) }
-  claim adds_only_contacts(old state, state)
-
-  var customer = find(state, id)
-  spec earlier = customer.claims
-  for done, name in names {
-    invariant are_renewed(earlier, customer.claims, names[..done], act.at, state.claim_days)
-    invariant keeps_ages(earlier, customer.claims, act.at)
-    invariant every each in names[..done] {
-      claim_rules.tells_of_contact(
-        old state,
-        state,
-        id,
-        each,
-        customer.claims.lapse_of(each, act.at),
-      )
-    }
-
-    invariant adds_only_contacts(old state, state)
-
-    lapses_at = customer.claims.record_contact(name, act.at, state.claim_days)
-    state.record_for_customer(act, id, :contact(name, lapses_at))
-  }
-
-  state.customers.put(id, customer)
-}
-
-// A call or a message keeps a claim alive. It can't make one, or anyone could take a share of a
-// sale by logging a call. Nor can someone who has been dismissed keep theirs.
-pub fn follow_up(edit state: State, act: Act, id: Str, name: Str) {
-  claim succeeds
-    == (is_held(old state, id, name, act.at) and (old state).salespeople.row(name) is not none)
-  claim if succeeds { were_in_contact(old state, state, id, [name], act.at) }
-
-  if not has_claim(state, id, name, act.at) {
-    fail error.conflict("that salesperson has no claim on the customer", code: "no_claim")
-  }
-
-  _ = rotation.salesperson(state, name)
-  record_contact(edit state, act, id, name)
-}
-
 // The new number counts from each claim's next contact.
 pub fn set_claim_days(edit state: State, act: Act, days: ClaimDays) {
   if days == state.claim_days { return }
   state.record(act, :claim_days_changed(state.claim_days, days))
   state.claim_days = days
-}
-
-pub spec fn is_held(state: State, id: Str, name: Str, time: Moment) -> Bool {
-  state.customers.row(id) is some(customer) and customer.claims.is_held_by(name, time)
-}
-
-// Each of those salespeople has a claim on the customer for the set days from now, or as long as
-// they would have had if that's longer, and the history gives that time. Any other claim, on any
-// customer, lapses when it would have.
-pub spec fn were_in_contact(
-  before: State,
-  after: State,
-  id: Str,
-  names: [Text],
-  now: Moment,
-) -> Bool {
-  before.customers.row(id)?.claims is some(earlier)
-    and after.customers.row(id)?.claims is some(later)
-    and are_renewed(earlier, later, names, now, before.claim_days)
-    and keeps_ages(earlier, later, now)
-    and (every name in names {
-      claim_rules.tells_of_contact(before, after, id, name, later.lapse_of(name, now))
-    })
-    and every other: Text {
-      other == id or identical(after.customers.row(other), before.customers.row(other))
-    }
-}
-
-spec fn are_renewed(
-  earlier: Claims,
-  later: Claims,
-  names: [Text],
-  now: Moment,
-  days: ClaimDays,
-) -> Bool {
-  every name: Text {
-    later.lapse_of(name, now)
-      == if names.has(name) {
-        max(now + 24h * days, earlier.lapse_of(name, now))
-      } else {
-        earlier.lapse_of(name, now)
-      }
-  }
-}
-
-// The claims that hadn't lapsed stay in their order, and ahead of any new one.
-spec fn keeps_ages(earlier: Claims, later: Claims, now: Moment) -> Bool {
-  every one: Text, other: Text {
-    if earlier.is_held_by(one, now) and later.is_held_by(other, now) {
-      later.is_older(one, other)
-        == (earlier.is_older(one, other) or not earlier.is_held_by(other, now))
-    }
-  }
-}
-
-spec fn adds_only_contacts(before: State, after: State) -> Bool {
-  after.history.size() >= before.history.size() and every number: Int {
-    identical(after.history.row(number), before.history.row(number))
-      or (before.history.row(number) is none
-        and after.history.row(number)?.what is some(:contact(_, _)))
-  }
 }

@@ -6,6 +6,7 @@ import random
 import server/saved_state
 import ./access { Actor }
 import ./claims { Claim }
+import ./contacts
 import ./credit { CloserPercent }
 import ./customers
 import ./events { Act, Happening, Outcome }
@@ -525,7 +526,7 @@ fn World.restore(edit self, visit: Str, name: Str) {
 fn World.follow_up(edit self, customer: Str, name: Str) {
   expected = @model.follow_up(@model.meant_by(customer), name)
   @attempt("follow up", expected, (state, act) => {
-    customers.follow_up(edit state, act, customers.current_id(state, customer), name)
+    contacts.follow_up(edit state, act, customers.current_id(state, customer), name)
   })
 }
 

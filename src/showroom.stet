@@ -1,6 +1,6 @@
 // What happens to a visitor, from when they arrive until they leave.
 import error
-import ./customers
+import ./contacts
 import ./events { Act, Cost, Outcome }
 import ./fair_offers
 import ./floor
@@ -120,6 +120,7 @@ fn start_serving(edit state: State, act: Act, id: Str, offer: Offer) {
   }
 
   claim if succeeds { history_rules.tell_of_moves_truly(old state, state) }
+  claim if succeeds { history_rules.rewrite_no_event(old state, state) }
   claim if succeeds { claim_rules.only_lengthen_claims(old state, state, act.at) }
 
   (name, visit) = (offer.salesperson, find_visit(state, id))
@@ -130,7 +131,7 @@ fn start_serving(edit state: State, act: Act, id: Str, offer: Offer) {
   cost = rotation.charge_turn(edit state, name, id, visit.is_returning)
   state.visits.put(id, Visit { ..visit, stage: :serving(name, []) })
   state.record_for_visit(act, id, :claimed(offer, cost))
-  renew_any_claim(edit state, act, visit.customer, name)
+  contacts.renew_any_claim(edit state, act, visit.customer, name)
 }
 
 // Passing costs a turn just as claiming does, so nobody can wait at the front for a likelier buyer.
@@ -204,7 +205,7 @@ pub fn hand_over(edit state: State, act: Act, id: Str, receiver: Str) {
   givers.push(giver)
   state.visits.put(id, Visit { ..visit, stage: :serving(receiver, givers) })
   state.record_for_visit(act, id, :handed_over(giver, receiver))
-  renew_any_claim(edit state, act, visit.customer, receiver)
+  contacts.renew_any_claim(edit state, act, visit.customer, receiver)
   forget_passes(edit state, giver, act.at)
 }
 
@@ -240,7 +241,7 @@ fn forget_passes(edit state: State, name: Str, now: Moment) {
 spec fn forgets_own_pass(before: State, after: State, id: Str, name: Str, now: Moment) -> Bool {
   if before.visits.row(id) is some(visit)
       and visit.stage is :waiting(passed_by)
-      and customers.is_held(after, visit.customer, name, now) {
+      and contacts.is_held(after, visit.customer, name, now) {
     after.visits.row(id) is some(later)
       and later == Visit { ..visit, stage: later.stage }
       and later.stage is :waiting(still_passed_by)
@@ -265,17 +266,10 @@ spec fn updates_other_passes(before: State, after: State, id: Str, now: Moment) 
   }
 }
 
-// A new claim waits for the visit's outcome, but one that exists mustn't lapse during the visit.
-fn renew_any_claim(edit state: State, act: Act, customer: Str, name: Str) {
-  if customers.has_claim(state, customer, name, act.at) {
-    customers.record_contact(edit state, act, customer, name)
-  }
-}
-
 spec fn renews_any_claim(before: State, after: State, id: Str, name: Str, now: Moment) -> Bool {
   before.visits.row(id) is some(visit)
-    and if customers.is_held(before, visit.customer, name, now) {
-      customers.were_in_contact(before, after, visit.customer, [name], now)
+    and if contacts.is_held(before, visit.customer, name, now) {
+      contacts.were_in_contact(before, after, visit.customer, [name], now)
     } else {
       identical(after.customers, before.customers)
     }
@@ -313,13 +307,7 @@ pub fn end_visit(edit state: State, act: Act, id: Str, outcome: Outcome) {
   // Everyone who served a customer who was helped has been in contact. No other outcome counts.
   claim if succeeds and outcome == :helped {
     (old state).visits.row(id) is some(visit)
-      and customers.were_in_contact(
-        old state,
-        state,
-        visit.customer,
-        servers(old state, id),
-        act.at,
-      )
+      and contacts.were_in_contact(old state, state, visit.customer, servers(old state, id), act.at)
   } else {
     fails or identical(state.customers, old state.customers)
   }
@@ -345,7 +333,7 @@ pub fn end_visit(edit state: State, act: Act, id: Str, outcome: Outcome) {
 
   // Whoever saw the visit through goes first, so they hold the relationship if nobody did before.
   if outcome == :helped and visit.stage is :serving(last, handed_over_by) {
-    customers.record_contacts(edit state, act, visit.customer, [last] + handed_over_by)
+    contacts.record(edit state, act, visit.customer, [last] + handed_over_by)
   }
 
   if visit.stage is :serving(name, _) { forget_passes(edit state, name, act.at) }

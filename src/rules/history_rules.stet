@@ -102,7 +102,7 @@ fn is_the_cost(before: State, after: State, name: Str, visit_id: Str, cost: Cost
   }
 }
 
-inline fn rewrite_no_event(before: State, after: State) -> Bool {
+pub inline fn rewrite_no_event(before: State, after: State) -> Bool {
   after.history.all_old_rows(before.history, _ => false)
 }
 
