@@ -3,7 +3,7 @@ import json { Json }
 import server/http { Request, Response, SignedIn }
 import server/verbs { Verbs }
 import ./access { Manager }
-import ./claims { Claim, ClaimDays }
+import ./claims { Claim }
 import ./contacts
 import ./customer_search
 import ./customers
@@ -19,8 +19,6 @@ pub fn add_routes(edit router: http.Router<Text>) {
   router.write("PUT /customers/:id", correct)
   router.write("POST /customers/:id/merge", merge)
   router.write("POST /customers/:id/contacts", follow_up)
-  router.read("GET /settings", show_settings)
-  router.write("PUT /settings", change_settings)
 }
 
 data CustomerReply is Json { id: Text, name: Text, phone: Text?, claims: List<Claim> }
@@ -97,18 +95,5 @@ fn follow_up(caller: SignedIn<Text>, request: Request, id: Str, contact: Contact
     customer = customers.current_id(state, id)
     contacts.follow_up(edit state, act, customer, contact.salesperson)
     http.json_of(200, describe_one(state, customer, tx.now))
-  })
-}
-
-data Settings is Json { claim_days: ClaimDays }
-
-fn show_settings(_: SignedIn<Text>) -> Settings {
-  Settings { claim_days: database.state().claim_days }
-}
-
-fn change_settings(manager: Manager, request: Request, new: Settings) -> Response {
-  database.write(request, manager, (state, tx) => {
-    customers.set_claim_days(edit state, access.actor(state, tx).as_manager(), new.claim_days)
-    http.json_of(200, new)
   })
 }

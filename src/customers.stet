@@ -1,6 +1,5 @@
 // The people who have visited. Everyone who has been logged stays on file.
 import error
-import ./claims { ClaimDays }
 import ./customer_search
 import ./events { Act }
 import ./state { Customer, CustomerName, Phone, State }
@@ -24,11 +23,4 @@ pub fn correct(edit state: State, act: Act, id: Str, name: CustomerName, phone: 
   if corrected == customer { return }
   state.customers.put(id, corrected)
   state.record_for_customer(act, id, :customer_changed(customer.details(), corrected.details()))
-}
-
-// The new number counts from each claim's next contact.
-pub fn set_claim_days(edit state: State, act: Act, days: ClaimDays) {
-  if days == state.claim_days { return }
-  state.record(act, :claim_days_changed(state.claim_days, days))
-  state.claim_days = days
 }

@@ -12,6 +12,7 @@ import ./customer_routes
 import ./history
 import ./rotation_routes
 import ./sale_routes
+import ./showroom_settings
 import ./staff
 import ./state { database, State }
 import ./visit_routes
@@ -26,6 +27,7 @@ fn add_routes(edit router: http.Router<Text>) {
   rotation_routes.add_routes(edit router)
   visit_routes.add_routes(edit router)
   customer_routes.add_routes(edit router)
+  showroom_settings.add_routes(edit router)
   sale_routes.add_routes(edit router)
   history.add_routes(edit router)
   router.health("/healthz", () => true)

@@ -15,6 +15,7 @@ import ./merging
 import ./rotation
 import ./sales { NewSale }
 import ./showroom { Arrival }
+import ./showroom_settings
 import ./state { Customer, Employee, Languages, State }
 
 const manager = "meg"
@@ -449,7 +450,11 @@ fn World.set_languages(edit self, name: Str, languages: Languages) {
 fn World.set_claim_days(edit self, days: Int) {
   events = @real.history.size() + if days != @model.claim_days { 1 } else { 0 }
   @model.claim_days = days
-  @attempt("claim days", done, (state, act) => customers.set_claim_days(edit state, act, days))
+  @attempt(
+    "claim days",
+    done,
+    (state, act) => showroom_settings.set_claim_days(edit state, act, days),
+  )
   expect @real.history.size() == events
 }
 
