@@ -12,32 +12,31 @@ pub spec fn are_possible(state: State, offers: Map<Text, Offer>) -> Bool {
   }
 }
 
-// A customer goes back to the oldest claimant who can take them, and nobody else holds the
-// relationship.
+// A customer goes back to the oldest eligible claimant, and nobody else holds the relationship.
 pub spec fn follow_claims(state: State, now: Moment, offers: Map<Text, Offer>) -> Bool {
   every id: Text, name: Text {
     if state.visits.row(id) is some(visit) and visit.stage is :waiting(_) {
       if offers.get(id) is some(offer) and offer.basis == :relationship {
-        can_take_back(state, offer.salesperson, visit, now)
-          and not (can_take_back(state, name, visit, now)
+        is_eligible_claimant(state, offer.salesperson, visit, now)
+          and not (is_eligible_claimant(state, name, visit, now)
             and state.customers.row(visit.customer) is some(customer)
             and customer.claims.is_older(name, offer.salesperson))
       } else {
-        not can_take_back(state, name, visit, now)
+        not is_eligible_claimant(state, name, visit, now)
       }
     }
   }
 }
 
-// Someone who could take back a waiting customer is offered a stranger only if an older claimant is
-// offered that customer.
+// A waiting customer's eligible claimant is offered a stranger only if an older claimant is offered
+// that customer.
 pub spec fn put_own_customers_first(state: State, now: Moment, offers: Map<Text, Offer>) -> Bool {
   every id: Text, stranger: Text {
     if state.visits.row(id) is some(visit)
         and visit.stage is :waiting(_)
         and offers.get(stranger) is some(offer)
         and offer.basis == :rotation
-        and can_take_back(state, offer.salesperson, visit, now) {
+        and is_eligible_claimant(state, offer.salesperson, visit, now) {
       offers.get(id)?.salesperson is some(other)
         and state.customers.row(visit.customer) is some(customer)
         and customer.claims.is_older(other, offer.salesperson)
@@ -106,7 +105,8 @@ pub spec fn has_passed(name: Str, visit: Visit) -> Bool {
   visit.stage is :waiting(passed_by) and passed_by.has(name)
 }
 
-pub spec fn can_take_back(state: State, name: Str, visit: Visit, now: Moment) -> Bool {
+// They have a claim on the visitor, are on duty and haven't passed.
+pub spec fn is_eligible_claimant(state: State, name: Str, visit: Visit, now: Moment) -> Bool {
   state.customers.row(visit.customer) is some(customer)
     and customer.claims.is_held_by(name, now)
     and is_on_duty(state, name)

@@ -1,5 +1,5 @@
 // Who is on the showroom floor, and who is offered each visitor. This reads the stored rows, and
-// leaves the decision to greeting.stet.
+// leaves every decision to greeting.stet.
 import ./fair_offers
 import ./greeting { Candidate, Offer, Visitor }
 import ./rotation
@@ -65,29 +65,14 @@ pub fn offers(state: State, now: Moment) -> Map<Text, Offer> {
   offered
 }
 
-// Whether they're free, and would be offered the visitor by relationship but for their own pass.
-// Whoever has the `offer` is being asked again, so a pass of theirs doesn't count either.
+// `offer` is the one that `offers` gives for the visit.
 pub fn may_take_back_pass(state: State, name: Str, id: Str, offer: Offer?, now: Moment) -> Bool {
   claim result == fair_offers.may_take_back_pass(state, name, id, offer, now)
 
   visit = state.visits.get(id) else return false
   :waiting(passed_by) = visit.stage else return false
-  if not passed_by.has(name) or state.is_serving(name) { return false }
-  customer = state.customers.get(visit.customer) else panic("a visitor is on file")
-  unpassed = Visitor {
-    language: visit.language,
-    passed_by: passed_by.filter(each => each != name and offer?.salesperson != each),
-    claimants: customer.claims.claimants(now),
-  }
-
-  line = candidates(state)
-  prove every each in unpassed.claimants {
-    greeting.can_take_back(each, line, unpassed)
-      == (fair_offers.is_on_duty(state, each)
-        and (each == name or offer?.salesperson == each or not passed_by.has(each)))
-  }
-
-  greeting.own_salesperson(line, unpassed) == name
+  (line, visitor) = (candidates(state), visitor_of(state, visit, passed_by, now))
+  greeting.may_take_back_pass(name, state.is_serving(name), line, visitor, offer)
 }
 
 fn candidates(state: State) -> List<Candidate> {
@@ -140,9 +125,7 @@ fn look_around(state: State, now: Moment) -> Floor {
     match visit.stage {
       :waiting(passed_by) => {
         ids.push(id)
-        customer = state.customers.get(visit.customer) else panic("a visitor is on file")
-        claimants = customer.claims.claimants(now)
-        visitors.push(Visitor { language: visit.language, passed_by, claimants })
+        visitors.push(visitor_of(state, visit, passed_by, now))
       }
       :serving(name, _) => serving.push(name)
       :ended(_) => panic("the index has only open visits")
@@ -150,6 +133,11 @@ fn look_around(state: State, now: Moment) -> Floor {
   }
 
   Floor { ids, visitors, serving }
+}
+
+fn visitor_of(state: State, visit: Visit, passed_by: [Text], now: Moment) -> Visitor {
+  customer = state.customers.get(visit.customer) else panic("a visitor is on file")
+  Visitor { language: visit.language, passed_by, claimants: customer.claims.claimants(now) }
 }
 
 spec fn is_the_visitor(state: State, now: Moment, id: Str, visitor: Visitor) -> Bool {

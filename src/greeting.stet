@@ -1,4 +1,4 @@
-// Decides who should greet each visitor who is waiting.
+// Decides who should greet each visitor who is waiting, and who may take back a pass.
 //
 // Offers aren't stored. They're worked out from the line whenever they're needed, so none can go
 // stale, and being offered a visitor or skipped for one changes nothing.
@@ -28,7 +28,7 @@ pub fn offers(line: [Candidate], serving: [Text], visitors: [Visitor]) -> List<O
     if result[i] is some(offer) and offer.basis == :relationship {
       is_their_own(offer.salesperson, line, visitors[i])
     } else {
-      every name in visitors[i].claimants { not can_take_back(name, line, visitors[i]) }
+      every name in visitors[i].claimants { not is_eligible(name, line, visitors[i]) }
     }
   }
 
@@ -114,12 +114,39 @@ spec fn is_busy(name: Str, at_first: [Text], made: [Offer?], index: Int) -> Bool
 pub fn own_salesperson(line: [Candidate], visitor: Visitor) -> Text? {
   claim match result {
     some(name) => is_their_own(name, line, visitor)
-    none => every name in visitor.claimants { not can_take_back(name, line, visitor) }
+    none => every name in visitor.claimants { not is_eligible(name, line, visitor) }
   }
 
-  visitor.claimants.first_where(
-    name => line.any(each => each.name == name) and not visitor.passed_by.has(name)
-  )
+  visitor.claimants.first_where(name => is_in_line(name, line) and not visitor.passed_by.has(name))
+}
+
+fn is_in_line(name: Str, line: [Candidate]) -> Bool { line.any(each => each.name == name) }
+
+// A claimant who has passed may still claim their customer, if they're on duty and not serving.
+// Each older claimant has to be off duty, or have passed and not have the `offer` in a new round.
+pub fn may_take_back_pass(
+  name: Str,
+  is_serving: Bool,
+  line: [Candidate],
+  visitor: Visitor,
+  offer: Offer?,
+) -> Bool {
+  claim result
+    == (visitor.passed_by.has(name)
+      and is_in_line(name, line)
+      and not is_serving
+      and visitor.claimants.find(name) is some(age)
+      and every i in 0..age {
+        older = visitor.claimants[i]
+        not is_in_line(older, line)
+          or (visitor.passed_by.has(older) and offer?.salesperson != older)
+      })
+
+  if not visitor.passed_by.has(name) or not is_in_line(name, line) or is_serving { return false }
+  age = visitor.claimants.find(name) else return false
+  not visitor.claimants[..age].any(older => {
+    is_in_line(older, line) and (not visitor.passed_by.has(older) or offer?.salesperson == older)
+  })
 }
 
 fn next_in_line(line: [Candidate], busy: [Text], visitor: Visitor) -> Offer? {
@@ -173,15 +200,16 @@ fn next_in_line(line: [Candidate], busy: [Text], visitor: Visitor) -> Offer? {
   none
 }
 
-pub spec fn can_take_back(name: Str, line: [Candidate], visitor: Visitor) -> Bool {
+// A claimant can be offered their customer if they're on duty and haven't passed.
+spec fn is_eligible(name: Str, line: [Candidate], visitor: Visitor) -> Bool {
   (any candidate in line { candidate.name == name }) and not visitor.passed_by.has(name)
 }
 
-// They're a claimant who can take the visitor back, and no older one can.
+// They're the oldest of the eligible claimants.
 pub spec fn is_their_own(name: Str, line: [Candidate], visitor: Visitor) -> Bool {
-  can_take_back(name, line, visitor) and any age in 0..visitor.claimants.size {
+  is_eligible(name, line, visitor) and any age in 0..visitor.claimants.size {
     visitor.claimants[age] == name
-      and every older in 0..age { not can_take_back(visitor.claimants[older], line, visitor) }
+      and every older in 0..age { not is_eligible(visitor.claimants[older], line, visitor) }
   }
 }
 

@@ -51,3 +51,21 @@ test "someone whose own customer is waiting isn't offered a new visitor who came
   visitors = [Visitor { language: "en" }, Visitor { language: "en", claimants: ["ann"] }]
   expect greeters([], visitors) == "bo ann"
 }
+
+test "a free claimant takes back their pass, unless an older one may still take the customer" {
+  visitor = Visitor {
+    language: "en",
+    claimants: ["di", "ann", "bo"],
+    passed_by: ["di", "ann", "bo", "cy"],
+  }
+
+  expect ["ann", "bo", "cy", "di"].filter(
+    name => may_take_back_pass(name, false, team, visitor, none)
+  ) == ["ann", "bo"]
+  expect not may_take_back_pass("bo", true, team, visitor, none)
+  expect not may_take_back_pass("bo", false, team, Visitor { ..visitor, passed_by: ["bo"] }, none)
+  expect not may_take_back_pass("bo", false, team, visitor, Offer {
+    salesperson: "ann",
+    basis: :rotation,
+  })
+}

@@ -39,7 +39,7 @@ fn not_served() -> error.Error {
 }
 
 // The caller names the salesperson, since the offer may have moved on since they saw it.
-fn offer_to(offers: Map<Text, Offer>, id: Str, name: Str) -> Offer {
+fn check_their_turn(offers: Map<Text, Offer>, id: Str, name: Str) -> Offer {
   if offers.get(id) is some(offer) and offer.salesperson == name { return offer }
   fail error.conflict("the visitor isn't offered to that salesperson", code: "not_their_turn")
 }
@@ -93,20 +93,25 @@ pub fn claim_visitor(edit state: State, act: Act, id: Str, name: Str) {
     identical(state.salespeople, old state.salespeople)
   }
 
-  start_serving(edit state, act, id, offer_to_claim(state, id, name, act.at))
+  start_serving(edit state, act, id, approve_claim(state, id, name, act.at))
 }
 
-// Someone who takes back their pass gets the offer that they'd have had without it.
-fn offer_to_claim(state: State, id: Str, name: Str, now: Moment) -> Offer {
-  if find_visit(state, id).stage is not :waiting(_) { fail not_waiting() }
+// Refuses someone who may not claim the visitor, and otherwise returns the offer for the history.
+// Someone who takes back their pass gets the one that they'd have had without it.
+fn approve_claim(state: State, id: Str, name: Str, now: Moment) -> Offer {
+  :waiting(passed_by) = find_visit(state, id).stage else fail not_waiting()
   offers = floor.offers(state, now)
-  if floor.may_take_back_pass(state, name, id, offers.get(id), now) {
+
+  // The first test only spares an ordinary claim from reading the line again.
+  if passed_by.has(name) and floor.may_take_back_pass(state, name, id, offers.get(id), now) {
     return Offer { salesperson: name, basis: :relationship }
   }
 
-  offer_to(offers, id, name)
+  check_their_turn(offers, id, name)
 }
 
+// This is apart from `claim_visitor` for the proofs of `State.rules`. They have to look inside that
+// function, and can't if it's much longer.
 fn start_serving(edit state: State, act: Act, id: Str, offer: Offer) {
   proved require fair_offers.is_on_duty(state, offer.salesperson)
   claim if succeeds {
@@ -164,7 +169,7 @@ pub fn pass_visitor(edit state: State, act: Act, id: Str, name: Str) {
 
   visit = find_visit(state, id)
   :waiting(passed_by) = visit.stage else fail not_waiting()
-  offer = offer_to(floor.offers(state, act.at), id, name)
+  offer = check_their_turn(floor.offers(state, act.at), id, name)
   cost: Cost = if rotation.salesperson(state, name).languages.has(visit.language) {
     rotation.charge_turn(edit state, name, id, visit.is_returning)
   } else {
