@@ -44,12 +44,14 @@ pub type Happening =
   | ended(Outcome)
   | turn_restored(salesperson: Text, grounds: Grounds)
   | contact(salesperson: Text, lapses_at: Moment)
-  | sold(deal: Text, shares: List<Share>, added: Text?)  // `added` had no claim on the buyer.
+  // Saved histories hold both of these, and events are never rewritten, so neither case can go.
+  // `added` is a closer who had no claim on the buyer.
+  | sold(deal: Text, shares: List<Share>, added: Text?)
+  | sold_with_set_share(deal: Text, shares: List<Share>, added: Text?, closer: Text)
   | claim_days_changed(earlier: Int, later: Int)
   | languages_changed(salesperson: Text, earlier: List<Text>, later: List<Text>)
   | customer_changed(earlier: Details, later: Details)
   | customers_merged(Merge)
-  | sold_with_set_share(deal: Text, shares: List<Share>, added: Text?, closer: Text)
   | password_reset(employee: Text, is_salesperson: Bool)
 
 pub data Event { act: Act, what: Happening, visit: Text? = none, customer: Text? = none }

@@ -13,7 +13,7 @@ import ./events { Act, Happening, Outcome }
 import ./floor
 import ./merging
 import ./rotation
-import ./sales { NewSale }
+import ./sales { Closer, NewSale }
 import ./showroom { Arrival }
 import ./showroom_settings
 import ./state { Customer, Employee, Languages, State }
@@ -566,7 +566,8 @@ fn World.sell(
   expected = @model.sell(deal, @model.meant_by(customer), closed_by, closer_percent)
   @attempt("sell", expected, (state, act) => {
     buyer = customers.current_id(state, customer)
-    sales.record(edit state, act, id, NewSale { deal, customer: buyer, closed_by, closer_percent })
+    closer = closed_by.map(name => Closer { name, percent: closer_percent })
+    sales.record(edit state, act, id, NewSale { deal, customer: buyer, closer })
   })
 
   if expected != done { return }

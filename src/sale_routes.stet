@@ -8,7 +8,7 @@ import ./credit { CloserPercent, Share }
 import ./customers
 import ./history { HistoryReply }
 import ./paging { PageSize, usual_page_size }
-import ./sales { NewSale }
+import ./sales { Closer, NewSale }
 import ./state { database, Deal, Sale, State }
 
 pub fn add_routes(edit router: http.Router<Text>) {
@@ -74,19 +74,24 @@ data SaleRequest is Json {
   closer_percent: CloserPercent??,
 }
 
-fn SaleRequest.checked_percent(self) -> CloserPercent? {
-  given = try @closer_percent
-  error.check(given is not none, "closer_percent must be a whole number from 1 to 100")
-  error.check(@closed_by is not none, "give closed_by with closer_percent")
-  given
+fn SaleRequest.closer(self) -> Closer? {
+  error.check(
+    @closer_percent is not some(none),
+    "closer_percent must be a whole number from 1 to 100",
+  )
+  error.check(
+    @closer_percent is none or @closed_by is not none,
+    "give closed_by with closer_percent",
+  )
+  Closer { name: try @closed_by, percent: @closer_percent else none }
 }
 
 fn record(manager: Manager, request: Request, body: SaleRequest) -> Response {
-  closer_percent = body.checked_percent()
+  closer = body.closer()
   database.write(request, manager, (state, tx) => {
     id = tx.new_id()
     customer = customers.current_id(state, body.customer)
-    sale = NewSale { deal: body.deal, customer, closed_by: body.closed_by, closer_percent }
+    sale = NewSale { deal: body.deal, customer, closer }
     sales.record(edit state, access.actor(state, tx).as_manager(), id, sale)
     Created(describe_with_history(state, id)).respond()
   })

@@ -6,16 +6,14 @@ import ./customers
 import ./events { Act, Happening }
 import ./state { Deal, Sale, State }
 
-// `closed_by` shares in the sale even without a claim, as when it's made by phone or recorded late.
-pub data NewSale {
-  deal: Deal,
-  customer: Text,
-  closed_by: Text?,
-  closer_percent: CloserPercent? = none,
-} where closer_percent is none or closed_by is not none
+// Whoever closed a sale shares in it even without a claim, as when it's made by phone or recorded
+// late. `percent` is their share if the manager set it, and otherwise they get an equal one.
+pub data Closer { name: Text, percent: CloserPercent? = none }
 
-pub spec fn NewSale.sets_share_of(self, name: Str) -> Bool {
-  @closer_percent is not none and @closed_by == name
+pub data NewSale { deal: Deal, customer: Text, closer: Closer? }
+
+spec fn NewSale.sets_share_of(self, name: Str) -> Bool {
+  @closer is some(closer) and closer.name == name and closer.percent is not none
 }
 
 pub fn record(edit state: State, act: Act, id: Str, new: NewSale) {
@@ -25,7 +23,7 @@ pub fn record(edit state: State, act: Act, id: Str, new: NewSale) {
       and state.sales.row(id) is some(sale)
       and every name: Text {
         sale.split.shares.any(share => share.salesperson == name)
-          == (buyer.claims.is_held_by(name, act.at) or new.closed_by == name)
+          == (buyer.claims.is_held_by(name, act.at) or new.closer?.name == name)
       }
   }
 
@@ -47,7 +45,7 @@ pub fn record(edit state: State, act: Act, id: Str, new: NewSale) {
   claim if succeeds {
     state.sales.row(id)?.split.shares is some(shares) and every j in 0..shares.size {
       if new.sets_share_of(shares[j].salesperson) {
-        new.closer_percent is some(percent) and shares[j].percent == percent
+        new.closer?.percent is some(percent) and shares[j].percent == percent
       } else {
         every i in 0..j {
           new.sets_share_of(shares[i].salesperson)
@@ -58,7 +56,7 @@ pub fn record(edit state: State, act: Act, id: Str, new: NewSale) {
   }
 
   // Setting a share leaves nobody with nothing.
-  claim if succeeds and new.closer_percent is not none {
+  claim if succeeds and new.closer?.percent is not none {
     state.sales.row(id)?.split.shares is some(shares)
       and every share in shares { share.percent >= 1 }
   }
@@ -69,7 +67,7 @@ pub fn record(edit state: State, act: Act, id: Str, new: NewSale) {
       and state.history.row(sale.event)?.what is some(told)
       and sale.split.shares.all(share => told.salespeople().has(share.salesperson))
       and match told {
-        :sold(_, shares, _) => shares == sale.split.shares and new.closer_percent is none
+        :sold(_, shares, _) => shares == sale.split.shares and new.closer?.percent is none
         :sold_with_set_share(_, shares, _, closer) =>
           shares == sale.split.shares and new.sets_share_of(closer)
         else => false
@@ -84,19 +82,21 @@ pub fn record(edit state: State, act: Act, id: Str, new: NewSale) {
   check_recordable(state, new)
 
   var names = buyer.claims.claimants(act.at), added: Text? = none
-  if new.closed_by is some(name) and not names.has(name) {
-    names.push(name)
-    added = name
+  if new.closer is some(closer) and not names.has(closer.name) {
+    names.push(closer.name)
+    added = closer.name
   }
 
   if names.is_empty() {
     fail error.conflict("nobody has a claim on the buyer, so give closed_by", code: "no_claim")
   }
 
-  split = split_among(names, new)
-  sold: Happening = match (new.closed_by, new.closer_percent) {
-    (some(closer), some(_)) => :sold_with_set_share(new.deal, split.shares, added, closer)
-    else => :sold(new.deal, split.shares, added)
+  (split, sold) = if new.closer is some(closer) and closer.percent is some(percent) {
+    as_set = split_with_set_share(names, closer.name, percent)
+    (as_set, Happening.sold_with_set_share(new.deal, as_set.shares, added, closer.name))
+  } else {
+    equal = credit.split_equally(names)
+    (equal, Happening.sold(new.deal, equal.shares, added))
   }
 
   state.record_for_customer(act, new.customer, sold)
@@ -111,13 +111,10 @@ pub fn record(edit state: State, act: Act, id: Str, new: NewSale) {
   })
 }
 
-fn split_among(names: [Text], new: NewSale) -> Split {
+fn split_with_set_share(names: [Text], closer: Str, percent: CloserPercent) -> Split {
   // A share is refused only if the rest has nobody to go to, or can't give each of them a point.
-  claim fails
-    == (new.closer_percent is some(percent)
-      and if names.size == 1 { percent != 100 } else { percent + names.size - 1 > 100 })
+  claim fails == if names.size == 1 { percent != 100 } else { percent + names.size - 1 > 100 }
 
-  percent = new.closer_percent else return credit.split_equally(names)
   if names.size == 1 and percent < 100 {
     fail error.conflict(
       "nobody else has a claim on the buyer, so the closer's share has to be 100",
@@ -132,12 +129,12 @@ fn split_among(names: [Text], new: NewSale) -> Split {
     )
   }
 
-  closer_at = names.find_where(name => name == new.closed_by) else panic("the closer is listed")
+  closer_at = names.find(closer) else panic("the closer is listed")
   credit.split_with_closer(names, closer_at, percent)
 }
 
 fn check_recordable(state: State, new: NewSale) {
-  if new.closed_by is some(name) and state.staff.get(name)?.job != :salesperson {
+  if new.closer is some(closer) and state.staff.get(closer.name)?.job != :salesperson {
     fail error.not_found("there's no such salesperson")
   }
 
