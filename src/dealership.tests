@@ -60,6 +60,16 @@ pub fn with_pair(scene: fn(Team)) {
   })
 }
 
+// Claims last three days. Ann has helped a customer, and is last in line.
+pub fn with_anns_customer(scene: fn(Team, Logged)) {
+  with_team(team => {
+    expect team.owner.put("/settings", `{"claim_days":3}`).status() == 200
+    first = team.new_visitor()
+    first.served_by(team.ann)
+    scene(team, first)
+  })
+}
+
 // One field of each item in a reply's list, with spaces between them.
 pub fn column(reply: Reply, list: Str, field: Str) -> Text {
   List.filled_by(reply.int_at("{list}.size"), i => reply.text_at("{list}.{i}.{field}")).join(" ")
@@ -99,6 +109,10 @@ pub fn Team.try_logging(self, name: Str, phone: Str?, is_returning: Bool = false
 // The names of the customers whom a search finds.
 pub fn Team.found(self, query: Str) -> Text {
   column(@ann.get("/customers?{query}"), "customers", "name")
+}
+
+pub fn Team.claimants(self, visit: Logged) -> Text {
+  column(@rita.get("/customers/{visit.customer}"), "claims", "salesperson")
 }
 
 pub fn Team.comes_back(self, earlier: Logged) -> Logged {
@@ -164,4 +178,8 @@ pub fn Logged.sale_with_share(self, deal: Str, closer: Str, percent: Int) -> Tex
 // The explanation of the latest thing that happened to the visit.
 pub fn Team.latest(self, visit: Logged) -> Text {
   @rita.get("/history?visit={visit.id}").text_at("events.0.explanation")
+}
+
+pub fn held_the_relationship(name: Str) -> Text {
+  "{name} held the relationship, claimed the visitor and kept their place, since the visitor had come before."
 }
