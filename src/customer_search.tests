@@ -3,7 +3,7 @@ import ./dealership { Team, column, details, with_team }
 
 test "customers are found by how their name begins" with scenarios {
   with_team(team => {
-    zoe = team.log(`{"name":"Zoë Park","phone":"555-0100","language":"en"}`)
+    zoe = team.new_visitor("Zoë Park", "555-0100")
     _ = team.new_visitor()
     found = team.ann.get("/customers?name=ZO")
     expect column(found, "customers", "id") == zoe.customer
@@ -14,9 +14,9 @@ test "customers are found by how their name begins" with scenarios {
 
 test "customers are found by any word of their name, and by how their phone ends" with scenarios {
   with_team(team => {
-    _ = team.log_as_new("Maria Lopez", "(555) 010-0100")
-    _ = team.log_as_new("Luis Lopez-Long")
-    _ = team.log_as_new("Ana Long", "555 010 0177")
+    _ = team.new_visitor("Maria Lopez", "(555) 010-0100")
+    _ = team.new_visitor("Luis Lopez-Long")
+    _ = team.new_visitor("Ana Long", "555 010 0177")
     for name in ["l", "lo"] {
       expect team.found("name={name}") == "Ana Long Luis Lopez-Long Maria Lopez"
       expect pages_of_one(team, "name={name}") == ["Ana Long", "Luis Lopez-Long", "Maria Lopez"]
@@ -81,13 +81,13 @@ test "a returning visitor whose name is on file has to be looked up" with scenar
 
 test "a visitor whose name and phone are one customer's has to be looked up" with scenarios {
   with_team(team => {
-    team.log_as_new("Maria Lopez", "(555) 010-0100").served_by(team.ann)
+    team.new_visitor("Maria Lopez", "(555) 010-0100").served_by(team.ann)
     refused = team.try_logging("maria lopez", "5550100100")
     expect refused.status() == 409 and refused.text_at("error") == "on_file"
     expect team.found("") == "Maria Lopez"
 
-    _ = team.log_as_new("Jo Lopez", "12")
-    _ = team.log_as_new("Jo Lopez", "5550100100")
+    _ = team.new_visitor("Jo Lopez", "12")
+    _ = team.new_visitor("Jo Lopez", "5550100100")
     expect team.try_logging("JO LOPEZ", "ext. 12").text_at("error") == "on_file"
     for phone in ["010-0100", "1 555 010 0100", "unlisted", "unlisted"] {
       expect team.try_logging("Maria Lopez", phone).status() == 201
@@ -104,7 +104,7 @@ test "an accent, an apostrophe or a space hides no customer" with scenarios {
       ("Maria  Lopez", "maria+lopez", "Maria Lopez"),
     ]
 
-    for (name, _, _) in customers { _ = team.log_as_new(name, "555 0100") }
+    for (name, _, _) in customers { _ = team.new_visitor(name, "555 0100") }
     kill()
     start([])
     for (name, query, retyped) in customers {
@@ -117,7 +117,7 @@ test "an accent, an apostrophe or a space hides no customer" with scenarios {
       }
     }
 
-    _ = team.log_as_new("Jose Ruiz", "555 0199")
+    _ = team.new_visitor("Jose Ruiz", "555 0199")
     expect team.found("name=jos%C3%A9") == "José Ruiz Jose Ruiz"
   })
 }
@@ -126,7 +126,7 @@ test "an accent, an apostrophe or a space hides no customer" with scenarios {
 test "two spellings that are on file with one phone are both found, and can be merged"
     with scenarios {
   with_team(team => {
-    (first, second) = (team.log_as_new("José Ruiz", "555 0100"), team.log_as_new("Joe"))
+    (first, second) = (team.new_visitor("José Ruiz", "555 0100"), team.new_visitor("Joe"))
     correction = details("Jose Ruiz", "555 0100").finish()
     expect team.rita.put("/customers/{second.customer}", correction).status() == 200
     for visit in [first, second] { expect visit.end_as(team.rita, "left").status() == 200 }

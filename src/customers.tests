@@ -18,9 +18,9 @@ test "a customer who is on file is returning, and has one visit at a time" with 
 
 test "the desk corrects a customer, which is recorded once and isn't a contact" with scenarios {
   with_team(team => {
-    maria = team.log_as_new("Maria Lopez", "(555) 010-0100")
+    maria = team.new_visitor("Maria Lopez", "(555) 010-0100")
     maria.served_by(team.ann)
-    _ = team.log_as_new("Jo Lopez", "(555) 010-0100")
+    _ = team.new_visitor("Jo Lopez", "(555) 010-0100")
     path = "/customers/{maria.customer}"
     (at_first, sale) = (team.rita.get(path), team.owner.post("/sales", maria.sale("D-1")))
 
@@ -42,8 +42,8 @@ test "the desk corrects a customer, which is recorded once and isn't a contact" 
 
 test "a correction replaces both details, even with someone else's" with scenarios {
   with_team(team => {
-    _ = team.log_as_new("Maria Lopez", "555-0100")
-    path = "/customers/{team.log_as_new("Mary").customer}"
+    _ = team.new_visitor("Maria Lopez", "555-0100")
+    path = "/customers/{team.new_visitor("Mary").customer}"
     expect team.rita.put(path, details("Maria Lopez", "555-0100").finish()).status() == 200
     expect team.found("phone=0100") == "Maria Lopez Maria Lopez"
     expect team.owner.put(path, details("Maria Lopez").finish()).status() == 200

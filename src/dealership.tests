@@ -82,14 +82,9 @@ pub data Logged { id: Text, customer: Text }
 
 pub fn Logged.path(self, action: Str) -> Text { "/visits/{@id}/{action}" }
 
-pub fn Team.log(self, body: Str) -> Logged {
-  reply = @rita.post("/visits", body)
+pub fn Logged.of(reply: Reply) -> Logged {
   expect reply.status() == 201
   Logged { id: reply.text_at("id"), customer: reply.text_at("customer") }
-}
-
-pub fn Team.new_visitor(self, language: Str = "en") -> Logged {
-  @log(json.object().put("name", "Pat Doe").put("language", language).finish())
 }
 
 pub fn details(name: Str, phone: Str? = none) -> json.Writer {
@@ -97,13 +92,32 @@ pub fn details(name: Str, phone: Str? = none) -> json.Writer {
   if phone is some(given) { body.put("phone", given) } else { body }
 }
 
-pub fn Team.log_as_new(self, name: Str, phone: Str? = none) -> Logged {
-  @log(details(name, phone).put("language", "en").finish())
+// Logs a visitor by their details. A field that's none isn't sent.
+pub fn Team.try_logging(
+  self,
+  name: Str,
+  phone: Str? = none,
+  is_returning: Bool? = none,
+  language: Str = "en",
+) -> Reply {
+  var body = details(name, phone).put("language", language)
+  if is_returning is some(given) { body = body.put("is_returning", given) }
+  @rita.post("/visits", body.finish())
 }
 
-pub fn Team.try_logging(self, name: Str, phone: Str?, is_returning: Bool = false) -> Reply {
-  body = details(name, phone).put("language", "en").put("is_returning", is_returning)
-  @rita.post("/visits", body.finish())
+// The same for a new visitor, who has to be accepted.
+pub fn Team.new_visitor(
+  self,
+  name: Str = "Pat Doe",
+  phone: Str? = none,
+  language: Str = "en",
+) -> Logged {
+  Logged.of(@try_logging(name, phone, none, language))
+}
+
+pub fn Team.comes_back(self, earlier: Logged) -> Logged {
+  body = json.object().put("customer", earlier.customer).put("language", "en")
+  Logged.of(@rita.post("/visits", body.finish()))
 }
 
 // The names of the customers whom a search finds.
@@ -113,10 +127,6 @@ pub fn Team.found(self, query: Str) -> Text {
 
 pub fn Team.claimants(self, visit: Logged) -> Text {
   column(@rita.get("/customers/{visit.customer}"), "claims", "salesperson")
-}
-
-pub fn Team.comes_back(self, earlier: Logged) -> Logged {
-  @log(json.object().put("customer", earlier.customer).put("language", "en").finish())
 }
 
 // Who is being offered the visitor, or "nobody".

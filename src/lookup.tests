@@ -95,8 +95,7 @@ fn Desk.log(edit self, team: Team, edit rng: random.Rng) {
     return
   }
 
-  expect reply.status() == 201
-  visit = dealership.Logged { id: reply.text_at("id"), customer: reply.text_at("customer") }
+  visit = dealership.Logged.of(reply)
   expect visit.end_as(team.rita, "left").status() == 200
   @records.push(Record { id: visit.customer, typed, name, phone })
 }

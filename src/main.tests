@@ -74,11 +74,7 @@ test "a handover that races an arrival never takes the new visitor's offer" with
     visit = team.new_visitor()
     expect visit.claim_as(team.ann).status() == 200
     replies = simulate(only: [], () => tasks.map_index(2, i => {
-      if i == 0 {
-        team.rita.post("/visits", `{"name":"Quinn","language":"en"}`)
-      } else {
-        visit.hand_over_as(team.ann, "bo")
-      }
+      if i == 0 { team.try_logging("Quinn") } else { visit.hand_over_as(team.ann, "bo") }
     }))
 
     first_offer = replies[0].text_at("offer.salesperson")
@@ -90,9 +86,9 @@ test "a handover that races an arrival never takes the new visitor's offer" with
 test "opposite merges that race directions leave one customer, and restore the turn once"
     with scenarios {
   with_team(team => {
-    p = team.log_as_new("P")
+    p = team.new_visitor("P")
     p.served_by(team.ann)
-    q = team.log_as_new("Q")
+    q = team.new_visitor("Q")
     expect q.claim_as(team.bo).status() == 200
     replies = simulate(only: [], () => tasks.map_index(3, i => match i {
       0 => q.merge_as(team.owner, p)
@@ -169,9 +165,9 @@ fn set_up_staff(name: Str) -> Customer {
   team = dealership.Team { owner: manager, rita: desk, ann: seller, bo: colleague, cy: colleague }
 
   // Those from an earlier set-up may be ahead in line, so the desk acts for whoever is up.
-  twin = team.log_as_new("{name} Roe")
+  twin = team.new_visitor("{name} Roe")
   expect twin.end_as(desk, "left").status() == 200
-  visit = team.log(json.object().put("name", "{name} Doe").put("language", "en").finish())
+  visit = team.new_visitor("{name} Doe")
   passer = team.greeter(visit)
   expect desk.post(visit.path("pass"), naming(passer)).status() == 200
   expect desk.post(visit.path("claim"), naming(team.greeter(visit))).status() == 200
@@ -186,7 +182,7 @@ fn set_up_staff(name: Str) -> Customer {
   expect manager.post("/sales", sale.put("closed_by", passer).finish()).status() == 201
   expect manager.post("/sales", visit.sale_with_share("{name}-set", passer, 70)).status() == 201
   expect twin.merge_as(manager, visit).status() == 200
-  expect team.log_as_new("{name} Poe").end_as(desk, "left").status() == 200
+  expect team.new_visitor("{name} Poe").end_as(desk, "left").status() == 200
   _ = team.comes_back(visit)
 
   managers_only = [

@@ -4,9 +4,9 @@ import ./dealership { Logged, Team, column, details, naming, signed_in, with_tea
 // Ann has helped P, who has no phone, and then Bo has helped Q. They're the same person.
 fn with_two_records(scene: fn(Team, Logged, Logged)) {
   with_team(team => {
-    p = team.log_as_new("P")
+    p = team.new_visitor("P")
     p.served_by(team.ann)
-    q = team.log_as_new("Q", "555-0100")
+    q = team.new_visitor("Q", "555-0100")
     q.served_by(team.bo)
     expect team.line() == "cy ann bo"
     scene(team, p, q)
@@ -46,7 +46,7 @@ test "a merge keeps the claims and visits of both, and restores a turn, whicheve
 
 test "a kept phone stays, and the history gives the details of both" with scenarios {
   with_two_records((team, _, q) => {
-    r = team.log_as_new("R", "555-0177")
+    r = team.new_visitor("R", "555-0177")
     expect q.merge_as(team.owner, r).text_at("phone") == "555-0177"
     expect team.cy.get("/history?customer={r.customer}").text_at("events.0.explanation")
       == "Q with phone 555-0100 was merged into R with phone 555-0177: Logged twice."
@@ -61,7 +61,7 @@ test "a duplicate's name and phone find the kept customer, whatever happens late
       ("Maria Lopez", "555 0100"),
       ("Maria Garcia", "555 0177"),
       ("Mia Long", "555 0142"),
-    ].map(((name, phone)) => team.log_as_new(name, phone))
+    ].map(((name, phone)) => team.new_visitor(name, phone))
     for visit in visits { expect visit.end_as(team.rita, "left").status() == 200 }
     (lopez, garcia, long) = (visits[0], visits[1], visits[2])
 
@@ -100,9 +100,9 @@ fn handed_over(visit: Logged, giver: TestClient, receiver: TestClient) -> Logged
 
 test "the claims of the record that came first are older, unless they've lapsed" with scenarios {
   with_team(team => {
-    p = handed_over(team.log_as_new("P"), team.ann, team.cy)
+    p = handed_over(team.new_visitor("P"), team.ann, team.cy)
     wait(day * 20)
-    q = handed_over(team.log_as_new("Q"), team.bo, team.ann)
+    q = handed_over(team.new_visitor("Q"), team.bo, team.ann)
     day_30 = team.rita.get("/customers/{p.customer}").text_at("claims.0.lapses_at")
     day_50 = team.rita.get("/customers/{q.customer}").text_at("claims.0.lapses_at")
     (days_later, names, times, percents) = each(
@@ -148,9 +148,9 @@ test "only a manager merges, with a reason, two customers who aren't both here" 
 
 test "a merged customer who is waiting is offered afresh, and the passes come back" with scenarios {
   with_team(team => {
-    p = team.log_as_new("P")
+    p = team.new_visitor("P")
     p.served_by(team.ann)
-    q = team.log_as_new("Q")
+    q = team.new_visitor("Q")
     for client in [team.bo, team.cy, team.ann] { expect q.pass_as(client).status() == 200 }
     expect q.merge_as(team.owner, p).status() == 200
 
@@ -165,7 +165,7 @@ test "a merged customer who is waiting is offered afresh, and the passes come ba
 
 test "passes on a first visit are forgotten too, but their turns stay spent" with scenarios {
   with_team(team => {
-    (p, q) = (team.log_as_new("P"), team.log_as_new("Q"))
+    (p, q) = (team.new_visitor("P"), team.new_visitor("Q"))
     expect p.pass_as(team.ann).status() == 200
     expect q.end_as(team.rita, "left").status() == 200
     for client in [team.bo, team.cy] {
@@ -182,7 +182,7 @@ test "passes on a first visit are forgotten too, but their turns stay spent" wit
 
 test "a first visit that's still waiting costs its claimant a turn, and only one" with scenarios {
   with_team(team => {
-    (pat, patrick) = (team.log_as_new("Pat"), team.log_as_new("Patrick"))
+    (pat, patrick) = (team.new_visitor("Pat"), team.new_visitor("Patrick"))
     patrick.served_by(team.bo)
     expect patrick.merge_as(team.owner, pat).status() == 200
     expect turns(team) == "ann bo cy: 0 1 0" and team.offer(pat) == "bo by relationship"
@@ -199,9 +199,9 @@ test "a first visit that's still waiting costs its claimant a turn, and only one
 test "a merged customer is still served, and directions don't restore the turn again"
     with scenarios {
   with_team(team => {
-    p = team.log_as_new("P")
+    p = team.new_visitor("P")
     p.served_by(team.ann)
-    q = team.log_as_new("Q")
+    q = team.new_visitor("Q")
     expect q.claim_as(team.bo).status() == 200
     if each(false, true) {
       _ = team.comes_back(p)
@@ -232,7 +232,7 @@ test "someone who was dismissed keeps their claim through a merge, and gets no t
 test "a duplicate's id means the kept customer in each request, after a further merge too"
     with scenarios {
   with_two_records((team, p, q) => {
-    r = team.log_as_new("R")
+    r = team.new_visitor("R")
     r.served_by(team.cy)
     expect team.owner.post(r.path("restore"), `{"salesperson":"cy","reason":"unfair"}`).status()
       == 200
@@ -254,7 +254,7 @@ test "a duplicate's id means the kept customer in each request, after a further 
     again = team.comes_back(q)
     expect again.customer == p.customer and team.offer(again) == "ann by relationship"
     again.served_by(team.ann)
-    expect team.log_as_new("S").merge_as(team.owner, q).text_at("id") == p.customer
+    expect team.new_visitor("S").merge_as(team.owner, q).text_at("id") == p.customer
     expect team.found("") == "Pat"
   })
 }
@@ -304,7 +304,7 @@ test "a merged history has both records' events, and earlier sales read as befor
 test "a sale's long history outlasts each later merge, and its cursor still goes on"
     with scenarios {
   with_two_records((team, p, q) => {
-    r = team.log_as_new("R")
+    r = team.new_visitor("R")
     for _ in 0..100 {
       expect team.bo.post("/customers/{q.customer}/contacts", naming("bo")).status() == 200
     }

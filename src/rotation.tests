@@ -52,7 +52,7 @@ test "the team has a largest size" {
 test "a turn spent on directions comes back, behind someone who was skipped for language"
     with scenarios {
   with_team(team => {
-    visit = team.new_visitor("es")
+    visit = team.new_visitor(language: "es")
     expect visit.claim_as(team.bo).status() == 200
     expect visit.end_as(team.bo, "directions").status() == 200
     expect team.line() == "ann bo cy"

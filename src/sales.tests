@@ -307,7 +307,7 @@ test "a lapsed claim gets none of what the closer leaves" with scenarios {
 test "a sale with a closer's share reads the same after a merge and a restart" with scenarios {
   with_three_claimants((team, buyer) => {
     sale = team.owner.post("/sales", buyer.sale_with_share("D-1", "cy", 50))
-    expect buyer.merge_as(team.owner, team.log_as_new("Q")).status() == 200
+    expect buyer.merge_as(team.owner, team.new_visitor("Q")).status() == 200
     kill()
     start([])
     expect team.rita.get("/sales/{sale.text_at("id")}").body == sale.body

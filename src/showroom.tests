@@ -1,9 +1,14 @@
 import server/scenarios
-import ./dealership { column, naming, with_pair, with_team }
+import ./dealership { Logged, column, naming, with_pair, with_team }
 
 test "each visitor is offered to the next in line, which moves nobody" with scenarios {
   with_team(team => {
-    visits = [team.new_visitor("es"), team.new_visitor(), team.new_visitor(), team.new_visitor()]
+    visits = [
+      team.new_visitor(language: "es"),
+      team.new_visitor(),
+      team.new_visitor(),
+      team.new_visitor(),
+    ]
     expect visits.map(visit => team.greeter(visit)) == ["bo", "ann", "cy", "nobody"]
     expect team.line() == "ann bo cy"
 
@@ -46,7 +51,7 @@ test "claiming a new visitor spends the turn of the one who is offered them" wit
 
 test "someone who is skipped for language stays first" with scenarios {
   with_team(team => {
-    visit = team.new_visitor("es")
+    visit = team.new_visitor(language: "es")
     expect visit.claim_as(team.bo).status() == 200
     expect team.line() == "ann cy bo"
     expect team.latest(visit)
@@ -57,7 +62,7 @@ test "someone who is skipped for language stays first" with scenarios {
 
 test "a mistyped language is accepted, and is one that nobody speaks" with scenarios {
   with_team(team => {
-    visit = team.new_visitor("sp")
+    visit = team.new_visitor(language: "sp")
     expect team.offer(visit) == "ann by rotation"
     expect visit.claim_as(team.ann).status() == 200
     expect team.line() == "bo cy ann"
@@ -66,7 +71,7 @@ test "a mistyped language is accepted, and is one that nobody speaks" with scena
 
 test "a returning visitor costs no turn, even one who isn't on file" with scenarios {
   with_team(team => {
-    visit = team.log(`{"name":"Lee","language":"en","is_returning":true}`)
+    visit = Logged.of(team.try_logging("Lee", is_returning: true))
     expect visit.claim_as(team.ann).status() == 200
     expect team.greeter(team.new_visitor()) == "bo"
     expect team.line() == "ann bo cy"
@@ -104,7 +109,7 @@ test "passing costs a turn, and the desk can pass for someone who doesn't come" 
 
 test "passing a visitor whose language you don't speak is free" with scenarios {
   with_team(team => {
-    visit = team.new_visitor("ko")
+    visit = team.new_visitor(language: "ko")
     expect visit.pass_as(team.ann).text_at("offer.salesperson") == "bo"
     expect team.line() == "ann bo cy"
     expect visit.claim_as(team.bo).status() == 200
