@@ -176,13 +176,12 @@ pub fn Logged.merge_as(
   client.post("/customers/{kept.customer}/merge", body.finish())
 }
 
-pub fn Logged.sale(self, deal: Str) -> Text {
-  json.object().put("deal", deal).put("customer", @customer).finish()
-}
-
-pub fn Logged.sale_with_share(self, deal: Str, closer: Str, percent: Int) -> Text {
-  body = json.object().put("deal", deal).put("customer", @customer)
-  body.put("closed_by", closer).put("closer_percent", percent).finish()
+// The body of a sale to this visit's customer. A field that's none isn't sent.
+pub fn Logged.sale(self, deal: Str, closed_by: Str? = none, closer_percent: Int? = none) -> Text {
+  var body = json.object().put("deal", deal).put("customer", @customer)
+  if closed_by is some(name) { body = body.put("closed_by", name) }
+  if closer_percent is some(percent) { body = body.put("closer_percent", percent) }
+  body.finish()
 }
 
 // The explanation of the latest thing that happened to the visit.

@@ -111,7 +111,7 @@ test "when two closers are given one deal at once, just one sale and its event a
     buyer.served_by(team.ann)
     closers = ["bo", "cy"]
     replies = simulate(only: [], () => tasks.map_index(2, i => {
-      team.owner.post("/sales", buyer.sale_with_share("D-1", closers[i], 70))
+      team.owner.post("/sales", buyer.sale("D-1", closers[i], 70))
     }))
 
     expect count_of(replies, 201) == 1 and count_of(replies, 409) == 1
@@ -178,9 +178,8 @@ fn set_up_staff(name: Str) -> Customer {
   expect desk.post("/customers/{visit.customer}/contacts", naming(passer)).status() == 200
   correction = dealership.details("{name} Doe", "555-0100").finish()
   expect desk.put("/customers/{visit.customer}", correction).status() == 200
-  sale = json.object().put("deal", "{name}-deal").put("customer", visit.customer)
-  expect manager.post("/sales", sale.put("closed_by", passer).finish()).status() == 201
-  expect manager.post("/sales", visit.sale_with_share("{name}-set", passer, 70)).status() == 201
+  expect manager.post("/sales", visit.sale("{name}-deal", passer)).status() == 201
+  expect manager.post("/sales", visit.sale("{name}-set", passer, 70)).status() == 201
   expect twin.merge_as(manager, visit).status() == 200
   expect team.new_visitor("{name} Poe").end_as(desk, "left").status() == 200
   _ = team.comes_back(visit)

@@ -62,20 +62,16 @@ test "a lapsed claim earns no share, and a manager can name who closed the sale"
     expect team.owner.put("/settings", `{"claim_days":1}`).status() == 200
     visit = team.new_visitor()
     visit.served_by(team.ann)
-    expect shares(team.owner.post("/sales", closed_by(visit, "D-1", "ann"))) == "ann: 100"
-    expect shares(team.owner.post("/sales", closed_by(visit, "D-2", "bo"))) == "ann bo: 50 50"
+    expect shares(team.owner.post("/sales", visit.sale("D-1", "ann"))) == "ann: 100"
+    expect shares(team.owner.post("/sales", visit.sale("D-2", "bo"))) == "ann bo: 50 50"
 
     wait(day)
     expect team.owner.post("/sales", visit.sale("D-3")).text_at("error") == "no_claim"
-    expect team.owner.post("/sales", closed_by(visit, "D-3", "rita")).status() == 404
-    sale = team.owner.post("/sales", closed_by(visit, "D-3", "bo"))
+    expect team.owner.post("/sales", visit.sale("D-3", "rita")).status() == 404
+    sale = team.owner.post("/sales", visit.sale("D-3", "bo"))
     expect shares(sale) == "bo: 100"
     expect sale.contains("bo had no claim on the buyer, and was added by the manager.")
   })
-}
-
-fn closed_by(visit: Logged, deal: Str, name: Str) -> Text {
-  json.object().put("deal", deal).put("customer", visit.customer).put("closed_by", name).finish()
 }
 
 test "a sale can be recorded while its buyer waits, and closed by someone who was dismissed"
@@ -88,8 +84,7 @@ test "a sale can be recorded while its buyer waits, and closed by someone who wa
     expect team.offer(pat) == "ann by relationship"
 
     expect team.owner.delete("/staff/cy").status() == 204
-    expect shares(team.owner.post("/sales", pat.sale_with_share("D-2", "cy", 60)))
-      == "ann cy: 40 60"
+    expect shares(team.owner.post("/sales", pat.sale("D-2", "cy", 60))) == "ann cy: 40 60"
   })
 }
 
@@ -99,7 +94,7 @@ test "sales come in pages, by a salesperson's exact name, and an unknown filter 
     pat = team.new_visitor()
     pat.served_by(team.ann)
     expect team.owner.post("/sales", pat.sale("D-1")).status() == 201
-    expect team.owner.post("/sales", pat.sale_with_share("D-2", "cy", 60)).status() == 201
+    expect team.owner.post("/sales", pat.sale("D-2", "cy", 60)).status() == 201
     for (query, deals) in [
       ("deal=D-1", "D-2 D-1"),
       ("salesperson=ann", "D-2 D-1"),
@@ -148,7 +143,7 @@ test "a closer's share is in everyone's history, and changes no claim or place" 
     paths = ["/rotation", "/customers"]
     before = paths.map(path => team.rita.get(path).body)
     wait(1h)
-    sale = team.owner.post("/sales", buyer.sale_with_share("D-1", "cy", 50))
+    sale = team.owner.post("/sales", buyer.sale("D-1", "cy", 50))
     expect shares(sale) == "ann bo cy: 25 25 50"
     expect sale.text_at("history.events.0.kind") == "sold"
     expect sale.text_at("history.events.0.explanation")
@@ -174,7 +169,7 @@ test "the others divide the rest, and are told even if it's one point or comes o
       ("cy", 98, "1 1 98"),
     ] {
       deal = "D-{percent}"
-      sale = team.owner.post("/sales", buyer.sale_with_share(deal, closer, percent))
+      sale = team.owner.post("/sales", buyer.sale(deal, closer, percent))
       expect shares(sale) == "ann bo cy: {percents}"
       for name in ["ann", "bo", "cy"] {
         expect team.rita.get("/sales?salesperson={name}").text_at("sales.0.deal") == deal
@@ -188,7 +183,7 @@ test "the others divide the rest, and are told even if it's one point or comes o
 
 test "a closer who has no claim is listed last, and gets none" with scenarios {
   with_three_claimants((team, buyer) => {
-    sale = team.owner.post("/sales", buyer.sale_with_share("D-1", "dee", 50))
+    sale = team.owner.post("/sales", buyer.sale("D-1", "dee", 50))
     expect shares(sale) == "ann bo cy dee: 17 17 16 50"
     expect sale.text_at("history.events.0.explanation")
       == "Deal D-1 was credited to ann 17%, bo 17%, cy 16%, dee 50%. "
@@ -202,33 +197,35 @@ test "a closer who has no claim is listed last, and gets none" with scenarios {
 
 test "without closer_percent, the shares are equal and the event names no closer" with scenarios {
   with_three_claimants((team, buyer) => {
-    body = with_fields(buyer.sale("D-1"), each(`"closed_by":"cy"`, `"closed_by":null`))
-    sale = team.owner.post("/sales", body)
+    body = json.object().put("deal", "D-1").put("customer", buyer.customer)
+    sale = team.owner.post("/sales", body.raw("closed_by", each(`"cy"`, "null")).finish())
     expect shares(sale) == "ann bo cy: 34 33 33"
     expect sale.text_at("history.events.0.explanation")
       == "Deal D-1 was credited to ann 34%, bo 33%, cy 33%. Each had a claim on the buyer."
   })
 }
 
-fn with_fields(object: Str, fields: Str) -> Text { object.trim_suffix(`}`) + "," + fields + `}` }
-
 test "a closer's share that's refused records nothing, and leaves the deal free" with scenarios {
   with_three_claimants((team, buyer) => {
     paths = ["/history", "/sales"]
     before = paths.map(path => team.rita.get(path).body)
+    body = json.object().put("deal", "D-1").put("customer", buyer.customer)
     bad_percents = ["0", "101", "-1", "50.5", `"50"`, "true", "null"].map(
-      percent => `"closed_by":"cy","closer_percent":` + percent
+      percent => body.put("closed_by", "cy").raw("closer_percent", percent).finish()
     )
-    no_closer: List<Text> = [`"closer_percent":50`, `"closed_by":null,"closer_percent":50`]
-    for fields in bad_percents + no_closer {
-      expect team.owner.post("/sales", with_fields(buyer.sale("D-1"), fields)).status() == 400
+    no_closer: List<Text> = [
+      body.put("closer_percent", 50).finish(),
+      body.raw("closed_by", "null").put("closer_percent", 50).finish(),
+    ]
+    for invalid in bad_percents + no_closer {
+      expect team.owner.post("/sales", invalid).status() == 400
     }
 
     for name in ["nobody", "rita"] {
-      expect team.owner.post("/sales", buyer.sale_with_share("D-1", name, 50)).status() == 404
+      expect team.owner.post("/sales", buyer.sale("D-1", name, 50)).status() == 404
     }
 
-    valid = buyer.sale_with_share("D-1", "cy", 50)
+    valid = buyer.sale("D-1", "cy", 50)
     for client in [team.cy, team.rita] { expect client.post("/sales", valid).status() == 403 }
     expect paths.map(path => team.rita.get(path).body) == before
     expect shares(team.owner.post("/sales", valid)) == "ann bo cy: 25 25 50"
@@ -240,17 +237,16 @@ test "a closer who shares with nobody can only be given 100" with scenarios {
   with_team(team => {
     buyer = team.new_visitor()
     expect buyer.claim_as(team.ann).status() == 200
-    expect team.owner.post("/sales", buyer.sale_with_share("D-1", "ann", 99)).text_at("error")
-      == "serving"
+    expect team.owner.post("/sales", buyer.sale("D-1", "ann", 99)).text_at("error") == "serving"
 
     // After directions, not even Ann has a claim.
     expect buyer.end_as(team.ann, each("helped", "directions")).status() == 200
     before = team.rita.get("/history").body
 
-    refused = team.owner.post("/sales", buyer.sale_with_share("D-1", "ann", 99))
+    refused = team.owner.post("/sales", buyer.sale("D-1", "ann", 99))
     expect refused.status() == 409 and refused.text_at("error") == "no_other_claim"
     expect team.rita.get("/history").body == before
-    sale = team.owner.post("/sales", buyer.sale_with_share("D-1", "ann", 100))
+    sale = team.owner.post("/sales", buyer.sale("D-1", "ann", 100))
     expect shares(sale) == "ann: 100" and sale.contains("the manager set their share")
   })
 }
@@ -260,16 +256,15 @@ test "a closer's share has to leave a point for each other claimant" with scenar
     expect team.rita.delete("/staff/dee/shift").status() == 204
     before = team.rita.get("/history").body
     for (closer, percent) in [("cy", 100), ("cy", 99), ("dee", 98)] {
-      refused = team.owner.post("/sales", buyer.sale_with_share("D-1", closer, percent))
+      refused = team.owner.post("/sales", buyer.sale("D-1", closer, percent))
       expect refused.status() == 409 and refused.text_at("error") == "share_too_large"
     }
 
     expect team.rita.get("/history").body == before
-    expect shares(team.owner.post("/sales", buyer.sale_with_share("D-1", "cy", 98)))
-      == "ann bo cy: 1 1 98"
-    expect shares(team.owner.post("/sales", buyer.sale_with_share("D-2", "dee", 97)))
+    expect shares(team.owner.post("/sales", buyer.sale("D-1", "cy", 98))) == "ann bo cy: 1 1 98"
+    expect shares(team.owner.post("/sales", buyer.sale("D-2", "dee", 97)))
       == "ann bo cy dee: 1 1 1 97"
-    expect team.owner.post("/sales", buyer.sale_with_share("D-1", "cy", 99)).text_at("error")
+    expect team.owner.post("/sales", buyer.sale("D-1", "cy", 99)).text_at("error")
       == "duplicate_deal"
   })
 }
@@ -279,13 +274,12 @@ test "a sole claimant keeps a point, unless they're the closer and get it all" w
     buyer = team.new_visitor()
     buyer.served_by(team.ann)
     for (closer, percent, code) in [("ann", 99, "no_other_claim"), ("bo", 100, "share_too_large")] {
-      refused = team.owner.post("/sales", buyer.sale_with_share("D-1", closer, percent))
+      refused = team.owner.post("/sales", buyer.sale("D-1", closer, percent))
       expect refused.status() == 409 and refused.text_at("error") == code
     }
 
-    expect shares(team.owner.post("/sales", buyer.sale_with_share("D-1", "ann", 100))) == "ann: 100"
-    expect shares(team.owner.post("/sales", buyer.sale_with_share("D-2", "bo", 99)))
-      == "ann bo: 1 99"
+    expect shares(team.owner.post("/sales", buyer.sale("D-1", "ann", 100))) == "ann: 100"
+    expect shares(team.owner.post("/sales", buyer.sale("D-2", "bo", 99))) == "ann bo: 1 99"
   })
 }
 
@@ -298,15 +292,14 @@ test "a lapsed claim gets none of what the closer leaves" with scenarios {
 
     wait(day * 29)
     owner = signed_in("owner")
-    expect shares(owner.post("/sales", buyer.sale_with_share("D-1", "cy", 70))) == "bo cy: 30 70"
-    expect shares(owner.post("/sales", buyer.sale_with_share("D-2", "ann", 9)))
-      == "bo cy ann: 46 45 9"
+    expect shares(owner.post("/sales", buyer.sale("D-1", "cy", 70))) == "bo cy: 30 70"
+    expect shares(owner.post("/sales", buyer.sale("D-2", "ann", 9))) == "bo cy ann: 46 45 9"
   })
 }
 
 test "a sale with a closer's share reads the same after a merge and a restart" with scenarios {
   with_three_claimants((team, buyer) => {
-    sale = team.owner.post("/sales", buyer.sale_with_share("D-1", "cy", 50))
+    sale = team.owner.post("/sales", buyer.sale("D-1", "cy", 50))
     expect buyer.merge_as(team.owner, team.new_visitor("Q")).status() == 200
     kill()
     start([])
