@@ -1,5 +1,5 @@
 import server/scenarios { day, hour, wait }
-import ./dealership { column, naming, signed_in, with_anns_customer, with_pair, with_team }
+import ./dealership { column, naming, shares, signed_in, with_anns_customer, with_pair, with_team }
 
 test "a claim lapses without contact, and a call can't bring it back" with scenarios {
   with_anns_customer((team, first) => {
@@ -26,9 +26,7 @@ test "a claim lapses without contact, and a call can't bring it back" with scena
 test "a follow-up doesn't shorten a claim after the set days are lowered" with scenarios {
   with_pair(team => {
     pat = team.new_visitor()
-    expect pat.claim_as(team.ann).status() == 200
-    expect pat.hand_over_as(team.ann, "bo").status() == 200
-    expect pat.end_as(team.bo, "helped").status() == 200
+    pat.served_by_both(team.ann, team.bo)
     path = "/customers/{pat.customer}"
     at_first = team.rita.get(path)
     day_30 = at_first.text_at("claims.1.lapses_at")
@@ -46,8 +44,7 @@ test "a follow-up doesn't shorten a claim after the set days are lowered" with s
     expect renewed.text_at("claims.1.lapses_at").starts_with("2027-04-02T")
 
     wait(day * 2)
-    expect signed_in("owner").post("/sales", pat.sale("D-1")).json_at("shares")
-      == `[{"salesperson":"ann","percent":100}]`
+    expect shares(signed_in("owner").post("/sales", pat.sale("D-1"))) == "ann: 100"
   })
 }
 
@@ -67,9 +64,7 @@ test "whoever sees a first visit through holds the relationship, and directions 
     with scenarios {
   with_team(team => {
     (buyer, lost) = (team.new_visitor(), team.new_visitor())
-    expect buyer.claim_as(team.ann).status() == 200
-    expect buyer.hand_over_as(team.ann, "cy").status() == 200
-    expect buyer.end_as(team.cy, "helped").status() == 200
+    buyer.served_by_both(team.ann, team.cy)
     expect team.claimants(buyer) == "cy ann"
 
     expect lost.claim_as(team.bo).status() == 200
@@ -87,7 +82,7 @@ test "a dismissed salesperson's claim can't be kept alive by follow-ups" with sc
 
     wait(day)
     team.comes_back(first).served_by(team.bo)
-    expect column(team.owner.post("/sales", first.sale("D-1")), "shares", "salesperson") == "bo"
+    expect shares(team.owner.post("/sales", first.sale("D-1"))) == "bo: 100"
   })
 }
 

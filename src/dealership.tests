@@ -77,6 +77,11 @@ pub fn column(reply: Reply, list: Str, field: Str) -> Text {
 
 pub fn Team.line(self) -> Text { column(@rita.get("/rotation"), "line", "name") }
 
+// The line, and how many restored turns each in it holds, as in "bo cy ann: 1 0 0".
+pub fn Team.turns(self) -> Text {
+  "{@line()}: {column(@rita.get("/rotation"), "line", "restored_turns")}"
+}
+
 // A visit that the receptionist has logged.
 pub data Logged { id: Text, customer: Text }
 
@@ -165,6 +170,13 @@ pub fn Logged.served_by(self, client: TestClient) {
   expect @end_as(client, "helped").status() == 200
 }
 
+// The first claims the visitor and hands them over, and the second helps them until they go.
+pub fn Logged.served_by_both(self, giver: TestClient, receiver: TestClient) {
+  expect @claim_as(giver).status() == 200
+  expect @hand_over_as(giver, receiver.name).status() == 200
+  expect @end_as(receiver, "helped").status() == 200
+}
+
 // Merges this visit's customer into the other's.
 pub fn Logged.merge_as(
   self,
@@ -182,6 +194,17 @@ pub fn Logged.sale(self, deal: Str, closed_by: Str? = none, closer_percent: Int?
   if closed_by is some(name) { body = body.put("closed_by", name) }
   if closer_percent is some(percent) { body = body.put("closer_percent", percent) }
   body.finish()
+}
+
+// Who shares in a sale, as in "ann bo: 50 50". It also checks that each share has just that shape.
+pub fn shares(sale: Reply) -> Text {
+  for i in 0..sale.int_at("shares.size") {
+    (name, percent) = (sale.text_at("shares.{i}.salesperson"), sale.int_at("shares.{i}.percent"))
+    expect sale.json_at("shares.{i}")
+      == json.object().put("salesperson", name).put("percent", percent).finish()
+  }
+
+  "{column(sale, "shares", "salesperson")}: {column(sale, "shares", "percent")}"
 }
 
 // The explanation of the latest thing that happened to the visit.

@@ -1,6 +1,6 @@
 // Who is offered a customer who comes back. passes.tests has what follows a pass on one.
 import server/scenarios { hour, wait }
-import ./dealership { held_the_relationship, naming, with_anns_customer, with_team }
+import ./dealership { held_the_relationship, naming, shares, with_anns_customer, with_team }
 
 test "a customer comes back to their salesperson, who keeps their place" with scenarios {
   with_anns_customer((team, first) => {
@@ -48,7 +48,6 @@ test "a claim can lapse while its customer waits, and the next in line then gets
     expect refused.status() == 409 and refused.text_at("error") == "not_their_turn"
     pat.served_by(team.bo)
     expect team.line() == "bo cy ann"
-    expect team.owner.post("/sales", pat.sale("D-1")).json_at("shares")
-      == `[{"salesperson":"bo","percent":100}]`
+    expect shares(team.owner.post("/sales", pat.sale("D-1"))) == "bo: 100"
   })
 }

@@ -40,9 +40,7 @@ test "of two claimants who take back their passes, and the one who is up, just o
     with scenarios {
   with_team(team => {
     first = team.new_visitor()
-    expect first.claim_as(team.ann).status() == 200
-    expect first.hand_over_as(team.ann, "bo").status() == 200
-    expect first.end_as(team.bo, "helped").status() == 200
+    first.served_by_both(team.ann, team.bo)
     visit = team.comes_back(first)
     for client in [team.bo, team.ann] { expect visit.pass_as(client).status() == 200 }
     clients = [team.ann, team.bo, team.cy]
@@ -65,7 +63,7 @@ test "directions that race a manager's ruling restore the turn once" with scenar
       }
     }))
 
-    expect column(team.rita.get("/rotation"), "line", "restored_turns") == "1 0 0"
+    expect team.turns() == "ann bo cy: 1 0 0"
   })
 }
 
@@ -99,8 +97,7 @@ test "opposite merges that race directions leave one customer, and restore the t
     expect count_of(replies[..2], 200) == 1 and count_of(replies[..2], 409) == 1
     expect replies[2].status() == 200
     expect team.found("") == if replies[0].status() == 200 { "P" } else { "Q" }
-    expect team.line() == "bo cy ann"
-    expect column(team.rita.get("/rotation"), "line", "restored_turns") == "1 0 0"
+    expect team.turns() == "bo cy ann: 1 0 0"
   })
 }
 

@@ -1,5 +1,5 @@
-import server/scenarios { Reply, TestClient, day, kill, start, wait }
-import ./dealership { Logged, Team, column, details, naming, signed_in, with_team }
+import server/scenarios { Reply, day, kill, start, wait }
+import ./dealership { Logged, Team, column, details, naming, shares, signed_in, with_team }
 
 // Ann has helped P, who has no phone, and then Bo has helped Q. They're the same person.
 fn with_two_records(scene: fn(Team, Logged, Logged)) {
@@ -13,11 +13,6 @@ fn with_two_records(scene: fn(Team, Logged, Logged)) {
   })
 }
 
-// The line, and how many restored turns each in it holds.
-fn turns(team: Team) -> Text {
-  "{team.line()}: {column(team.rita.get("/rotation"), "line", "restored_turns")}"
-}
-
 test "a merge keeps the claims and visits of both, and restores a turn, whichever is kept"
     with scenarios {
   with_two_records((team, p, q) => {
@@ -27,7 +22,7 @@ test "a merge keeps the claims and visits of both, and restores a turn, whicheve
     expect reply.text_at("name") == name and reply.text_at("phone") == "555-0100"
     expect column(reply, "claims", "salesperson") == "ann bo"
     expect team.found("") == name and team.found("phone=0100") == name
-    expect turns(team) == "bo cy ann: 1 0 0"
+    expect team.turns() == "bo cy ann: 1 0 0"
     expect team.latest(q)
       == "bo got their turn back, since a merge showed that the visitor had come before."
 
@@ -39,8 +34,7 @@ test "a merge keeps the claims and visits of both, and restores a turn, whicheve
 
     sale = team.owner.post("/sales", duplicate.sale("D-1"))
     expect sale.text_at("customer") == kept.customer
-    expect sale.json_at("shares")
-      == `[{"salesperson":"ann","percent":50},{"salesperson":"bo","percent":50}]`
+    expect shares(sale) == "ann bo: 50 50"
   })
 }
 
@@ -91,18 +85,13 @@ test "a duplicate's name and phone find the kept customer, whatever happens late
   })
 }
 
-fn handed_over(visit: Logged, giver: TestClient, receiver: TestClient) -> Logged {
-  expect visit.claim_as(giver).status() == 200
-  expect visit.hand_over_as(giver, receiver.name).status() == 200
-  expect visit.end_as(receiver, "helped").status() == 200
-  visit
-}
-
 test "the claims of the record that came first are older, unless they've lapsed" with scenarios {
   with_team(team => {
-    p = handed_over(team.new_visitor("P"), team.ann, team.cy)
+    p = team.new_visitor("P")
+    p.served_by_both(team.ann, team.cy)
     wait(day * 20)
-    q = handed_over(team.new_visitor("Q"), team.bo, team.ann)
+    q = team.new_visitor("Q")
+    q.served_by_both(team.bo, team.ann)
     day_30 = team.rita.get("/customers/{p.customer}").text_at("claims.0.lapses_at")
     day_50 = team.rita.get("/customers/{q.customer}").text_at("claims.0.lapses_at")
     (days_later, names, times, percents) = each(
@@ -115,9 +104,7 @@ test "the claims of the record that came first are older, unless they've lapsed"
     merged = p.merge_as(owner, q)
     expect column(merged, "claims", "salesperson") == names
     expect column(merged, "claims", "lapses_at") == times
-    sale = owner.post("/sales", q.sale("D-1"))
-    expect column(sale, "shares", "salesperson") == names
-    expect column(sale, "shares", "percent") == percents
+    expect shares(owner.post("/sales", q.sale("D-1"))) == "{names}: {percents}"
   })
 }
 
@@ -157,9 +144,9 @@ test "a merged customer who is waiting is offered afresh, and the passes come ba
     shown = team.rita.get("/visits/{q.id}")
     expect shown.text_at("customer") == p.customer and shown.text_at("name") == "P"
     expect shown.json_at("is_returning") == "true" and team.offer(q) == "ann by relationship"
-    expect turns(team) == "bo cy ann: 1 1 1"
+    expect team.turns() == "bo cy ann: 1 1 1"
     expect q.claim_as(team.ann).status() == 200
-    expect turns(team) == "bo cy ann: 1 1 1"
+    expect team.turns() == "bo cy ann: 1 1 1"
   })
 }
 
@@ -176,7 +163,7 @@ test "passes on a first visit are forgotten too, but their turns stay spent" wit
     expect team.greeter(p) == "bo"
     expect q.merge_as(team.owner, p).status() == 200
     expect p.claim_as(team.ann).json_at("is_returning") == "false"
-    expect turns(team) == "ann bo cy: 0 0 0"
+    expect team.turns() == "ann bo cy: 0 0 0"
   })
 }
 
@@ -185,10 +172,10 @@ test "a first visit that's still waiting costs its claimant a turn, and only one
     (pat, patrick) = (team.new_visitor("Pat"), team.new_visitor("Patrick"))
     patrick.served_by(team.bo)
     expect patrick.merge_as(team.owner, pat).status() == 200
-    expect turns(team) == "ann bo cy: 0 1 0" and team.offer(pat) == "bo by relationship"
+    expect team.turns() == "ann bo cy: 0 1 0" and team.offer(pat) == "bo by relationship"
 
     expect pat.pass_as(team.bo).status() == 200
-    expect turns(team) == "ann cy bo: 0 0 0" and team.greeter(pat) == "ann"
+    expect team.turns() == "ann cy bo: 0 0 0" and team.greeter(pat) == "ann"
     expect pat.claim_as(team.bo).status() == 200
     expect team.line() == "ann cy bo"
     expect team.latest(pat)
@@ -206,16 +193,16 @@ test "a merged customer is still served, and directions don't restore the turn a
     if each(false, true) {
       _ = team.comes_back(p)
       expect q.merge_as(team.owner, p).text_at("error") == "already_here"
-      expect turns(team) == "cy ann bo: 0 0 0" and team.found("") == "P Q"
+      expect team.turns() == "cy ann bo: 0 0 0" and team.found("") == "P Q"
       return
     }
 
     expect q.merge_as(team.owner, p).status() == 200
     expect team.rita.get("/visits/{q.id}").text_at("salesperson") == "bo"
-    expect turns(team) == "bo cy ann: 1 0 0"
+    expect team.turns() == "bo cy ann: 1 0 0"
     expect q.end_as(team.bo, "directions").status() == 200
-    expect turns(team) == "bo cy ann: 1 0 0"
-    expect column(team.rita.get("/customers/{p.customer}"), "claims", "salesperson") == "ann"
+    expect team.turns() == "bo cy ann: 1 0 0"
+    expect team.claimants(p) == "ann"
   })
 }
 
@@ -237,9 +224,9 @@ test "a duplicate's id means the kept customer in each request, after a further 
     expect team.owner.post(r.path("restore"), `{"salesperson":"cy","reason":"unfair"}`).status()
       == 200
     expect q.merge_as(team.owner, r).status() == 200
-    expect turns(team) == "cy ann bo: 1 0 0"
+    expect team.turns() == "cy ann bo: 1 0 0"
     expect (if each(true, false) { r } else { q }).merge_as(team.owner, p).status() == 200
-    expect turns(team) == "bo cy ann: 1 1 0"
+    expect team.turns() == "bo cy ann: 1 1 0"
 
     path = "/customers/{q.customer}"
     expect column(team.rita.get(path), "claims", "salesperson") == "ann bo cy"
@@ -275,7 +262,7 @@ fn history_of(team: Team, visit: Logged, limit: Int = 200, cursor: Str = "") -> 
 test "a merged history has both records' events, and earlier sales read as before" with scenarios {
   with_two_records((team, p, q) => {
     sales = [team.owner.post("/sales", p.sale("D-1")), team.owner.post("/sales", q.sale("D-2"))]
-    expect sales.map(sale => column(sale, "shares", "salesperson")) == ["ann", "bo"]
+    expect sales.map(shares) == ["ann: 100", "bo: 100"]
     earlier = events_in(team.rita.get("/history")).filter(event => event.contains(`"customer":`))
     expect q.merge_as(team.owner, p).status() == 200
     kill()

@@ -1,7 +1,7 @@
 // A pass on one's own customer is forgotten when one stops serving, and can be taken back.
 import server/scenarios { kill, start }
 import ./dealership {
-  Logged, Team, column, held_the_relationship, naming, with_anns_customer, with_pair,
+  Logged, Team, column, held_the_relationship, naming, shares, with_anns_customer, with_pair,
 }
 
 data Rush { pat: Logged, quinn: Logged, rae: Logged, sam: Logged }
@@ -31,8 +31,7 @@ test "someone who finishes is offered their waiting customer, and not a stranger
 
     pat.served_by(team.ann)
     expect team.line() == "bo ann"
-    expect team.owner.post("/sales", pat.sale("D-1")).json_at("shares")
-      == `[{"salesperson":"ann","percent":100}]`
+    expect shares(team.owner.post("/sales", pat.sale("D-1"))) == "ann: 100"
   })
 }
 
@@ -92,8 +91,7 @@ test "someone who is free takes back the pass on their waiting customer" with sc
     expect team.line() == "ann bo" and team.greeter(quinn) == "nobody"
     expect team.latest(pat) == held_the_relationship("ann")
     expect pat.end_as(team.ann, "helped").status() == 200
-    expect team.owner.post("/sales", pat.sale("D-1")).json_at("shares")
-      == `[{"salesperson":"ann","percent":100}]`
+    expect shares(team.owner.post("/sales", pat.sale("D-1"))) == "ann: 100"
   })
 }
 

@@ -68,8 +68,7 @@ test "directions give turns back to those who passed, and not to one who was han
     expect visit.claim_as(team.bo).status() == 200
     expect visit.hand_over_as(team.bo, "cy").status() == 200
     expect visit.end_as(team.rita, "directions").status() == 200
-    expect team.line() == "ann bo cy"
-    expect column(team.rita.get("/rotation"), "line", "restored_turns") == "1 1 0"
+    expect team.turns() == "ann bo cy: 1 1 0"
   })
 }
 
@@ -96,7 +95,7 @@ test "a manager restores a spent turn once, with a reason" with scenarios {
 
     expect team.owner.post(visit.path("restore"), ruling).text_at("error") == "nothing_to_restore"
     expect visit.end_as(team.ann, "directions").status() == 200
-    expect column(team.rita.get("/rotation"), "line", "restored_turns") == "1 0 0"
+    expect team.turns() == "ann bo cy: 1 0 0"
   })
 }
 
@@ -105,12 +104,10 @@ test "a pass on a visitor who leaves stays spent, until a manager restores it" w
     pat = team.new_visitor()
     expect pat.pass_as(team.ann).status() == 200
     expect pat.end_as(team.rita, "left").status() == 200
-    expect team.line() == "bo cy ann"
-    expect column(team.rita.get("/rotation"), "line", "restored_turns") == "0 0 0"
+    expect team.turns() == "bo cy ann: 0 0 0"
 
     expect team.owner.post(pat.path("restore"), ruling).status() == 200
-    expect team.line() == "ann bo cy"
-    expect column(team.rita.get("/rotation"), "line", "restored_turns") == "1 0 0"
+    expect team.turns() == "ann bo cy: 1 0 0"
   })
 }
 

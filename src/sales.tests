@@ -1,17 +1,11 @@
 import json
 import server/scenarios { Reply, day, kill, start, wait }
-import ./dealership { Logged, Team, column, naming, on_duty, signed_in, with_team }
-
-fn shares(sale: Reply) -> Text {
-  "{column(sale, "shares", "salesperson")}: {column(sale, "shares", "percent")}"
-}
+import ./dealership { Logged, Team, column, naming, on_duty, shares, signed_in, with_team }
 
 test "everyone who helped shares a sale, which comes with the buyer's history" with scenarios {
   with_team(team => {
     first = team.new_visitor()
-    expect first.claim_as(team.ann).status() == 200
-    expect first.hand_over_as(team.ann, "cy").status() == 200
-    expect first.end_as(team.cy, "helped").status() == 200
+    first.served_by_both(team.ann, team.cy)
     second = team.comes_back(first)
     for client in [team.cy, team.ann] { expect second.pass_as(client).status() == 200 }
     second.served_by(team.bo)
@@ -190,8 +184,7 @@ test "a closer who has no claim is listed last, and gets none" with scenarios {
         + "dee had no claim on the buyer, and was added by the manager. "
         + "dee closed the sale, and the manager set their share."
     expect column(team.rita.get("/sales?salesperson=dee"), "sales", "deal") == "D-1"
-    expect column(team.rita.get("/customers/{buyer.customer}"), "claims", "salesperson")
-      == "ann bo cy"
+    expect team.claimants(buyer) == "ann bo cy"
   })
 }
 

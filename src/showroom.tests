@@ -1,5 +1,5 @@
 import server/scenarios
-import ./dealership { Logged, column, naming, with_pair, with_team }
+import ./dealership { Logged, column, naming, shares, with_pair, with_team }
 
 test "each visitor is offered to the next in line, which moves nobody" with scenarios {
   with_team(team => {
@@ -188,8 +188,7 @@ test "after a handover, only the desk can say that a visitor wanted directions" 
 
     if each(true, false) {
       expect pat.end_as(team.bo, "helped").status() == 200
-      expect team.owner.post("/sales", pat.sale("D-1")).json_at("shares")
-        == `[{"salesperson":"bo","percent":50},{"salesperson":"ann","percent":50}]`
+      expect shares(team.owner.post("/sales", pat.sale("D-1"))) == "bo ann: 50 50"
     } else {
       expect pat.end_as(team.rita, "directions").status() == 200
       expect team.line() == "ann bo"
