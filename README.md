@@ -1,28 +1,45 @@
 # Showroom Turn Rotation
 
-An HTTP service for one car dealership. It decides which salesperson greets the next visitor, gives back turns that were lost unfairly, and divides the credit for a sale. Its history explains every turn.
+Car salespeople live on commission, so whose turn it is matters. This is an HTTP service that keeps track of that for one dealership. It decides which salesperson greets the next visitor, gives back turns that were lost unfairly, and divides the credit for a sale. Its history explains every turn.
 
 ## Running it
+
+Build the server, and start it:
 
     stet build
     OWNER_NAME=meg OWNER_PASSWORD='a long password' tmp/main
 
-The owner is the first manager, and those two settings are needed only the first time. To replace an owner, start with a new `OWNER_NAME` and a password: the new owner outranks every earlier one, and can dismiss them. `HOST` and `PORT` say where it listens (127.0.0.1:8080), and `DATA` where it saves (data/).
+The owner is the first manager, and those two settings are needed only the first time. `HOST` and `PORT` say where it listens (127.0.0.1:8080), and `DATA` where it saves (data/). To replace an owner, start with a new `OWNER_NAME` and a password. The new owner outranks every earlier one, and can dismiss them.
 
-In another shell, hire a salesperson and take a visitor through to a sale:
+This example hires two salespeople, and takes a visitor through to a sale. Run it in another shell, on a server that has no data yet. It needs curl and Python 3.
 
-    field() { python3 -c "import json, sys; print(json.load(sys.stdin)['$1'])"; }
     call() { curl -s -X "$1" "127.0.0.1:8080$2" -H "Authorization: Bearer $TOKEN" ${3:+--json} ${3:+"$3"}; }
+    field() { python3 -c "import json, sys; print(json.dumps(json.load(sys.stdin)['$1']).strip('\"'))"; }
 
     TOKEN=$(curl -s 127.0.0.1:8080/login --json '{"name":"meg","password":"a long password"}' | field token)
-    call POST /staff '{"name":"ann","password":"another password","job":"salesperson","languages":["en","es"]}'
+    call POST /staff '{"name":"ann","password":"a password for ann","job":"salesperson","languages":["en"]}' > /dev/null
+    call POST /staff '{"name":"bob","password":"a password for bob","job":"salesperson","languages":["en","es"]}' > /dev/null
     call PUT /staff/ann/shift
+    call PUT /staff/bob/shift
+
     VISIT=$(call POST /visits '{"name":"Pat Doe","language":"es"}' | field id)
-    call POST /visits/$VISIT/claim '{"salesperson":"ann"}'
+    call GET /visits/$VISIT | field offer
+
+    call POST /visits/$VISIT/claim '{"salesperson":"bob"}' > /dev/null
+    call POST /visits/$VISIT/handover '{"to":"ann"}' > /dev/null
     CUSTOMER=$(call POST /visits/$VISIT/end '{"outcome":"helped"}' | field customer)
-    call POST /sales '{"deal":"D-1","customer":"'$CUSTOMER'"}'
+    call POST /sales '{"deal":"D-1","customer":"'$CUSTOMER'"}' | field shares
+
+It prints the offer, and then the shares:
+
+    {"salesperson": "bob", "basis": "rotation", "skipped": [{"salesperson": "ann", "reason": "language"}]}
+    [{"salesperson": "ann", "percent": 50}, {"salesperson": "bob", "percent": 50}]
+
+Pat speaks Spanish, and so is offered to bob, while ann stays first in line. Since bob later hands Pat over to ann, both have helped, and each gets half of the sale.
 
 ## How it decides
+
+*The desk* is the receptionists and the managers. It logs each visitor, who is then offered to one salesperson. An offer is *by relationship* if it sends a customer back to a *claimant*, who is someone with a claim on them, and *by rotation* if it follows the line.
 
 - **The line.** A shift starts at the back, unless you hold a restored turn. Each visitor, in order of arrival, is offered to the first free salesperson who speaks their language, or to the first free one if no speaker is left to ask. Those who are skipped stay where they are.
 - **Turns.** Claiming or passing a new visitor spends a turn, and sends you to the back. A returning visitor is free, and so are a handover and passing someone whose language you don't speak.
@@ -35,7 +52,7 @@ NOTES.md has the rules that must always hold, and the finer ones.
 
 ## Routes
 
-Bodies are JSON, and `?` marks an optional field. *The desk* is the receptionists and the managers. All staff may read everything. An error looks like `{"error":"not_their_turn","message":"…"}`. Send an `idempotency-key` header to make a write safe to retry.
+Bodies are JSON, and `?` marks an optional field. All staff may read everything. An error looks like `{"error":"not_their_turn","message":"…"}`. Send an `idempotency-key` header to make a write safe to retry.
 
 | Route | Who | Body, or what it shows |
 |-|-|-|
@@ -76,66 +93,56 @@ Filters go in the query string. Customers, sales and history come in pages: pass
 
 ## What's proved
 
-These follow the rules in NOTES.md. One that says *on every route* is proved of every request, covers routes that are added later, and is checked again whenever data is saved. Each of the rest is proved just of the action that it names, in the function that the route calls.
+`stet prove` proves everything in this section. The numbers are those of the rules in NOTES.md. *On every route* means that no request can break the promise, even through a route that's added later. All of those but the one on passwords are checked again as data is saved. Any other promise is proved just of the function that does the action.
 
-An offer is *by relationship* if it sends a customer back to a claimant, and *by rotation* if it follows the line.
-
-1. **Returning customers.** On every route, a salesperson loses a place only by spending a turn, starting a shift or being dismissed, and no turn is spent on a visitor who was already on file or was logged as returning. Recognizing someone is up to the desk.
-2. **Being skipped.** Claiming or passing a visitor changes nobody else's place. A handover changes nobody's, and nor does passing a visitor whose language you don't speak.
+1. **Returning customers.** On every route, you lose a place only by spending a turn, starting a shift or being dismissed, and no turn is spent on a visitor who was on file or was logged as returning.
+2. **Being skipped.** Claiming or passing changes nobody else's place. A handover changes nobody's, and nor does passing a visitor whose language you don't speak.
 3. **The line.**
-   - It has just those on duty, in order of place. On every route, starting a shift or going to the back gives you a place behind everyone's, apart from any restored turn that you hold. That no two people ever tie is only tested.
-   - A visitor whom no claimant can take is offered to the first in line who suits them and is free, and waits only if there's nobody like that.
-     - You *suit* them if you speak their language, or if no speaker is left to ask. Once you've passed, you aren't asked again until everyone on duty has.
-     - You're *free* unless you're serving, or are offered your own customer or an earlier visitor.
-   - Nobody is offered a visitor by rotation while they're serving or have any other offer.
-   - Whoever is offered a visitor can pass, or claim them if they aren't serving, and nobody else can do either, with one exception.
-   - A claimant who has passed can claim their customer if they're on duty and not serving, and every older claimant is off duty, or has passed and isn't offered them again. Its event is that of a claim by relationship. Nobody takes a customer who is offered to another claimant, except with an older claim.
-   - A pass is remembered. That it leaves colleagues' passes as they were, until a new round starts, is only tested.
-   - On every route, whoever stops serving is left with no pass on a waiting customer of their own. Ending a visit or handing it over forgets no other pass.
-   - Someone who hasn't passed a waiting customer of their own is offered nobody by rotation, unless an older claimant is offered that customer.
-   - On every route, no salesperson hands a visitor to someone who has an offer.
+   - It has just those on duty, in order of place. On every route, a new shift or a move to the back puts you behind everyone, apart from any restored turn.
+   - A visitor whom no claimant can take is offered as "The line" says above. You're free unless you're serving, or are offered your own customer or an earlier visitor. Once you've passed, you aren't asked again until everyone on duty has.
+   - Whoever has the offer can pass, or claim if they aren't serving. Nobody else can, except that a claimant who has passed can claim while on duty and not serving. Every older claimant then has to be off duty, or have passed and not have the offer.
 4. **Restored turns.**
-   - Claiming a new visitor, or passing one whose language you speak, spends your next turn unless you've already spent one on them. The turn is saved with the visit, along with the place that it had.
-   - The desk can end any open visit as `directions`, and its salesperson can unless it has been handed over. Each turn that's saved with it then comes back in that place, to everyone who hasn't been dismissed. Nobody else gets one, and no other outcome restores one.
-   - On every route, only a turn that was spent can be restored, and only once.
-   - A salesperson may not end their own shift while they hold a restored turn and are offered a visitor by rotation.
+   - Claiming a new visitor, or passing one whose language you speak, spends your next turn, unless you've already spent one on that visit.
+   - The desk can end any open visit as `directions`, which gives back each turn that's saved with it, in its old place, except to the dismissed. No other outcome restores one. On every route, only a spent turn is restored, and only once.
+   - You can't end your own shift while you hold a restored turn and an offer by rotation.
 5. **Claims.**
-   - A customer is offered to the oldest claimant who is on duty and hasn't passed, and nobody is offered them by relationship once their own claim has lapsed.
-   - On every route, no claim lapses sooner than it would have. One is made or lengthened only by a contact of its own salesperson's that the history records, and it then lasts for exactly `claim_days`. The only exception is a merge, which brings a duplicate's claims to the kept customer with their times.
-   - After a contact, a claim lapses at the later of when it would have and `claim_days` from then, and the contact's event has that time.
-   - Ending a visit as `helped` is a contact for just those who served it. Claiming a visitor, receiving a handover and following up renew a claim, and never make one. A pass and the other outcomes change no claim.
-   - A contact leaves the claims in their order, and a new claim is the youngest. The order of several that come from one visit is only tested.
+   - A customer is offered to the oldest claimant who is on duty and hasn't passed. A lapsed claim doesn't count.
+   - Ending a visit as `helped` is a contact for just those who served it. Claiming, receiving a handover and following up renew a claim, and never make one. A contact keeps the claims in order, and puts a new one last. The claim then lasts for at least `claim_days`, and its event says until when.
+   - On every route, no claim lapses sooner than it would have. Apart from a merge, only its own salesperson's recorded contact makes or lengthens one, to exactly `claim_days` from then.
 6. **Credit.**
-   - A sale's shares are whole percentages that total 100. Just those who have a claim are listed, once each and oldest first, and then anyone else whom the manager named.
-   - A closer whose share the manager set gets exactly that. All other shares differ by one point at most. The odd points go to the oldest claims, so if more than 100 people share equally the youngest get 0%.
-   - On every route, everyone gets at least 1% of a sale whose event says that a share was set. A share is refused for its size only if the rest can't be divided that way.
-   - The sale's event has those shares, is for everyone who is listed, and records whose share was set, if anyone's was. The rest of what it says, such as that a closer had no claim, is only tested. So is that each one's history then shows it.
-   - A sale changes no claim and nobody's place, and one that's refused changes nothing.
-7. **The history.** On every route:
-   - Whenever a salesperson joins or leaves the line, is dismissed, goes to the back, uses a restored turn or gets one back, the same change adds an event that names them and that move. If a merge gives someone several turns back, the proof promises just one event.
-   - No event tells of such a move that didn't happen. An event for a claim or a pass gives the true cost, one for a new shift says whether a restored turn is held, and one for a spent or restored turn is on that turn's visit.
-   - The history and the sales are never rewritten.
-   - A password is reset only in a change that has recorded a `password_reset` event. That the event names the right people, and that a refused reset leaves none, is only tested. Unlike the rest, this isn't checked again as data is saved.
-8. **Merges.**
-   - Two different customers can be merged unless both have an open visit. The kept one keeps their name and any phone, and no other customer changes.
-   - The duplicate's name and phone are saved with the kept customer, as are those from either one's earlier merges. That searches and `on_file` then find them, and that other actions leave them alone, is only tested.
-   - Each claim then lapses at the later of its times on the two records. Those on the record that had the first visit are older, and otherwise they keep their order.
-   - Every visit of both is the kept customer's, and all but the first are returning. One that's waiting has no passes left, and one that's being served goes on.
-   - Nobody loses a place. Each turn that's still spent on a later visit comes back once, in its old place, to everyone who hasn't been dismissed. No other visit's turn does.
-   - The merge's event names just those who then have a claim.
-   - On every route, only a merge removes a customer or changes whom an id means, and it leaves no visit or id leading to the duplicate. That each route looks an id up that way is only tested, and so is that an earlier sale shows the same events afterward.
+   - A sale's shares are whole percentages that total 100. It lists just the claimants, once each and oldest first, and then a closer who has no claim.
+   - A set share is exactly what the manager said, and on every route it leaves everyone at least 1%. It's refused for its size only if the rest can't be divided that way. Other shares differ by one point at most, in favor of older claims, so if more than 100 people share equally the youngest get 0%.
+   - A sale changes no claim or place, and one that's refused changes nothing.
+7. **The history.**
+   - On every route, each change of your place adds an event that names you and the move, though for several turns that a merge restores, the proof promises just one. No event tells of a move that didn't happen, or gives a false cost for a claim or a pass.
+   - On every route, events and sales are never rewritten, and no password is reset without a `password_reset` event.
+   - A sale's event has its shares, is for everyone who is listed, and names anyone whose share was set.
+8. **Handovers.** On every route, no salesperson hands a visitor to someone who has an offer. After a handover, only the desk may say `directions`.
+9. **Waiting customers.** On every route, whoever stops serving is left with no pass on a waiting customer of their own. Ending or handing over a visit forgets no other pass on those still waiting. Until you pass that customer, you're offered nobody by rotation, unless an older claimant is offered them.
+10. **Merges.**
+    - Two different customers can be merged unless both have an open visit. The kept one keeps their name and any phone, and gets every visit. All but the first count as returning, one that's waiting loses its passes, and one that's being served goes on.
+    - Each claim lapses at the later of its two times. Those on the record with the first visit are older, and otherwise they keep their order. The merge's event names just those who then have a claim.
+    - Nobody loses a place. Just the turns that are still spent on later visits come back, once each, in their old places, except to the dismissed.
+    - On every route, only a merge removes a customer or changes whom an id means, and it leaves no visit or id leading to the duplicate.
+11. **Searches.** A merge saves the duplicate's name and phone with the kept customer, along with those from earlier merges.
 
-**The proofs assume** that the store does what its authors say, and they cover calls that don't panic. A panic saves nothing. They say nothing of rows that were saved before a rule was added.
+The proofs assume that the store does what its authors say, and they cover calls that don't panic. A panic saves nothing. They say nothing of rows that were saved before a rule was added.
 
-**Checked on every change:** a name always means the same person, a salesperson serves one visitor at a time, a customer has one open visit, a deal's number is used once, and a dismissed salesperson has no more contacts, except as a visit that they served ends.
+## What's only tested
 
-**Only tested:**
-- That other actions leave a visitor's passes, a spent turn and the order of claims alone. So it's only tested that a spent turn is still saved when it's due to come back, and that a forgotten pass stays forgotten.
-- That visits' ids follow the order of arrival. The proofs go by id to tell which visit was earlier or first.
-- Which arrivals, shifts, handovers, endings and sales are accepted or refused, beyond what's said above. That includes refusing a sale while its buyer is being served, and the code that each refusal has.
-- Who may use each route, that a route passes on the values that it was sent, and the replies.
-- The history's wording and filters, who it says acted, its account of skips and of the grounds for a restored turn, and its events for `claim_days` and languages.
-- Searches, `on_file`, corrections, the pages of a merged history, and that a new owner outranks the earlier ones.
-- Requests that race, and recovery from crashes and disk failures.
+`stet test --scripts` tests these, and no proof covers them. A number is that of the rule whose proof stops short.
 
-The showroom's functions are also compared with a plain model, on random steps that include refused ones, dismissals, changes of settings, corrections, merges, and salespeople's own handovers, endings and ends of shifts. It checks each refusal's code, the line, the offers, the claims, the customers and their visits, the shares, and what the history says of the back of the line. Searches, their order and `on_file` are compared with a plain list of customers, through the routes, on random names that are retyped, corrected and merged.
+- Visits' ids follow the order of arrival, and the proofs go by id to tell which came first (3 and 10).
+- Nobody ties for a place, and a pass leaves colleagues' passes alone until a new round (3).
+- Other actions leave passes, spent turns, the order of claims and a duplicate's details alone. So a spent turn is still saved when it's due back, and a forgotten pass stays forgotten (3, 4, 5, 9 and 11).
+- Several claims that come from one visit are in the right order (5).
+- The history has the right words, actors, skips and grounds, and its filters and pages show each event to the right people. It records changes of `claim_days` and languages, names whose password was reset, and leaves out a refused reset (7).
+- Each route takes a duplicate's id to mean the kept customer, and an earlier sale shows the same events after a merge (7 and 10).
+- Searches and `on_file` find the right customers, also after corrections and merges (1 and 11). Recognizing a visitor is still up to the desk.
+- Each route admits the right staff, passes on what it was sent, and gives the right reply. That includes every refusal that the last section doesn't name, and all of their codes.
+- A new owner outranks the earlier ones.
+- Requests that race take effect one at a time. A crash or a disk failure loses nothing that was acknowledged, and a retry with the same `idempotency-key` does nothing twice.
+
+The tests also compare the showroom with a plain model on random steps, and searches with a plain list on random names.
+
+Five more rules aren't proved, but are checked on every change before it's saved. A name always means the same person, a salesperson serves one visitor at a time, a customer has one open visit, and a deal's number is used once. A dismissed salesperson has no more contacts, except as a visit that they served ends.
